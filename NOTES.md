@@ -1,0 +1,29 @@
+# Notes
+
+## Open questions
+SPEC.md is silent on these. Each has the answer that the program gives today.
+
+- **Can a completed period be lost?** Not here. A later gate, permission, sale or disuse is shown,
+  but the stretch still qualifies. Some places require the period to run up to the day of the suit,
+  or let a right be abandoned.
+- **Do unknown days break a period?** The adviser's rules say whether they pause the clock or
+  restart it. No rule can make them count.
+- **Does it matter who owns the ground under the lane?** It isn't recorded. Put a property's
+  entrance where the lane leaves its own ground, and record years in which one person owned both as
+  a permission.
+- **Does a permission end when either property is sold?** No, only on the date that the record
+  gives, since ending it early could count use by permission.
+- **Is a key to a gate a permission?** No. If it was given as one, record a permission too.
+- **Must the stretches of a route complete their periods in the same years?** No. The route
+  qualifies from the day on which the last of them did.
+
+## Rules that must always hold
+1. Use by permission never counts when the supplied rules exclude it.
+2. A route to the road qualifies only if every stretch along it does.
+3. Days with no evidence are reported as unknown, and are never counted.
+4. A day counts for me only on a record of my own property's open use, of that stretch, in that way.
+   Walking earns nothing toward driving, nor driving toward walking.
+5. No period is called complete before its full years have been counted, and no day counts twice.
+6. Years are never joined across something that restarts the clock, or across a change of owner
+   that the rules don't join.
+7. I lose no day that the rules let me count.
