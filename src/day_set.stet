@@ -1,0 +1,62 @@
+// A set of days, kept as spans so that its cost doesn't depend on how long they are.
+import ./calendar { Day, Span, last_day }
+
+pub type DaySet { spans: List<Span> }
+  claim are_apart(@spans)
+
+// The spans are in order, with at least one day between any two.
+spec fn are_apart(spans: [Span]) -> Bool {
+  every i in 0..spans.size {
+    every j in i + 1..spans.size { spans[i].last + 1 < spans[j].first }
+  }
+}
+
+pub spec fn covers(spans: [Span], day: Day) -> Bool {
+  any span in spans { span.first <= day <= span.last }
+}
+
+// The spans may come in any order, and may overlap.
+pub fn DaySet.new(spans: [Span]) -> DaySet {
+  claim every day: Day { result.has(day) == covers(spans, day) }
+
+  sorted = spans.sorted_by(span => span.first)
+  var merged = List<Span>()
+  for at, span in sorted {
+    invariant are_apart(merged)
+    invariant every kept in merged {
+      every later in sorted[at..] { kept.first <= later.first }
+    }
+
+    invariant every day: Day { covers(merged, day) == covers(sorted[..at], day) }
+
+    if merged.last() is some(latest) and span.first <= latest.last + 1 {
+      merged[merged.size - 1] = Span { first: latest.first, last: max(latest.last, span.last) }
+    } else {
+      merged.push(span)
+    }
+  }
+
+  DaySet { spans: merged }
+}
+
+pub fn DaySet.has(self, day: Day) -> Bool {
+  claim result == covers(@spans, day)
+
+  @span_from(day) is some(span) and span.first <= day
+}
+
+// Returns the last day of the run, starting at `day`, that's all in the set or all outside it.
+pub fn DaySet.steady_until(self, day: Day) -> Day {
+  claim result >= day
+  claim every later: Day {
+    if day <= later <= result { @has(later) == @has(day) }
+  }
+
+  span = @span_from(day) else return last_day
+  if span.first <= day { span.last } else { span.first - 1 }
+}
+
+// Returns the span that has this day, or else the next one.
+fn DaySet.span_from(self, day: Day) -> Span? {
+  @spans.get(@spans.partition_point(span => span.last < day))
+}
