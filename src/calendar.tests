@@ -1,4 +1,4 @@
-import ./dates { day, span }
+import ./samples { day, span }
 
 expect last_day == day("9999-12-31")
 

@@ -1,0 +1,103 @@
+// The local rules that the adviser supplies, and what they make of a single day.
+import ./calendar { Years }
+
+pub type Mode = walking | driving
+
+pub type TransferKind = sale | gift | inheritance | foreclosure | other
+
+// What a day does to a running clock, from the mildest to the harshest.
+pub type Effect =
+  | ignored               // The day can still count.
+  | pauses                // The day is lost, and earlier ones are kept.
+  | restarts_after_grace  // It pauses, until there are more such days than the grace allows.
+  | restarts              // The day is lost, and so are all the earlier ones.
+
+// The effect of a day without open use, which no rule may count.
+pub type Loss = Effect where it != :ignored, "can't be ignored, since only open use counts"
+
+pub data YearsNeeded { walking: Years, driving: Years }
+
+// No field has a default, so that the library never supplies a law of its own.
+pub data Rules {
+  years: YearsNeeded,
+  joins_owners_by: List<TransferKind>,
+  permission: Effect,
+  gate: Effect,
+  objection: Effect,
+  secret_use: Loss,
+  no_use: Loss,
+  unknown: Loss,
+  grace_days: Size,
+}
+
+// What the records say of a household's use on a day. It's disputed if they disagree.
+pub type Usage = open | secret | unused | unknown | disputed
+
+// All that's known about one day of one claim.
+pub data Facts { usage: Usage, is_permitted: Bool, is_gated: Bool, is_objected_to: Bool }
+
+// Why a day may not count. Among causes with the same effect, the earliest here is reported.
+pub type Cause = permission | gate | objection | secret_use | no_use | no_evidence | dispute
+
+pub fn Rules.years_for(self, mode: Mode) -> Years {
+  match mode {
+    :walking => @years.walking
+    :driving => @years.driving
+  }
+}
+
+pub fn Rules.effect_of(self, cause: Cause) -> Effect {
+  match cause {
+    :permission => @permission
+    :gate => @gate
+    :objection => @objection
+    :secret_use => @secret_use
+    :no_use => @no_use
+    :no_evidence | :dispute => @unknown
+  }
+}
+
+pub fn Facts.shows(self, cause: Cause) -> Bool {
+  match cause {
+    :permission => @is_permitted
+    :gate => @is_gated
+    :objection => @is_objected_to
+    :secret_use => @usage == :secret
+    :no_use => @usage == :unused
+    :no_evidence => @usage == :unknown
+    :dispute => @usage == :disputed
+  }
+}
+
+pub spec fn counts(rules: Rules, facts: Facts) -> Bool {
+  facts.usage == :open
+    and (not facts.is_permitted or rules.permission == :ignored)
+    and (not facts.is_gated or rules.gate == :ignored)
+    and (not facts.is_objected_to or rules.objection == :ignored)
+}
+
+pub spec fn restarts(rules: Rules, facts: Facts) -> Bool {
+  (facts.is_permitted and rules.permission == :restarts)
+    or (facts.is_gated and rules.gate == :restarts)
+    or (facts.is_objected_to and rules.objection == :restarts)
+    or (facts.usage == :secret and rules.secret_use == :restarts)
+    or (facts.usage == :unused and rules.no_use == :restarts)
+    or (facts.usage is :unknown | :disputed and rules.unknown == :restarts)
+}
+
+// Returns the harshest reason why a day doesn't count, or none if it counts.
+pub fn Rules.obstacle(self, facts: Facts) -> Cause? {
+  claim (result is none) == counts(self, facts)
+  claim (result is some(cause) and @effect_of(cause) == :restarts) == restarts(self, facts)
+  claim if result is some(cause) { facts.shows(cause) and @effect_of(cause) != :ignored }
+
+  var harshest: Cause? = none, effect = Effect.ignored
+  for cause in Cause.all {
+    if facts.shows(cause) and Int(@effect_of(cause)) > Int(effect) {
+      harshest = cause
+      effect = @effect_of(cause)
+    }
+  }
+
+  harshest
+}

@@ -1,0 +1,29 @@
+// Values and shorthands that several modules' tests share.
+import time { Date }
+import ./calendar { Day, Span }
+import ./law { Facts, Rules, YearsNeeded }
+
+pub fn date(text: Str) -> Date { Date.parse(text) else panic("a test writes only real dates") }
+
+pub fn day(text: Str) -> Day { date(text).day_number() }
+
+pub fn span(first: Str, last: Str) -> Span { Span { first: day(first), last: day(last) } }
+
+pub const usual_rules = Rules {
+  years: YearsNeeded { walking: 10, driving: 20 },
+  joins_owners_by: [:sale, :inheritance],
+  permission: :restarts,
+  gate: :restarts_after_grace,
+  objection: :restarts,
+  secret_use: :pauses,
+  no_use: :restarts_after_grace,
+  unknown: :pauses,
+  grace_days: 30,
+}
+
+pub const open_use = Facts {
+  usage: :open,
+  is_permitted: false,
+  is_gated: false,
+  is_objected_to: false,
+}
