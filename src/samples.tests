@@ -1,6 +1,7 @@
 // Values and shorthands that several modules' tests share.
 import time { Date }
 import ./calendar { Day, Span }
+import ./history { Subject, Use }
 import ./law { Facts, Rules, YearsNeeded }
 
 pub fn date(text: Str) -> Date { Date.parse(text) else panic("a test writes only real dates") }
@@ -26,4 +27,11 @@ pub const open_use = Facts {
   is_permitted: false,
   is_gated: false,
   is_objected_to: false,
+}
+
+pub const birch_walks_lower = Subject { property: "Birch", stretch: "Lower", mode: :walking }
+
+// Returns a record about Birch's walking on the Lower stretch.
+pub fn walks(from: Str, to: Str) -> Use {
+  Use { property: "Birch", stretches: ["Lower"], modes: [:walking], from: date(from), to: date(to) }
 }

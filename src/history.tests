@@ -1,0 +1,44 @@
+import ./samples { birch_walks_lower, date, span, walks }
+
+const permission = Permission {
+  property: "Birch",
+  stretches: ["Upper", "Lower"],
+  modes: [:walking],
+  from: date("1990-01-01"),
+}
+
+const gate = Gate { stretch: "Lower", blocks: [:walking], from: date("1990-01-01") }
+const objection = Objection { stretches: ["Lower"], modes: [:walking], on: date("1990-01-01") }
+
+test "a record bears only on its own property, stretch and mode" {
+  event = each(
+    Event.use(walks("1990-01-01", "1990-12-31")),
+    Event.permission(permission),
+    Event.objection(Objection { ..objection, property: "Birch" }),
+  )
+  expect event.bears_on(birch_walks_lower)
+  expect not event.bears_on(Subject { ..birch_walks_lower, property: "Alder" })
+  expect not event.bears_on(Subject { ..birch_walks_lower, stretch: "Middle" })
+  expect not event.bears_on(Subject { ..birch_walks_lower, mode: :driving })
+}
+
+test "a gate stops everyone without a key, in the modes that it blocks" {
+  locked = Event.gate(Gate { ..gate, keyholders: ["Alder"] })
+  expect locked.bears_on(birch_walks_lower)
+  expect not locked.bears_on(Subject { ..birch_walks_lower, property: "Alder" })
+  expect not locked.bears_on(Subject { ..birch_walks_lower, stretch: "Upper" })
+  expect not locked.bears_on(Subject { ..birch_walks_lower, mode: :driving })
+}
+
+test "an objection that names no property is made to everyone" {
+  expect Event.objection(objection).bears_on(Subject { ..birch_walks_lower, property: "Alder" })
+}
+
+test "with no end, a permission or a gate goes on, and an objection lasts a day" {
+  expect Event.permission(permission).days() == span("1990-01-01", "9999-12-31")
+  expect Event.gate(gate).days() == span("1990-01-01", "9999-12-31")
+  expect Event.objection(objection).days() == span("1990-01-01", "1990-01-01")
+
+  sign = Objection { ..objection, to: date("1991-06-30") }
+  expect Event.objection(sign).days() == span("1990-01-01", "1991-06-30")
+}
