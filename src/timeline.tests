@@ -1,0 +1,40 @@
+import ./history { Gate }
+import ./samples { birch_walks_lower, date, open_use, span, walks }
+
+const year_1990 = span("1990-01-01", "1990-12-31")
+const unknown = Facts { ..open_use, usage: :unknown }
+
+fn spell(first: Str, last: Str, facts: Facts) -> Spell { Spell { days: span(first, last), facts } }
+
+test "with no records, every day is unknown" {
+  expect spells_of([], birch_walks_lower, year_1990) == [Spell { days: year_1990, facts: unknown }]
+}
+
+test "a spell ends wherever the facts change, and nowhere else" {
+  events: List<Event> = [
+    :use(walks("1990-07-01", "1995-01-01")),
+    :gate(Gate { stretch: "Lower", blocks: [:walking], from: date("1990-12-31") }),
+    :use(walks("1990-03-01", "1990-06-30")),
+  ]
+  expect spells_of(events, birch_walks_lower, year_1990) == [
+    spell("1990-01-01", "1990-02-28", unknown),
+    spell("1990-03-01", "1990-12-30", open_use),
+    spell("1990-12-31", "1990-12-31", Facts { ..open_use, is_gated: true }),
+  ]
+}
+
+test "days on which the records disagree are disputed" {
+  events: List<Event> = [
+    :use(walks("1990-01-01", "1990-06-30")),
+    :no_use(walks("1990-06-01", "1990-07-31")),
+    :secret_use(walks("1990-08-01", "1990-12-31")),
+  ]
+  expect spells_of(events, birch_walks_lower, year_1990).map(found => found.facts.usage)
+    == [:open, :disputed, :unused, :secret]
+}
+
+test "a spell can end with the calendar" {
+  days = span("9999-01-01", "9999-12-31")
+  expect spells_of([:use(walks("9000-01-01", "9999-12-31"))], birch_walks_lower, days)
+    == [Spell { days, facts: open_use }]
+}
