@@ -1,0 +1,69 @@
+// One run of a claim's clock, from its first counted day until it's restarted.
+import ./calendar { Day, Span, Years, days_in_years }
+import ./law { Cause }
+
+pub type Reason = stopped_by(Cause) | grace_ran_out(Cause) | new_owner
+
+// The day on which the clock went back to zero, and why.
+pub data Restart { on: Day, reason: Reason }
+
+// `restart` is none while the clock is still running or paused.
+pub type Period {
+  pub readonly counted: List<Span>,
+  pub readonly years: Years,
+  pub restart: Restart?,
+}
+  // No day is counted twice.
+  claim @counted.size > 0 and are_in_order(@counted)
+
+pub spec fn are_in_order(spans: [Span]) -> Bool {
+  every i in 0..spans.size {
+    every j in i + 1..spans.size { spans[i].last < spans[j].first }
+  }
+}
+
+pub fn Period.new(first: Span, years: Years) -> Period {
+  Period { counted: [first], years, restart: none }
+}
+
+pub fn Period.count(edit self, days: Span) {
+  require @last_counted() < days.first
+
+  @counted.push(days)
+}
+
+pub fn Period.start(self) -> Day { @counted[0].first }
+
+pub fn Period.last_counted(self) -> Day { @counted[@counted.size - 1].last }
+
+pub fn Period.days_counted(self) -> Int { @counted.sum(span => span.size()) }
+
+// A pause doesn't change this, so each day that's lost puts off completion by one day.
+pub fn Period.days_needed(self) -> Int { days_in_years(@start(), @years) }
+
+pub spec fn days_through(spans: [Span], day: Day) -> Int {
+  spans.sum(span => max(min(span.last, day) - span.first + 1, 0))
+}
+
+// Returns the day on which the last of the needed days was counted.
+pub fn Period.completed_on(self) -> Day? {
+  claim (result is not none) == (@counted.sum(span => span.last - span.first + 1) >= @days_needed())
+  claim if result is some(day) {
+    @counted.any(span => span.has(day)) and days_through(@counted, day) == @days_needed()
+  }
+
+  // Whatever the spans are, the years have really gone by.
+  claim if result is some(day) { day - @start() + 1 >= 365 * @years }
+
+  var days_left = @days_needed()
+  for at, span in @counted {
+    invariant days_left > 0
+    invariant days_left == @days_needed() - @counted[..at].sum(done => done.last - done.first + 1)
+    invariant at == 0 or @counted[at - 1].last - @start() + 1 >= @days_needed() - days_left
+
+    if span.size() >= days_left { return span.first + days_left - 1 }
+    days_left -= span.size()
+  }
+
+  none
+}
