@@ -1,0 +1,51 @@
+import ./law { Facts }
+import ./samples { open_use, usual_rules }
+
+const permitted = Facts { ..open_use, is_permitted: true }
+const gated = Facts { ..open_use, is_gated: true }
+const unused = Facts { ..open_use, usage: :unused }
+const unknown = Facts { ..open_use, usage: :unknown }
+
+// Lays runs of so many days end to end from day 0. Returns each period's days and its restart.
+fn replay(runs: [(Int, Facts)], rules: Rules = usual_rules) -> List<(Int, Restart?)> {
+  var spells = List<Spell>(), first = 0
+  for (size, facts) in runs {
+    spells.push(Spell { days: Span { first, last: first + size - 1 }, facts })
+    first += size
+  }
+
+  periods_of(spells, rules, 10).map(period => (period.days_counted(), period.restart))
+}
+
+test "the clock doesn't start without a counted day" {
+  expect replay([(100, unknown), (100, permitted)]).is_empty()
+}
+
+test "permission restarts the clock, pauses it or is ignored, as the rules say" {
+  runs = [(100, open_use), (50, permitted), (10, open_use)]
+  expect replay(runs) == [(100, Restart { on: 100, reason: :stopped_by(:permission) }), (10, none)]
+  expect replay(runs, Rules { ..usual_rules, permission: :pauses }) == [(110, none)]
+  expect replay(runs, Rules { ..usual_rules, permission: :ignored }) == [(160, none)]
+}
+
+test "the clock restarts on the first day past the grace" {
+  expect replay([(100, open_use), (30, gated), (10, open_use)]) == [(110, none)]
+  expect replay([(100, open_use), (31, gated), (10, open_use)])
+    == [(100, Restart { on: 130, reason: :grace_ran_out(:gate) }), (10, none)]
+}
+
+test "causes share the grace, and a plain pause neither spends nor renews it" {
+  expect replay([(100, open_use), (20, gated), (500, unknown), (20, unused)])
+    == [(100, Restart { on: 630, reason: :grace_ran_out(:no_use) })]
+}
+
+test "a counted day renews the grace" {
+  expect replay([(100, open_use), (30, gated), (1, open_use), (30, gated)]) == [(101, none)]
+  expect replay([(100, open_use), (30, gated), (1, permitted), (5, open_use), (30, gated)])[1]
+    == (5, none)
+}
+
+test "the first restart is the one that's reported" {
+  expect replay([(100, open_use), (31, gated), (10, permitted)])
+    == [(100, Restart { on: 130, reason: :grace_ran_out(:gate) })]
+}
