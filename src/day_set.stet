@@ -1,7 +1,7 @@
 // A set of days, kept as spans so that its cost doesn't depend on how long they are.
 import ./calendar { Day, Span, last_day }
 
-pub type DaySet { spans: List<Span> }
+pub type DaySet { pub readonly spans: List<Span> }
   claim are_apart(@spans)
 
 // The spans are in order, with at least one day between any two.

@@ -1,0 +1,179 @@
+// Replays one claim through all of its owners, to find how it stands on a given day.
+import ./calendar { Day, Span }
+import ./clock { are_successive, periods_of }
+import ./day_set { DaySet, covers }
+import ./history { Event, Subject }
+import ./law { Rules, Usage, counts, restarts }
+import ./ownership { Ownership, starts_afresh }
+import ./period { Period, Restart }
+import ./timeline { Spell, is_recorded, recorded_facts, spells_of }
+
+pub data Standing {
+  subject: Subject,
+  spells: List<Spell>,    // Every day that was replayed is in one of these.
+  periods: List<Period>,  // There's one for each time that the clock started, in order.
+  unknown: List<Span>,    // No record says whether the stretch was used on these days.
+  disputed: List<Span>,   // The records of use disagree about these.
+}
+
+// Replays the days from the first owner's arrival to the end of `as_of`.
+pub fn standing_of(
+  events: [Event],
+  subject: Subject,
+  owners: Ownership,
+  rules: Rules,
+  as_of: Day,
+) -> Standing {
+  claim result.subject == subject
+  claim is_faithful(result, events, owners, rules, as_of)
+
+  since = owners.since.day_number()
+  if as_of < since {
+    return Standing { subject, spells: [], periods: [], unknown: [], disputed: [] }
+  }
+
+  replayed = Span { first: since, last: as_of }
+  spells = spells_of(events, subject, replayed)
+  Standing {
+    subject,
+    periods: periods_across_owners(events, subject, owners, rules, replayed),
+    unknown: days_with(spells, :unknown),
+    disputed: days_with(spells, :disputed),
+    spells,
+  }
+}
+
+// Returns the day on which a period was first completed. Nothing later undoes that.
+pub fn Standing.qualified_on(self) -> Day? {
+  claim (result is not none) == @periods.any(period => period.completed_on() is not none)
+  claim if result is not none { @periods.any(period => period.completed_on() == result) }
+
+  for period in @periods {
+    if period.completed_on() is some(day) { return day }
+  }
+
+  none
+}
+
+// Returns the period whose clock is running or paused on the last day that was replayed.
+pub fn Standing.current(self) -> read Period? {
+  latest = try @periods.last()
+  if latest.restart is none { latest } else { none }
+}
+
+fn periods_across_owners(
+  events: [Event],
+  subject: Subject,
+  owners: Ownership,
+  rules: Rules,
+  replayed: Span,
+) -> List<Period> {
+  claim are_successive(result)
+  claim every period in result { is_unbroken(period, events, subject, owners, rules) }
+  claim every day: Day {
+    is_counted(result, day)
+      == (replayed.has(day) and counts(rules, recorded_facts(events, subject, day)))
+  }
+
+  chains = owners.chains(rules, replayed)
+  var periods = List<Period>()
+  for at, chain in chains {
+    invariant are_successive(periods)
+    invariant every period in periods { is_unbroken(period, events, subject, owners, rules) }
+    invariant every period in periods {
+      every later in chains[at..] { period.last_counted() < later.first }
+    }
+
+    invariant every day: Day {
+      is_counted(periods, day)
+        == (covers(chains[..at], day) and counts(rules, recorded_facts(events, subject, day)))
+    }
+
+    periods.append(periods_in_chain(events, subject, rules, chain, replayed.last))
+  }
+
+  periods
+}
+
+fn periods_in_chain(
+  events: [Event],
+  subject: Subject,
+  rules: Rules,
+  chain: Span,
+  as_of: Day,
+) -> List<Period> {
+  claim are_successive(result)
+  claim every period in result {
+    chain.has(period.start())
+      and chain.has(period.last_counted())
+      and period.years == rules.years_for(subject.mode)
+      and has_no_restart(period, events, subject, rules)
+  }
+
+  claim every day: Day {
+    is_counted(result, day)
+      == (chain.has(day) and counts(rules, recorded_facts(events, subject, day)))
+  }
+
+  var periods = periods_of(spells_of(events, subject, chain), rules, rules.years_for(subject.mode))
+  if chain.last < as_of and edit periods.last() is some(latest) and latest.restart is none {
+    latest.restart = Restart { on: chain.last + 1, reason: :new_owner }
+  }
+
+  periods
+}
+
+fn days_with(spells: [Spell], usage: Usage) -> List<Span> {
+  claim every day: Day {
+    covers(result, day)
+      == any spell in spells { spell.facts.usage == usage and spell.days.has(day) }
+  }
+
+  DaySet(spells.filter(spell => spell.facts.usage == usage).map(spell => spell.days)).spans
+}
+
+// What a standing promises, in terms of the records themselves.
+pub spec fn is_faithful(
+  standing: Standing,
+  events: [Event],
+  owners: Ownership,
+  rules: Rules,
+  as_of: Day,
+) -> Bool {
+  subject = standing.subject
+  are_successive(standing.periods)
+    and every period in standing.periods { is_unbroken(period, events, subject, owners, rules) }
+    and every day: Day {
+      is_replayed = owners.since.day_number() <= day <= as_of
+      facts = recorded_facts(events, subject, day)
+      is_counted(standing.periods, day) == (is_replayed and counts(rules, facts))
+        and covers(standing.unknown, day) == (is_replayed and facts.usage == :unknown)
+        and covers(standing.disputed, day) == (is_replayed and facts.usage == :disputed)
+    }
+}
+
+pub spec fn is_counted(periods: [Period], day: Day) -> Bool {
+  any period in periods { covers(period.counted, day) }
+}
+
+spec fn is_unbroken(
+  period: Period,
+  events: [Event],
+  subject: Subject,
+  owners: Ownership,
+  rules: Rules,
+) -> Bool {
+  period.years == rules.years_for(subject.mode)
+    and has_no_restart(period, events, subject, rules)
+    and every day: Day {
+      if period.start() < day <= period.last_counted() { not starts_afresh(owners, rules, day) }
+    }
+}
+
+spec fn has_no_restart(period: Period, events: [Event], subject: Subject, rules: Rules) -> Bool {
+  every day: Day {
+    if period.start() <= day <= period.last_counted() {
+      not restarts(rules, recorded_facts(events, subject, day))
+    }
+  }
+}
