@@ -2,6 +2,7 @@
 import time { Date }
 import ./calendar { Day, Span }
 import ./history { Subject, Use }
+import ./lane { Lane, Stretch }
 import ./law { Facts, Rules, YearsNeeded }
 
 pub fn date(text: Str) -> Date { Date.parse(text) else panic("a test writes only real dates") }
@@ -34,4 +35,15 @@ pub const birch_walks_lower = Subject { property: "Birch", stretch: "Lower", mod
 // Returns a record about Birch's walking on the Lower stretch.
 pub fn walks(from: Str, to: Str) -> Use {
   Use { property: "Birch", stretches: ["Lower"], modes: [:walking], from: date(from), to: date(to) }
+}
+
+// It meets the road at both ends: South, Lower, oak, Middle, well, Upper, North.
+pub const through_lane = Lane {
+  name: "Mill Lane",
+  road: ["South", "North"],
+  stretches: [
+    Stretch { name: "Lower", between: ("South", "oak") },
+    Stretch { name: "Middle", between: ("oak", "well") },
+    Stretch { name: "Upper", between: ("well", "North") },
+  ],
 }

@@ -1,0 +1,47 @@
+// The lane's layout, and whether a route along it really leads to the road.
+import ./history { Names }
+
+// A stretch runs between two named points, and can be traveled either way.
+pub data Stretch { name: Text, between: (Text, Text) }
+
+// `road` has the points at which the lane meets a public road.
+pub data Lane { name: Text, road: List<Text>, stretches: List<Stretch> }
+
+// `from` is the point at a property's entrance, and `along` has the stretches in order from there.
+pub data Route { from: Text, along: Names }
+
+pub type RouteFault =
+  | no_such_stretch(stretch: Text)
+  | not_connected(stretch: Text, point: Text)
+  | stops_short(point: Text)
+
+pub RouteFault is Shown {
+  fn text(self) -> Text {
+    match self {
+      :no_such_stretch(stretch) => "there's no stretch named \"{stretch}\""
+      :not_connected(stretch, point) => "the stretch \"{stretch}\" has no end at \"{point}\""
+      :stops_short(point) => "it ends at \"{point}\", which isn't on the road"
+    }
+  }
+}
+
+pub fn Lane.stretch_named(self, name: Str) -> read Stretch? {
+  @stretches.first_where(stretch => stretch.name == name)
+}
+
+// Returns none if the route leads to the road. One that skipped a stretch could qualify without it.
+pub fn Lane.fault_in(self, route: Route) -> RouteFault? {
+  var point = route.from[..]
+  for name in route.along {
+    stretch = @stretch_named(name) else return :no_such_stretch(name)
+    point = stretch.other_end(point) else return :not_connected(name, point)
+  }
+
+  if @road.has(point) { none } else { :stops_short(point) }
+}
+
+fn Stretch.other_end(self, point: Str) -> Str? {
+  if point == @between.0 { return @between.1 }
+  if point == @between.1 { return @between.0 }
+  none
+}
