@@ -1,9 +1,11 @@
 // Values and shorthands that several modules' tests share.
 import time { Date }
 import ./calendar { Day, Span }
-import ./history { Subject, Use }
-import ./lane { Lane, Stretch }
+import ./dossier { Dossier, Property }
+import ./history { Event, Subject, Use }
+import ./lane { Lane, Route, Stretch }
 import ./law { Facts, Rules, YearsNeeded }
+import ./ownership { Ownership }
 
 pub fn date(text: Str) -> Date { Date.parse(text) else panic("a test writes only real dates") }
 
@@ -46,4 +48,23 @@ pub const through_lane = Lane {
     Stretch { name: "Middle", between: ("oak", "well") },
     Stretch { name: "Upper", between: ("well", "North") },
   ],
+}
+
+pub const birch = Property {
+  name: "Birch",
+  owners: Ownership { first: "Ada", since: date("1980-01-01") },
+  routes: [
+    Route { from: "well", along: ["Middle", "Lower"] },
+    Route { from: "well", along: ["Upper"] },
+  ],
+}
+
+pub fn dossier_with(history: List<Event>) -> Dossier {
+  Dossier {
+    as_of: date("1999-12-31"),
+    rules: usual_rules,
+    lane: through_lane,
+    properties: [birch],
+    history,
+  }
 }
