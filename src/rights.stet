@@ -1,0 +1,140 @@
+// The library's entry point: how far each household has come toward a right of way.
+import ./calendar { Day }
+import ./day_set { covers }
+import ./dossier { Dossier, Property }
+import ./history { Subject }
+import ./lane { Route }
+import ./law { Mode }
+import ./standing { Standing, is_counted, is_faithful, standing_of }
+import ./timeline { is_recorded }
+
+pub data Household { property: Text, walking: Progress, driving: Progress }
+
+// It has a standing for each stretch of the lane, and a verdict for each of the property's routes,
+// both in the dossier's order.
+pub data Progress { standings: List<Standing>, verdicts: List<Verdict> }
+
+pub type Verdict =
+  | qualified(on: Day)              // The last of its stretches completed a period on this day.
+  | lacking(stretches: List<Text>)  // These haven't completed one.
+
+// Returns a Household for each property, in order. Fails with a Problem if the dossier is unsound.
+pub fn assess(dossier: Dossier) -> List<Household> {
+  claim if succeeds { result.size == dossier.properties.size }
+  claim if succeeds {
+    every at, property in dossier.properties {
+      is_right(result[at].walking, dossier, property, :walking)
+        and is_right(result[at].driving, dossier, property, :driving)
+        and result[at].property == property.name
+    }
+  }
+
+  dossier.validate()
+  dossier.properties.map(property => Household {
+    property: property.name,
+    walking: progress_of(dossier, property, :walking),
+    driving: progress_of(dossier, property, :driving),
+  })
+}
+
+fn progress_of(dossier: Dossier, property: Property, mode: Mode) -> Progress {
+  claim is_right(result, dossier, property, mode)
+
+  standings = dossier.lane.stretches.map(stretch => {
+    subject = Subject { property: property.name, stretch: stretch.name, mode }
+    standing_of(
+      dossier.history,
+      subject,
+      property.owners,
+      dossier.rules,
+      dossier.as_of.day_number(),
+    )
+  })
+
+  Progress { verdicts: property.routes.map(route => verdict_on(route, standings)), standings }
+}
+
+fn verdict_on(route: Route, standings: [Standing]) -> Verdict {
+  claim is_verdict_right(result, route, standings)
+
+  lacking = route.along.filter(stretch => qualified_on(stretch, standings) is none)
+  if not lacking.is_empty() { return :lacking(lacking) }
+
+  days = route.along.filter_map(stretch => qualified_on(stretch, standings))
+  :qualified(days.max() else panic("a route has at least one stretch"))
+}
+
+fn qualified_on(stretch: Str, standings: [Standing]) -> Day? {
+  standings.first_where(standing => standing.subject.stretch == stretch)?.qualified_on()
+}
+
+pub spec fn is_right(progress: Progress, dossier: Dossier, property: Property, mode: Mode) -> Bool {
+  progress.standings.size == dossier.lane.stretches.size
+    and progress.verdicts.size == property.routes.size
+    and every at, standing in progress.standings {
+      standing.subject.property == property.name
+        and standing.subject.stretch == dossier.lane.stretches[at].name
+        and standing.subject.mode == mode
+        and is_faithful(
+          standing,
+          dossier.history,
+          property.owners,
+          dossier.rules,
+          dossier.as_of.day_number(),
+        )
+    }
+    and every at, route in property.routes {
+      is_verdict_right(progress.verdicts[at], route, progress.standings)
+    }
+}
+
+// A route qualifies only when every stretch has a completed period, and no sooner.
+spec fn is_verdict_right(verdict: Verdict, route: Route, standings: [Standing]) -> Bool {
+  match verdict {
+    :qualified(on) => every stretch in route.along {
+      any standing in standings {
+        standing.subject.stretch == stretch
+          and any period in standing.periods { period.completed_on() is some(day) and day <= on }
+      }
+    }
+    :lacking(stretches) => stretches.size > 0 and every stretch in stretches {
+      route.along.has(stretch) and qualified_on(stretch, standings) is none
+    }
+  }
+}
+
+// The harms that must never happen, stated of the records and not of the rules for a day.
+pub proof fn no_day_is_counted_wrongly(
+  dossier: Dossier,
+  property: Property,
+  mode: Mode,
+  progress: Progress,
+  day: Day,
+) {
+  require is_right(progress, dossier, property, mode)
+
+  // Nobody gains a day without a record of their own open use.
+  claim every standing in progress.standings {
+    if is_counted(standing.periods, day) {
+      is_recorded(dossier.history, standing.subject, :use, day)
+    }
+  }
+
+  // A neighbor who gave permission isn't harmed by it, if the rules exclude such use.
+  claim every standing in progress.standings {
+    if dossier.rules.permission != :ignored
+        and is_recorded(dossier.history, standing.subject, :permission, day) {
+      not is_counted(standing.periods, day)
+    }
+  }
+
+  // A day that no record covers is reported as unknown.
+  claim every standing in progress.standings {
+    if property.owners.since.day_number() <= day <= dossier.as_of.day_number()
+        and not dossier.history.any(
+          event => event.days().has(day) and event.bears_on(standing.subject)
+        ) {
+      covers(standing.unknown, day) and not is_counted(standing.periods, day)
+    }
+  }
+}

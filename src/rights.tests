@@ -1,0 +1,44 @@
+import ./dossier { Problem }
+import ./history { Event, Permission, Use }
+import ./samples { birch, date, day, dossier_with, walks }
+
+fn walks_on(stretch: Str, from: Str) -> Event {
+  :use(Use { ..walks(from, "1999-12-31"), stretches: [stretch] })
+}
+
+test "a route qualifies on the day that its last stretch does" {
+  dossier = dossier_with([walks_on("Lower", "1980-01-01"), walks_on("Middle", "1985-01-01")])
+  expect assess(dossier)[0].walking.verdicts == [:qualified(day("1994-12-31")), :lacking(["Upper"])]
+}
+
+test "permission on one stretch holds back the whole route" {
+  permission = Permission {
+    property: "Birch",
+    stretches: ["Middle"],
+    modes: [:walking],
+    from: date("1989-12-31"),
+  }
+
+  dossier = dossier_with([
+    walks_on("Lower", "1980-01-01"),
+    walks_on("Middle", "1980-01-01"),
+    :permission(permission),
+  ])
+  expect assess(dossier)[0].walking.verdicts[0] == :lacking(["Middle"])
+}
+
+test "walking earns nothing toward driving, or for a neighbor" {
+  dossier = Dossier {
+    ..dossier_with([walks_on("Upper", "1980-01-01")]),
+    properties: [birch, Property { ..birch, name: "Alder" }],
+  }
+
+  households = assess(dossier)
+  expect households[0].walking.verdicts[1] == :qualified(day("1989-12-31"))
+  expect households[0].driving.verdicts[1] == :lacking(["Upper"])
+  expect households[1].walking.verdicts[1] == :lacking(["Upper"])
+}
+
+test "an unsound dossier isn't assessed" {
+  expect assess(dossier_with([walks_on("Ford", "1980-01-01")])) fails Problem { .. }
+}
