@@ -1,4 +1,5 @@
 // All that the adviser supplies, and the checks that its parts refer to each other correctly.
+import json { Json }
 import time { Date }
 import ./history { Event }
 import ./lane { Lane, Route, RouteFault }
@@ -14,6 +15,12 @@ pub data Dossier {
   properties: List<Property>,
   history: List<Event>,
 }
+
+pub Dossier is Json
+
+// A field that isn't known is refused, since a misspelled "to" or "keyholders" would change
+// results.
+pub fn Dossier.from_json(source: [u8]) -> Dossier { json.decode_strict<Dossier>(source) }
 
 // `path` says where the fault is, as in history[3].
 pub data Problem { path: Text, fault: Fault }

@@ -1,5 +1,5 @@
 import ./history { Gate, Objection, Permission, Use }
-import ./samples { birch, date, dossier_with, through_lane, walks }
+import ./samples { birch, date, dossier_with, mill_lane_json, through_lane, walks }
 
 const use = walks("1980-01-01", "1989-12-31")
 const gate = Gate { stretch: "Lower", blocks: [:walking], keyholders: ["Birch"], from: use.from }
@@ -61,4 +61,45 @@ test "names can't be repeated" {
 test "every route must lead to the road" {
   expect complaint(Dossier { ..dossier_with([]), lane: Lane { ..through_lane, road: ["South"] } })
     == `properties[0].routes[1]: it ends at "North", which isn't on the road`
+}
+
+test "the example is read and accepted" {
+  dossier = Dossier.from_json(mill_lane_json)
+  expect complaint(dossier) is none
+  expect dossier.history.map(event => event.kind())
+    == [:use, :use, :permission, :gate, :use, :no_use, :objection]
+}
+
+// Returns what's said of the example, once one piece of its text has been replaced.
+fn complaint_after(before: Str, after: Str) -> Text? {
+  _ = Dossier.from_json(mill_lane_json.replace(before, after)) catch e { return "{e}" }
+  none
+}
+
+test "the rules must be whole, and can't count days without open use" {
+  expect complaint_after(`"unknown": "pauses"`, `"unknown": "ignored"`)
+    == `"rules.unknown": can't be ignored, since only open use counts`
+  expect complaint_after(`"permission": "restarts",`, "") == `"rules.permission": is needed`
+  expect complaint_after(`"walking": 20`, `"walking": 0`)
+    == `"rules.years.walking": must be 1 to 9999`
+  expect complaint_after(`"grace_days": 365`, `"grace_days": -1`)
+    == `"rules.grace_days": must be at least 0, and not too large`
+}
+
+test "a misspelled field or an empty list is refused" {
+  expect complaint_after(`"keyholders"`, `"keys"`)
+    == `"history[3]": line 51: the name at column 65 isn't allowed here`
+  expect complaint_after(`"along": ["Lower"]`, `"along": []`)
+    == `"properties[1].routes[0].along": must name at least one stretch`
+  expect complaint_after(`"blocks": ["driving"]`, `"blocks": []`)
+    == `"history[3].blocks": must have walking, driving or both`
+}
+
+test "dates must be real and in order, and use must have an end" {
+  expect complaint_after(`, "to": "2024-06-30"`, "") == `"history[4].to": is needed`
+  expect complaint_after("2011-05-31", "2001-05-31") == `"history[2]": ends before it begins`
+  expect complaint_after("1999-09-30", "1999-09-31")
+    == `"history[3].to": must be a date, such as 2026-01-02`
+  expect complaint_after("2010-03-01", "1994-03-01")
+    == "\"properties[1].owners\": must have its transfers in date order, from `since` on"
 }

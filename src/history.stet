@@ -1,4 +1,5 @@
 // The records of what happened on the lane, and which claims and days each one bears on.
+import json { Json }
 import time { Date }
 import ./calendar { Day, Span, last_day }
 import ./law { Mode }
@@ -13,6 +14,8 @@ pub type Event =
   | permission(Permission)
   | gate(Gate)
   | objection(Objection)
+
+pub Event is Json { tag = :member("type") }
 
 pub type Kind = use | secret_use | no_use | permission | gate | objection
 

@@ -13,6 +13,8 @@ pub fn day(text: Str) -> Day { date(text).day_number() }
 
 pub fn span(first: Str, last: Str) -> Span { Span { first: day(first), last: day(last) } }
 
+pub const mill_lane_json: Str = embed "../examples/mill-lane.json"
+
 pub const usual_rules = Rules {
   years: YearsNeeded { walking: 10, driving: 20 },
   joins_owners_by: [:sale, :inheritance],
