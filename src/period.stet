@@ -41,6 +41,9 @@ pub fn Period.days_counted(self) -> Int { @counted.sum(span => span.size()) }
 // A pause doesn't change this, so each day that's lost puts off completion by one day.
 pub fn Period.days_needed(self) -> Int { days_in_years(@start(), @years) }
 
+// Returns 0 once the period is complete.
+pub fn Period.days_left(self) -> Int { max(@days_needed() - @days_counted(), 0) }
+
 pub spec fn days_through(spans: [Span], day: Day) -> Int {
   spans.sum(span => max(min(span.last, day) - span.first + 1, 0))
 }
