@@ -8,6 +8,8 @@ SPEC.md is silent on these. Each has the answer that the program gives today.
   or let a right be abandoned.
 - **Do unknown days break a period?** The adviser's rules say whether they pause the clock or
   restart it. No rule can make them count.
+- **Who is believed when records of use disagree?** The days are reported as disputed, and the
+  record against the household has its full effect, so that a right is never overstated.
 - **Does it matter who owns the ground under the lane?** It isn't recorded. Put a property's
   entrance where the lane leaves its own ground, and record years in which one person owned both as
   a permission.

@@ -3,8 +3,8 @@ import ./samples { open_use, usual_rules }
 
 const permitted = Facts { ..open_use, is_permitted: true }
 const gated = Facts { ..open_use, is_gated: true }
-const unused = Facts { ..open_use, usage: :unused }
-const unknown = Facts { ..open_use, usage: :unknown }
+const unused = Facts { has_no_use: true }
+const unknown = Facts {}
 
 // Lays runs of so many days end to end from day 0. Returns each period's days and its restart.
 fn replay(runs: [(Int, Facts)], rules: Rules = usual_rules) -> List<(Int, Restart?)> {

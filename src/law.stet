@@ -30,14 +30,26 @@ pub data Rules {
   grace_days: Size,
 }
 
-// What the records say of a household's use on a day. It's disputed if they disagree.
-pub type Usage = open | secret | unused | unknown | disputed
-
-// All that's known about one day of one claim.
-pub data Facts { usage: Usage, is_permitted: Bool, is_gated: Bool, is_objected_to: Bool }
+// Which kinds of record cover one day of one claim.
+pub data Facts {
+  has_open_use: Bool = false,
+  has_secret_use: Bool = false,
+  has_no_use: Bool = false,
+  is_permitted: Bool = false,
+  is_gated: Bool = false,
+  is_objected_to: Bool = false,
+}
 
 // Why a day may not count. Among causes with the same effect, the earliest here is reported.
-pub type Cause = permission | gate | objection | secret_use | no_use | no_evidence | dispute
+pub type Cause = permission | gate | objection | secret_use | no_use | no_evidence
+
+// No record says whether the household used the stretch.
+pub fn Facts.is_unknown(self) -> Bool { not (@has_open_use or @has_secret_use or @has_no_use) }
+
+// The records of use disagree. Each still has its effect, so a dispute never helps a claim.
+pub fn Facts.is_disputed(self) -> Bool {
+  (@has_open_use and (@has_secret_use or @has_no_use)) or (@has_secret_use and @has_no_use)
+}
 
 pub fn Rules.years_for(self, mode: Mode) -> Years {
   match mode {
@@ -53,7 +65,7 @@ pub fn Rules.effect_of(self, cause: Cause) -> Effect {
     :objection => @objection
     :secret_use => @secret_use
     :no_use => @no_use
-    :no_evidence | :dispute => @unknown
+    :no_evidence => @unknown
   }
 }
 
@@ -62,15 +74,16 @@ pub fn Facts.shows(self, cause: Cause) -> Bool {
     :permission => @is_permitted
     :gate => @is_gated
     :objection => @is_objected_to
-    :secret_use => @usage == :secret
-    :no_use => @usage == :unused
-    :no_evidence => @usage == :unknown
-    :dispute => @usage == :disputed
+    :secret_use => @has_secret_use
+    :no_use => @has_no_use
+    :no_evidence => @is_unknown()
   }
 }
 
 pub spec fn counts(rules: Rules, facts: Facts) -> Bool {
-  facts.usage == :open
+  facts.has_open_use
+    and not facts.has_secret_use
+    and not facts.has_no_use
     and (not facts.is_permitted or rules.permission == :ignored)
     and (not facts.is_gated or rules.gate == :ignored)
     and (not facts.is_objected_to or rules.objection == :ignored)
@@ -80,9 +93,9 @@ pub spec fn restarts(rules: Rules, facts: Facts) -> Bool {
   (facts.is_permitted and rules.permission == :restarts)
     or (facts.is_gated and rules.gate == :restarts)
     or (facts.is_objected_to and rules.objection == :restarts)
-    or (facts.usage == :secret and rules.secret_use == :restarts)
-    or (facts.usage == :unused and rules.no_use == :restarts)
-    or (facts.usage is :unknown | :disputed and rules.unknown == :restarts)
+    or (facts.has_secret_use and rules.secret_use == :restarts)
+    or (facts.has_no_use and rules.no_use == :restarts)
+    or (facts.is_unknown() and rules.unknown == :restarts)
 }
 
 // Returns the harshest reason why a day doesn't count, or none if it counts.

@@ -8,15 +8,21 @@ test "use by permission counts only where the rules ignore permission" {
 }
 
 test "no rules count a day without undisputed open use" (rules: Rules, facts: Facts) {
-  expect facts.usage == :open or rules.obstacle(facts) is not none
+  expect (facts.has_open_use and not facts.is_disputed()) or rules.obstacle(facts) is not none
 }
 
 test "the harshest cause is reported, and the first of those that tie" {
-  gated = Facts { ..open_use, usage: :unknown, is_gated: true }
+  gated = Facts { is_gated: true }
   expect usual_rules.obstacle(gated) == :gate
   expect usual_rules.obstacle(Facts { ..gated, is_objected_to: true }) == :objection
-  expect usual_rules.obstacle(Facts { ..gated, usage: :unused }) == :gate
+  expect usual_rules.obstacle(Facts { ..gated, has_no_use: true }) == :gate
   expect Rules { ..usual_rules, unknown: :restarts }.obstacle(gated) == :no_evidence
+}
+
+test "a record against the household has its full effect, whatever contradicts it" {
+  strict = Rules { ..usual_rules, secret_use: :restarts, no_use: :restarts, unknown: :pauses }
+  expect strict.obstacle(Facts { has_secret_use: true, has_no_use: true }) == :secret_use
+  expect strict.obstacle(Facts { ..open_use, has_no_use: true }) == :no_use
 }
 
 expect usual_rules.years_for(:walking) == 10 and usual_rules.years_for(:driving) == 20

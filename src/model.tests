@@ -104,9 +104,9 @@ fn World.model(self, stretch: Str) -> Outcome {
     if reports > 1 { outcome.disputed.push(day) }
 
     var effects = List<Effect>()
-    if reports != 1 { effects.push(@rules.unknown) }
-    if reports == 1 and kinds.has(:secret_use) { effects.push(@rules.secret_use) }
-    if reports == 1 and kinds.has(:no_use) { effects.push(@rules.no_use) }
+    if reports == 0 { effects.push(@rules.unknown) }
+    if kinds.has(:secret_use) { effects.push(@rules.secret_use) }
+    if kinds.has(:no_use) { effects.push(@rules.no_use) }
     if kinds.has(:permission) { effects.push(@rules.permission) }
     if kinds.has(:gate) { effects.push(@rules.gate) }
     if kinds.has(:objection) { effects.push(@rules.objection) }

@@ -109,7 +109,6 @@ table cause_text(cause: Cause) -> Str {
   :secret_use  => "secret use"
   :no_use      => "no use"
   :no_evidence => "no evidence of use"
-  :dispute     => "records that disagree"
 }
 
 fn span_text(span: Span) -> Text {

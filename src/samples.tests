@@ -27,12 +27,7 @@ pub const usual_rules = Rules {
   grace_days: 30,
 }
 
-pub const open_use = Facts {
-  usage: :open,
-  is_permitted: false,
-  is_gated: false,
-  is_objected_to: false,
-}
+pub const open_use = Facts { has_open_use: true }
 
 pub const birch_walks_lower = Subject { property: "Birch", stretch: "Lower", mode: :walking }
 

@@ -3,7 +3,7 @@ import ./calendar { Day, Span }
 import ./clock { are_successive, periods_of }
 import ./day_set { DaySet, covers }
 import ./history { Event, Subject }
-import ./law { Rules, Usage, counts, restarts }
+import ./law { Rules, counts, restarts }
 import ./ownership { Ownership, starts_afresh }
 import ./period { Period, Restart }
 import ./timeline { Spell, is_recorded, recorded_facts, spells_of }
@@ -37,8 +37,8 @@ pub fn standing_of(
   Standing {
     subject,
     periods: periods_across_owners(events, subject, owners, rules, replayed),
-    unknown: days_with(spells, :unknown),
-    disputed: days_with(spells, :disputed),
+    unknown: merged_days(spells.filter(spell => spell.facts.is_unknown())),
+    disputed: merged_days(spells.filter(spell => spell.facts.is_disputed())),
     spells,
   }
 }
@@ -123,13 +123,12 @@ fn periods_in_chain(
   periods
 }
 
-fn days_with(spells: [Spell], usage: Usage) -> List<Span> {
+fn merged_days(spells: [Spell]) -> List<Span> {
   claim every day: Day {
-    covers(result, day)
-      == any spell in spells { spell.facts.usage == usage and spell.days.has(day) }
+    covers(result, day) == any spell in spells { spell.days.has(day) }
   }
 
-  DaySet(spells.filter(spell => spell.facts.usage == usage).map(spell => spell.days)).spans
+  DaySet(spells.map(spell => spell.days)).spans
 }
 
 // What a standing promises, in terms of the records themselves.
@@ -147,8 +146,8 @@ pub spec fn is_faithful(
       is_replayed = owners.since.day_number() <= day <= as_of
       facts = recorded_facts(events, subject, day)
       is_counted(standing.periods, day) == (is_replayed and counts(rules, facts))
-        and covers(standing.unknown, day) == (is_replayed and facts.usage == :unknown)
-        and covers(standing.disputed, day) == (is_replayed and facts.usage == :disputed)
+        and covers(standing.unknown, day) == (is_replayed and facts.is_unknown())
+        and covers(standing.disputed, day) == (is_replayed and facts.is_disputed())
     }
 }
 

@@ -2,7 +2,7 @@
 import ./calendar { Day, Span }
 import ./day_set { DaySet }
 import ./history { Event, Kind, Subject }
-import ./law { Facts, Usage }
+import ./law { Facts }
 
 pub data Spell { days: Span, facts: Facts }
 
@@ -25,17 +25,9 @@ pub spec fn is_recorded(events: [Event], subject: Subject, kind: Kind, day: Day)
 // What the records say about one day, read straight from them.
 pub spec fn recorded_facts(events: [Event], subject: Subject, day: Day) -> Facts {
   Facts {
-    usage: match (
-      is_recorded(events, subject, :use, day),
-      is_recorded(events, subject, :secret_use, day),
-      is_recorded(events, subject, :no_use, day),
-    ) {
-      (false, false, false) => :unknown
-      (true, false, false) => :open
-      (false, true, false) => :secret
-      (false, false, true) => :unused
-      else => :disputed
-    },
+    has_open_use: is_recorded(events, subject, :use, day),
+    has_secret_use: is_recorded(events, subject, :secret_use, day),
+    has_no_use: is_recorded(events, subject, :no_use, day),
     is_permitted: is_recorded(events, subject, :permission, day),
     is_gated: is_recorded(events, subject, :gate, day),
     is_objected_to: is_recorded(events, subject, :objection, day),
@@ -115,19 +107,13 @@ fn recorded_days(events: [Event], subject: Subject, kind: Kind) -> DaySet {
 
 fn Evidence.facts_on(self, day: Day) -> Facts {
   Facts {
-    usage: usage_from(@use.has(day), @secret_use.has(day), @no_use.has(day)),
+    has_open_use: @use.has(day),
+    has_secret_use: @secret_use.has(day),
+    has_no_use: @no_use.has(day),
     is_permitted: @permission.has(day),
     is_gated: @gate.has(day),
     is_objected_to: @objection.has(day),
   }
-}
-
-table usage_from(is_open: Bool, is_secret: Bool, is_unused: Bool) -> Usage {
-  false | false | false => :unknown
-  true  | false | false => :open
-  false | true  | false => :secret
-  false | false | true  => :unused
-  _     | _     | _     => :disputed
 }
 
 // Returns the last day up to which the facts stay as they are on `day`.

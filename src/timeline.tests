@@ -2,7 +2,7 @@ import ./history { Gate }
 import ./samples { birch_walks_lower, date, open_use, span, walks }
 
 const year_1990 = span("1990-01-01", "1990-12-31")
-const unknown = Facts { ..open_use, usage: :unknown }
+const unknown = Facts {}
 
 fn spell(first: Str, last: Str, facts: Facts) -> Spell { Spell { days: span(first, last), facts } }
 
@@ -23,14 +23,18 @@ test "a spell ends wherever the facts change, and nowhere else" {
   ]
 }
 
-test "days on which the records disagree are disputed" {
+test "days on which the records disagree keep both facts" {
   events: List<Event> = [
     :use(walks("1990-01-01", "1990-06-30")),
     :no_use(walks("1990-06-01", "1990-07-31")),
     :secret_use(walks("1990-08-01", "1990-12-31")),
   ]
-  expect spells_of(events, birch_walks_lower, year_1990).map(found => found.facts.usage)
-    == [:open, :disputed, :unused, :secret]
+  expect spells_of(events, birch_walks_lower, year_1990).map(found => found.facts) == [
+    open_use,
+    Facts { has_open_use: true, has_no_use: true },
+    Facts { has_no_use: true },
+    Facts { has_secret_use: true },
+  ]
 }
 
 test "a spell can end with the calendar" {
