@@ -12,6 +12,7 @@ import ./rights
 data Options {
   file: cli.FileOrDash,  // the dossier, in JSON, or - for standard input
   as_of: Date?,          // replay up to this day, in place of the dossier's own
+  timeline: Bool,        // also show which days counted, and why the others didn't
 }
 
 Options is cli.Cli { file as "FILE", as_of as "--as-of DATE" }
@@ -19,7 +20,7 @@ Options is cli.Cli { file as "FILE", as_of as "--as-of DATE" }
 fn report_for(options: Options) -> Text {
   var dossier = Dossier.from_json(io.reader_or_stdin(options.file.path()).read_all())
   if options.as_of is some(date) { dossier.as_of = date }
-  report.render(dossier, rights.assess(dossier))
+  report.render(dossier, rights.assess(dossier), with_timeline: options.timeline)
 }
 
 fn complain(exit_code: u8, message: Str) -> u8 {

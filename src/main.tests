@@ -30,6 +30,20 @@ test "--as-of shows how things stood on an earlier day" with scenarios {
   })
 }
 
+test "--timeline accounts for every day" with scenarios {
+  with_tool(() => {
+    input = mill_lane_json.replace(`"permission": "restarts"`, `"permission": "ignored"`)
+    expect run_command("- --timeline", input: input).stdout.contains("""
+            timeline
+              1984-05-01 to 1995-12-31 (4,262 days): counted
+              1996-01-01 to 1996-09-14 (258 days): not counted (no evidence of use)
+              1996-09-15 to 2001-05-31 (1,720 days): counted
+              2001-06-01 to 2011-05-31 (3,652 days): counted, despite permission
+              2011-06-01 to 2026-12-31 (5,693 days): counted
+      """)
+  })
+}
+
 test "a gate that outlasts the grace is named as the reason for a restart" with scenarios {
   with_tool(() => {
     expect run_on_example_with("1999-09-30", "2000-09-30").stdout

@@ -4,14 +4,15 @@ import time { Date }
 import ./calendar { Day, Span }
 import ./dossier { Dossier }
 import ./lane { Route }
-import ./law { Cause }
+import ./law { Cause, Rules }
 import ./ownership { Ownership }
 import ./period { Period, Reason }
 import ./rights { Household, Verdict }
 import ./standing { Standing }
+import ./timeline { Spell }
 
-// `households` is what `assess` returned for this dossier.
-pub fn render(dossier: Dossier, households: [Household]) -> Text {
+// `households` is what `assess` returned for this dossier. The timeline accounts for every day.
+pub fn render(dossier: Dossier, households: [Household], with_timeline: Bool = false) -> Text {
   require households.size == dossier.properties.size
 
   as_of = dossier.as_of.day_number()
@@ -32,7 +33,10 @@ pub fn render(dossier: Dossier, households: [Household]) -> Text {
         page.line(2, route_text(route, progress.verdicts[route_at]))
       }
 
-      for standing in progress.standings { page.standing(standing, property.owners, as_of) }
+      for standing in progress.standings {
+        page.standing(standing, property.owners, as_of)
+        if with_timeline { page.timeline(standing.spells, dossier.rules) }
+      }
     }
   }
 
@@ -71,6 +75,23 @@ fn Page.period(edit self, period: Period, owners: Ownership, as_of: Day) {
 
   if period.restart is some(restart) {
     @line(4, "clock restarted on {date(restart.on)}: {reason_text(restart.reason)}")
+  }
+}
+
+fn Page.timeline(edit self, spells: [Spell], rules: Rules) {
+  @line(3, "timeline")
+  for spell in spells {
+    causes =
+      Cause.all.filter(cause => spell.facts.shows(cause)).map(cause => cause_text(cause)).join(", ")
+    outcome = if rules.obstacle(spell.facts) is not none {
+      "not counted ({causes})"
+    } else if causes.is_empty() {
+      "counted"
+    } else {
+      "counted, despite {causes}"
+    }
+
+    @line(4, "{span_text(spell.days)}: {outcome}")
   }
 }
 
