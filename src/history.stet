@@ -69,6 +69,31 @@ fn day_or_forever(date: Date?) -> Day {
   if date is some(end) { end.day_number() } else { last_day }
 }
 
+// What one record says, without its names.
+pub data Entry { kind: Kind, days: Span }
+
+pub fn entries_for(events: [Event], subject: Subject) -> List<Entry> {
+  claim every kind: Kind {
+    every day: Day {
+      is_entered(result, kind, day) == is_recorded(events, subject, kind, day)
+    }
+  }
+
+  events.filter_map(event => {
+    if event.bears_on(subject) { Entry { kind: event.kind(), days: event.days() } } else { none }
+  })
+}
+
+pub spec fn is_entered(entries: [Entry], kind: Kind, day: Day) -> Bool {
+  any entry in entries { entry.kind == kind and entry.days.has(day) }
+}
+
+pub spec fn is_recorded(events: [Event], subject: Subject, kind: Kind, day: Day) -> Bool {
+  any event in events {
+    event.kind() == kind and event.bears_on(subject) and event.days().has(day)
+  }
+}
+
 pub fn Event.kind(self) -> Kind {
   match self {
     :use(_) => :use

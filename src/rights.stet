@@ -2,11 +2,10 @@
 import ./calendar { Day }
 import ./day_set { covers }
 import ./dossier { Dossier, Property }
-import ./history { Subject }
+import ./history { Subject, is_recorded }
 import ./lane { Route }
 import ./law { Mode }
 import ./standing { Standing, is_counted, is_faithful, standing_of }
-import ./timeline { is_recorded }
 
 pub data Household { property: Text, walking: Progress, driving: Progress }
 

@@ -1,12 +1,12 @@
 // Replays one claim through all of its owners, to find how it stands on a given day.
-import ./calendar { Day, Span }
+import ./calendar { Day, Span, Years }
 import ./clock { are_successive, periods_of }
 import ./day_set { DaySet, covers }
-import ./history { Event, Subject }
+import ./history { Entry, Event, Subject, entries_for }
 import ./law { Rules, counts, restarts }
 import ./ownership { Ownership, starts_afresh }
 import ./period { Period, Restart }
-import ./timeline { Spell, is_recorded, recorded_facts, spells_of }
+import ./timeline { Spell, recorded_facts, spells_of }
 
 pub data Standing {
   subject: Subject,
@@ -33,10 +33,11 @@ pub fn standing_of(
   }
 
   replayed = Span { first: since, last: as_of }
-  spells = spells_of(events, subject, replayed)
+  entries = entries_for(events, subject)
+  spells = spells_of(entries, replayed)
   Standing {
     subject,
-    periods: periods_across_owners(events, subject, owners, rules, replayed),
+    periods: periods_across_owners(entries, owners, rules, rules.years_for(subject.mode), replayed),
     unknown: merged_days(spells.filter(spell => spell.facts.is_unknown())),
     disputed: merged_days(spells.filter(spell => spell.facts.is_disputed())),
     spells,
@@ -62,43 +63,48 @@ pub fn Standing.current(self) -> read Period? {
 }
 
 fn periods_across_owners(
-  events: [Event],
-  subject: Subject,
+  entries: [Entry],
   owners: Ownership,
   rules: Rules,
+  years: Years,
   replayed: Span,
 ) -> List<Period> {
   claim are_successive(result)
-  claim every period in result { is_unbroken(period, events, subject, owners, rules) }
+  claim every period in result {
+    period.years == years and is_unbroken(period, entries, owners, rules)
+  }
+
   claim every day: Day {
-    is_counted(result, day)
-      == (replayed.has(day) and counts(rules, recorded_facts(events, subject, day)))
+    is_counted(result, day) == (replayed.has(day) and counts(rules, recorded_facts(entries, day)))
   }
 
   chains = owners.chains(rules, replayed)
   var periods = List<Period>()
   for at, chain in chains {
     invariant are_successive(periods)
-    invariant every period in periods { is_unbroken(period, events, subject, owners, rules) }
+    invariant every period in periods {
+      period.years == years and is_unbroken(period, entries, owners, rules)
+    }
+
     invariant every period in periods {
       every later in chains[at..] { period.last_counted() < later.first }
     }
 
     invariant every day: Day {
       is_counted(periods, day)
-        == (covers(chains[..at], day) and counts(rules, recorded_facts(events, subject, day)))
+        == (covers(chains[..at], day) and counts(rules, recorded_facts(entries, day)))
     }
 
-    periods.append(periods_in_chain(events, subject, rules, chain, replayed.last))
+    periods.append(periods_in_chain(entries, rules, years, chain, replayed.last))
   }
 
   periods
 }
 
 fn periods_in_chain(
-  events: [Event],
-  subject: Subject,
+  entries: [Entry],
   rules: Rules,
+  years: Years,
   chain: Span,
   as_of: Day,
 ) -> List<Period> {
@@ -106,16 +112,15 @@ fn periods_in_chain(
   claim every period in result {
     chain.has(period.start())
       and chain.has(period.last_counted())
-      and period.years == rules.years_for(subject.mode)
-      and has_no_restart(period, events, subject, rules)
+      and period.years == years
+      and has_no_restart(period, entries, rules)
   }
 
   claim every day: Day {
-    is_counted(result, day)
-      == (chain.has(day) and counts(rules, recorded_facts(events, subject, day)))
+    is_counted(result, day) == (chain.has(day) and counts(rules, recorded_facts(entries, day)))
   }
 
-  var periods = periods_of(spells_of(events, subject, chain), rules, rules.years_for(subject.mode))
+  var periods = periods_of(spells_of(entries, chain), rules, years)
   if chain.last < as_of and edit periods.last() is some(latest) and latest.restart is none {
     latest.restart = Restart { on: chain.last + 1, reason: :new_owner }
   }
@@ -139,12 +144,15 @@ pub spec fn is_faithful(
   rules: Rules,
   as_of: Day,
 ) -> Bool {
-  subject = standing.subject
+  entries = entries_for(events, standing.subject)
+  years = rules.years_for(standing.subject.mode)
   are_successive(standing.periods)
-    and every period in standing.periods { is_unbroken(period, events, subject, owners, rules) }
+    and every period in standing.periods {
+      period.years == years and is_unbroken(period, entries, owners, rules)
+    }
     and every day: Day {
       is_replayed = owners.since.day_number() <= day <= as_of
-      facts = recorded_facts(events, subject, day)
+      facts = recorded_facts(entries, day)
       is_counted(standing.periods, day) == (is_replayed and counts(rules, facts))
         and covers(standing.unknown, day) == (is_replayed and facts.is_unknown())
         and covers(standing.disputed, day) == (is_replayed and facts.is_disputed())
@@ -155,24 +163,16 @@ pub spec fn is_counted(periods: [Period], day: Day) -> Bool {
   any period in periods { covers(period.counted, day) }
 }
 
-spec fn is_unbroken(
-  period: Period,
-  events: [Event],
-  subject: Subject,
-  owners: Ownership,
-  rules: Rules,
-) -> Bool {
-  period.years == rules.years_for(subject.mode)
-    and has_no_restart(period, events, subject, rules)
-    and every day: Day {
-      if period.start() < day <= period.last_counted() { not starts_afresh(owners, rules, day) }
-    }
+spec fn is_unbroken(period: Period, entries: [Entry], owners: Ownership, rules: Rules) -> Bool {
+  has_no_restart(period, entries, rules) and every day: Day {
+    if period.start() < day <= period.last_counted() { not starts_afresh(owners, rules, day) }
+  }
 }
 
-spec fn has_no_restart(period: Period, events: [Event], subject: Subject, rules: Rules) -> Bool {
+spec fn has_no_restart(period: Period, entries: [Entry], rules: Rules) -> Bool {
   every day: Day {
     if period.start() <= day <= period.last_counted() {
-      not restarts(rules, recorded_facts(events, subject, day))
+      not restarts(rules, recorded_facts(entries, day))
     }
   }
 }

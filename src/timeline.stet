@@ -1,7 +1,7 @@
 // Turns one claim's records into spells: runs of days about which the same facts are known.
 import ./calendar { Day, Span }
 import ./day_set { DaySet }
-import ./history { Event, Kind, Subject }
+import ./history { Entry, Kind, is_entered }
 import ./law { Facts }
 
 pub data Spell { days: Span, facts: Facts }
@@ -16,21 +16,15 @@ type Evidence {
   objection: DaySet,
 }
 
-pub spec fn is_recorded(events: [Event], subject: Subject, kind: Kind, day: Day) -> Bool {
-  any event in events {
-    event.kind() == kind and event.bears_on(subject) and event.days().has(day)
-  }
-}
-
 // What the records say about one day, read straight from them.
-pub spec fn recorded_facts(events: [Event], subject: Subject, day: Day) -> Facts {
+pub spec fn recorded_facts(entries: [Entry], day: Day) -> Facts {
   Facts {
-    has_open_use: is_recorded(events, subject, :use, day),
-    has_secret_use: is_recorded(events, subject, :secret_use, day),
-    has_no_use: is_recorded(events, subject, :no_use, day),
-    is_permitted: is_recorded(events, subject, :permission, day),
-    is_gated: is_recorded(events, subject, :gate, day),
-    is_objected_to: is_recorded(events, subject, :objection, day),
+    has_open_use: is_entered(entries, :use, day),
+    has_secret_use: is_entered(entries, :secret_use, day),
+    has_no_use: is_entered(entries, :no_use, day),
+    is_permitted: is_entered(entries, :permission, day),
+    is_gated: is_entered(entries, :gate, day),
+    is_objected_to: is_entered(entries, :objection, day),
   }
 }
 
@@ -41,7 +35,7 @@ pub spec fn are_in_order(spells: [Spell]) -> Bool {
 }
 
 // Divides a span into spells, in order.
-pub fn spells_of(events: [Event], subject: Subject, span: Span) -> List<Spell> {
+pub fn spells_of(entries: [Entry], span: Span) -> List<Spell> {
   claim are_in_order(result)
   claim every day: Day {
     span.has(day) == any spell in result { spell.days.has(day) }
@@ -49,11 +43,11 @@ pub fn spells_of(events: [Event], subject: Subject, span: Span) -> List<Spell> {
 
   claim every spell in result {
     every day: Day {
-      if spell.days.has(day) { spell.facts == recorded_facts(events, subject, day) }
+      if spell.days.has(day) { spell.facts == recorded_facts(entries, day) }
     }
   }
 
-  evidence = Evidence(events, subject)
+  evidence = Evidence(entries)
   var spells = List<Spell>(), first: Int = span.first
   while first <= span.last {
     invariant span.first <= first <= span.last + 1
@@ -77,29 +71,29 @@ pub fn spells_of(events: [Event], subject: Subject, span: Span) -> List<Spell> {
   spells
 }
 
-fn Evidence.new(events: [Event], subject: Subject) -> Evidence {
-  claim every day: Day { result.facts_on(day) == recorded_facts(events, subject, day) }
+fn Evidence.new(entries: [Entry]) -> Evidence {
+  claim every day: Day { result.facts_on(day) == recorded_facts(entries, day) }
 
   Evidence {
-    use: recorded_days(events, subject, :use),
-    secret_use: recorded_days(events, subject, :secret_use),
-    no_use: recorded_days(events, subject, :no_use),
-    permission: recorded_days(events, subject, :permission),
-    gate: recorded_days(events, subject, :gate),
-    objection: recorded_days(events, subject, :objection),
+    use: recorded_days(entries, :use),
+    secret_use: recorded_days(entries, :secret_use),
+    no_use: recorded_days(entries, :no_use),
+    permission: recorded_days(entries, :permission),
+    gate: recorded_days(entries, :gate),
+    objection: recorded_days(entries, :objection),
   }
 }
 
-fn recorded_days(events: [Event], subject: Subject, kind: Kind) -> DaySet {
-  claim every day: Day { result.has(day) == is_recorded(events, subject, kind, day) }
+fn recorded_days(entries: [Entry], kind: Kind) -> DaySet {
+  claim every day: Day { result.has(day) == is_entered(entries, kind, day) }
 
   var spans = List<Span>()
-  for at, event in events {
+  for at, entry in entries {
     invariant every day: Day {
-      day_set.covers(spans, day) == is_recorded(events[..at], subject, kind, day)
+      day_set.covers(spans, day) == is_entered(entries[..at], kind, day)
     }
 
-    if event.kind() == kind and event.bears_on(subject) { spans.push(event.days()) }
+    if entry.kind == kind { spans.push(entry.days) }
   }
 
   DaySet(spans)

@@ -1,4 +1,4 @@
-import ./history { Gate }
+import ./history { Event, Gate, entries_for }
 import ./samples { birch_walks_lower, date, open_use, span, walks }
 
 const year_1990 = span("1990-01-01", "1990-12-31")
@@ -6,8 +6,12 @@ const unknown = Facts {}
 
 fn spell(first: Str, last: Str, facts: Facts) -> Spell { Spell { days: span(first, last), facts } }
 
+fn spells_from(events: [Event], days: Span) -> List<Spell> {
+  spells_of(entries_for(events, birch_walks_lower), days)
+}
+
 test "with no records, every day is unknown" {
-  expect spells_of([], birch_walks_lower, year_1990) == [Spell { days: year_1990, facts: unknown }]
+  expect spells_from([], year_1990) == [Spell { days: year_1990, facts: unknown }]
 }
 
 test "a spell ends wherever the facts change, and nowhere else" {
@@ -16,7 +20,7 @@ test "a spell ends wherever the facts change, and nowhere else" {
     :gate(Gate { stretch: "Lower", blocks: [:walking], from: date("1990-12-31") }),
     :use(walks("1990-03-01", "1990-06-30")),
   ]
-  expect spells_of(events, birch_walks_lower, year_1990) == [
+  expect spells_from(events, year_1990) == [
     spell("1990-01-01", "1990-02-28", unknown),
     spell("1990-03-01", "1990-12-30", open_use),
     spell("1990-12-31", "1990-12-31", Facts { ..open_use, is_gated: true }),
@@ -29,7 +33,7 @@ test "days on which the records disagree keep both facts" {
     :no_use(walks("1990-06-01", "1990-07-31")),
     :secret_use(walks("1990-08-01", "1990-12-31")),
   ]
-  expect spells_of(events, birch_walks_lower, year_1990).map(found => found.facts) == [
+  expect spells_from(events, year_1990).map(found => found.facts) == [
     open_use,
     Facts { has_open_use: true, has_no_use: true },
     Facts { has_no_use: true },
@@ -39,6 +43,6 @@ test "days on which the records disagree keep both facts" {
 
 test "a spell can end with the calendar" {
   days = span("9999-01-01", "9999-12-31")
-  expect spells_of([:use(walks("9000-01-01", "9999-12-31"))], birch_walks_lower, days)
+  expect spells_from([:use(walks("9000-01-01", "9999-12-31"))], days)
     == [Spell { days, facts: open_use }]
 }
