@@ -30,10 +30,11 @@ pub fn Ownership.owners_during(self, spans: [Span]) -> List<Text> {
   for span in spans {
     handovers = @transfers.map(transfer => transfer.on.day_number()).filter(day => span.has(day))
     for day in [span.first] + handovers {
-      if @owner_on(day) is some(owner) { owners.push_unique(owner) }
+      if @owner_on(day) is some(owner) { owners.push(owner) }
     }
   }
 
+  owners.dedup()
   owners
 }
 

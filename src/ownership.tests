@@ -23,6 +23,14 @@ test "only owners who held one of the days are listed" {
     == ["Ada", "Cy"]
 }
 
+test "an owner who buys the property back is listed again" {
+  buyback = Transfer { on: date("2005-01-01"), by: :sale, to: "Ada" }
+  expect Ownership { ..owners, transfers: owners.transfers + [buyback] }.owners_during([
+    span("1985-01-01", "1985-06-30"),
+    span("1986-01-01", "2010-01-01"),
+  ]) == ["Ada", "Ben", "Cy", "Ada"]
+}
+
 test "a chain breaks at each kind of transfer that the rules don't list" {
   all_years = span("1980-01-01", "2010-12-31")
   expect owners.chains(usual_rules, all_years)
