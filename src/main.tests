@@ -51,6 +51,18 @@ test "a gate that outlasts the grace is named as the reason for a restart" with 
   })
 }
 
+test "dates may reach both ends of the calendar" with scenarios {
+  with_tool(() => {
+    input = mill_lane_json
+      .replace("1984-05-01", "0000-01-01")
+      .replace("2026-12-31", "9999-12-31")
+      .replace(`"walking": 20, "driving": 20`, `"walking": 9999, "driving": 9999`)
+    text = run_command("-", input: input).stdout
+    expect text.contains("Route from the well along Upper, Lower: qualified on 9999-09-15\n")
+    expect text.contains("Upper: clock running, 79% done") and not text.contains("will complete")
+  })
+}
+
 test "a name can't add a line to the report" with scenarios {
   with_tool(() => {
     expect run_on_example_with("Dee Rao", `Dee\nRao`).stdout
