@@ -58,12 +58,11 @@ fn Page.standing(edit self, standing: Standing, owners: Ownership, as_of: Day) {
 }
 
 fn Page.period(edit self, period: Period, owners: Ownership, as_of: Day) {
-  @line(
-    3,
-    "period {date(period.start())} to {date(period.last_counted())}, under {owners.owners_during(period.counted).join(", then ")}",
-  )
-  tally =
-    "{period.days_counted().with_noun("day")} counted, {period.days_needed().with_commas()} needed"
+  names = owners.owners_during(period.counted).join(", then ")
+  @line(3, "period {date(period.start())} to {date(period.last_counted())}, under {names}")
+
+  counted = period.days_counted().with_noun("day")
+  tally = "{counted} counted, {period.days_needed().with_commas()} needed"
   if period.completed_on() is some(day) {
     @line(4, "{tally}: completed on {date(day)}")
   } else {

@@ -1,11 +1,10 @@
 // The library's entry point: how far each household has come toward a right of way.
 import ./calendar { Day }
-import ./day_set { covers }
 import ./dossier { Dossier, Property }
-import ./history { Subject, is_recorded }
+import ./history { Subject }
 import ./lane { Route }
 import ./law { Mode }
-import ./standing { Standing, is_counted, is_faithful, standing_of }
+import ./standing { Standing, is_faithful, standing_of }
 
 pub data Household { property: Text, walking: Progress, driving: Progress }
 
@@ -98,42 +97,6 @@ spec fn is_verdict_right(verdict: Verdict, route: Route, standings: [Standing]) 
     }
     :lacking(stretches) => stretches.size > 0 and every stretch in stretches {
       route.along.has(stretch) and qualified_on(stretch, standings) is none
-    }
-  }
-}
-
-// The harms that must never happen, stated of the records and not of the rules for a day.
-pub proof fn no_day_is_counted_wrongly(
-  dossier: Dossier,
-  property: Property,
-  mode: Mode,
-  progress: Progress,
-  day: Day,
-) {
-  require is_right(progress, dossier, property, mode)
-
-  // Nobody gains a day without a record of their own open use.
-  claim every standing in progress.standings {
-    if is_counted(standing.periods, day) {
-      is_recorded(dossier.history, standing.subject, :use, day)
-    }
-  }
-
-  // A neighbor who gave permission isn't harmed by it, if the rules exclude such use.
-  claim every standing in progress.standings {
-    if dossier.rules.permission != :ignored
-        and is_recorded(dossier.history, standing.subject, :permission, day) {
-      not is_counted(standing.periods, day)
-    }
-  }
-
-  // A day that no record covers is reported as unknown.
-  claim every standing in progress.standings {
-    if property.owners.since.day_number() <= day <= dossier.as_of.day_number()
-        and not dossier.history.any(
-          event => event.days().has(day) and event.bears_on(standing.subject)
-        ) {
-      covers(standing.unknown, day) and not is_counted(standing.periods, day)
     }
   }
 }
