@@ -29,3 +29,16 @@ SPEC.md is silent on these. Each has the answer that the program gives today.
 6. Years are never joined across something that restarts the clock, or across a change of owner
    that the rules don't join.
 7. I lose no day that the rules let me count.
+
+## Other rules
+- A period needs as many counted days as there are from its first day to its anniversary, so
+  unbroken use completes on the day before the anniversary. That of February 29 is March 1 in a
+  common year.
+- A day is unknown if no record of use, secret use or no use covers it, even if a gate or a
+  permission does. The rule for unknown days applies to it too.
+- A gate that blocks a household takes effect even on days that have a record of its use.
+- The day of a transfer belongs to the new owner. Transfers are listed in date order, and several
+  may share a day.
+- Names must match exactly. A dossier is refused for a repeated or unknown name, an unknown field,
+  a route that doesn't lead to the road, or open use from before a property's first owner.
+- What happens after `as_of` isn't replayed, even for the forecast of when a period will complete.
