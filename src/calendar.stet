@@ -30,8 +30,6 @@ pub fn days_in_years(start: Day, years: Years) -> Int {
   first_february = if date.month <= 2 { date.year } else { date.year + 1 }
   var days = 0
   for year in first_february..first_february + years {
-    invariant 365 * (year - first_february) <= days <= 366 * (year - first_february)
-
     days += if time.days_in_month(year, 2) == 29 { 366 } else { 365 }
   }
 

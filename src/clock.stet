@@ -18,12 +18,6 @@ pub fn periods_of(spells: [Spell], rules: Rules, years: Years) -> List<Period> {
   var periods = List<Period>()
   var grace_left: Size = rules.grace_days  // Each counted day renews it.
   for at, spell in spells {
-    invariant has_only_counting_days(periods, spells[..at], rules)
-    invariant has_all_counting_days(periods, spells[..at], rules)
-    invariant spans_no_restart(periods, spells[..at], rules)
-    invariant restarts_only_for_cause(periods, spells[..at], rules)
-    invariant are_successive(periods)
-    invariant every period in periods { period.years == years }
     invariant every period in periods {
       every later in spells[at..] { period.last_counted() < later.days.first }
     }

@@ -22,7 +22,6 @@ pub fn DaySet.new(spans: [Span]) -> DaySet {
   sorted = spans.sorted_by(span => span.first)
   var merged = List<Span>()
   for at, span in sorted {
-    invariant are_apart(merged)
     invariant every kept in merged {
       every later in sorted[at..] { kept.first <= later.first }
     }

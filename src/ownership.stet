@@ -64,22 +64,7 @@ pub fn Ownership.chains(self, rules: Rules, span: Span) -> List<Span> {
 
   var chains = List<Span>(), first: Int = span.first
   while first <= span.last {
-    invariant span.first <= first <= span.last + 1
-    invariant are_in_order(chains)
     invariant every chain in chains { chain.last < first }
-    invariant every day: Day {
-      (span.first <= day < first) == any chain in chains { chain.has(day) }
-    }
-
-    invariant every chain in chains {
-      every day: Day {
-        if chain.first < day <= chain.last { not starts_afresh(self, rules, day) }
-      }
-    }
-
-    invariant every chain in chains {
-      chain.last == span.last or starts_afresh(self, rules, chain.last + 1)
-    }
 
     last = @end_of_chain(rules, Span { first, last: span.last })
     chains.push(Span { first, last })

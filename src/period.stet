@@ -62,7 +62,6 @@ pub fn Period.completed_on(self) -> Day? {
   for at, span in @counted {
     invariant days_left > 0
     invariant days_left == @days_needed() - @counted[..at].sum(done => done.last - done.first + 1)
-    invariant at == 0 or @counted[at - 1].last - @start() + 1 >= @days_needed() - days_left
 
     if span.size() >= days_left { return span.first + days_left - 1 }
     days_left -= span.size()

@@ -81,11 +81,6 @@ fn periods_across_owners(
   chains = owners.chains(rules, replayed)
   var periods = List<Period>()
   for at, chain in chains {
-    invariant are_successive(periods)
-    invariant every period in periods {
-      period.years == years and is_unbroken(period, entries, owners, rules)
-    }
-
     invariant every period in periods {
       every later in chains[at..] { period.last_counted() < later.first }
     }

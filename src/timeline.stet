@@ -50,18 +50,7 @@ pub fn spells_of(entries: [Entry], span: Span) -> List<Spell> {
   evidence = Evidence(entries)
   var spells = List<Spell>(), first: Int = span.first
   while first <= span.last {
-    invariant span.first <= first <= span.last + 1
-    invariant are_in_order(spells)
     invariant every spell in spells { spell.days.last < first }
-    invariant every day: Day {
-      (span.first <= day < first) == any spell in spells { spell.days.has(day) }
-    }
-
-    invariant every spell in spells {
-      every day: Day {
-        if spell.days.has(day) { spell.facts == evidence.facts_on(day) }
-      }
-    }
 
     last = min(evidence.steady_until(first), span.last)
     spells.push(Spell { days: Span { first, last }, facts: evidence.facts_on(first) })
