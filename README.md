@@ -78,7 +78,7 @@ For every dossier that `assess` accepts:
 
 - A day counts only on a record of that property's open use, of that stretch, in that mode.
 - A day that a permission covers never counts, unless the rules ignore permission.
-- A day with no record of use or disuse is listed as unknown, and never counts.
+- A replayed day with no record of use or disuse is listed as unknown, and never counts.
 - Every day that the rules let count is counted, and only once.
 - No period reaches across a day whose effect is `restarts`, or a transfer that the rules don't join.
 - A period is completed on the day that its counted days reach the number needed, which is from 365
