@@ -48,26 +48,85 @@ pub Problem is Shown {
   }
 }
 
+// Names are unique, every route leads to the road, and the records name only what exists.
+pub spec fn Dossier.is_sound(self) -> Bool {
+  @lane.has_unique_names()
+    and @has_unique_properties()
+    and every property in @properties {
+      every route in property.routes { @lane.leads_to_road(route.from, route.along) }
+    }
+    and every event in @history { @is_sound_record(event) }
+}
+
+spec fn Dossier.has_unique_properties(self) -> Bool {
+  every i in 0..@properties.size {
+    every j in 0..i { @properties[i].name != @properties[j].name }
+  }
+}
+
+spec fn Dossier.is_sound_record(self, event: Event) -> Bool {
+  match event {
+    :use(use) => @has_stretches(use.stretches) and any property in @properties {
+      property.name == use.property and property.owners.since <= use.from
+    }
+    :secret_use(use) | :no_use(use) => @has_stretches(use.stretches) and @has_property(use.property)
+    :permission(permission) =>
+      @has_stretches(permission.stretches) and @has_property(permission.property)
+    :gate(gate) => @lane.has_stretch(gate.stretch)
+      and every name in gate.keyholders { @has_property(name) }
+    :objection(objection) => @has_stretches(objection.stretches)
+      and if objection.property is some(name) { @has_property(name) } else { true }
+  }
+}
+
+spec fn Dossier.has_property(self, name: Str) -> Bool {
+  any property in @properties { property.name == name }
+}
+
+spec fn Dossier.has_stretches(self, names: [Text]) -> Bool {
+  every name in names { @lane.has_stretch(name) }
+}
+
 // Fails with the first problem that it finds.
 pub fn Dossier.validate(self) {
+  claim succeeds == @is_sound()
+
   check_unique(@lane.stretches.map(stretch => stretch.name), "lane.stretches")
   check_unique(@properties.map(property => property.name), "properties")
 
+  prove @lane.has_unique_names()
+  prove @has_unique_properties()
   for at, property in @properties {
+    invariant every earlier in @properties[..at] {
+      every route in earlier.routes { @lane.leads_to_road(route.from, route.along) }
+    }
+
     for route_at, route in property.routes {
+      invariant every earlier in property.routes[..route_at] {
+        @lane.leads_to_road(earlier.from, earlier.along)
+      }
+
       fault = @lane.fault_in(route) else continue
       fail Problem { path: "properties[{at}].routes[{route_at}]", fault: :bad_route(fault) }
     }
   }
 
   for at, event in @history {
+    invariant every earlier in @history[..at] { @is_sound_record(earlier) }
+
     @check_event(event) catch fault { fail Problem { path: "history[{at}]", fault } }
   }
 }
 
 fn check_unique(names: [Text], path: Str) {
+  claim succeeds == every i in 0..names.size {
+    every j in 0..i { names[i] != names[j] }
+  }
+
   var seen = Set<Text>()
   for at, name in names {
+    invariant every name_seen: Text { seen.has(name_seen) == names[..at].has(name_seen) }
+
     if seen.has(name) {
       fail Problem { path: "{path}[{at}]", fault: :repeated_name(name) }
     }
@@ -77,6 +136,8 @@ fn check_unique(names: [Text], path: Str) {
 }
 
 fn Dossier.check_event(self, event: Event) {
+  claim if @has_unique_properties() { succeeds == @is_sound_record(event) }
+
   match event {
     :use(use) | :secret_use(use) | :no_use(use) => {
       // Nobody could say whether such years may be joined, and dropping them would hide a loss.

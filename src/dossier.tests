@@ -63,6 +63,23 @@ test "every route must lead to the road" {
     == `properties[0].routes[1]: it ends at "North", which isn't on the road`
 }
 
+test "a route that skips a stretch is refused, wherever it's listed" {
+  (property_at, route_at) = (each(0..4), each(0..4))
+  var properties = ["Alder", "Birch", "Cedar", "Damson"].map(name => {
+    Property { ..birch, name, routes: birch.routes + birch.routes }
+  })
+
+  properties[property_at].routes[route_at] = Route { from: "well", along: ["Lower"] }
+  expect complaint(Dossier { ..dossier_with([]), properties })
+    == "properties[{property_at}].routes[{route_at}]: " + `the stretch "Lower" has no end at "well"`
+}
+
+test "a route can't name a stretch that the lane lacks" {
+  astray = Property { ..birch, routes: [Route { from: "well", along: ["Middle", "Ford"] }] }
+  expect complaint(Dossier { ..dossier_with([]), properties: [astray] })
+    == `properties[0].routes[0]: there's no stretch named "Ford"`
+}
+
 test "the example is read and accepted" {
   dossier = Dossier.from_json(mill_lane_json)
   expect complaint(dossier) is none
@@ -93,6 +110,13 @@ test "a misspelled field or an empty list is refused" {
     == `"properties[1].routes[0].along": must name at least one stretch`
   expect complaint_after(`"blocks": ["driving"]`, `"blocks": []`)
     == `"history[3].blocks": must have walking, driving or both`
+}
+
+test "a rule or a date that's given twice is refused" {
+  expect complaint_after(`"gate": `, `"permission": "ignored", "gate": `)
+    == `"rules.permission": appears twice`
+  expect complaint_after(`"to": "2011-05-31"`, `"to": "2011-05-31", "to": "2001-06-01"`)
+    == `"history[2].to": appears twice`
 }
 
 test "dates must be real and in order, and use must have an end" {

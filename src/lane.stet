@@ -29,10 +29,38 @@ pub fn Lane.stretch_named(self, name: Str) -> read Stretch? {
   @stretches.first_where(stretch => stretch.name == name)
 }
 
+pub spec fn Lane.has_stretch(self, name: Str) -> Bool {
+  any stretch in @stretches { stretch.name == name }
+}
+
+pub spec fn Lane.has_unique_names(self) -> Bool {
+  every i in 0..@stretches.size {
+    every j in 0..i { @stretches[i].name != @stretches[j].name }
+  }
+}
+
+// Someone at this point who follows these stretches, each from end to end, arrives on the road.
+pub spec fn Lane.leads_to_road(self, point: Str, along: [Text]) -> Bool {
+  decreases along.size
+
+  name = along.first() else return @road.has(point)
+  any stretch in @stretches {
+    stretch.name == name
+      and ((stretch.between.0 == point and @leads_to_road(stretch.between.1, along[1..]))
+        or (stretch.between.1 == point and @leads_to_road(stretch.between.0, along[1..])))
+  }
+}
+
 // Returns none if the route leads to the road. One that skipped a stretch could qualify without it.
 pub fn Lane.fault_in(self, route: Route) -> RouteFault? {
+  claim if @has_unique_names() { (result is none) == @leads_to_road(route.from, route.along) }
+
   var point = route.from[..]
-  for name in route.along {
+  for at, name in route.along {
+    invariant if @has_unique_names() {
+      @leads_to_road(point, route.along[at..]) == @leads_to_road(route.from, route.along)
+    }
+
     stretch = @stretch_named(name) else return :no_such_stretch(name)
     point = stretch.other_end(point) else return :not_connected(name, point)
   }

@@ -18,6 +18,7 @@ pub type Verdict =
 
 // Returns a Household for each property, in order. Fails with a Problem if the dossier is unsound.
 pub fn assess(dossier: Dossier) -> List<Household> {
+  claim succeeds == dossier.is_sound()
   claim if succeeds { result.size == dossier.properties.size }
   claim if succeeds {
     every at, property in dossier.properties {
