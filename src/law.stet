@@ -52,6 +52,8 @@ pub fn Facts.is_disputed(self) -> Bool {
 }
 
 pub fn Rules.years_for(self, mode: Mode) -> Years {
+  claim result == if mode == :walking { @years.walking } else { @years.driving }
+
   match mode {
     :walking => @years.walking
     :driving => @years.driving

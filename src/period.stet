@@ -1,5 +1,5 @@
 // One run of a claim's clock, from its first counted day until it's restarted.
-import ./calendar { Day, Span, Years, days_in_years }
+import ./calendar { Day, Span, Years, days_in_years, have_gone_by, reaches_anniversary }
 import ./law { Cause }
 
 pub type Reason = stopped_by(Cause) | grace_ran_out(Cause) | new_owner
@@ -39,10 +39,19 @@ pub fn Period.last_counted(self) -> Day { @counted[@counted.size - 1].last }
 pub fn Period.days_counted(self) -> Int { @counted.sum(span => span.size()) }
 
 // A pause doesn't change this, so each day that's lost puts off completion by one day.
-pub fn Period.days_needed(self) -> Int { days_in_years(@start(), @years) }
+pub fn Period.days_needed(self) -> Int {
+  claim reaches_anniversary(@counted[0].first, @years, result)
+
+  days_in_years(@start(), @years)
+}
 
 // Returns 0 once the period is complete.
-pub fn Period.days_left(self) -> Int { max(@days_needed() - @days_counted(), 0) }
+pub fn Period.days_left(self) -> Int {
+  claim (result == 0) == (@completed_on() is not none)
+  claim result == 0 or days_through(@counted, @last_counted()) + result == @days_needed()
+
+  max(@days_needed() - @days_counted(), 0)
+}
 
 pub spec fn days_through(spans: [Span], day: Day) -> Int {
   spans.sum(span => max(min(span.last, day) - span.first + 1, 0))
@@ -57,6 +66,7 @@ pub fn Period.completed_on(self) -> Day? {
 
   // Whatever the spans are, the years have really gone by.
   claim if result is some(day) { day - @start() + 1 >= 365 * @years }
+  claim if result is some(day) { have_gone_by(@counted[0].first, @years, day) }
 
   var days_left = @days_needed()
   for at, span in @counted {

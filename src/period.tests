@@ -16,3 +16,8 @@ test "each day of a pause puts off completion by a day" {
   expect period.days_needed() == 365 and period.days_counted() == 536
   expect period.completed_on() == day("2002-01-10")
 }
+
+test "a period can complete on the calendar's last day" {
+  expect Period(span("9999-01-01", "9999-12-31"), 1).completed_on() == day("9999-12-31")
+  expect Period(span("9999-01-02", "9999-12-31"), 1).completed_on() is none
+}
