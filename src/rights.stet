@@ -1,5 +1,6 @@
 // The library's entry point: how far each household has come toward a right of way.
-import ./calendar { Day }
+import ./calendar { Day, last_day }
+import ./clock { are_successive }
 import ./dossier { Dossier, Property }
 import ./history { Subject }
 import ./lane { Route }
@@ -37,6 +38,8 @@ pub fn assess(dossier: Dossier) -> List<Household> {
 }
 
 fn progress_of(dossier: Dossier, property: Property, mode: Mode) -> Progress {
+  proved require dossier.lane.has_unique_names()
+
   claim is_right(result, dossier, property, mode)
 
   standings = dossier.lane.stretches.map(stretch => {
@@ -54,6 +57,8 @@ fn progress_of(dossier: Dossier, property: Property, mode: Mode) -> Progress {
 }
 
 fn verdict_on(route: Route, standings: [Standing]) -> Verdict {
+  proved require are_well_formed(standings)
+
   claim is_verdict_right(result, route, standings)
 
   lacking = route.along.filter(stretch => qualified_on(stretch, standings) is none)
@@ -64,6 +69,12 @@ fn verdict_on(route: Route, standings: [Standing]) -> Verdict {
 }
 
 fn qualified_on(stretch: Str, standings: [Standing]) -> Day? {
+  claim if are_well_formed(standings) {
+    every day: Int {
+      has_qualified_by(stretch, standings, day) == (result is some(first) and first <= day)
+    }
+  }
+
   standings.first_where(standing => standing.subject.stretch == stretch)?.qualified_on()
 }
 
@@ -87,17 +98,27 @@ pub spec fn is_right(progress: Progress, dossier: Dossier, property: Property, m
     }
 }
 
-// A route qualifies only when every stretch has a completed period, and no sooner.
+// A route qualifies on the first day by which every stretch has. Until then, it lacks all the rest.
 spec fn is_verdict_right(verdict: Verdict, route: Route, standings: [Standing]) -> Bool {
   match verdict {
-    :qualified(on) => every stretch in route.along {
-      any standing in standings {
-        standing.subject.stretch == stretch
-          and any period in standing.periods { period.completed_on() is some(day) and day <= on }
-      }
-    }
-    :lacking(stretches) => stretches.size > 0 and every stretch in stretches {
-      route.along.has(stretch) and qualified_on(stretch, standings) is none
-    }
+    :qualified(on) => every stretch in route.along { has_qualified_by(stretch, standings, on) }
+      and any stretch in route.along { not has_qualified_by(stretch, standings, on - 1) }
+    :lacking(stretches) => stretches.size > 0
+      and stretches
+        == route.along.filter(stretch => not has_qualified_by(stretch, standings, last_day))
+  }
+}
+
+spec fn has_qualified_by(stretch: Str, standings: [Standing], day: Int) -> Bool {
+  any standing in standings {
+    standing.subject.stretch == stretch and standing.has_completed_by(day)
+  }
+}
+
+// Each stretch has one standing, whose periods are in order.
+spec fn are_well_formed(standings: [Standing]) -> Bool {
+  every i, standing in standings {
+    are_successive(standing.periods)
+      and every j in 0..i { standings[j].subject.stretch != standing.subject.stretch }
   }
 }

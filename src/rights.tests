@@ -1,5 +1,5 @@
 import ./dossier { Problem }
-import ./history { Event, Permission, Use }
+import ./history { Event, Objection, Permission, Use }
 import ./samples { birch, date, day, dossier_with, walks }
 
 fn walks_on(stretch: Str, from: Str) -> Event {
@@ -9,6 +9,33 @@ fn walks_on(stretch: Str, from: Str) -> Event {
 test "a route qualifies on the day that its last stretch does" {
   dossier = dossier_with([walks_on("Lower", "1980-01-01"), walks_on("Middle", "1985-01-01")])
   expect assess(dossier)[0].walking.verdicts == [:qualified(day("1994-12-31")), :lacking(["Upper"])]
+}
+
+test "a verdict names every stretch that's lacking, in the route's order" {
+  long_way = Route { from: "North", along: ["Upper", "Middle", "Lower"] }
+  dossier = Dossier {
+    ..dossier_with([walks_on("Middle", "1980-01-01")]),
+    properties: [Property { ..birch, routes: [long_way] }],
+  }
+
+  expect assess(dossier)[0].walking.verdicts == [:lacking(["Upper", "Lower"])]
+  expect assess(dossier)[0].driving.verdicts == [:lacking(["Upper", "Middle", "Lower"])]
+}
+
+test "a second completed period doesn't put off the route's date" {
+  objection = Objection { stretches: ["Upper"], modes: [:walking], on: date("1990-01-01") }
+  dossier = Dossier {
+    ..dossier_with([
+      :use(Use { ..walks("1980-01-01", "2009-12-31"), stretches: ["Upper"] }),
+      :objection(objection),
+    ]),
+    as_of: date("2009-12-31"),
+  }
+
+  progress = assess(dossier)[0].walking
+  expect progress.standings[2].periods.map(period => period.completed_on())
+    == [day("1989-12-31"), day("2000-01-01")]
+  expect progress.verdicts[1] == :qualified(day("1989-12-31"))
 }
 
 test "permission on one stretch holds back the whole route" {

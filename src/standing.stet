@@ -48,12 +48,23 @@ pub fn standing_of(
 pub fn Standing.qualified_on(self) -> Day? {
   claim (result is not none) == @periods.any(period => period.completed_on() is not none)
   claim if result is not none { @periods.any(period => period.completed_on() == result) }
+  claim if are_successive(@periods) {
+    every day: Int {
+      @has_completed_by(day) == (result is some(first) and first <= day)
+    }
+  }
 
   for period in @periods {
     if period.completed_on() is some(day) { return day }
   }
 
   none
+}
+
+pub spec fn Standing.has_completed_by(self, day: Int) -> Bool {
+  any period in @periods {
+    period.completed_on() is some(completed) and completed <= day
+  }
 }
 
 // Returns the period whose clock is running or paused on the last day that was replayed.
