@@ -7,6 +7,7 @@ pub type Day = time.DayNumber
 // A period can be as long as the calendar, which ends with the year 9999.
 pub type Years = Int where 1 <= it <= 9999
 
+pub const first_day: Day = -719_528  // 0000-01-01
 pub const last_day: Day = 2_932_896  // 9999-12-31
 
 // Both ends are included, so a span is never empty.

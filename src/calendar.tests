@@ -1,5 +1,6 @@
 import ./samples { day, span }
 
+expect first_day == day("0000-01-01")
 expect last_day == day("9999-12-31")
 
 test "a span includes both of its ends" {

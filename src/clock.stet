@@ -1,33 +1,49 @@
 // Runs a claim's clock through its spells, counting, pausing and restarting as the rules say.
-import ./calendar { Day, Span, Years }
-import ./law { Cause, Rules, counts, restarts }
+import ./calendar { Day, Span, Years, first_day, last_day }
+import ./day_set { covers }
+import ./history { Entry }
+import ./law { Cause, Rules, counts, restarts, spends_grace }
 import ./period { Period, Restart }
-import ./timeline { Spell, are_in_order }
+import ./timeline { Spell, day_after, recorded_facts, spells_of }
 
 // Returns a period for each time that the clock started. Only the last can still be running.
-pub fn periods_of(spells: [Spell], rules: Rules, years: Years) -> List<Period> {
-  proved require are_in_order(spells)
+pub fn periods_of(entries: [Entry], days: Span, rules: Rules, years: Years) -> List<Period> {
+  claim every day: Day {
+    is_counted(result, day) == (days.has(day) and counts(rules, recorded_facts(entries, day)))
+  }
 
-  claim has_only_counting_days(result, spells, rules)
-  claim has_all_counting_days(result, spells, rules)
-  claim spans_no_restart(result, spells, rules)
-  claim restarts_only_for_cause(result, spells, rules)
   claim are_successive(result)
-  claim every period in result { period.years == years }
+  claim every period in result {
+    period.years == years
+      and days.has(period.start())
+      and runs_until_broken(period, entries, rules, days.last)
+      and period.restart?.reason != :new_owner
+  }
 
+  spells = spells_of(entries, days)
   var periods = List<Period>()
   var grace_left: Size = rules.grace_days  // Each counted day renews it.
   for at, spell in spells {
+    invariant every day: Day {
+      is_counted(periods, day)
+        == (days.first <= day < day_after(spells[..at], days)
+          and counts(rules, recorded_facts(entries, day)))
+    }
+
+    invariant are_successive(periods)
     invariant every period in periods {
-      every later in spells[at..] { period.last_counted() < later.days.first }
+      period.years == years
+        and days.has(period.start())
+        and runs_until_broken(period, entries, rules, day_after(spells[..at], days) - 1)
+        and period.restart?.reason != :new_owner
     }
 
     invariant if periods.last() is some(latest) and latest.restart is none {
-      every earlier in spells[..at] {
-        if restarts(rules, earlier.facts) { earlier.days.last < latest.start() }
-      }
+      grace_left
+        == rules.grace_days - grace_spent(entries, rules, day_after(spells[..at], days) - 1)
     }
 
+    proof grace_through(spell, entries, rules)
     obstacle = rules.obstacle(spell.facts)
     if edit periods.last() is some(running) and running.restart is none {
       if obstacle is some(cause) {
@@ -61,48 +77,70 @@ fn interrupt(days: Span, cause: Cause, rules: Rules, edit grace_left: Size) -> R
   }
 }
 
-pub spec fn has_only_counting_days(periods: [Period], spells: [Spell], rules: Rules) -> Bool {
-  every period in periods {
-    every span in period.counted {
-      any spell in spells { spell.days == span and counts(rules, spell.facts) }
-    }
-  }
+pub spec fn is_counted(periods: [Period], day: Day) -> Bool {
+  any period in periods { covers(period.counted, day) }
 }
 
-pub spec fn has_all_counting_days(periods: [Period], spells: [Spell], rules: Rules) -> Bool {
-  every spell in spells {
-    if counts(rules, spell.facts) {
-      any period in periods { period.counted.has(spell.days) }
-    }
-  }
-}
-
-pub spec fn spans_no_restart(periods: [Period], spells: [Spell], rules: Rules) -> Bool {
-  every period in periods {
-    every spell in spells {
-      if restarts(rules, spell.facts) {
-        spell.days.last < period.start() or period.last_counted() < spell.days.first
-      }
-    }
-  }
-}
-
-spec fn restarts_only_for_cause(periods: [Period], spells: [Spell], rules: Rules) -> Bool {
-  every i, period in periods {
-    if period.restart is some(restart) {
-      restart.on > period.last_counted() and any spell in spells {
-        spell.days.has(restart.on)
-          and rules.obstacle(spell.facts) is some(cause)
-          and rules.effect_of(cause) is :restarts | :restarts_after_grace
-      }
-    } else {
-      i == periods.size - 1
-    }
-  }
-}
-
+// A period doesn't start until each earlier one has ended in a restart.
 pub spec fn are_successive(periods: [Period]) -> Bool {
   every i in 0..periods.size {
-    every j in i + 1..periods.size { periods[i].last_counted() < periods[j].start() }
+    every j in i + 1..periods.size {
+      periods[i].restart is some(restart)
+        and periods[i].last_counted() < restart.on <= periods[j].start()
+    }
+  }
+}
+
+// The clock runs on no day that breaks it, and a restart has a true reason.
+pub spec fn runs_until_broken(period: Period, entries: [Entry], rules: Rules, as_of: Int) -> Bool {
+  end = period.last_day_running(as_of)
+  period.last_counted() <= end
+    and every day: Day {
+      if period.start() <= day <= end { not breaks_clock(entries, rules, day) }
+    }
+    and if period.restart is some(restart) {
+      restart.on <= as_of and is_borne_out(restart, entries, rules)
+    } else {
+      true
+    }
+}
+
+pub spec fn breaks_clock(entries: [Entry], rules: Rules, day: Day) -> Bool {
+  restarts(rules, recorded_facts(entries, day))
+    or grace_spent(entries, rules, day) > rules.grace_days
+}
+
+// The records can't bear out a new owner, so whoever gives that reason has to claim it.
+pub spec fn is_borne_out(restart: Restart, entries: [Entry], rules: Rules) -> Bool {
+  facts = recorded_facts(entries, restart.on)
+  match restart.reason {
+    :stopped_by(cause) => facts.shows(cause) and rules.effect_of(cause) == :restarts
+    :grace_ran_out(cause) => facts.shows(cause)
+      and rules.effect_of(cause) == :restarts_after_grace
+      and grace_spent(entries, rules, restart.on) == rules.grace_days + 1
+    :new_owner => true
+  }
+}
+
+// The days of grace that have been spent since the last day that counts, up to and including this.
+pub spec fn grace_spent(entries: [Entry], rules: Rules, day: Int) -> Int {
+  decreases day - first_day + 1
+
+  if day < first_day or day > last_day { return 0 }
+  facts = recorded_facts(entries, day)
+  if counts(rules, facts) { return 0 }
+  grace_spent(entries, rules, day - 1) + Int(spends_grace(rules, facts))
+}
+
+// A whole spell spends as much grace as its days do, one at a time.
+proof fn grace_through(spell: Spell, entries: [Entry], rules: Rules) {
+  require every day: Day {
+    if spell.days.has(day) { spell.facts == recorded_facts(entries, day) }
+  }
+
+  spec before = grace_spent(entries, rules, spell.days.first - 1)
+  claim every day in spell.days.first..=spell.days.last {
+    spent = if spends_grace(rules, spell.facts) { day - spell.days.first + 1 } else { 0 }
+    grace_spent(entries, rules, day) == if counts(rules, spell.facts) { 0 } else { before + spent }
   }
 }

@@ -1,20 +1,25 @@
-import ./law { Facts }
-import ./samples { open_use, usual_rules }
+import ./history { Kind }
+import ./samples { usual_rules }
 
-const permitted = Facts { ..open_use, is_permitted: true }
-const gated = Facts { ..open_use, is_gated: true }
-const unused = Facts { has_no_use: true }
-const unknown = Facts {}
+const open_use: List<Kind> = [:use]
+const permitted: List<Kind> = [:use, :permission]
+const gated: List<Kind> = [:use, :gate]
+const unused: List<Kind> = [:no_use]
+const unknown: List<Kind> = []
 
 // Lays runs of so many days end to end from day 0. Returns each period's days and its restart.
-fn replay(runs: [(Int, Facts)], rules: Rules = usual_rules) -> List<(Int, Restart?)> {
-  var spells = List<Spell>(), first = 0
-  for (size, facts) in runs {
-    spells.push(Spell { days: Span { first, last: first + size - 1 }, facts })
+fn replay(runs: [(Int, List<Kind>)], rules: Rules = usual_rules) -> List<(Int, Restart?)> {
+  var entries = List<Entry>(), first = 0
+  for (size, kinds) in runs {
+    for kind in kinds {
+      entries.push(Entry { kind, days: Span { first, last: first + size - 1 } })
+    }
+
     first += size
   }
 
-  periods_of(spells, rules, 10).map(period => (period.days_counted(), period.restart))
+  periods_of(entries, Span { first: 0, last: first - 1 }, rules, 10)
+    .map(period => (period.days_counted(), period.restart))
 }
 
 test "the clock doesn't start without a counted day" {

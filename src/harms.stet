@@ -1,11 +1,12 @@
 // The harms that must never happen. They're stated of the records' own fields, so that they don't
 // rely on the code that matches records to claims.
 import ./calendar { Day }
+import ./clock { is_counted }
 import ./day_set { covers }
 import ./history { Event, Permission, Subject, Use, entries_for, is_recorded }
 import ./law { Rules }
 import ./ownership { Ownership }
-import ./standing { Standing, is_counted, is_faithful }
+import ./standing { Standing, is_faithful }
 import ./timeline { recorded_facts }
 
 // `assess` claims that every standing that it returns is faithful.

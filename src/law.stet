@@ -91,19 +91,27 @@ pub spec fn counts(rules: Rules, facts: Facts) -> Bool {
     and (not facts.is_objected_to or rules.objection == :ignored)
 }
 
-pub spec fn restarts(rules: Rules, facts: Facts) -> Bool {
-  (facts.is_permitted and rules.permission == :restarts)
-    or (facts.is_gated and rules.gate == :restarts)
-    or (facts.is_objected_to and rules.objection == :restarts)
-    or (facts.has_secret_use and rules.secret_use == :restarts)
-    or (facts.has_no_use and rules.no_use == :restarts)
-    or (facts.is_unknown() and rules.unknown == :restarts)
+pub spec fn restarts(rules: Rules, facts: Facts) -> Bool { has_effect(rules, facts, :restarts) }
+
+pub spec fn spends_grace(rules: Rules, facts: Facts) -> Bool {
+  has_effect(rules, facts, :restarts_after_grace) and not restarts(rules, facts)
+}
+
+spec fn has_effect(rules: Rules, facts: Facts, effect: Effect) -> Bool {
+  (facts.is_permitted and rules.permission == effect)
+    or (facts.is_gated and rules.gate == effect)
+    or (facts.is_objected_to and rules.objection == effect)
+    or (facts.has_secret_use and rules.secret_use == effect)
+    or (facts.has_no_use and rules.no_use == effect)
+    or (facts.is_unknown() and rules.unknown == effect)
 }
 
 // Returns the harshest reason why a day doesn't count, or none if it counts.
 pub fn Rules.obstacle(self, facts: Facts) -> Cause? {
   claim (result is none) == counts(self, facts)
   claim (result is some(cause) and @effect_of(cause) == :restarts) == restarts(self, facts)
+  claim (result is some(cause) and @effect_of(cause) == :restarts_after_grace)
+    == spends_grace(self, facts)
   claim if result is some(cause) { facts.shows(cause) and @effect_of(cause) != :ignored }
 
   var harshest: Cause? = none, effect = Effect.ignored

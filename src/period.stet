@@ -36,6 +36,11 @@ pub fn Period.start(self) -> Day { @counted[0].first }
 
 pub fn Period.last_counted(self) -> Day { @counted[@counted.size - 1].last }
 
+// The last day on which its clock was running or paused, in a replay that ends with `as_of`.
+pub spec fn Period.last_day_running(self, as_of: Int) -> Int {
+  if @restart is some(restart) { restart.on - 1 } else { as_of }
+}
+
 pub fn Period.days_counted(self) -> Int { @counted.sum(span => span.size()) }
 
 // A pause doesn't change this, so each day that's lost puts off completion by one day.

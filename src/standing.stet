@@ -1,9 +1,9 @@
 // Replays one claim through all of its owners, to find how it stands on a given day.
 import ./calendar { Day, Span, Years }
-import ./clock { are_successive, periods_of }
+import ./clock { are_successive, is_counted, periods_of, runs_until_broken }
 import ./day_set { DaySet, covers }
 import ./history { Entry, Event, Subject, entries_for }
-import ./law { Rules, counts, restarts }
+import ./law { Rules, counts }
 import ./ownership { Ownership, starts_afresh }
 import ./period { Period, Restart }
 import ./timeline { Spell, recorded_facts, spells_of }
@@ -82,7 +82,7 @@ fn periods_across_owners(
 ) -> List<Period> {
   claim are_successive(result)
   claim every period in result {
-    period.years == years and is_unbroken(period, entries, owners, rules)
+    period.years == years and is_whole(period, entries, owners, rules, replayed.last)
   }
 
   claim every day: Day {
@@ -93,7 +93,7 @@ fn periods_across_owners(
   var periods = List<Period>()
   for at, chain in chains {
     invariant every period in periods {
-      every later in chains[at..] { period.last_counted() < later.first }
+      every later in chains[at..] { period.last_day_running(replayed.last) < later.first }
     }
 
     invariant every day: Day {
@@ -114,19 +114,24 @@ fn periods_in_chain(
   chain: Span,
   as_of: Day,
 ) -> List<Period> {
+  proved require chain.last <= as_of
+
   claim are_successive(result)
   claim every period in result {
     chain.has(period.start())
-      and chain.has(period.last_counted())
+      and chain.has(period.last_day_running(as_of))
       and period.years == years
-      and has_no_restart(period, entries, rules)
+      and runs_until_broken(period, entries, rules, as_of)
+      and not (period.restart is some(restart)
+        and restart.reason == :new_owner
+        and restart.on != chain.last + 1)
   }
 
   claim every day: Day {
     is_counted(result, day) == (chain.has(day) and counts(rules, recorded_facts(entries, day)))
   }
 
-  var periods = periods_of(spells_of(entries, chain), rules, years)
+  var periods = periods_of(entries, chain, rules, years)
   if chain.last < as_of and edit periods.last() is some(latest) and latest.restart is none {
     latest.restart = Restart { on: chain.last + 1, reason: :new_owner }
   }
@@ -154,7 +159,7 @@ pub spec fn is_faithful(
   years = rules.years_for(standing.subject.mode)
   are_successive(standing.periods)
     and every period in standing.periods {
-      period.years == years and is_unbroken(period, entries, owners, rules)
+      period.years == years and is_whole(period, entries, owners, rules, as_of)
     }
     and every day: Day {
       is_replayed = owners.since.day_number() <= day <= as_of
@@ -165,20 +170,21 @@ pub spec fn is_faithful(
     }
 }
 
-pub spec fn is_counted(periods: [Period], day: Day) -> Bool {
-  any period in periods { covers(period.counted, day) }
-}
-
-spec fn is_unbroken(period: Period, entries: [Entry], owners: Ownership, rules: Rules) -> Bool {
-  has_no_restart(period, entries, rules) and every day: Day {
-    if period.start() < day <= period.last_counted() { not starts_afresh(owners, rules, day) }
-  }
-}
-
-spec fn has_no_restart(period: Period, entries: [Entry], rules: Rules) -> Bool {
-  every day: Day {
-    if period.start() <= day <= period.last_counted() {
-      not restarts(rules, recorded_facts(entries, day))
+// The clock runs until the records break it or a new owner has to start afresh, and no longer.
+spec fn is_whole(
+  period: Period,
+  entries: [Entry],
+  owners: Ownership,
+  rules: Rules,
+  as_of: Day,
+) -> Bool {
+  runs_until_broken(period, entries, rules, as_of)
+    and every day: Day {
+      if period.start() < day <= period.last_day_running(as_of) {
+        not starts_afresh(owners, rules, day)
+      }
     }
-  }
+    and not (period.restart is some(restart)
+      and restart.reason == :new_owner
+      and not starts_afresh(owners, rules, restart.on))
 }

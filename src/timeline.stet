@@ -34,9 +34,16 @@ pub spec fn are_in_order(spells: [Spell]) -> Bool {
   }
 }
 
+// The first day of the span that these spells haven't reached.
+pub spec fn day_after(spells: [Spell], span: Span) -> Int {
+  if spells.last() is some(latest) { latest.days.last + 1 } else { span.first }
+}
+
 // Divides a span into spells, in order.
 pub fn spells_of(entries: [Entry], span: Span) -> List<Spell> {
   claim are_in_order(result)
+  claim every at, spell in result { spell.days.first == day_after(result[..at], span) }
+  claim day_after(result, span) == span.last + 1
   claim every day: Day {
     span.has(day) == any spell in result { spell.days.has(day) }
   }
@@ -51,6 +58,7 @@ pub fn spells_of(entries: [Entry], span: Span) -> List<Spell> {
   var spells = List<Spell>(), first: Int = span.first
   while first <= span.last {
     invariant every spell in spells { spell.days.last < first }
+    invariant first == day_after(spells, span)
 
     last = min(evidence.steady_until(first), span.last)
     spells.push(Spell { days: Span { first, last }, facts: evidence.facts_on(first) })
