@@ -1,12 +1,17 @@
 // The harms that must never happen. They're stated of the records' own fields, so that they don't
-// rely on the code that matches records to claims. `assess` claims that every standing that it
-// returns is faithful, which is all that these require.
-import ./calendar { Day }
-import ./clock { is_counted }
+// rely on the code that matches records to claims. Where one requires that a dossier is sound, a
+// progress right or a standing faithful, `assess` claims that of everything that it returns.
+import ./calendar { Day, have_gone_by }
+import ./clock { breaks_clock, grace_spent, is_counted }
 import ./day_set { covers }
-import ./history { Event, Gate, Objection, Permission, Subject, Use, entries_for, is_recorded }
-import ./law { Rules }
-import ./ownership { Ownership }
+import ./dossier { Dossier, Property }
+import ./history {
+  Entry, Event, Gate, Objection, Permission, Subject, Use, entries_for, is_recorded,
+}
+import ./law { Mode, Rules, counts, restarts, spends_grace }
+import ./ownership { Ownership, starts_afresh }
+import ./period { Period }
+import ./rights { Progress, is_right }
 import ./standing { Standing, is_faithful }
 import ./timeline { recorded_facts }
 
@@ -81,6 +86,94 @@ pub proof fn no_day_is_lost(
   }
 
   records_are_read_as_written(events, standing.subject, day)
+}
+
+// `before` and `after` are two days that were counted, and `period` has the first of them.
+pub proof fn years_are_joined_rightly(
+  standing: Standing,
+  events: [Event],
+  owners: Ownership,
+  rules: Rules,
+  as_of: Day,
+  period: Period,
+  before: Day,
+  after: Day,
+) {
+  require is_faithful(standing, events, owners, rules, as_of)
+  require standing.periods.has(period) and covers(period.counted, before)
+  require is_counted(standing.periods, after) and before < after
+
+  spec entries = entries_for(events, standing.subject)
+  spec are_joined = covers(period.counted, after)
+  spec days_between = after - before - 1
+
+  // A household keeps its years unless something took them, and never keeps them if it did.
+  claim are_joined == every day in before + 1..=after {
+    not breaks_clock(entries, rules, day) and not starts_afresh(owners, rules, day)
+  }
+
+  // An interruption that's within the grace can't cost it those years.
+  claim are_joined or days_between > rules.grace_days or any day in before + 1..=after {
+    restarts(rules, recorded_facts(entries, day)) or starts_afresh(owners, rules, day)
+  }
+
+  // A neighbor who keeps up an interruption past the grace has stopped the clock.
+  claim not are_joined
+    or days_between <= rules.grace_days
+    or any day in before + 1..after { not spends_grace(rules, recorded_facts(entries, day)) }
+
+  grace_is_spent_by_the_day(entries, rules, before, after)
+  grace_is_spent_by_the_day(entries, rules, before, after - 1)
+}
+
+proof fn grace_is_spent_by_the_day(entries: [Entry], rules: Rules, counted: Day, last: Day) {
+  require counts(rules, recorded_facts(entries, counted)) and counted <= last
+  decreases last - counted
+
+  claim every day in counted..=last { grace_spent(entries, rules, day) <= day - counted }
+  claim grace_spent(entries, rules, last) == last - counted
+    or any day in counted + 1..=last { not spends_grace(rules, recorded_facts(entries, day)) }
+
+  if counted < last { grace_is_spent_by_the_day(entries, rules, counted, last - 1) }
+}
+
+// Nobody is told that they may use a route that doesn't reach the road, or that has a stretch on
+// which the full years haven't gone by.
+pub proof fn no_route_qualifies_wrongly(
+  dossier: Dossier,
+  property: Property,
+  mode: Mode,
+  progress: Progress,
+  at: Size,
+  on: Day,
+) {
+  require dossier.is_sound() and dossier.properties.has(property)
+  require is_right(progress, dossier, property, mode)
+  require at < progress.verdicts.size and progress.verdicts[at] == :qualified(on)
+
+  spec route = property.routes[at]
+
+  claim dossier.lane.leads_to_road(route.from, route.along)
+  claim on <= dossier.as_of.day_number()
+  claim every stretch in route.along {
+    any standing in progress.standings {
+      standing.subject.stretch == stretch and any period in standing.periods {
+        period.completed_on() is some(day)
+          and day <= on
+          and have_gone_by(period.start(), dossier.rules.years_for(mode), day)
+      }
+    }
+  }
+
+  prove every standing in progress.standings {
+    every period in standing.periods { period.last_counted() <= dossier.as_of.day_number() }
+  }
+
+  prove every standing in progress.standings {
+    every period in standing.periods {
+      if period.completed_on() is some(day) { day <= period.last_counted() }
+    }
+  }
 }
 
 // Every claim about a clock is in terms of `recorded_facts`, so this ties them all to the fields.
