@@ -5,123 +5,202 @@ import ./calendar { Span }
 import ./dossier { Dossier, Property }
 import ./history { Event, Gate, Kind, Objection, Permission, Use }
 import ./lane { Route }
-import ./law { Effect, Mode, Rules, TransferKind, YearsNeeded }
+import ./law { Cause, Effect, Mode, Rules, TransferKind, YearsNeeded }
 import ./ownership { Ownership, Transfer }
+import ./period { Reason }
 import ./rights { Verdict, assess }
 import ./samples { date, through_lane }
 
-type Offset = Int where 0 <= it <= 1000  // Days since the first owner came.
+type Offset = Int where 0 <= it <= 1000  // Days since Birch's first owner came.
 type Length = Int where 0 <= it <= 400
 type Grace = Int where 0 <= it <= 60
 
-// A record bears on Birch's walking over one or both of the route's stretches, or misses it.
-type Aim = lower | middle | both | driving | neighbor
-data Record { kind: Kind, aim: Aim, from: Offset, length: Length }
-data Handover { on: Offset, by: TransferKind }
+pub table Home | title: Str | since: Int {
+  birch        | "Birch"    | 0
+  alder        | "Alder"    | -30
+}
 
-data World {
+// Which of a pair of things a record is about: Birch and Alder, or walking and driving.
+type Aim = both | first | second
+
+type Reach = whole_lane | lower | middle | upper | lower_two
+
+// With no length, a permission, a gate or an objection has no `to`, and use lasts a day.
+data Record { kind: Kind, homes: Aim, modes: Aim, reach: Reach, from: Offset, length: Length? }
+data Handover { home: Home, on: Offset, by: TransferKind }
+
+// Use of the whole lane by everyone, without which few drawn histories would complete a period.
+type Habit = unbroken | with_gaps | unrecorded
+
+pub data World {
   rules: Rules,
   grace: Grace,
-  has_steady_use: Bool,  // Without it, few drawn histories would complete a period.
+  habit: Habit,
   records: List<Record>,
   handovers: List<Handover>,
   days_left_out: Length,
 }
 
+pub const stretch_names: List<Text> = ["Lower", "Middle", "Upper"]
+
 const origin = date("1999-06-01")  // Some periods have a leap day, and some don't.
 
-fn date_at(offset: Int) -> Date { origin.plus_days(offset) else panic("offsets are small") }
+pub fn date_at(offset: Int) -> Date { origin.plus_days(offset) else panic("offsets are small") }
 
-fn World.as_of(self) -> Int { 1000 - @days_left_out }
+pub fn World.as_of(self) -> Int { 1000 - @days_left_out }
 
 fn World.all_records(self) -> List<Record> {
-  if not @has_steady_use { return @records }
-  @records + [0, 400, 800].map(from => Record { kind: :use, aim: :both, from, length: 400 })
+  if @habit == :unrecorded { return @records }
+  length: Length = if @habit == :unbroken { 250 } else { 246 }
+  @records + [0, 250, 500, 750].map(from => {
+    Record { kind: :use, homes: :both, modes: :both, reach: :whole_lane, from, length }
+  })
 }
 
-fn Record.event(self) -> Event {
-  property: Text = if @aim == :neighbor { "Alder" } else { "Birch" }
-  modes: List<Mode> = if @aim == :driving { [:driving] } else { [:walking] }
-  stretches: List<Text> = match @aim {
+fn Aim.takes_in(self, position: Int) -> Bool { self == :both or Int(self) == position + 1 }
+
+fn Reach.stretches(self) -> List<Text> {
+  match self {
+    :whole_lane => stretch_names
     :lower => ["Lower"]
     :middle => ["Middle"]
-    else => ["Lower", "Middle"]
-  }
-
-  (from, to) = (date_at(@from), date_at(@from + @length))
-  use = Use { property, stretches, modes, from, to }
-  keyholders: List<Text> = if @aim == :neighbor { ["Birch"] } else { [] }
-  match @kind {
-    :use => :use(use)
-    :secret_use => :secret_use(use)
-    :no_use => :no_use(use)
-    :permission => :permission(Permission { property, stretches, modes, from, to })
-    :gate => :gate(Gate { stretch: stretches[0], blocks: modes, keyholders, from, to })
-    :objection => :objection(Objection { property, stretches, modes, on: from, to })
+    :upper => ["Upper"]
+    :lower_two => ["Middle", "Lower"]
   }
 }
 
-fn World.dossier(self) -> Dossier {
-  transfers = @handovers.sorted_by(handover => handover.on).map(handover => {
-    Transfer { on: date_at(handover.on), by: handover.by, to: "Ben" }
-  })
+fn Record.events(self) -> List<Event> {
+  names = Home.all.filter(home => @homes.takes_in(Int(home))).map(home => copy home.title)
+  keyholders = Home.all.filter(home => not @homes.takes_in(Int(home))).map(home => copy home.title)
+  modes = Mode.all.filter(mode => @modes.takes_in(Int(mode)))
+  stretches = @reach.stretches()
+  (from, to) = (date_at(@from), @length.map(length => date_at(@from + length)))
+  uses = names.map(property => Use { property, stretches, modes, from, to: to else from })
+  match @kind {
+    :use => uses.map(use => Event.use(use))
+    :secret_use => uses.map(use => Event.secret_use(use))
+    :no_use => uses.map(use => Event.no_use(use))
+    :permission =>
+      names.map(property => Event.permission(Permission { property, stretches, modes, from, to }))
+    :gate =>
+      stretches.map(stretch => Event.gate(Gate { stretch, blocks: modes, keyholders, from, to }))
+    :objection => {
+      property: Text? = if @homes == :both { none } else { names[0] }
+      [:objection(Objection { property, stretches, modes, on: from, to })]
+    }
+  }
+}
 
-  birch = Property {
-    name: "Birch",
-    owners: Ownership { first: "Ada", since: origin, transfers },
-    routes: [Route { from: "well", along: ["Middle", "Lower"] }],
+pub fn Home.routes(self) -> List<Route> {
+  match self {
+    :birch => [
+      Route { from: "well", along: ["Middle", "Lower"] },
+      Route { from: "well", along: ["Upper"] },
+      Route { from: "North", along: ["Upper", "Middle", "Lower"] },
+    ]
+    :alder => [
+      Route { from: "oak", along: ["Lower"] },
+      Route { from: "oak", along: ["Middle", "Upper"] },
+    ]
+  }
+}
+
+fn World.handovers_of(self, home: Home) -> List<Handover> {
+  @handovers.filter(handover => handover.home == home).sorted_by(handover => handover.on)
+}
+
+// Each owner is named by the number of handovers that there have been.
+pub fn World.owner_on(self, home: Home, day: Int) -> Text {
+  "{home.title} {@handovers.count(handover => handover.home == home and handover.on <= day)}"
+}
+
+fn World.property(self, home: Home) -> Property {
+  var transfers = List<Transfer>()
+  for at, handover in @handovers_of(home) {
+    to = "{home.title} {at + 1}"
+    transfers.push(Transfer { on: date_at(handover.on), by: handover.by, to })
   }
 
+  owners = Ownership { first: "{home.title} 0", since: date_at(home.since), transfers }
+  Property { name: home.title, owners, routes: home.routes() }
+}
+
+pub fn World.dossier(self) -> Dossier {
   Dossier {
     as_of: date_at(@as_of()),
     rules: Rules { ..@rules, years: YearsNeeded { walking: 1, driving: 2 }, grace_days: @grace },
     lane: through_lane,
-    properties: [birch, Property { ..birch, name: "Alder" }],
-    history: @all_records().map(record => record.event()),
+    properties: Home.all.map(home => @property(home)),
+    history: @all_records().flat_map(record => record.events()),
   }
 }
 
-// A gate stands on one stretch, so one that's aimed at both is on the Lower.
-fn Record.is_about(self, stretch: Str) -> Bool {
-  match @aim {
-    :lower => stretch == "Lower"
-    :middle => stretch == "Middle"
-    :both => @kind != :gate or stretch == "Lower"
-    :driving | :neighbor => false
-  }
+fn Record.covers(self, day: Int) -> Bool {
+  if @length is some(length) { return @from <= day <= @from + length }
+  if @kind is :permission | :gate { @from <= day } else { @from == day }
 }
 
-data Run { days: List<Int> = [], completed: Int? = none, restarted: Int? = none }
-data Outcome { runs: List<Run> = [], unknown: List<Int> = [], disputed: List<Int> = [] }
+// Returns what's to be said against a day that has these kinds of record, with its effects.
+fn World.faults(self, kinds: [Kind]) -> List<(Cause, Effect)> {
+  var faults = List<(Cause, Effect)>()
+  if kinds.has(:permission) { faults.push((:permission, @rules.permission)) }
+  if kinds.has(:gate) { faults.push((:gate, @rules.gate)) }
+  if kinds.has(:objection) { faults.push((:objection, @rules.objection)) }
+  if kinds.has(:secret_use) { faults.push((:secret_use, @rules.secret_use)) }
+  if kinds.has(:no_use) { faults.push((:no_use, @rules.no_use)) }
+  if reports_of_use(kinds) == 0 { faults.push((:no_evidence, @rules.unknown)) }
+  faults
+}
 
-fn World.model(self, stretch: Str) -> Outcome {
-  records = @all_records().filter(record => record.is_about(stretch))
+fn reports_of_use(kinds: [Kind]) -> Int {
+  [Kind.use, Kind.secret_use, Kind.no_use].count(kind => kinds.has(kind))
+}
+
+pub data Run {
+  days: List<Int> = [],
+  needed: Int = 0,
+  completed: Int? = none,
+  restarted: (Int, Reason)? = none,
+}
+
+pub data Outcome { runs: List<Run> = [], unknown: List<Int> = [], disputed: List<Int> = [] }
+
+pub fn World.model(self, home: Home, mode: Mode, stretch: Str) -> Outcome {
+  records = @all_records().filter(record => {
+    record.homes.takes_in(Int(home))
+      and record.modes.takes_in(Int(mode))
+      and record.reach.stretches().has(stretch)
+  })
+
+  fresh_starts = @handovers_of(home).filter(h => not @rules.joins_owners_by.has(h.by))
   var outcome = Outcome {}, run = Run {}, days_of_grace = 0
-  for day in 0..=@as_of() {
-    kinds = records.filter(r => r.from <= day <= r.from + r.length).map(r => r.kind)
-    reports = [Kind.use, Kind.secret_use, Kind.no_use].count(kind => kinds.has(kind))
-    if reports == 0 { outcome.unknown.push(day) }
-    if reports > 1 { outcome.disputed.push(day) }
+  for day in home.since..=@as_of() {
+    kinds = records.filter(record => record.covers(day)).map(record => record.kind)
+    if reports_of_use(kinds) == 0 { outcome.unknown.push(day) }
+    if reports_of_use(kinds) > 1 { outcome.disputed.push(day) }
 
-    var effects = List<Effect>()
-    if reports == 0 { effects.push(@rules.unknown) }
-    if kinds.has(:secret_use) { effects.push(@rules.secret_use) }
-    if kinds.has(:no_use) { effects.push(@rules.no_use) }
-    if kinds.has(:permission) { effects.push(@rules.permission) }
-    if kinds.has(:gate) { effects.push(@rules.gate) }
-    if kinds.has(:objection) { effects.push(@rules.objection) }
-    if effects.has(:restarts_after_grace) { days_of_grace += 1 }
+    faults = @faults(kinds)
+    var reason: Reason? = none
+    if faults.first_where(fault => fault.1 == :restarts_after_grace) is some(fault) {
+      days_of_grace += 1
+      if days_of_grace > @grace { reason = :grace_ran_out(fault.0) }
+    }
 
-    is_fresh_owner = @handovers.any(h => h.on == day and not @rules.joins_owners_by.has(h.by))
-    if run.days.size > 0 and (is_fresh_owner or effects.has(:restarts) or days_of_grace > @grace) {
-      outcome.runs.push(Run { ..run, restarted: day })
+    if faults.first_where(fault => fault.1 == :restarts) is some(fault) {
+      reason = :stopped_by(fault.0)
+    }
+
+    if fresh_starts.any(handover => handover.on == day) { reason = :new_owner }
+    if run.days.size > 0 and reason is some(why) {
+      outcome.runs.push(Run { ..run, restarted: (day, why) })
       run = Run {}
     }
 
-    if effects.all(effect => effect == :ignored) {
+    if faults.all(fault => fault.1 == :ignored) {
+      if run.days.is_empty() { run.needed = days_to_anniversary(day, mode) }
       run.days.push(day)
       days_of_grace = 0
-      if run.days.size == days_to_anniversary(run.days[0]) { run.completed = day }
+      if run.days.size == run.needed { run.completed = day }
     }
   }
 
@@ -129,8 +208,27 @@ fn World.model(self, stretch: Str) -> Outcome {
   outcome
 }
 
-fn days_to_anniversary(offset: Int) -> Int {
-  if date_at(offset) <= date("2000-02-29") { 366 } else { 365 }
+// No period starts late enough to reach the leap day of 2004.
+fn days_to_anniversary(offset: Int, mode: Mode) -> Int {
+  has_leap_day = date_at(offset) <= date("2000-02-29")
+  (if mode == :walking { 365 } else { 730 }) + Int(has_leap_day)
+}
+
+pub fn Outcome.qualified_on(self) -> Int? { @runs.filter_map(run => run.completed).min() }
+
+// `outcomes` has one for each of `stretch_names`.
+pub fn model_verdict(route: Route, outcomes: [Outcome]) -> Verdict {
+  var lacking = List<Text>(), latest = 0
+  for stretch in route.along {
+    at = stretch_names.find(stretch) else panic("the routes keep to the lane")
+    if outcomes[at].qualified_on() is some(day) {
+      latest = max(latest, day)
+    } else {
+      lacking.push(stretch)
+    }
+  }
+
+  if lacking.is_empty() { :qualified(date_at(latest).day_number()) } else { :lacking(lacking) }
 }
 
 fn offset_of(day: Int) -> Int { day - origin.day_number() }
@@ -139,32 +237,21 @@ fn offsets_in(spans: [Span]) -> List<Int> {
   spans.flat_map(span => List.filled_by(span.last - span.first + 1, i => offset_of(span.first) + i))
 }
 
-test "the library agrees with a day-by-day model" (world: World) {
-  progress = assess(world.dossier())[0].walking
-  var lacking = List<Text>(), latest = 0
-  for (stretch, at) in [("Middle", 1), ("Lower", 0)] {
+test "the library agrees with a day-by-day model" (world: World, home: Home, mode: Mode) {
+  household = assess(world.dossier())[Int(home)]
+  progress = if mode == :walking { household.walking } else { household.driving }
+  outcomes = stretch_names.map(stretch => world.model(home, mode, stretch))
+  for at, expected in outcomes {
     standing = progress.standings[at]
-    expected = world.model(stretch)
     expect offsets_in(standing.unknown) == expected.unknown
     expect offsets_in(standing.disputed) == expected.disputed
     expect expected.runs == standing.periods.map(period => Run {
       days: offsets_in(period.counted),
+      needed: period.days_needed(),
       completed: period.completed_on().map(day => offset_of(day)),
-      restarted: period.restart.map(restart => offset_of(restart.on)),
+      restarted: period.restart.map(restart => (offset_of(restart.on), restart.reason)),
     })
-
-    if expected.runs.filter_map(run => run.completed).min() is some(day) {
-      latest = max(latest, day)
-    } else {
-      lacking.push(stretch)
-    }
   }
 
-  verdict: Verdict = if lacking.is_empty() {
-    :qualified(date_at(latest).day_number())
-  } else {
-    :lacking(lacking)
-  }
-
-  expect progress.verdicts == [verdict]
+  expect progress.verdicts == home.routes().map(route => model_verdict(route, outcomes))
 }
