@@ -163,7 +163,14 @@ pub data Run {
   restarted: (Int, Reason)? = none,
 }
 
-pub data Outcome { runs: List<Run> = [], unknown: List<Int> = [], disputed: List<Int> = [] }
+pub data Finding { has_open_use: Bool, causes: List<Cause>, is_counted: Bool }
+
+pub data Outcome {
+  runs: List<Run> = [],
+  unknown: List<Int> = [],
+  disputed: List<Int> = [],
+  findings: List<(Int, Finding)> = [],  // There's one for each day.
+}
 
 pub fn World.model(self, home: Home, mode: Mode, stretch: Str) -> Outcome {
   records = @all_records().filter(record => {
@@ -196,7 +203,10 @@ pub fn World.model(self, home: Home, mode: Mode, stretch: Str) -> Outcome {
       run = Run {}
     }
 
-    if faults.all(fault => fault.1 == :ignored) {
+    is_counted = faults.all(fault => fault.1 == :ignored)
+    causes = faults.map(fault => fault.0)
+    outcome.findings.push((day, Finding { has_open_use: kinds.has(:use), causes, is_counted }))
+    if is_counted {
       if run.days.is_empty() { run.needed = days_to_anniversary(day, mode) }
       run.days.push(day)
       days_of_grace = 0

@@ -73,7 +73,13 @@ with open("report.txt", "w") as file:
     subprocess.run([os.environ["PROGRAM"], "lane.json"], stdout=file, check=True)
 with open("report.txt") as file:
     verdicts = [line.strip().split(": ")[1] for line in file if line.startswith("    Route")]
+with open("report.txt") as file:
+    gap_count = sum(line.startswith("      unknown: ") for line in file)
 
 weeks, days = divmod(7305 - 1, 6)  # Twenty years from START have 7,305 days.
 assert verdicts[0::2] == [f"qualified on {date(7 * weeks + days)}"] * HOUSEHOLDS, verdicts
 assert verdicts[1::2] == ["not qualified, lacks " + ", ".join(route(n)) for n in houses], verdicts
+
+# A stretch that a household walks has a gap each week. Every other claim is one long gap.
+walked = sum(houses)
+assert gap_count == walked * WEEKS + (2 * HOUSEHOLDS * HOUSEHOLDS - walked), gap_count

@@ -1,0 +1,148 @@
+// Compares the whole report with one that's written from the day-by-day model's findings.
+import ./history { Event, Use }
+import ./law { Mode }
+import ./model { Home, Outcome, Run, World, date_at, model_verdict, stretch_names }
+import ./rights { assess }
+import ./samples { dossier_with, walks }
+
+fn expected_report(world: World, with_timeline: Bool) -> List<Text> {
+  var lines: List<Text> = ["Mill Lane, as of {date_at(world.as_of())}"]
+  for home in Home.all {
+    lines += ["", "{home.title}, owned by {world.owner_on(home, world.as_of())}"]
+    for (title, mode) in [("Walking", Mode.walking), ("Driving", Mode.driving)] {
+      lines.push("  {title}")
+      outcomes = stretch_names.map(stretch => world.model(home, mode, stretch))
+      lines += home.routes().map(route => expected_route(route, outcomes))
+      for at, outcome in outcomes {
+        lines.push("    {stretch_names[at]}: {expected_headline(outcome, world.as_of())}")
+        lines += outcome.runs.flat_map(run => expected_period(run, world, home))
+        lines += expected_gaps("unknown", outcome.unknown)
+        lines += expected_gaps("disputed", outcome.disputed)
+        if with_timeline { lines += expected_timeline(outcome) }
+      }
+    }
+  }
+
+  lines
+}
+
+fn expected_route(route: Route, outcomes: [Outcome]) -> Text {
+  start = "    Route from {route.from} along {route.along.join(", ")}"
+  match model_verdict(route, outcomes) {
+    :qualified(day) => "{start}: qualified on {Date.from_day_number(day)}"
+    :lacking(stretches) => "{start}: not qualified, lacks {stretches.join(", ")}"
+  }
+}
+
+fn expected_headline(outcome: Outcome, as_of: Int) -> Text {
+  if outcome.qualified_on() is some(day) { return "qualified on {date_at(day)}" }
+  run = outcome.runs.first_where(each_run => each_run.restarted is none)
+    else return "no clock running"
+  state: Text = if run.days.has(as_of) {
+    "running"
+  } else {
+    "paused since {date_at(last_of(run.days) + 1)}"
+  }
+
+  days_to_go = run.needed - run.days.size
+  "clock {state}, {100 * run.days.size / run.needed}% done, {days_to_go.with_noun("day")} to go"
+}
+
+fn expected_period(run: Run, world: World, home: Home) -> List<Text> {
+  var owners = run.days.map(day => world.owner_on(home, day))
+  owners.dedup()
+
+  dates = "{date_at(run.days[0])} to {date_at(last_of(run.days))}"
+  tally = "        {run.days.size.with_noun("day")} counted, {run.needed} needed"
+  var lines: List<Text> = ["      period {dates}, under {owners.join(", then ")}"]
+  lines.push(
+    if run.completed is some(day) { "{tally}: completed on {date_at(day)}" } else { tally }
+  )
+  if run.restarted is some((day, reason)) {
+    lines.push("        clock restarted on {date_at(day)}: {expected_reason(reason)}")
+  } else if run.completed is none {
+    due = date_at(world.as_of() + run.needed - run.days.size)
+    lines.push("        will complete on {due} if every further day counts")
+  }
+
+  lines
+}
+
+fn expected_gaps(label: Str, days: [Int]) -> List<Text> {
+  var gaps = List<(Int, Int)>()
+  for day in days {
+    if edit gaps.last() is some(gap) and gap.1 == day - 1 {
+      gap.1 = day
+    } else {
+      gaps.push((day, day))
+    }
+  }
+
+  gaps.map(((first, last)) => "      {label}: {expected_dates(first, last)}")
+}
+
+fn expected_timeline(outcome: Outcome) -> List<Text> {
+  var lines: List<Text> = ["      timeline"]
+  for alike in outcome.findings.chunks_by(((_, finding)) => finding) {
+    (first, finding) = alike[0]
+    causes = finding.causes.map(cause => expected_cause(cause)).join(", ")
+    words: Text = match (finding.is_counted, finding.causes.size) {
+      (true, 0) => "counted"
+      (true, _) => "counted, despite {causes}"
+      (false, _) => "not counted ({causes})"
+    }
+
+    lines.push("        {expected_dates(first, first + alike.size - 1)}: {words}")
+  }
+
+  lines
+}
+
+fn expected_reason(reason: Reason) -> Text {
+  match reason {
+    :stopped_by(cause) => expected_cause(cause)
+    :grace_ran_out(cause) => "{expected_cause(cause)}, past the days of grace"
+    :new_owner => "a new owner, whose years aren't joined"
+  }
+}
+
+fn expected_cause(cause: Cause) -> Str {
+  ["permission", "a gate", "an objection", "secret use", "no use", "no evidence of use"][Int(cause)]
+}
+
+fn expected_dates(first: Int, last: Int) -> Text {
+  "{date_at(first)} to {date_at(last)} ({(last - first + 1).with_noun("day")})"
+}
+
+fn last_of(days: [Int]) -> Int { days[days.size - 1] }
+
+test "the report says what the model finds, line for line" (world: World, with_timeline: Bool) {
+  dossier = world.dossier()
+  text = render(dossier, assess(dossier), with_timeline)
+  expect text == expected_report(world, with_timeline).join("\n") + "\n"
+}
+
+fn report_on(history: List<Event>) -> Text {
+  dossier = dossier_with(history)
+  render(dossier, assess(dossier))
+}
+
+test "each route has its own verdict" {
+  use = Use { ..walks("1980-01-01", "1999-12-31"), stretches: ["Lower", "Middle"] }
+  expect report_on([:use(use)]).contains("""
+      Walking
+        Route from well along Middle, Lower: qualified on 1989-12-31
+        Route from well along Upper: not qualified, lacks Upper
+    """)
+}
+
+test "every gap in the evidence is listed" {
+  text =
+    report_on([:use(walks("1981-01-01", "1984-12-31")), :use(walks("1985-01-02", "1998-12-31"))])
+  expect text.contains("""
+          unknown: 1980-01-01 to 1980-12-31 (366 days)
+          unknown: 1985-01-01 to 1985-01-01 (1 day)
+          unknown: 1999-01-01 to 1999-12-31 (365 days)
+        Middle: no clock running
+    """)
+}
