@@ -2,12 +2,12 @@
 import printf
 import time { Date }
 import ./calendar { Day, Span }
-import ./dossier { Dossier }
+import ./dossier { Dossier, Property }
 import ./lane { Route }
 import ./law { Cause, Rules }
 import ./ownership { Ownership }
 import ./period { Period, Reason }
-import ./rights { Household, Verdict }
+import ./rights { Household, Progress, Verdict }
 import ./standing { Standing }
 import ./timeline { Spell }
 
@@ -15,10 +15,24 @@ import ./timeline { Spell }
 pub fn render(dossier: Dossier, households: [Household], with_timeline: Bool = false) -> Text {
   require households.size == dossier.properties.size
 
+  claim every at, property in dossier.properties {
+    if property.owners.since <= dossier.as_of {
+      shows_progress(result, property.routes, households[at].walking)
+        and shows_progress(result, property.routes, households[at].driving)
+    }
+  }
+
   as_of = dossier.as_of.day_number()
   var page = Page {}
   page.line(0, "{dossier.lane.name}, as of {dossier.as_of}")
   for at, property in dossier.properties {
+    invariant every done, earlier in dossier.properties[..at] {
+      if earlier.owners.since <= dossier.as_of {
+        shows_progress(page.text, earlier.routes, households[done].walking)
+          and shows_progress(page.text, earlier.routes, households[done].driving)
+      }
+    }
+
     page.line(0, "")
     owner = property.owners.owner_on(as_of) else {
       page.line(0, "{property.name} has no recorded owner until {property.owners.since}")
@@ -26,36 +40,75 @@ pub fn render(dossier: Dossier, households: [Household], with_timeline: Bool = f
     }
 
     page.line(0, "{property.name}, owned by {owner}")
-    household = households[at]
-    for (title, progress) in [("Walking", household.walking), ("Driving", household.driving)] {
-      page.line(1, title)
-      for route_at, route in property.routes {
-        page.line(2, route_text(route, progress.verdicts[route_at]))
-      }
-
-      for standing in progress.standings {
-        page.standing(standing, property.owners, as_of)
-        if with_timeline { page.timeline(standing.spells, dossier.rules) }
-      }
-    }
+    page.line(1, "Walking")
+    page.progress(households[at].walking, property, dossier, with_timeline)
+    page.line(1, "Driving")
+    page.progress(households[at].driving, property, dossier, with_timeline)
   }
 
   page.text
 }
 
 type Page { text: Text = "" }
+  claim every method { keeps(old @text, @text) }
+
+fn Page.line(edit self, depth: Size, line: Str) { @add(indented(depth, line)) }
+
+fn Page.add(edit self, line: Str) {
+  claim shows(@text, line)
+
+  proof more_text_hides_nothing(@text, line)
+  @text.add(line)
+}
 
 // Names come from the dossier, so one with a line break could otherwise forge a finding.
-fn Page.line(edit self, depth: Size, line: Str) {
-  @text.add("{"  ".repeat(depth)}{printf.replace_control_chars(line)}\n")
+fn indented(depth: Size, line: Str) -> Text {
+  "{"  ".repeat(depth)}{printf.replace_control_chars(line)}\n"
+}
+
+fn Page.progress(
+  edit self,
+  progress: Progress,
+  property: Property,
+  dossier: Dossier,
+  with_timeline: Bool,
+) {
+  claim shows_progress(@text, property.routes, progress)
+
+  for at, route in property.routes {
+    invariant shows_verdicts(@text, property.routes[..at], progress.verdicts)
+
+    @add(route_line(route, progress.verdicts[at]))
+  }
+
+  for at, standing in progress.standings {
+    invariant shows_verdicts(@text, property.routes, progress.verdicts)
+    invariant every earlier in progress.standings[..at] { shows_gaps(@text, earlier.unknown) }
+
+    @standing(standing, property.owners, dossier.as_of.day_number())
+    if with_timeline { @timeline(standing.spells, dossier.rules) }
+  }
 }
 
 fn Page.standing(edit self, standing: Standing, owners: Ownership, as_of: Day) {
+  claim shows_gaps(@text, standing.unknown)
+
   @line(2, "{standing.subject.stretch}: {headline(standing, as_of)}")
   for period in standing.periods { @period(period, owners, as_of) }
-  for gap in standing.unknown { @line(3, "unknown: {span_text(gap)}") }
-  for gap in standing.disputed { @line(3, "disputed: {span_text(gap)}") }
+  for at, gap in standing.unknown {
+    invariant shows_gaps(@text, standing.unknown[..at])
+
+    @add(gap_line("unknown", gap))
+  }
+
+  for gap in standing.disputed {
+    invariant shows_gaps(@text, standing.unknown)
+
+    @add(gap_line("disputed", gap))
+  }
 }
+
+fn gap_line(label: Str, gap: Span) -> Text { indented(3, "{label}: {span_text(gap)}") }
 
 fn Page.period(edit self, period: Period, owners: Ownership, as_of: Day) {
   names = owners.owners_during(period.counted).join(", then ")
@@ -94,13 +147,13 @@ fn Page.timeline(edit self, spells: [Spell], rules: Rules) {
   }
 }
 
-fn route_text(route: Route, verdict: Verdict) -> Text {
+fn route_line(route: Route, verdict: Verdict) -> Text {
   outcome = match verdict {
     :qualified(day) => "qualified on {date(day)}"
     :lacking(stretches) => "not qualified, lacks {stretches.join(", ")}"
   }
 
-  "Route from {route.from} along {route.along.join(", ")}: {outcome}"
+  indented(2, "Route from {route.from} along {route.along.join(", ")}: {outcome}")
 }
 
 fn headline(standing: Standing, as_of: Day) -> Text {
@@ -136,3 +189,46 @@ fn span_text(span: Span) -> Text {
 }
 
 fn date(day: Day) -> Date { Date.from_day_number(day) }
+
+// The text has a line for each route with that route's own verdict, and one for each unknown gap.
+spec fn shows_progress(text: [u8], routes: [Route], progress: Progress) -> Bool {
+  shows_verdicts(text, routes, progress.verdicts)
+    and every standing in progress.standings { shows_gaps(text, standing.unknown) }
+}
+
+spec fn shows_verdicts(text: [u8], routes: [Route], verdicts: [Verdict]) -> Bool {
+  routes.size <= verdicts.size and every at, route in routes {
+    if route_line(route, verdicts[at]) returns line { shows(text, line) }
+  }
+}
+
+spec fn shows_gaps(text: [u8], gaps: [Span]) -> Bool {
+  every gap in gaps {
+    if gap_line("unknown", gap) returns line { shows(text, line) }
+  }
+}
+
+spec fn shows(text: [u8], line: [u8]) -> Bool {
+  opaque
+
+  text.contains(line)
+}
+
+// Whatever the one text shows, the other does.
+spec fn keeps(text: [u8], longer: [u8]) -> Bool {
+  every line: List<u8> {
+    if shows(text, line) { shows(longer, line) }
+  }
+}
+
+proof fn more_text_hides_nothing(text: [u8], added: [u8]) {
+  claim shows(text + added, added)
+  claim keeps(text, text + added)
+
+  prove appears_at(text + added, added, text.size)
+  prove every line: List<u8> {
+    every at in 0..=text.size {
+      if appears_at(text, line, at) { appears_at(text + added, line, at) }
+    }
+  }
+}
