@@ -12,8 +12,8 @@ applies the rules that you supply, and knows no law of its own.
     tmp/main examples/mill-lane.json --as-of 2004-12-31 --timeline
 
 `--as-of` replays up to another day, and `--timeline` says why each day did or didn't count. The exit
-code is 1 for a faulty dossier, and 2 for a wrong option or a file that can't be read. Here is part
-of [the example's report](examples/mill-lane.txt):
+code is 1 for a faulty dossier, 2 for a wrong option or a file that can't be read, and 3 if the
+report couldn't be written in full. Here is part of [the example's report](examples/mill-lane.txt):
 
     Driving
       Route from the well along Upper, Lower: not qualified, lacks Upper

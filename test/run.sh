@@ -10,3 +10,11 @@ code=0
 "$PROGRAM" missing 2> err || code=$?
 test "$code" = 2
 grep -qF 'no such file or folder' err
+
+# A report that's cut short could hide a gap, so it mustn't pass for a whole one.
+if [ -w /dev/full ]; then
+  code=0
+  "$PROGRAM" "$examples/mill-lane.json" > /dev/full 2> err || code=$?
+  test "$code" = 3
+  grep -qF 'the report is incomplete' err
+fi
