@@ -30,6 +30,14 @@ test "a gate stops everyone without a key, in the modes that it blocks" {
   expect not locked.bears_on(Subject { ..birch_walks_lower, mode: :driving })
 }
 
+test "every keyholder passes a gate" {
+  locked = Event.gate(Gate { ..gate, keyholders: ["Alder", "Birch", "Cedar"] })
+  expect not locked.bears_on(Subject {
+    ..birch_walks_lower,
+    property: each("Alder", "Birch", "Cedar"),
+  })
+}
+
 test "an objection that names no property is made to everyone" {
   expect Event.objection(objection).bears_on(Subject { ..birch_walks_lower, property: "Alder" })
 }
