@@ -94,8 +94,6 @@ pub fn Dossier.validate(self) {
   check_unique(@lane.stretches.map(stretch => stretch.name), "lane.stretches")
   check_unique(@properties.map(property => property.name), "properties")
 
-  prove @lane.has_unique_names()
-  prove @has_unique_properties()
   for at, property in @properties {
     invariant every earlier in @properties[..at] {
       every route in earlier.routes { @lane.leads_to_road(route.from, route.along) }
@@ -112,8 +110,6 @@ pub fn Dossier.validate(self) {
   }
 
   for at, event in @history {
-    invariant every earlier in @history[..at] { @is_sound_record(earlier) }
-
     @check_event(event) catch fault { fail Problem { path: "history[{at}]", fault } }
   }
 }

@@ -122,7 +122,6 @@ pub proof fn years_are_joined_rightly(
     or days_between <= rules.grace_days
     or any day in before + 1..after { not spends_grace(rules, recorded_facts(entries, day)) }
 
-  grace_is_spent_by_the_day(entries, rules, before, after)
   grace_is_spent_by_the_day(entries, rules, before, after - 1)
 }
 

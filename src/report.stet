@@ -57,7 +57,6 @@ fn Page.line(edit self, depth: Size, line: Str) { @add(indented(depth, line)) }
 fn Page.add(edit self, line: Str) {
   claim shows(@text, line)
 
-  proof more_text_hides_nothing(@text, line)
   @text.add(line)
 }
 
@@ -82,7 +81,6 @@ fn Page.progress(
   }
 
   for at, standing in progress.standings {
-    invariant shows_verdicts(@text, property.routes, progress.verdicts)
     invariant every earlier in progress.standings[..at] { shows_gaps(@text, earlier.unknown) }
 
     @standing(standing, property.owners, dossier.as_of.day_number())
@@ -101,11 +99,7 @@ fn Page.standing(edit self, standing: Standing, owners: Ownership, as_of: Day) {
     @add(gap_line("unknown", gap))
   }
 
-  for gap in standing.disputed {
-    invariant shows_gaps(@text, standing.unknown)
-
-    @add(gap_line("disputed", gap))
-  }
+  for gap in standing.disputed { @add(gap_line("disputed", gap)) }
 }
 
 fn gap_line(label: Str, gap: Span) -> Text { indented(3, "{label}: {span_text(gap)}") }
@@ -218,17 +212,5 @@ spec fn shows(text: [u8], line: [u8]) -> Bool {
 spec fn keeps(text: [u8], longer: [u8]) -> Bool {
   every line: List<u8> {
     if shows(text, line) { shows(longer, line) }
-  }
-}
-
-proof fn more_text_hides_nothing(text: [u8], added: [u8]) {
-  claim shows(text + added, added)
-  claim keeps(text, text + added)
-
-  prove appears_at(text + added, added, text.size)
-  prove every line: List<u8> {
-    every at in 0..=text.size {
-      if appears_at(text, line, at) { appears_at(text + added, line, at) }
-    }
   }
 }

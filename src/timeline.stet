@@ -57,7 +57,6 @@ pub fn spells_of(entries: [Entry], span: Span) -> List<Spell> {
   evidence = Evidence(entries)
   var spells = List<Spell>(), first: Int = span.first
   while first <= span.last {
-    invariant every spell in spells { spell.days.last < first }
     invariant first == day_after(spells, span)
 
     last = min(evidence.steady_until(first), span.last)
