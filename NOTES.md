@@ -37,6 +37,9 @@ SPEC.md is silent on these. Each has the answer that the program gives today.
 - A day is unknown if no record of use, secret use or no use covers it, even if a gate or a
   permission does. The rule for unknown days applies to it too.
 - A gate that blocks a household takes effect even on days that have a record of its use.
+- If several things restart a clock on one day, a new owner is named first. Otherwise it's the cause
+  with the harshest effect, and among those the first of permission, gate, objection, secret use,
+  no use and no evidence.
 - The day of a transfer belongs to the new owner. Transfers are listed in date order, and several
   may share a day.
 - Names must match exactly. A dossier is refused for a repeated or unknown name, an unknown field,

@@ -74,23 +74,49 @@ days. If several apply on one day, the lowest in this table wins.
 | `objection` | `property`, `stretches`, `modes`, `on`, `to` | Without `property` it's made to everyone, and without `to` it lasts one day. |
 
 ## What's proved
-For every dossier that `assess` accepts:
+`assess` accepts a dossier exactly when its names are unique, its records name only properties and
+stretches that exist, no open use comes before the property's first owner, and every route leads
+from its entrance to the road. For every dossier that it accepts:
 
+**Days**
 - A day counts only on a record of that property's open use, of that stretch, in that mode.
-- A day that a permission covers never counts, unless the rules ignore permission.
+- A day that a permission covers never counts, unless the rules ignore permission. The same goes for
+  a gate and an objection, and each stops just the households, stretches, modes and days that the
+  table above says.
 - A replayed day with no record of use or disuse is listed as unknown, and never counts.
-- Every day that the rules let count is counted, and only once.
-- No period reaches across a day whose effect is `restarts`, or a transfer that the rules don't join.
-- A period is completed on the day that its counted days reach the number needed, which is from 365
-  to 366 for each year of the rule.
-- A route qualifies only if every stretch that it lists has completed a period, and no sooner.
+- Every replayed day of open use is counted, and only once, unless a record of secret use or no use,
+  or one that the rules heed, stands against it.
+
+**Periods**
+- A clock restarts on the first day whose effect is `restarts`, that's past the days of grace, or
+  that has a transfer which the rules don't join. It restarts on no other day, so two counted days
+  are in one period exactly when no such day separates them.
+- A period needs exactly as many days as there are from its first to its anniversary, and is
+  completed on the day that its counted days reach that number. If the anniversary is after the year
+  9999, it's proved only to need 365 to 366 a year, and not to complete before 9999-12-31.
+
+**Routes**
+- A route qualifies exactly when every stretch along it has completed a period, and its date is the
+  first on which that was so. Otherwise its verdict lists just the stretches that haven't, in order.
+- For each property that has an owner by `as_of`, the text from `report.render` has a line for each
+  route with that route's own verdict, and a line for each unknown gap. How those lines are worded,
+  where they stand, and that there are no others, is only tested.
+
+The proofs begin with a `Dossier` and end with that text. They're about calls that return, so they
+don't rule out a panic. src/harms.stet states the main ones in terms of the records' own fields.
+
+## What's checked at run time
+Each value is checked as it's read or built: that a record doesn't end before it begins, that
+transfers are in date order, that lists of stretches and modes aren't empty, and that the rules
+don't ignore secret use, no use or unknown days.
 
 ## What's only tested
-- The exact number of leap days in a period, the days of grace, the day on which a clock restarts,
-  and that a route's date is no later than it should be. These are compared with a day-by-day model
-  or the calendar, on generated input.
-- Which claims and days a gate or an objection bears on.
-- Reading the JSON, and refusing a faulty dossier, such as one whose route skips a stretch.
-- The report's wording, shares, forecasts and owners' names.
+- The whole report is compared, line for line, with one written from a day-by-day model. That
+  covers its layout, shares, forecasts, owners' names, disputed days, timeline, and the cause that's
+  named for a restart. The generated histories have two households, five routes, three stretches,
+  both modes and every kind of record, over 1,000 days.
+- Reading the JSON, and which problem is reported for a faulty dossier.
+- The command: its options, its exit codes, and that it prints the report.
+- That a damaged dossier doesn't crash it.
 - Size: 30 households with a century of weekly records, 157,000 in all, take about 6 seconds and
   520 MB.
