@@ -83,7 +83,8 @@ from its entrance to the road. For every dossier that it accepts:
 - A day that a permission covers never counts, unless the rules ignore permission. The same goes for
   a gate and an objection, and each stops just the households, stretches, modes and days that the
   table above says.
-- A replayed day with no record of use or disuse is listed as unknown, and never counts.
+- A replayed day with no record of use or disuse is listed as unknown, and never counts. No other
+  day is listed so.
 - Every replayed day of open use is counted, and only once, unless a record of secret use or no use,
   or one that the rules heed, stands against it.
 

@@ -50,6 +50,14 @@ pub proof fn no_day_is_counted_wrongly(
     }
   }
 
+  // A day that a record of use or disuse speaks of isn't treated as unknown.
+  claim if covers(standing.unknown, day) {
+    every event in events {
+      not (event is :use(use) | :secret_use(use) | :no_use(use)
+        and speaks_of(use, standing.subject, day))
+    }
+  }
+
   // A day on which no record speaks of the household's use is reported as unknown.
   claim if owners.since.day_number() <= day <= as_of and not covers(standing.unknown, day) {
     any event in events {
