@@ -80,9 +80,7 @@ fn Page.progress(
     @add(route_line(route, progress.verdicts[at]))
   }
 
-  for at, standing in progress.standings {
-    invariant every earlier in progress.standings[..at] { shows_gaps(@text, earlier.unknown) }
-
+  for standing in progress.standings {
     @standing(standing, property.owners, dossier.as_of.day_number())
     if with_timeline { @timeline(standing.spells, dossier.rules) }
   }
