@@ -23,3 +23,104 @@ diff - out <<'END'
 Birch Cottage has a route for walking: true
 Oak Farm has a route for walking: false
 END
+
+# Whatever the command can be told or can show, a caller can build or read by its public name.
+cat > src/main.tests <<'END'
+import time { Date }
+import local/rights {
+  Facts, Gate, Lane, Objection, Ownership, Permission, Problem, Property, Restart, Route, Rules,
+  Span, Spell, Standing, Stretch, Subject, Transfer, Use, YearsNeeded,
+}
+import local/rights/report
+
+fn date(text: Str) -> Date { Date.parse(text) else panic("a test writes only real dates") }
+
+fn day(text: Str) -> rights.Day { date(text).day_number() }
+
+fn span(first: Str, last: Str) -> Span { Span { first: day(first), last: day(last) } }
+
+fn walks(from: Str, to: Str) -> Use {
+  Use { property: "Birch", stretches: ["Ford"], modes: [:walking], from: date(from), to: date(to) }
+}
+
+const by_hand = Dossier {
+  as_of: date("2003-12-31"),
+  rules: Rules {
+    years: YearsNeeded { walking: 1, driving: 2 },
+    joins_owners_by: [:sale],
+    permission: :pauses,
+    gate: :pauses,
+    objection: :restarts,
+    secret_use: :pauses,
+    no_use: :pauses,
+    unknown: :pauses,
+    grace_days: 0,
+  },
+  lane: Lane {
+    name: "Mill Lane",
+    road: ["South"],
+    stretches: [Stretch { name: "Ford", between: ("South", "oak") }],
+  },
+  properties: [
+    Property {
+      name: "Birch",
+      owners: Ownership {
+        first: "Ada",
+        since: date("2001-01-01"),
+        transfers: [Transfer { on: date("2001-07-01"), by: :sale, to: "Ben" }],
+      },
+      routes: [Route { from: "oak", along: ["Ford"] }],
+    },
+  ],
+  history: [
+    :use(walks("2001-01-01", "2002-12-31")),
+    :secret_use(walks("2001-02-01", "2001-02-01")),
+    :no_use(walks("2001-02-02", "2001-02-02")),
+    :permission(Permission {
+      property: "Birch",
+      stretches: ["Ford"],
+      modes: [:walking],
+      from: date("2001-03-01"),
+      to: date("2001-03-01"),
+    }),
+    :gate(Gate {
+      stretch: "Ford",
+      blocks: [:walking],
+      from: date("2001-04-01"),
+      to: date("2001-04-01"),
+    }),
+    :objection(Objection { stretches: ["Ford"], modes: [:walking], on: date("2002-12-31") }),
+  ],
+}
+
+test "a caller can build every kind of record, and read every part of the answer" {
+  household = rights.assess(by_hand)[0]
+  expect household.walking.verdicts == [:qualified(day("2002-01-04"))]
+  expect household.driving.verdicts == [:lacking(["Ford"])]
+
+  standing: Standing = household.walking.standings[0]
+  expect standing.subject == Subject { property: "Birch", stretch: "Ford", mode: :walking }
+  expect standing.qualified_on() == day("2002-01-04")
+  expect standing.current() is none
+  expect standing.unknown == [span("2003-01-01", "2003-12-31")]
+  expect standing.disputed == [span("2001-02-01", "2001-02-02")]
+  expect standing.spells[0]
+    == Spell { days: span("2001-01-01", "2001-01-31"), facts: Facts { has_open_use: true } }
+
+  period: rights.Period = standing.periods[0]
+  expect (period.days_counted(), period.days_needed(), period.days_left()) == (725, 365, 0)
+  expect period.restart == Restart { on: day("2002-12-31"), reason: :stopped_by(:objection) }
+}
+
+test "a caller can tell why a dossier is refused" {
+  astray = Dossier { ..by_hand, lane: Lane { ..by_hand.lane, road: ["North"] } }
+  expect rights.assess(astray)
+    fails Problem { path: "properties[0].routes[0]", fault: :bad_route(:stops_short("South")) }
+}
+
+test "a caller can print the report" {
+  expect report.render(by_hand, rights.assess(by_hand))
+    .contains("    Route from oak along Ford: qualified on 2002-01-04\n")
+}
+END
+stet test
