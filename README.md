@@ -29,20 +29,23 @@ report couldn't be written in full. Here is part of [the example's report](examp
 
 ## The library
 `rights.assess` takes a `Dossier`, which you can build or read from JSON, and returns each
-household's standing on each stretch and a verdict on each route. From a file in src/:
+household's standing on each stretch and a verdict on each route. Add this folder to your own
+project with `stet add DIR local/rights`, and then:
 
 ```stet
 import io
-import ./dossier { Dossier }
-import ./rights
+import local/rights { Dossier }
 
 fn main() {
-  for household in rights.assess(Dossier.from_json(io.read("examples/mill-lane.json"))) {
-    may_drive = household.driving.verdicts.any(verdict => verdict is :qualified(_))
-    Console.print("{household.property} has a route for driving: {may_drive}")
+  for household in rights.assess(Dossier.from_json(io.read_stdin())) {
+    may_walk = household.walking.verdicts.any(verdict => verdict is :qualified(_))
+    Console.print("{household.property} has a route for walking: {may_walk}")
   }
 }
 ```
+
+[rights.stet](rights.stet) lists the types. For the command's text, import `local/rights/report`,
+and give `report.render` a dossier and what `assess` returned for that same dossier.
 
 ## The dossier
 Start from [examples/mill-lane.json](examples/mill-lane.json). Dates are YYYY-MM-DD, and a range
@@ -118,6 +121,7 @@ don't ignore secret use, no use or unknown days.
   both modes and every kind of record, over 1,000 days.
 - Reading the JSON, and which problem is reported for a faulty dossier.
 - The command: its options, its exit codes, and that it prints the report.
+- That another project can add the library, build a dossier and read the answer.
 - That a damaged dossier doesn't crash it.
 - Size: 30 households with a century of weekly records, 157,000 in all, take about 6 seconds and
   520 MB.

@@ -20,7 +20,9 @@ pub Dossier is Json
 
 // A field that isn't known is refused, since a misspelled "to" or "keyholders" would change
 // results.
-pub fn Dossier.from_json(source: [u8]) -> Dossier { json.decode_strict<Dossier>(source) }
+pub fn Dossier.from_json(source: [u8]) -> Dossier fails json.Error {
+  json.decode_strict<Dossier>(source)
+}
 
 // `path` says where the fault is, as in history[3].
 pub data Problem { path: Text, fault: Fault }
@@ -88,7 +90,7 @@ spec fn Dossier.has_stretches(self, names: [Text]) -> Bool {
 }
 
 // Fails with the first problem that it finds.
-pub fn Dossier.validate(self) {
+pub fn Dossier.validate(self) fails Problem {
   claim succeeds == @is_sound()
 
   check_unique(@lane.stretches.map(stretch => stretch.name), "lane.stretches")

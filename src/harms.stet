@@ -11,7 +11,7 @@ import ./history {
 import ./law { Mode, Rules, counts, restarts, spends_grace }
 import ./ownership { Ownership, starts_afresh }
 import ./period { Period }
-import ./rights { Progress, is_right }
+import ../rights { Progress, is_right }
 import ./standing { Standing, is_faithful }
 import ./timeline { recorded_facts }
 

@@ -5,8 +5,8 @@ import json
 import system
 import time { Date }
 import ./dossier { Dossier, Problem }
-import ./report
-import ./rights
+import ../report
+import ../rights
 
 // Shows how far each household on a lane has come toward a right of way.
 data Options {

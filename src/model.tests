@@ -8,7 +8,7 @@ import ./lane { Route }
 import ./law { Cause, Effect, Mode, Rules, TransferKind, YearsNeeded }
 import ./ownership { Ownership, Transfer }
 import ./period { Reason }
-import ./rights { Verdict, assess }
+import ../rights { Verdict, assess }
 import ./samples { date, through_lane }
 
 type Offset = Int where 0 <= it <= 1000  // Days since Birch's first owner came.

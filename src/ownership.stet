@@ -46,7 +46,7 @@ pub spec fn starts_afresh(ownership: Ownership, rules: Rules, day: Int) -> Bool 
 }
 
 // Divides a span into the longest chains of owners whose years may be joined.
-pub fn Ownership.chains(self, rules: Rules, span: Span) -> List<Span> {
+internal fn Ownership.chains(self, rules: Rules, span: Span) -> List<Span> {
   claim are_in_order(result)
   claim every day: Day {
     span.has(day) == any chain in result { chain.has(day) }

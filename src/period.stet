@@ -22,11 +22,11 @@ pub spec fn are_in_order(spans: [Span]) -> Bool {
   }
 }
 
-pub fn Period.new(first: Span, years: Years) -> Period {
+internal fn Period.new(first: Span, years: Years) -> Period {
   Period { counted: [first], years, restart: none }
 }
 
-pub fn Period.count(edit self, days: Span) {
+internal fn Period.count(edit self, days: Span) {
   require @last_counted() < days.first
 
   @counted.push(days)

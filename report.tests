@@ -1,9 +1,9 @@
 // Compares the whole report with one that's written from the day-by-day model's findings.
-import ./history { Event, Use }
-import ./law { Mode }
-import ./model { Home, Outcome, Run, World, date_at, model_verdict, stretch_names }
+import ./src/history { Event, Use }
+import ./src/law { Mode }
+import ./src/model { Home, Outcome, Run, World, date_at, model_verdict, stretch_names }
 import ./rights { assess }
-import ./samples { dossier_with, walks }
+import ./src/samples { dossier_with, walks }
 
 fn expected_report(world: World, with_timeline: Bool) -> List<Text> {
   var lines: List<Text> = ["Mill Lane, as of {date_at(world.as_of())}"]

@@ -1,15 +1,18 @@
 // Words an assessment for the adviser to read.
+
+pub module
+
 import printf
 import time { Date }
-import ./calendar { Day, Span }
-import ./dossier { Dossier, Property }
-import ./lane { Route }
-import ./law { Cause, Rules }
-import ./ownership { Ownership }
-import ./period { Period, Reason }
+import ./src/calendar { Day, Span }
+import ./src/dossier { Dossier, Property }
+import ./src/lane { Route }
+import ./src/law { Cause, Rules }
+import ./src/ownership { Ownership }
+import ./src/period { Period, Reason }
 import ./rights { Household, Progress, Verdict }
-import ./standing { Standing }
-import ./timeline { Spell }
+import ./src/standing { Standing }
+import ./src/timeline { Spell }
 
 // `households` is what `assess` returned for this dossier. The timeline accounts for every day.
 pub fn render(dossier: Dossier, households: [Household], with_timeline: Bool = false) -> Text {

@@ -1,11 +1,58 @@
 // The library's entry point: how far each household has come toward a right of way.
-import ./calendar { Day, last_day }
-import ./clock { are_successive }
-import ./dossier { Dossier, Property }
-import ./history { Subject }
-import ./lane { Route }
-import ./law { Mode }
-import ./standing { Standing, is_faithful, standing_of }
+
+pub module
+
+import ./src/calendar { last_day }
+import ./src/clock { are_successive }
+import ./src/dossier
+import ./src/history
+import ./src/lane
+import ./src/law
+import ./src/ownership
+import ./src/period
+import ./src/standing { is_faithful, standing_of }
+import ./src/timeline
+
+// What goes into a dossier.
+pub type Dossier = dossier.Dossier
+pub type Property = dossier.Property
+pub type Ownership = ownership.Ownership
+pub type Transfer = ownership.Transfer
+pub type TransferKind = law.TransferKind
+pub type Rules = law.Rules
+pub type YearsNeeded = law.YearsNeeded
+pub type Years = calendar.Years
+pub type Effect = law.Effect
+pub type Loss = law.Loss
+pub type Mode = law.Mode
+pub type Lane = lane.Lane
+pub type Stretch = lane.Stretch
+pub type Route = lane.Route
+pub type Event = history.Event
+pub type Kind = history.Kind
+pub type Use = history.Use
+pub type Permission = history.Permission
+pub type Gate = history.Gate
+pub type Objection = history.Objection
+pub type Names = history.Names
+pub type Modes = history.Modes
+
+// Why a dossier is refused.
+pub type Problem = dossier.Problem
+pub type Fault = dossier.Fault
+pub type RouteFault = lane.RouteFault
+
+// What a standing is made of.
+pub type Standing = standing.Standing
+pub type Subject = history.Subject
+pub type Period = period.Period
+pub type Restart = period.Restart
+pub type Reason = period.Reason
+pub type Cause = law.Cause
+pub type Spell = timeline.Spell
+pub type Facts = law.Facts
+pub type Span = calendar.Span
+pub type Day = calendar.Day
 
 pub data Household { property: Text, walking: Progress, driving: Progress }
 
@@ -18,7 +65,7 @@ pub type Verdict =
   | lacking(stretches: List<Text>)  // These haven't completed one.
 
 // Returns a Household for each property, in order. Fails with a Problem if the dossier is unsound.
-pub fn assess(dossier: Dossier) -> List<Household> {
+pub fn assess(dossier: Dossier) -> List<Household> fails Problem {
   claim succeeds == dossier.is_sound()
   claim if succeeds { result.size == dossier.properties.size }
   claim if succeeds {
@@ -78,7 +125,12 @@ fn qualified_on(stretch: Str, standings: [Standing]) -> Day? {
   standings.first_where(standing => standing.subject.stretch == stretch)?.qualified_on()
 }
 
-pub spec fn is_right(progress: Progress, dossier: Dossier, property: Property, mode: Mode) -> Bool {
+internal spec fn is_right(
+  progress: Progress,
+  dossier: Dossier,
+  property: Property,
+  mode: Mode,
+) -> Bool {
   progress.standings.size == dossier.lane.stretches.size
     and progress.verdicts.size == property.routes.size
     and every at, standing in progress.standings {

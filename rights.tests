@@ -1,6 +1,6 @@
-import ./dossier { Problem }
-import ./history { Event, Objection, Permission, Use }
-import ./samples { birch, date, day, dossier_with, walks }
+import ./src/dossier { Problem }
+import ./src/history { Event, Objection, Permission, Use }
+import ./src/samples { birch, date, day, dossier_with, walks }
 
 fn walks_on(stretch: Str, from: Str) -> Event {
   :use(Use { ..walks(from, "1999-12-31"), stretches: [stretch] })
