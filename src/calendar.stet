@@ -17,11 +17,6 @@ pub fn Span.has(self, day: Day) -> Bool { @first <= day <= @last }
 
 pub fn Span.size(self) -> Int { @last - @first + 1 }
 
-// Returns the number of days that are in both spans.
-pub fn Span.overlap(self, other: Span) -> Int {
-  max(min(@last, other.last) - max(@first, other.first) + 1, 0)
-}
-
 // The same date `years` later, or none if that's past the calendar's end. The anniversary of
 // February 29 in a common year is March 1, so that a period is never a day short.
 spec fn anniversary(start: Day, years: Years) -> Date? {

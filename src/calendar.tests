@@ -8,8 +8,6 @@ test "a span includes both of its ends" {
   expect january.size() == 31
   expect january.has(day("2001-01-01")) and january.has(day("2001-01-31"))
   expect not january.has(day("2000-12-31")) and not january.has(day("2001-02-01"))
-  expect january.overlap(span("2001-01-31", "2001-03-01")) == 1
-  expect january.overlap(span("2001-02-05", "2001-03-01")) == 0
 }
 
 test "years include the leap days that fall in them" {
