@@ -102,12 +102,16 @@ from its entrance to the road. For every dossier that it accepts:
 **Routes**
 - A route qualifies exactly when every stretch along it has completed a period, and its date is the
   first on which that was so. Otherwise its verdict lists just the stretches that haven't, in order.
-- For each property that has an owner by `as_of`, the text from `report.render` has a line for each
-  route with that route's own verdict, and a line for each unknown gap. How those lines are worded,
-  where they stand, and that there are no others, is only tested.
 
-The proofs begin with a `Dossier` and end with that text. They're about calls that return, so they
-don't rule out a panic. src/harms.stet states the main ones in terms of the records' own fields.
+**The report**
+- For each property that has an owner by `as_of`, `report.render` writes a line from each route's
+  own verdict, and one from each unknown gap.
+- What those lines say is only tested, down to "qualified" or "not qualified" and the dates. So is
+  which property, mode and stretch they stand under, that a line is repeated wherever it applies,
+  and all the rest of the report.
+
+The proofs begin with a `Dossier`. They're about calls that return, so they don't rule out a panic.
+src/harms.stet states the main ones in terms of the records' own fields.
 
 ## What's checked at run time
 Each value is checked as it's read or built: that a record doesn't end before it begins, that
