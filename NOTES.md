@@ -7,7 +7,8 @@ SPEC.md is silent on these. Each has the answer that the program gives today.
   but the stretch still qualifies. Some places require the period to run up to the day of the suit,
   or let a right be abandoned.
 - **Do unknown days break a period?** The adviser's rules say whether they pause the clock or
-  restart it. No rule can make them count.
+  restart it. No rule can make them count. A pause has no limit, so one day of use after 27 unknown
+  years can complete a period.
 - **Who is believed when records of use disagree?** The days are reported as disputed, and the
   record against the household has its full effect, so that a right is never overstated.
 - **Does it matter who owns the ground under the lane?** It isn't recorded. Put a property's
@@ -17,7 +18,16 @@ SPEC.md is silent on these. Each has the answer that the program gives today.
   gives, since ending it early could count use by permission.
 - **Is a key to a gate a permission?** No. If it was given as one, record a permission too.
 - **Must the stretches of a route complete their periods in the same years?** No. The route
-  qualifies from the day on which the last of them did.
+  qualifies from the day on which the last of them did. So if Lower was used from 1980 to 1999 and
+  then gated for good, and Upper from 2005, the route qualifies in 2024, though it was never
+  traveled from end to end. The alternative is a clock for the route as a whole.
+- **Should the forecast heed what the dossier already knows?** It doesn't. "Will complete on … if
+  every further day counts" is printed even under a gate or a permission with no end, and even if a
+  transfer after `as_of` will restart the clock first. It could name the obstacle instead.
+- **Does one counted day renew the whole grace?** Yes. With 365 days of grace, two gates of a year
+  each restart nothing if one day of use lies between them.
+- **May a route double back?** Yes. It then needs the stretches of its detour too, and its verdict
+  names a stretch each time that it's passed. It could be refused as a slip.
 
 ## Rules that must always hold
 1. Use by permission never counts when the supplied rules exclude it.
@@ -44,4 +54,6 @@ SPEC.md is silent on these. Each has the answer that the program gives today.
   may share a day.
 - Names must match exactly. A dossier is refused for a repeated or unknown name, an unknown field,
   a route that doesn't lead to the road, or open use from before a property's first owner.
-- What happens after `as_of` isn't replayed, even for the forecast of when a period will complete.
+- A period names the owners who held the property at the end of a counted day. Successive owners
+  with the same name are named once.
+- What happens after `as_of` isn't replayed.
