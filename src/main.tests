@@ -30,6 +30,13 @@ test "--as-of shows how things stood on an earlier day" with scenarios {
   })
 }
 
+test "a forecast heeds what the dossier records after --as-of" with scenarios {
+  with_tool(() => {
+    expect run_command("lane.json --as-of 2004-12-31").stdout
+      .contains("        would complete on 2014-12-31, but for a new owner on 2010-03-01\n")
+  })
+}
+
 test "--timeline accounts for every day" with scenarios {
   with_tool(() => {
     input = mill_lane_json.replace(`"permission": "restarts"`, `"permission": "ignored"`)

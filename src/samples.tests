@@ -65,3 +65,28 @@ pub fn dossier_with(history: List<Event>) -> Dossier {
     history,
   }
 }
+
+// Returns a record about Birch's walking and driving on one stretch.
+pub fn travels(stretch: Str, from: Str, to: Str) -> Use {
+  Use { ..walks(from, to), stretches: [stretch], modes: [:walking, :driving] }
+}
+
+pub const twenty_year_rules = Rules {
+  ..usual_rules,
+  years: YearsNeeded { walking: 20, driving: 20 },
+  joins_owners_by: [:sale],
+  secret_use: :restarts,
+  grace_days: 365,
+}
+
+// Birch is at the end of a lane with one stretch, Lower.
+pub fn one_stretch_dossier(as_of: Str, history: List<Event>) -> Dossier {
+  lower = Stretch { name: "Lower", between: ("Post Road", "the oak") }
+  Dossier {
+    as_of: date(as_of),
+    rules: twenty_year_rules,
+    lane: Lane { name: "Mill Lane", road: ["Post Road"], stretches: [lower] },
+    properties: [Property { ..birch, routes: [Route { from: "the oak", along: ["Lower"] }] }],
+    history,
+  }
+}

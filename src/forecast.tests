@@ -1,0 +1,137 @@
+// What the report says of a period that's still to be completed.
+import ./dossier { Dossier }
+import ./history { Event, Gate, Objection, Permission, Use }
+import ./law { Mode }
+import ./ownership { Transfer }
+import ../report
+import ../rights { assess }
+import ./samples { date, one_stretch_dossier, travels }
+
+fn report_of(dossier: Dossier) -> Text { report.render(dossier, assess(dossier)) }
+
+// Birch has walked and driven since 1980, so as of 1994 it's due to complete on 1999-12-31.
+fn as_of_1994(more: List<Event>) -> Dossier {
+  use = Event.use(travels("Lower", "1980-01-01", "1994-12-31"))
+  one_stretch_dossier("1994-12-31", [use] + more)
+}
+
+fn objection_on(on: Str, mode: Mode) -> Event {
+  :objection(Objection { stretches: ["Lower"], modes: [mode], on: date(on) })
+}
+
+const gate = Gate { stretch: "Lower", blocks: [:walking, :driving], from: date("1996-01-01") }
+
+const permission = Permission {
+  property: "Birch",
+  stretches: ["Lower"],
+  modes: [:walking, :driving],
+  from: date("1997-01-01"),
+}
+
+test "a later transfer is an obstacle, unless the rules join it" {
+  use = travels("Lower", "1980-01-01", "2026-12-31")
+  var dossier = one_stretch_dossier("1990-12-31", [:use(use)])
+  dossier.properties[0].owners.transfers = [
+    Transfer { on: date("1992-01-01"), by: :sale, to: "Ben" },
+    Transfer { on: date("1996-03-01"), by: :foreclosure, to: "Dee" },
+  ]
+  expect report_of(dossier) == """
+    Mill Lane, as of 1990-12-31
+
+    Birch, owned by Ada
+      Walking
+        Route from the oak along Lower: not qualified, lacks Lower
+        Lower: clock running, 55% done, 3,287 days to go
+          period 1980-01-01 to 1990-12-31, under Ada
+            4,018 days counted, 7,305 needed
+            would complete on 1999-12-31, but for a new owner on 1996-03-01
+      Driving
+        Route from the oak along Lower: not qualified, lacks Lower
+        Lower: clock running, 55% done, 3,287 days to go
+          period 1980-01-01 to 1990-12-31, under Ada
+            4,018 days counted, 7,305 needed
+            would complete on 1999-12-31, but for a new owner on 1996-03-01
+
+    """
+}
+
+test "an obstacle that's already in force is dated the next day" {
+  var dossier = as_of_1994([
+    :permission(Permission { ..permission, modes: [:walking], from: date("1994-01-01") }),
+    :gate(Gate { ..gate, blocks: [:driving], from: date("1994-07-01") }),
+  ])
+  dossier.rules.permission = :pauses
+  expect report_of(dossier) == """
+    Mill Lane, as of 1994-12-31
+
+    Birch, owned by Ada
+      Walking
+        Route from the oak along Lower: not qualified, lacks Lower
+        Lower: clock paused since 1994-01-01, 70% done, 2,191 days to go
+          period 1980-01-01 to 1993-12-31, under Ada
+            5,114 days counted, 7,305 needed
+            would complete on 2000-12-30, but for permission on 1995-01-01
+      Driving
+        Route from the oak along Lower: not qualified, lacks Lower
+        Lower: clock paused since 1994-07-01, 72% done, 2,010 days to go
+          period 1980-01-01 to 1994-06-30, under Ada
+            5,295 days counted, 7,305 needed
+            would complete on 2000-07-02, but for a gate on 1995-01-01
+
+    """
+}
+
+test "a record is no obstacle if it's too late, is ignored or doesn't bear on the claim" {
+  var dossier = as_of_1994([
+    objection_on("1999-12-31", :walking),
+    objection_on("2000-01-01", :driving),
+    :gate(Gate { ..gate, keyholders: ["Birch"] }),
+    :permission(permission),
+  ])
+  dossier.rules.permission = :ignored
+  expect report_of(dossier) == """
+    Mill Lane, as of 1994-12-31
+
+    Birch, owned by Ada
+      Walking
+        Route from the oak along Lower: not qualified, lacks Lower
+        Lower: clock running, 75% done, 1,826 days to go
+          period 1980-01-01 to 1994-12-31, under Ada
+            5,479 days counted, 7,305 needed
+            would complete on 1999-12-31, but for an objection on 1999-12-31
+      Driving
+        Route from the oak along Lower: not qualified, lacks Lower
+        Lower: clock running, 75% done, 1,826 days to go
+          period 1980-01-01 to 1994-12-31, under Ada
+            5,479 days counted, 7,305 needed
+            will complete on 1999-12-31 if every further day counts
+
+    """
+}
+
+test "the harshest record is named, and a day with no record is no obstacle" {
+  var dossier = as_of_1994([
+    :gate(Gate { ..gate, blocks: [:walking], from: date("1996-05-01"), to: date("1996-05-31") }),
+    objection_on("1996-05-01", :walking),
+    :no_use(Use { ..travels("Lower", "1997-02-01", "1997-02-28"), modes: [:driving] }),
+  ])
+  dossier.rules.unknown = :restarts
+  expect report_of(dossier) == """
+    Mill Lane, as of 1994-12-31
+
+    Birch, owned by Ada
+      Walking
+        Route from the oak along Lower: not qualified, lacks Lower
+        Lower: clock running, 75% done, 1,826 days to go
+          period 1980-01-01 to 1994-12-31, under Ada
+            5,479 days counted, 7,305 needed
+            would complete on 1999-12-31, but for an objection on 1996-05-01
+      Driving
+        Route from the oak along Lower: not qualified, lacks Lower
+        Lower: clock running, 75% done, 1,826 days to go
+          period 1980-01-01 to 1994-12-31, under Ada
+            5,479 days counted, 7,305 needed
+            would complete on 1999-12-31, but for no use on 1997-02-01
+
+    """
+}
