@@ -15,7 +15,7 @@ fn expected_report(world: World, with_timeline: Bool) -> List<Text> {
       lines += home.routes().map(route => expected_route(route, outcomes))
       for at, outcome in outcomes {
         lines.push("    {stretch_names[at]}: {expected_headline(outcome, world.as_of())}")
-        lines += outcome.runs.flat_map(run => expected_period(run, world, home))
+        lines += outcome.runs.flat_map(run => expected_period(run, outcome, world, home))
         lines += expected_gaps("unknown", outcome.unknown)
         lines += expected_gaps("disputed", outcome.disputed)
         if with_timeline { lines += expected_timeline(outcome) }
@@ -48,7 +48,7 @@ fn expected_headline(outcome: Outcome, as_of: Int) -> Text {
   "clock {state}, {100 * run.days.size / run.needed}% done, {days_to_go.with_noun("day")} to go"
 }
 
-fn expected_period(run: Run, world: World, home: Home) -> List<Text> {
+fn expected_period(run: Run, outcome: Outcome, world: World, home: Home) -> List<Text> {
   var owners = run.days.map(day => world.owner_on(home, day))
   owners.dedup()
 
@@ -62,7 +62,14 @@ fn expected_period(run: Run, world: World, home: Home) -> List<Text> {
     lines.push("        clock restarted on {date_at(day)}: {expected_reason(reason)}")
   } else if run.completed is none {
     due = date_at(world.as_of() + run.needed - run.days.size)
-    lines.push("        will complete on {due} if every further day counts")
+    lines.push(
+      if outcome.obstacle is some((day, reason)) {
+        words = if reason is :stopped_by(cause) { expected_cause(cause) } else { "a new owner" }
+        "        would complete on {due}, but for {words} on {date_at(day)}"
+      } else {
+        "        will complete on {due} if every further day counts"
+      }
+    )
   }
 
   lines

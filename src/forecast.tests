@@ -2,10 +2,12 @@
 import ./dossier { Dossier }
 import ./history { Event, Gate, Objection, Permission, Use }
 import ./law { Mode }
+import ./model { World, date_at, stretch_names }
 import ./ownership { Transfer }
 import ../report
 import ../rights { assess }
 import ./samples { date, one_stretch_dossier, travels }
+import ./standing { Standing }
 
 fn report_of(dossier: Dossier) -> Text { report.render(dossier, assess(dossier)) }
 
@@ -134,4 +136,37 @@ test "the harshest record is named, and a day with no record is no obstacle" {
             would complete on 1999-12-31, but for no use on 1997-02-01
 
     """
+}
+
+// Returns the dossier as it will be in three years, if everyone uses the whole lane every day.
+fn with_best_future(world: World) -> Dossier {
+  var dossier = world.dossier()
+  (from, to) = (date_at(world.as_of() + 1), date_at(world.as_of() + 3 * 365))
+  dossier.as_of = to
+  dossier.history += dossier.properties.map(property => {
+    Event.use(Use { property: property.name, stretches: stretch_names, modes: Mode.all, from, to })
+  })
+
+  dossier
+}
+
+fn standings_in(dossier: Dossier) -> List<Standing> {
+  assess(dossier).flat_map(household => household.walking.standings + household.driving.standings)
+}
+
+test "a date is promised exactly when daily use would make it come true" (world: World) {
+  later = standings_in(with_best_future(world))
+  var promises = List<Text>()
+  for at, standing in standings_in(world.dossier()) {
+    period = standing.current() else continue
+    due = date_at(world.as_of() + period.days_left())
+    completed = later[at].periods[standing.periods.size - 1].completed_on()
+    if period.completed_on() is none and completed == due.day_number() {
+      promises.push("        will complete on {due} if every further day counts")
+    }
+  }
+
+  text = report_of(world.dossier())
+  expect text.lines().filter(line => line.contains("will complete")).join("\n")
+    == promises.join("\n")
 }

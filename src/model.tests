@@ -170,6 +170,7 @@ pub data Outcome {
   unknown: List<Int> = [],
   disputed: List<Int> = [],
   findings: List<(Int, Finding)> = [],  // There's one for each day.
+  obstacle: (Int, Reason)? = none,      // It keeps the last run from completing when it's due.
 }
 
 pub fn World.model(self, home: Home, mode: Mode, stretch: Str) -> Outcome {
@@ -214,8 +215,33 @@ pub fn World.model(self, home: Home, mode: Mode, stretch: Str) -> Outcome {
     }
   }
 
-  if run.days.size > 0 { outcome.runs.push(run) }
+  if run.days.size > 0 {
+    outcome.obstacle = @first_obstacle(records, fresh_starts, @as_of() + run.needed - run.days.size)
+    outcome.runs.push(run)
+  }
+
   outcome
+}
+
+fn World.first_obstacle(
+  self,
+  records: [Record],
+  fresh_starts: [Handover],
+  due: Int,
+) -> (Int, Reason)? {
+  for day in @as_of() + 1..due + 1 {
+    if fresh_starts.any(handover => handover.on == day) { return (day, :new_owner) }
+
+    kinds = records.filter(record => record.covers(day)).map(record => record.kind)
+    faults = @faults(kinds).filter(fault => fault.0 != :no_evidence)
+    for effect in [Effect.restarts, Effect.restarts_after_grace, Effect.pauses] {
+      if faults.first_where(fault => fault.1 == effect) is some(fault) {
+        return (day, :stopped_by(fault.0))
+      }
+    }
+  }
+
+  none
 }
 
 // No period starts late enough to reach the leap day of 2004.
