@@ -21,9 +21,6 @@ SPEC.md is silent on these. Each has the answer that the program gives today.
   qualifies from the day on which the last of them did. So if Lower was used from 1980 to 1999 and
   then gated for good, and Upper from 2005, the route qualifies in 2024, though it was never
   traveled from end to end. The alternative is a clock for the route as a whole.
-- **Should the forecast heed what the dossier already knows?** It doesn't. "Will complete on … if
-  every further day counts" is printed even under a gate or a permission with no end, and even if a
-  transfer after `as_of` will restart the clock first. It could name the obstacle instead.
 - **Does one counted day renew the whole grace?** Yes. With 365 days of grace, two gates of a year
   each restart nothing if one day of use lies between them.
 - **May a route double back?** Yes. It then needs the stretches of its detour too, and its verdict
@@ -39,6 +36,8 @@ SPEC.md is silent on these. Each has the answer that the program gives today.
 6. Years are never joined across something that restarts the clock, or across a change of owner
    that the rules don't join.
 7. I lose no day that the rules let me count.
+8. I'm never told that a period will complete on a day that the dossier's own records already rule
+   out.
 
 ## Other rules
 - A period needs as many counted days as there are from its first day to its anniversary, so
@@ -56,4 +55,7 @@ SPEC.md is silent on these. Each has the answer that the program gives today.
   a route that doesn't lead to the road, or open use from before a property's first owner.
 - A period names the owners who held the property at the end of a counted day. Successive owners
   with the same name are named once.
-- What happens after `as_of` isn't replayed.
+- What happens after `as_of` isn't replayed. Only a forecast looks at it.
+- Among several obstacles on one day, a forecast names the one that a restart would. One that's
+  already in force and goes on is dated the day after `as_of`.
+- A period that would complete after 9999-12-31 has no forecast.

@@ -27,6 +27,12 @@ report couldn't be written in full. Here is part of [the example's report](examp
           will complete on 2031-05-31 if every further day counts
         unknown: 1996-01-01 to 1996-09-14 (258 days)
 
+A forecast looks at the days after the as-of day, through the one that it gives. If any has a
+transfer that the rules don't join, or a record against the household that they don't ignore, it
+names the first such obstacle. A future day with no record is no obstacle.
+
+    would complete on 2014-12-31, but for a new owner on 2010-03-01
+
 ## The library
 `rights.assess` takes a `Dossier`, which you can build or read from JSON, and returns each
 household's standing on each stretch and a verdict on each route. Add this folder to your own
@@ -43,6 +49,8 @@ fn main() {
   }
 }
 ```
+
+A standing's `forecast` has the day that's `due`, and any `obstacle`.
 
 [rights.stet](rights.stet) lists the types. For the command's text, import `local/rights/report`,
 and give `report.render` a dossier and what `assess` returned for that same dossier.

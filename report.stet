@@ -6,6 +6,7 @@ import printf
 import time { Date }
 import ./src/calendar { Day, Span }
 import ./src/dossier { Dossier, Property }
+import ./src/forecast { Forecast }
 import ./src/lane { Route }
 import ./src/law { Cause, Rules }
 import ./src/ownership { Ownership }
@@ -93,7 +94,8 @@ fn Page.standing(edit self, standing: Standing, owners: Ownership, as_of: Day) {
   claim shows_gaps(@text, standing.unknown)
 
   @line(2, "{standing.subject.stretch}: {headline(standing, as_of)}")
-  for period in standing.periods { @period(period, owners, as_of) }
+  for period in standing.periods { @period(period, owners) }
+  if standing.forecast is some(forecast) { @line(4, forecast_text(forecast)) }
   for at, gap in standing.unknown {
     invariant shows_gaps(@text, standing.unknown[..at])
 
@@ -105,7 +107,7 @@ fn Page.standing(edit self, standing: Standing, owners: Ownership, as_of: Day) {
 
 fn gap_line(label: Str, gap: Span) -> Text { indented(3, "{label}: {span_text(gap)}") }
 
-fn Page.period(edit self, period: Period, owners: Ownership, as_of: Day) {
+fn Page.period(edit self, period: Period, owners: Ownership) {
   names = owners.owners_during(period.counted).join(", then ")
   @line(3, "period {date(period.start())} to {date(period.last_counted())}, under {names}")
 
@@ -115,9 +117,6 @@ fn Page.period(edit self, period: Period, owners: Ownership, as_of: Day) {
     @line(4, "{tally}: completed on {date(day)}")
   } else {
     @line(4, tally)
-    if period.restart is none and date(as_of).plus_days(period.days_left()) is some(due) {
-      @line(4, "will complete on {due} if every further day counts")
-    }
   }
 
   if period.restart is some(restart) {
@@ -160,6 +159,17 @@ fn headline(standing: Standing, as_of: Day) -> Text {
   progress = "{share} done, {period.days_left().with_noun("day")} to go"
   if period.last_counted() == as_of { return "clock running, {progress}" }
   "clock paused since {date(period.last_counted() + 1)}, {progress}"
+}
+
+fn forecast_text(forecast: Forecast) -> Text {
+  due = date(forecast.due)
+  obstacle = forecast.obstacle else return "will complete on {due} if every further day counts"
+  hindrance = match obstacle.hindrance {
+    :new_owner => "a new owner"
+    :recorded(cause) => cause_text(cause)
+  }
+
+  "would complete on {due}, but for {hindrance} on {date(obstacle.on)}"
 }
 
 fn reason_text(reason: Reason) -> Text {

@@ -5,6 +5,7 @@ pub module
 import ./src/calendar { last_day }
 import ./src/clock { are_successive }
 import ./src/dossier
+import ./src/forecast
 import ./src/history
 import ./src/lane
 import ./src/law
@@ -49,6 +50,9 @@ pub type Period = period.Period
 pub type Restart = period.Restart
 pub type Reason = period.Reason
 pub type Cause = law.Cause
+pub type Forecast = forecast.Forecast
+pub type Obstacle = forecast.Obstacle
+pub type Hindrance = forecast.Hindrance
 pub type Spell = timeline.Spell
 pub type Facts = law.Facts
 pub type Span = calendar.Span

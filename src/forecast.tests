@@ -1,4 +1,3 @@
-// What the report says of a period that's still to be completed.
 import ./dossier { Dossier }
 import ./history { Event, Gate, Objection, Permission, Use }
 import ./law { Mode }
@@ -6,7 +5,7 @@ import ./model { World, date_at, stretch_names }
 import ./ownership { Transfer }
 import ../report
 import ../rights { assess }
-import ./samples { date, one_stretch_dossier, travels }
+import ./samples { date, day, one_stretch_dossier, travels }
 import ./standing { Standing }
 
 fn report_of(dossier: Dossier) -> Text { report.render(dossier, assess(dossier)) }
@@ -136,6 +135,50 @@ test "the harshest record is named, and a day with no record is no obstacle" {
             would complete on 1999-12-31, but for no use on 1997-02-01
 
     """
+}
+
+fn walking_forecast(dossier: Dossier) -> Forecast? {
+  assess(dossier)[0].walking.standings[0].forecast
+}
+
+fn foreclosed_on(on: Str, history: List<Event>) -> Dossier {
+  var dossier = as_of_1994(history)
+  dossier.properties[0].owners.transfers = [Transfer { on: date(on), by: :foreclosure, to: "Dee" }]
+  dossier
+}
+
+test "a new owner is an obstacle through the day that's due, and is named first" {
+  on = each("1995-01-01", "1999-12-31")
+  expect walking_forecast(foreclosed_on(on, [objection_on(on, :walking)])) == Forecast {
+    due: day("1999-12-31"),
+    obstacle: Obstacle { on: day(on), hindrance: :new_owner },
+  }
+
+  expect walking_forecast(foreclosed_on("2000-01-01", []))
+    == Forecast { due: day("1999-12-31"), obstacle: none }
+}
+
+test "the earliest obstacle is named, even if it only pauses the clock" {
+  var dossier = foreclosed_on("1996-01-02", [:gate(gate)])
+  dossier.rules.gate = :pauses
+  dossier.rules.unknown = :restarts
+  expect walking_forecast(dossier)?.obstacle
+    == Obstacle { on: day("1996-01-01"), hindrance: :recorded(:gate) }
+}
+
+test "what ends on the as-of day is no obstacle" {
+  expect walking_forecast(foreclosed_on("1994-12-31", []))
+    == Forecast { due: day("2014-12-30"), obstacle: none }
+
+  opened = Gate { ..gate, from: date("1994-12-31"), to: date("1994-12-31") }
+  expect walking_forecast(as_of_1994([:gate(opened)]))
+    == Forecast { due: day("2000-01-01"), obstacle: none }
+}
+
+test "a forecast can reach the calendar's last day, and no further" {
+  due_last = one_stretch_dossier("9990-01-01", [:use(travels("Lower", "9980-01-01", "9990-01-01"))])
+  expect walking_forecast(due_last) == Forecast { due: last_day, obstacle: none }
+  expect walking_forecast(Dossier { ..due_last, as_of: date("9990-01-02") }) is none
 }
 
 // Returns the dossier as it will be in three years, if everyone uses the whole lane every day.

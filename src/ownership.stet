@@ -75,7 +75,7 @@ internal fn Ownership.chains(self, rules: Rules, span: Span) -> List<Span> {
 }
 
 // Returns the last day of the span that's joined to its first.
-fn Ownership.end_of_chain(self, rules: Rules, span: Span) -> Day {
+internal fn Ownership.end_of_chain(self, rules: Rules, span: Span) -> Day {
   claim span.has(result)
   claim result == span.last or starts_afresh(self, rules, result + 1)
   claim every day: Day {

@@ -2,6 +2,7 @@
 import ./calendar { Day, Span, Years }
 import ./clock { are_successive, is_counted, periods_of, runs_until_broken }
 import ./day_set { DaySet, covers }
+import ./forecast { Forecast, forecast_for }
 import ./history { Entry, Event, Subject, entries_for }
 import ./law { Rules, counts }
 import ./ownership { Ownership, starts_afresh }
@@ -14,6 +15,7 @@ pub data Standing {
   periods: List<Period>,  // There's one for each time that the clock started, in order.
   unknown: List<Span>,    // No record says whether the stretch was used on these days.
   disputed: List<Span>,   // The records of use disagree about these.
+  forecast: Forecast?,    // It's for the current period, if that's still to be completed.
 }
 
 // Replays the days from the first owner's arrival to the end of `as_of`.
@@ -29,15 +31,17 @@ pub fn standing_of(
 
   since = owners.since.day_number()
   if as_of < since {
-    return Standing { subject, spells: [], periods: [], unknown: [], disputed: [] }
+    return Standing { subject, spells: [], periods: [], unknown: [], disputed: [], forecast: none }
   }
 
   replayed = Span { first: since, last: as_of }
   entries = entries_for(events, subject)
   spells = spells_of(entries, replayed)
+  periods = periods_across_owners(entries, owners, rules, rules.years_for(subject.mode), replayed)
   Standing {
     subject,
-    periods: periods_across_owners(entries, owners, rules, rules.years_for(subject.mode), replayed),
+    forecast: forecast_for(periods, entries, owners, rules, as_of),
+    periods,
     unknown: merged_days(spells.filter(spell => spell.facts.is_unknown())),
     disputed: merged_days(spells.filter(spell => spell.facts.is_disputed())),
     spells,

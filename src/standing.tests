@@ -23,7 +23,7 @@ test "successive owners' years are joined only where the rules allow" {
     == [Restart { on: day("1986-01-01"), reason: :new_owner }, none]
 }
 
-test "nothing after the day asked about is looked at" {
+test "nothing after the day asked about is replayed" {
   events: List<Event> = [:use(walks("1980-01-01", "1999-12-31"))]
   standing = replay(events, sold_in_1986(:foreclosure), "1985-12-31")
   expect standing.qualified_on() is none

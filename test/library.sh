@@ -28,8 +28,8 @@ END
 cat > src/main.tests <<'END'
 import time { Date }
 import local/rights {
-  Facts, Gate, Lane, Objection, Ownership, Permission, Problem, Property, Restart, Route, Rules,
-  Span, Spell, Standing, Stretch, Subject, Transfer, Use, YearsNeeded,
+  Facts, Forecast, Gate, Lane, Objection, Obstacle, Ownership, Permission, Problem, Property,
+  Restart, Route, Rules, Span, Spell, Standing, Stretch, Subject, Transfer, Use, YearsNeeded,
 }
 import local/rights/report
 
@@ -110,6 +110,14 @@ test "a caller can build every kind of record, and read every part of the answer
   period: rights.Period = standing.periods[0]
   expect (period.days_counted(), period.days_needed(), period.days_left()) == (725, 365, 0)
   expect period.restart == Restart { on: day("2002-12-31"), reason: :stopped_by(:objection) }
+}
+
+test "a caller can read a forecast and its obstacle" {
+  earlier = Dossier { ..by_hand, as_of: date("2001-03-31") }
+  expect rights.assess(earlier)[0].walking.standings[0].forecast == Forecast {
+    due: day("2002-01-03"),
+    obstacle: Obstacle { on: day("2001-04-01"), hindrance: rights.Hindrance.recorded(:gate) },
+  }
 }
 
 test "a caller can tell why a dossier is refused" {
