@@ -90,3 +90,11 @@ pub fn one_stretch_dossier(as_of: Str, history: List<Event>) -> Dossier {
     history,
   }
 }
+
+// The lane goes on to the well, and Birch's route runs along Upper and then Lower.
+pub fn two_stretch_dossier(as_of: Str, history: List<Event>) -> Dossier {
+  var dossier = one_stretch_dossier(as_of, history)
+  dossier.lane.stretches.push(Stretch { name: "Upper", between: ("the oak", "the well") })
+  dossier.properties[0].routes = [Route { from: "the well", along: ["Upper", "Lower"] }]
+  dossier
+}
