@@ -1,7 +1,9 @@
 // Compares the whole report with one that's written from the day-by-day model's findings.
 import ./src/history { Event, Use }
 import ./src/law { Mode }
-import ./src/model { Home, Outcome, Run, World, date_at, model_verdict, stretch_names }
+import ./src/model {
+  Home, Outcome, Run, World, date_at, model_days_end_to_end, model_verdict, stretch_names,
+}
 import ./rights { assess }
 import ./src/samples { dossier_with, walks }
 
@@ -12,7 +14,7 @@ fn expected_report(world: World, with_timeline: Bool) -> List<Text> {
     for (title, mode) in [("Walking", Mode.walking), ("Driving", Mode.driving)] {
       lines.push("  {title}")
       outcomes = stretch_names.map(stretch => world.model(home, mode, stretch))
-      lines += home.routes().map(route => expected_route(route, outcomes))
+      lines += home.routes().flat_map(route => expected_route(route, mode, outcomes))
       for at, outcome in outcomes {
         lines.push("    {stretch_names[at]}: {expected_headline(outcome, world.as_of())}")
         lines += outcome.runs.flat_map(run => expected_period(run, outcome, world, home))
@@ -26,11 +28,20 @@ fn expected_report(world: World, with_timeline: Bool) -> List<Text> {
   lines
 }
 
-fn expected_route(route: Route, outcomes: [Outcome]) -> Text {
+fn expected_route(route: Route, mode: Mode, outcomes: [Outcome]) -> List<Text> {
   start = "    Route from {route.from} along {route.along.join(", ")}"
   match model_verdict(route, outcomes) {
-    :qualified(day) => "{start}: qualified on {Date.from_day_number(day)}"
-    :lacking(stretches) => "{start}: not qualified, lacks {stretches.join(", ")}"
+    :qualified(day) => {
+      var lines: List<Text> = ["{start}: qualified on {Date.from_day_number(day)}"]
+      days = model_days_end_to_end(route, outcomes)
+      if days < (if mode == :walking { 365 } else { 730 }) {
+        counted = days.with_noun("day")
+        lines.push("      caution: {counted} counted from end to end, less than the full period")
+      }
+
+      lines
+    }
+    :lacking(stretches) => ["{start}: not qualified, lacks {stretches.join(", ")}"]
   }
 }
 

@@ -13,6 +13,7 @@ import ./samples { date, through_lane }
 
 type Offset = Int where 0 <= it <= 1000  // Days since Birch's first owner came.
 type Length = Int where 0 <= it <= 400
+type Lag = Int where 0 <= it <= 300
 type Grace = Int where 0 <= it <= 60
 
 pub table Home | title: Str | since: Int {
@@ -30,7 +31,9 @@ data Record { kind: Kind, homes: Aim, modes: Aim, reach: Reach, from: Offset, le
 data Handover { home: Home, on: Offset, by: TransferKind }
 
 // Use of the whole lane by everyone, without which few drawn histories would complete a period.
-type Habit = unbroken | with_gaps | unrecorded
+// If it's staggered, each stretch is used in its own two spells, so a route's days differ from its
+// stretches'.
+type Habit = unbroken | with_gaps | unrecorded | staggered(lower: Lag, middle: Lag, upper: Lag)
 
 pub data World {
   rules: Rules,
@@ -50,11 +53,18 @@ pub fn date_at(offset: Int) -> Date { origin.plus_days(offset) else panic("offse
 pub fn World.as_of(self) -> Int { 1000 - @days_left_out }
 
 fn World.all_records(self) -> List<Record> {
-  if @habit == :unrecorded { return @records }
-  length: Length = if @habit == :unbroken { 250 } else { 246 }
-  @records + [0, 250, 500, 750].map(from => {
-    Record { kind: :use, homes: :both, modes: :both, reach: :whole_lane, from, length }
-  })
+  @records + match @habit {
+    :unbroken => everyone_uses(:whole_lane, [0, 250, 500, 750], 250)
+    :with_gaps => everyone_uses(:whole_lane, [0, 250, 500, 750], 246)
+    :unrecorded => []
+    :staggered(lower, middle, upper) => everyone_uses(:lower, [lower, lower + 600], 370)
+      + everyone_uses(:middle, [middle, middle + 500], 370)
+      + everyone_uses(:upper, [upper, upper + 400], 370)
+  }
+}
+
+fn everyone_uses(reach: Reach, starts: [Offset], length: Length) -> List<Record> {
+  starts.map(from => Record { kind: :use, homes: :both, modes: :both, reach, from, length })
 }
 
 fn Aim.takes_in(self, position: Int) -> Bool { self == :both or Int(self) == position + 1 }
@@ -265,6 +275,16 @@ pub fn model_verdict(route: Route, outcomes: [Outcome]) -> Verdict {
   }
 
   if lacking.is_empty() { :qualified(date_at(latest).day_number()) } else { :lacking(lacking) }
+}
+
+pub fn model_days_end_to_end(route: Route, outcomes: [Outcome]) -> Int {
+  var stretches_counted = Map<Int, Int>()  // By day.
+  for at, outcome in outcomes {
+    if not route.along.has(stretch_names[at]) { continue }
+    for day in outcome.runs.flat_map(run => run.days) { stretches_counted.increment(day) }
+  }
+
+  stretches_counted.count((_, count) => count == route.along.size)
 }
 
 fn offset_of(day: Int) -> Int { day - origin.day_number() }
