@@ -17,10 +17,6 @@ SPEC.md is silent on these. Each has the answer that the program gives today.
 - **Does a permission end when either property is sold?** No, only on the date that the record
   gives, since ending it early could count use by permission.
 - **Is a key to a gate a permission?** No. If it was given as one, record a permission too.
-- **Must the stretches of a route complete their periods in the same years?** No. The route
-  qualifies from the day on which the last of them did. So if Lower was used from 1980 to 1999 and
-  then gated for good, and Upper from 2005, the route qualifies in 2024, though it was never
-  traveled from end to end. The alternative is a clock for the route as a whole.
 - **Does one counted day renew the whole grace?** Yes. With 365 days of grace, two gates of a year
   each restart nothing if one day of use lies between them.
 - **May a route double back?** Yes. It then needs the stretches of its detour too, and its verdict
@@ -38,6 +34,8 @@ SPEC.md is silent on these. Each has the answer that the program gives today.
 7. I lose no day that the rules let me count.
 8. I'm never told that a period will complete on a day that the dossier's own records already rule
    out.
+9. A qualified route that wasn't counted from end to end for the full period always carries the
+   caution, and no other route does.
 
 ## Other rules
 - A period needs as many counted days as there are from its first day to its anniversary, so
@@ -58,4 +56,6 @@ SPEC.md is silent on these. Each has the answer that the program gives today.
 - What happens after `as_of` isn't replayed. Only a forecast looks at it.
 - Among several obstacles on one day, a forecast names the one that a restart would. One that's
   already in force and goes on is dated the day after `as_of`.
+- For the caution, the full period is 365 days for each year. So with 20 years, 7,300 days from end
+  to end bring no caution, though a stretch needs about 7,305.
 - A period that would complete after 9999-12-31 has no forecast.

@@ -33,6 +33,12 @@ names the first such obstacle. A future day with no record is no obstacle.
 
     would complete on 2014-12-31, but for a new owner on 2010-03-01
 
+Rights are gained stretch by stretch, so a route can qualify though its stretches were used in
+different years. If the days that counted on all of them, in whichever period, are fewer than 365
+times the years needed, a line under the verdict says so:
+
+    caution: 7,299 days counted from end to end, less than the full period
+
 ## The library
 `rights.assess` takes a `Dossier`, which you can build or read from JSON, and returns each
 household's standing on each stretch and a verdict on each route. Add this folder to your own
@@ -50,7 +56,8 @@ fn main() {
 }
 ```
 
-A standing's `forecast` has the day that's `due`, and any `obstacle`.
+A standing's `forecast` has the day that's `due`, and any `obstacle`. Beside `verdicts`,
+`end_to_end` gives each qualified route's `days_counted`, and whether it `needs_caution`.
 
 [rights.stet](rights.stet) lists the types. For the command's text, import `local/rights/report`,
 and give `report.render` a dossier and what `assess` returned for that same dossier.

@@ -11,7 +11,7 @@ import ./src/lane { Route }
 import ./src/law { Cause, Rules }
 import ./src/ownership { Ownership }
 import ./src/period { Period, Reason }
-import ./rights { Household, Progress, Verdict }
+import ./rights { EndToEnd, Household, Progress, Verdict }
 import ./src/standing { Standing }
 import ./src/timeline { Spell }
 
@@ -82,6 +82,7 @@ fn Page.progress(
     invariant shows_verdicts(@text, property.routes[..at], progress.verdicts)
 
     @add(route_line(route, progress.verdicts[at]))
+    if progress.end_to_end[at] is some(whole) and whole.needs_caution { @add(caution_line(whole)) }
   }
 
   for standing in progress.standings {
@@ -148,6 +149,11 @@ fn route_line(route: Route, verdict: Verdict) -> Text {
   }
 
   indented(2, "Route from {route.from} along {route.along.join(", ")}: {outcome}")
+}
+
+fn caution_line(whole: EndToEnd) -> Text {
+  counted = whole.days_counted.with_noun("day")
+  indented(3, "caution: {counted} counted from end to end, less than the full period")
 }
 
 fn headline(standing: Standing, as_of: Day) -> Text {

@@ -5,6 +5,7 @@ pub module
 import ./src/calendar { last_day }
 import ./src/clock { are_successive }
 import ./src/dossier
+import ./src/end_to_end { end_to_end_of }
 import ./src/forecast
 import ./src/history
 import ./src/lane
@@ -58,11 +59,17 @@ pub type Facts = law.Facts
 pub type Span = calendar.Span
 pub type Day = calendar.Day
 
+// How far a qualified route was traveled as a whole.
+pub type EndToEnd = end_to_end.EndToEnd
+
 pub data Household { property: Text, walking: Progress, driving: Progress }
 
-// It has a standing for each stretch of the lane, and a verdict for each of the property's routes,
-// both in the dossier's order.
-pub data Progress { standings: List<Standing>, verdicts: List<Verdict> }
+// Its lists are in the dossier's order.
+pub data Progress {
+  standings: List<Standing>,    // There's one for each stretch of the lane.
+  verdicts: List<Verdict>,      // There's one for each of the property's routes.
+  end_to_end: List<EndToEnd?>,  // So there is here, which is none if the route isn't qualified.
+}
 
 pub type Verdict =
   | qualified(on: Day)              // The last of its stretches completed a period on this day.
@@ -104,7 +111,16 @@ fn progress_of(dossier: Dossier, property: Property, mode: Mode) -> Progress {
     )
   })
 
-  Progress { verdicts: property.routes.map(route => verdict_on(route, standings)), standings }
+  years = dossier.rules.years_for(mode)
+  verdicts = property.routes.map(route => verdict_on(route, standings))
+  Progress {
+    end_to_end: List.filled_by(verdicts.size, at => match verdicts[at] {
+      :qualified(_) => some(end_to_end_of(property.routes[at], standings, years))
+      :lacking(_) => none
+    }),
+    verdicts,
+    standings,
+  }
 }
 
 fn verdict_on(route: Route, standings: [Standing]) -> Verdict {

@@ -44,6 +44,22 @@ pub fn DaySet.has(self, day: Day) -> Bool {
   @span_from(day) is some(span) and span.first <= day
 }
 
+pub fn DaySet.size(self) -> Int { @spans.sum(span => span.size()) }
+
+pub fn DaySet.intersection(self, other: DaySet) -> DaySet {
+  var in_both = List<Span>()
+  for span in @spans {
+    var first: Int = span.first
+    while first <= span.last {
+      last = min(other.steady_until(first), span.last)
+      if other.has(first) { in_both.push(Span { first, last }) }
+      first = last + 1
+    }
+  }
+
+  DaySet(in_both)
+}
+
 // Returns the last day of the run, starting at `day`, that's all in the set or all outside it.
 pub fn DaySet.steady_until(self, day: Day) -> Day {
   claim result >= day

@@ -18,3 +18,17 @@ test "a set has the days of its spans, and each run is as long as it can be" (
   end = set.steady_until(day)
   expect end == last_day or set.has(end + 1) != set.has(day)
 }
+
+fn set_of(ends: [(EarlyDay, EarlyDay)]) -> DaySet {
+  DaySet(ends.map(((a, b)) => Span { first: min(a, b), last: max(a, b) }))
+}
+
+test "an intersection has just the days that are in both sets" (
+  ends: List<(EarlyDay, EarlyDay)>,
+  other_ends: List<(EarlyDay, EarlyDay)>,
+) {
+  (set, other) = (set_of(ends), set_of(other_ends))
+  days = List.filled_by(21, day => day).filter(day => set.has(day) and other.has(day))
+  both = set.intersection(other)
+  expect both.size() == days.size and days.all(day => both.has(day))
+}

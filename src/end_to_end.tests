@@ -2,7 +2,7 @@ import ./dossier { Dossier }
 import ./history { Gate, Use }
 import ../report
 import ../rights { assess }
-import ./samples { date, travels, two_stretch_dossier }
+import ./samples { date, travels, two_stretch_dossier, usual_rules }
 
 fn report_of(dossier: Dossier) -> Text { report.render(dossier, assess(dossier)) }
 
@@ -77,4 +77,37 @@ test "365 days for each year are enough, and one fewer brings the caution" {
           unknown: 1980-01-01 to 1980-01-06 (6 days)
 
     """
+}
+
+test "a single day from end to end is written as one" {
+  dossier = two_stretch_dossier("2026-12-31", [
+    :use(travels("Lower", "1980-01-01", "2005-01-01")),
+    :use(travels("Upper", "2005-01-01", "2026-12-31")),
+  ])
+  expect report_of(dossier).contains("      caution: 1 day counted from end to end, less than")
+}
+
+test "the days of every period count, through the as-of day, against that mode's years" {
+  dossier = Dossier {
+    ..two_stretch_dossier("2020-12-31", [
+      :use(travels("Lower", "1980-01-01", "1984-12-31")),
+      :no_use(travels("Lower", "1985-01-01", "2000-12-31")),
+      :use(travels("Lower", "2001-01-01", "2026-12-31")),
+      :use(travels("Upper", "1980-01-01", "1999-12-31")),
+      :use(travels("Upper", "2016-01-01", "2026-12-31")),
+    ]),
+    rules: usual_rules,
+  }
+
+  // The stretches share 1980 to 1984 and 2016 to 2020. Walking needs 10 years, and driving 20.
+  household = assess(dossier)[0]
+  expect household.walking.standings[0].periods.size == 2
+  expect household.walking.end_to_end == [EndToEnd { days_counted: 3654, needs_caution: false }]
+  expect household.driving.end_to_end == [EndToEnd { days_counted: 3654, needs_caution: true }]
+}
+
+test "a route that isn't qualified has no caution" {
+  dossier = two_stretch_dossier("2026-12-31", [:use(travels("Lower", "1980-01-01", "2026-12-31"))])
+  expect assess(dossier)[0].walking.end_to_end == [none]
+  expect not report_of(dossier).contains("caution")
 }

@@ -8,7 +8,7 @@ import ./lane { Route }
 import ./law { Cause, Effect, Mode, Rules, TransferKind, YearsNeeded }
 import ./ownership { Ownership, Transfer }
 import ./period { Reason }
-import ../rights { Verdict, assess }
+import ../rights { EndToEnd, Verdict, assess }
 import ./samples { date, through_lane }
 
 type Offset = Int where 0 <= it <= 1000  // Days since Birch's first owner came.
@@ -310,4 +310,15 @@ test "the library agrees with a day-by-day model" (world: World, home: Home, mod
   }
 
   expect progress.verdicts == home.routes().map(route => model_verdict(route, outcomes))
+  for at, route in home.routes() {
+    days_counted = model_days_end_to_end(route, outcomes)
+    needs_caution = days_counted < (if mode == :walking { 365 } else { 730 })
+    whole: EndToEnd? = if progress.verdicts[at] is :qualified(_) {
+      EndToEnd { days_counted, needs_caution }
+    } else {
+      none
+    }
+
+    expect progress.end_to_end[at] == whole
+  }
 }

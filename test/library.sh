@@ -97,6 +97,8 @@ test "a caller can build every kind of record, and read every part of the answer
   household = rights.assess(by_hand)[0]
   expect household.walking.verdicts == [:qualified(day("2002-01-04"))]
   expect household.driving.verdicts == [:lacking(["Ford"])]
+  expect household.walking.end_to_end
+    == [rights.EndToEnd { days_counted: 725, needs_caution: false }]
 
   standing: Standing = household.walking.standings[0]
   expect standing.subject == Subject { property: "Birch", stretch: "Ford", mode: :walking }
