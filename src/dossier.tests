@@ -1,5 +1,7 @@
 import ./history { Gate, Objection, Permission, Use }
-import ./samples { birch, date, dossier_with, mill_lane_json, through_lane, walks }
+import ./samples {
+  birch, date, dossier_with, mill_lane_json, through_lane, travels, two_stretch_dossier, walks,
+}
 
 const use = walks("1980-01-01", "1989-12-31")
 const gate = Gate { stretch: "Lower", blocks: [:walking], keyholders: ["Birch"], from: use.from }
@@ -78,6 +80,14 @@ test "a route can't name a stretch that the lane lacks" {
   astray = Property { ..birch, routes: [Route { from: "well", along: ["Middle", "Ford"] }] }
   expect complaint(Dossier { ..dossier_with([]), properties: [astray] })
     == `properties[0].routes[0]: there's no stretch named "Ford"`
+}
+
+test "a route can't double back" {
+  use_of_lower = travels("Lower", "1980-01-01", "1994-12-31")
+  var dossier = two_stretch_dossier("1994-12-31", [:use(use_of_lower)])
+  dossier.properties[0].routes[0].along = ["Upper", "Upper", "Upper", "Lower"]
+  expect complaint(dossier)
+    == `properties[0].routes[0]: it names the stretch "Upper" more than once`
 }
 
 test "the example is read and accepted" {

@@ -92,6 +92,16 @@ test "a faulty dossier exits with 1, and a file that can't be read with 2" with 
   })
 }
 
+test "a route that doubles back is a faulty dossier" with scenarios {
+  with_tool(() => {
+    doubled = `"along": ["Upper", "Upper", "Upper", "Lower"]`
+    expect run_on_example_with(`"along": ["Upper", "Lower"]`, doubled) == CommandResult {
+      exit_code: 1,
+      stderr: "long-use: properties[0].routes[0]: it names the stretch \"Upper\" more than once\n",
+    }
+  })
+}
+
 test "a damaged dossier is refused or assessed, and never crashes" (position: u16, new_byte: u8?) {
   var input = copy mill_lane_json.bytes
   index = Int(position) % input.size
