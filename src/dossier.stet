@@ -50,12 +50,12 @@ pub Problem is Shown {
   }
 }
 
-// Names are unique, every route leads to the road, and the records name only what exists.
+// Names are unique, every route is sound, and the records name only what exists.
 pub spec fn Dossier.is_sound(self) -> Bool {
   @lane.has_unique_names()
     and @has_unique_properties()
     and every property in @properties {
-      every route in property.routes { @lane.leads_to_road(route.from, route.along) }
+      every route in property.routes { @lane.is_sound_route(route) }
     }
     and every event in @history { @is_sound_record(event) }
 }
@@ -98,13 +98,11 @@ pub fn Dossier.validate(self) fails Problem {
 
   for at, property in @properties {
     invariant every earlier in @properties[..at] {
-      every route in earlier.routes { @lane.leads_to_road(route.from, route.along) }
+      every route in earlier.routes { @lane.is_sound_route(route) }
     }
 
     for route_at, route in property.routes {
-      invariant every earlier in property.routes[..route_at] {
-        @lane.leads_to_road(earlier.from, earlier.along)
-      }
+      invariant every earlier in property.routes[..route_at] { @lane.is_sound_route(earlier) }
 
       fault = @lane.fault_in(route) else continue
       fail Problem { path: "properties[{at}].routes[{route_at}]", fault: :bad_route(fault) }

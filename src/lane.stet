@@ -39,6 +39,17 @@ pub spec fn Lane.has_unique_names(self) -> Bool {
   }
 }
 
+// It leads from its entrance to the road, and takes no stretch twice.
+pub spec fn Lane.is_sound_route(self, route: Route) -> Bool {
+  @leads_to_road(route.from, route.along) and are_distinct(route.along)
+}
+
+pub spec fn are_distinct(names: [Text]) -> Bool {
+  every i in 0..names.size {
+    every j in 0..i { names[i] != names[j] }
+  }
+}
+
 // Someone at this point who follows these stretches, each from end to end, arrives on the road.
 pub spec fn Lane.leads_to_road(self, point: Str, along: [Text]) -> Bool {
   decreases along.size
@@ -53,7 +64,7 @@ pub spec fn Lane.leads_to_road(self, point: Str, along: [Text]) -> Bool {
 
 // Returns none if the route leads to the road. One that skipped a stretch could qualify without it.
 pub fn Lane.fault_in(self, route: Route) -> RouteFault? {
-  claim if @has_unique_names() { (result is none) == @leads_to_road(route.from, route.along) }
+  claim if @has_unique_names() { (result is none) == @is_sound_route(route) }
 
   var point = route.from[..]
   for at, name in route.along {
