@@ -19,8 +19,6 @@ SPEC.md is silent on these. Each has the answer that the program gives today.
 - **Is a key to a gate a permission?** No. If it was given as one, record a permission too.
 - **Does one counted day renew the whole grace?** Yes. With 365 days of grace, two gates of a year
   each restart nothing if one day of use lies between them.
-- **May a route double back?** Yes. It then needs the stretches of its detour too, and its verdict
-  names a stretch each time that it's passed. It could be refused as a slip.
 
 ## Rules that must always hold
 1. Use by permission never counts when the supplied rules exclude it.
@@ -50,7 +48,8 @@ SPEC.md is silent on these. Each has the answer that the program gives today.
 - The day of a transfer belongs to the new owner. Transfers are listed in date order, and several
   may share a day.
 - Names must match exactly. A dossier is refused for a repeated or unknown name, an unknown field,
-  a route that doesn't lead to the road, or open use from before a property's first owner.
+  a route that doesn't lead to the road or names a stretch more than once, or open use from before
+  a property's first owner.
 - A period names the owners who held the property at the end of a counted day. Successive owners
   with the same name are named once.
 - What happens after `as_of` isn't replayed. Only a forecast looks at it.

@@ -79,7 +79,8 @@ days. If several apply on one day, the lowest in this table wins.
 | `restarts` | It doesn't count, and the clock goes back to zero. |
 
 **`lane`** has stretches between named points, and `road` lists the points on a public road.
-**`properties`** each have `owners`, and `routes` that lead from an entrance to the road.
+**`properties`** each have `owners`, and `routes` that lead from an entrance to the road. A route
+can't name a stretch more than once, though different routes may share one.
 
 **`history`** has these records, in any order. Each may have a `note`, which is for its readers.
 
@@ -94,7 +95,7 @@ days. If several apply on one day, the lowest in this table wins.
 ## What's proved
 `assess` accepts a dossier exactly when its names are unique, its records name only properties and
 stretches that exist, no open use comes before the property's first owner, and every route leads
-from its entrance to the road. For every dossier that it accepts:
+from its entrance to the road and names no stretch twice. For every dossier that it accepts:
 
 **Days**
 - A day counts only on a record of that property's open use, of that stretch, in that mode.

@@ -2,7 +2,7 @@
 import json { Json }
 import time { Date }
 import ./history { Event }
-import ./lane { Lane, Route, RouteFault }
+import ./lane { Lane, Route, RouteFault, are_distinct, find_repeat }
 import ./law { Rules }
 import ./ownership { Ownership }
 
@@ -115,19 +115,10 @@ pub fn Dossier.validate(self) fails Problem {
 }
 
 fn check_unique(names: [Text], path: Str) {
-  claim succeeds == every i in 0..names.size {
-    every j in 0..i { names[i] != names[j] }
-  }
+  claim succeeds == are_distinct(names)
 
-  var seen = Set<Text>()
-  for at, name in names {
-    invariant every name_seen: Text { seen.has(name_seen) == names[..at].has(name_seen) }
-
-    if seen.has(name) {
-      fail Problem { path: "{path}[{at}]", fault: :repeated_name(name) }
-    }
-
-    seen.add(name)
+  if find_repeat(names) is some(at) {
+    fail Problem { path: "{path}[{at}]", fault: :repeated_name(names[at]) }
   }
 }
 

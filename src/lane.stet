@@ -14,6 +14,7 @@ pub type RouteFault =
   | no_such_stretch(stretch: Text)
   | not_connected(stretch: Text, point: Text)
   | stops_short(point: Text)
+  | repeated_stretch(stretch: Text)
 
 pub RouteFault is Shown {
   fn text(self) -> Text {
@@ -21,6 +22,7 @@ pub RouteFault is Shown {
       :no_such_stretch(stretch) => "there's no stretch named \"{stretch}\""
       :not_connected(stretch, point) => "the stretch \"{stretch}\" has no end at \"{point}\""
       :stops_short(point) => "it ends at \"{point}\", which isn't on the road"
+      :repeated_stretch(stretch) => "it names the stretch \"{stretch}\" more than once"
     }
   }
 }
@@ -62,9 +64,11 @@ pub spec fn Lane.leads_to_road(self, point: Str, along: [Text]) -> Bool {
   }
 }
 
-// Returns none if the route leads to the road. One that skipped a stretch could qualify without it.
+// Returns none if the route is sound. One that skipped a stretch could qualify without it.
 pub fn Lane.fault_in(self, route: Route) -> RouteFault? {
   claim if @has_unique_names() { (result is none) == @is_sound_route(route) }
+
+  if find_repeat(route.along) is some(at) { return :repeated_stretch(route.along[at]) }
 
   var point = route.from[..]
   for at, name in route.along {
@@ -77,6 +81,22 @@ pub fn Lane.fault_in(self, route: Route) -> RouteFault? {
   }
 
   if @road.has(point) { none } else { :stops_short(point) }
+}
+
+// Returns the position of the first name that has come before.
+pub fn find_repeat(names: [Text]) -> Size? {
+  claim (result is none) == are_distinct(names)
+  claim if result is some(at) { at < names.size and names[..at].has(names[at]) }
+
+  var seen = Set<Text>()
+  for at, name in names {
+    invariant every name_seen: Text { seen.has(name_seen) == names[..at].has(name_seen) }
+
+    if seen.has(name) { return at }
+    seen.add(name)
+  }
+
+  none
 }
 
 fn Stretch.other_end(self, point: Str) -> Str? {
