@@ -1,24 +1,7 @@
 # Notes
 
 ## Open questions
-SPEC.md is silent on these. Each has the answer that the program gives today.
-
-- **Can a completed period be lost?** Not here. A later gate, permission, sale or disuse is shown,
-  but the stretch still qualifies. Some places require the period to run up to the day of the suit,
-  or let a right be abandoned.
-- **Do unknown days break a period?** The adviser's rules say whether they pause the clock or
-  restart it. No rule can make them count. A pause has no limit, so one day of use after 27 unknown
-  years can complete a period.
-- **Who is believed when records of use disagree?** The days are reported as disputed, and the
-  record against the household has its full effect, so that a right is never overstated.
-- **Does it matter who owns the ground under the lane?** It isn't recorded. Put a property's
-  entrance where the lane leaves its own ground, and record years in which one person owned both as
-  a permission.
-- **Does a permission end when either property is sold?** No, only on the date that the record
-  gives, since ending it early could count use by permission.
-- **Is a key to a gate a permission?** No. If it was given as one, record a permission too.
-- **Does one counted day renew the whole grace?** Yes. With 365 days of grace, two gates of a year
-  each restart nothing if one day of use lies between them.
+None.
 
 ## Rules that must always hold
 1. Use by permission never counts when the supplied rules exclude it.
@@ -39,6 +22,18 @@ SPEC.md is silent on these. Each has the answer that the program gives today.
 - A period needs as many counted days as there are from its first day to its anniversary, so
   unbroken use completes on the day before the anniversary. That of February 29 is March 1 in a
   common year.
+- A completed period isn't lost. A later gate, permission, sale or disuse is shown, but the stretch
+  still qualifies.
+- The stretches of a route needn't complete their periods in the same years.
+- A pause has no limit, so one day of use after 27 unknown years can complete a period.
+- One counted day renews the whole grace. With 365 days of grace, two gates of a year each restart
+  nothing if one day of use lies between them.
+- When records of use disagree, the days are reported as disputed, and the record against the
+  household has its full effect.
+- A permission ends only on its own date, and not when either property is sold.
+- A key to a gate isn't a permission. If it was given as one, record a permission too.
+- The owner of the ground under the lane isn't recorded. Put a property's entrance where the lane
+  leaves its own ground, and record years in which one person owned both as a permission.
 - A day is unknown if no record of use, secret use or no use covers it, even if a gate or a
   permission does. The rule for unknown days applies to it too.
 - A gate that blocks a household takes effect even on days that have a record of its use.
