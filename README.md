@@ -115,6 +115,14 @@ from its entrance to the road and names no stretch twice. For every dossier that
   completed on the day that its counted days reach that number. If the anniversary is after the year
   9999, it's proved only to need 365 to 366 a year, and not to complete before 9999-12-31.
 
+**Forecasts**
+- A standing has a forecast exactly when its clock is running or paused, and its period is still to
+  be completed, by 9999-12-31. The day that's due is as far after `as_of` as the days still needed.
+- A forecast has no obstacle only if no day after `as_of`, through the one that's due, has a
+  transfer that the rules don't join or a record against the household that they heed. Otherwise it
+  gives the first such day, and a cause that's true of it. That's a new owner if there is one. Which
+  of several records it names is only tested.
+
 **Routes**
 - A route qualifies exactly when every stretch along it has completed a period, and its date is the
   first on which that was so. Otherwise its verdict lists just the stretches that haven't, in order.

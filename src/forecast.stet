@@ -24,6 +24,8 @@ pub fn forecast_for(
   rules: Rules,
   as_of: Day,
 ) -> Forecast? {
+  claim is_forecast_right(result, periods, entries, owners, rules, as_of)
+
   period = try periods.last()
   days_left = period.days_left()
   if period.restart is not none or days_left == 0 or as_of + days_left > last_day { return none }
@@ -39,7 +41,9 @@ fn first_obstacle(
   as_of: Day,
   due: Day,
 ) -> Obstacle? {
-  require as_of < due
+  proved require as_of < due
+
+  claim is_first_obstacle(result, entries, owners, rules, as_of, due)
 
   last_joined = owners.end_of_chain(rules, Span { first: as_of, last: due })
   for spell in spells_of(entries, Span { first: as_of + 1, last: due }) {
@@ -54,3 +58,59 @@ fn first_obstacle(
 
 // What will be known of a future day if the household does use the stretch.
 fn if_used(facts: Facts) -> Facts { Facts { ..facts, has_open_use: true } }
+
+pub spec fn is_forecast_right(
+  forecast: Forecast?,
+  periods: [Period],
+  entries: [Entry],
+  owners: Ownership,
+  rules: Rules,
+  as_of: Day,
+) -> Bool {
+  period = periods.last() else return forecast is none
+  due = as_of + period.days_needed() - period.counted.sum(span => span.last - span.first + 1)
+  is_expected = period.restart is none and as_of < due <= last_day
+  if forecast is some(made) {
+    is_expected
+      and made.due == due
+      and is_first_obstacle(made.obstacle, entries, owners, rules, as_of, made.due)
+  } else {
+    not is_expected
+  }
+}
+
+// The days are clear up to the obstacle, which is a true one, or else all the way to `due`.
+spec fn is_first_obstacle(
+  obstacle: Obstacle?,
+  entries: [Entry],
+  owners: Ownership,
+  rules: Rules,
+  as_of: Day,
+  due: Day,
+) -> Bool {
+  last_clear = if obstacle is some(first) { first.on - 1 } else { due }
+  every day: Day {
+    if as_of < day <= last_clear { is_clear(entries, owners, rules, day) }
+  }
+    and if obstacle is some(first) {
+      as_of < first.on <= due and is_real(first, entries, owners, rules)
+    } else {
+      true
+    }
+}
+
+// If the household uses the stretch on this day, it will count toward the period that's under way.
+pub spec fn is_clear(entries: [Entry], owners: Ownership, rules: Rules, day: Day) -> Bool {
+  not starts_afresh(owners, rules, day)
+    and counts(rules, Facts { ..recorded_facts(entries, day), has_open_use: true })
+}
+
+spec fn is_real(obstacle: Obstacle, entries: [Entry], owners: Ownership, rules: Rules) -> Bool {
+  match obstacle.hindrance {
+    :new_owner => starts_afresh(owners, rules, obstacle.on)
+    :recorded(cause) => not starts_afresh(owners, rules, obstacle.on)
+      and recorded_facts(entries, obstacle.on).shows(cause)
+      and rules.effect_of(cause) != :ignored
+      and cause != :no_evidence
+  }
+}

@@ -5,6 +5,7 @@ import ./calendar { Day, have_gone_by }
 import ./clock { breaks_clock, grace_spent, is_counted }
 import ./day_set { covers }
 import ./dossier { Dossier, Property }
+import ./forecast { Forecast, is_clear }
 import ./history {
   Entry, Event, Gate, Objection, Permission, Subject, Use, entries_for, is_recorded,
 }
@@ -81,17 +82,8 @@ pub proof fn no_day_is_lost(
   require owners.since.day_number() <= day <= as_of
   require any event in events { event is :use(use) and speaks_of(use, standing.subject, day) }
 
-  claim is_counted(standing.periods, day) or any event in events {
-    match event {
-      :use(_) => false
-      :secret_use(use) | :no_use(use) => speaks_of(use, standing.subject, day)
-      :permission(permission) =>
-        rules.permission != :ignored and allows(permission, standing.subject, day)
-      :gate(gate) => rules.gate != :ignored and shuts_out(gate, standing.subject, day)
-      :objection(objection) =>
-        rules.objection != :ignored and warns_off(objection, standing.subject, day)
-    }
-  }
+  claim is_counted(standing.periods, day)
+    or any event in events { stands_against(event, rules, standing.subject, day) }
 
   records_are_read_as_written(events, standing.subject, day)
 }
@@ -142,6 +134,30 @@ proof fn grace_is_spent_by_the_day(entries: [Entry], rules: Rules, counted: Day,
     or any day in counted + 1..=last { not spends_grace(rules, recorded_facts(entries, day)) }
 
   if counted < last { grace_is_spent_by_the_day(entries, rules, counted, last - 1) }
+}
+
+// Nobody is promised a date that the dossier already rules out. `day` is any that it depends on.
+pub proof fn no_promise_is_ruled_out(
+  standing: Standing,
+  events: [Event],
+  owners: Ownership,
+  rules: Rules,
+  as_of: Day,
+  due: Day,
+  day: Day,
+) {
+  require is_faithful(standing, events, owners, rules, as_of)
+  require standing.forecast == Forecast { due, obstacle: none } and as_of < day <= due
+
+  claim every transfer in owners.transfers {
+    transfer.on.day_number() != day or rules.joins_owners_by.has(transfer.by)
+  }
+
+  claim every event in events { not stands_against(event, rules, standing.subject, day) }
+
+  prove is_clear(entries_for(events, standing.subject), owners, rules, day)
+
+  records_are_read_as_written(events, standing.subject, day)
 }
 
 // Nobody is told that they may use a route that doesn't reach the road, or that has a stretch on
@@ -217,6 +233,16 @@ pub proof fn records_are_read_as_written(events: [Event], subject: Subject, day:
       :gate(gate) => shuts_out(gate, subject, day)
       :objection(objection) => warns_off(objection, subject, day)
     }
+  }
+}
+
+spec fn stands_against(event: Event, rules: Rules, subject: Subject, day: Day) -> Bool {
+  match event {
+    :use(_) => false
+    :secret_use(use) | :no_use(use) => speaks_of(use, subject, day)
+    :permission(permission) => rules.permission != :ignored and allows(permission, subject, day)
+    :gate(gate) => rules.gate != :ignored and shuts_out(gate, subject, day)
+    :objection(objection) => rules.objection != :ignored and warns_off(objection, subject, day)
   }
 }
 

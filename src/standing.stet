@@ -2,7 +2,7 @@
 import ./calendar { Day, Span, Years }
 import ./clock { are_successive, is_counted, periods_of, runs_until_broken }
 import ./day_set { DaySet, covers }
-import ./forecast { Forecast, forecast_for }
+import ./forecast { Forecast, forecast_for, is_forecast_right }
 import ./history { Entry, Event, Subject, entries_for }
 import ./law { Rules, counts }
 import ./ownership { Ownership, starts_afresh }
@@ -162,6 +162,7 @@ pub spec fn is_faithful(
   entries = entries_for(events, standing.subject)
   years = rules.years_for(standing.subject.mode)
   are_successive(standing.periods)
+    and is_forecast_right(standing.forecast, standing.periods, entries, owners, rules, as_of)
     and every period in standing.periods {
       period.years == years and is_whole(period, entries, owners, rules, as_of)
     }
