@@ -126,13 +126,17 @@ from its entrance to the road and names no stretch twice. For every dossier that
 **Routes**
 - A route qualifies exactly when every stretch along it has completed a period, and its date is the
   first on which that was so. Otherwise its verdict lists just the stretches that haven't, in order.
+- A route has a count from end to end exactly when it's qualified. That's the number of days that
+  counted on every one of its stretches, and it `needs_caution` exactly when they're fewer than 365
+  times that mode's years. So a qualified route that needs none has at least that many days on which
+  the household's open use of all its stretches is recorded.
 
 **The report**
 - For each property that has an owner by `as_of`, `report.render` writes a line from each route's
   own verdict, and one from each unknown gap.
 - What those lines say is only tested, down to "qualified" or "not qualified" and the dates. So is
   which property, mode and stretch they stand under, that a line is repeated wherever it applies,
-  and all the rest of the report.
+  and all the rest of the report, including that it prints each forecast and each caution.
 
 The proofs begin with a `Dossier`. They're about calls that return, so they don't rule out a panic.
 src/harms.stet states the main ones in terms of the records' own fields.
@@ -144,9 +148,11 @@ don't ignore secret use, no use or unknown days.
 
 ## What's only tested
 - The whole report is compared, line for line, with one written from a day-by-day model. That
-  covers its layout, shares, forecasts, owners' names, disputed days, timeline, and the cause that's
-  named for a restart. The generated histories have two households, five routes, three stretches,
-  both modes and every kind of record, over 1,000 days.
+  covers its layout, shares, forecasts, cautions, owners' names, disputed days, timeline, and the
+  cause that's named for a restart or an obstacle. The generated histories have two households, five
+  routes, three stretches, both modes and every kind of record, over 1,000 days.
+- That the report says "will complete" of just the periods that do complete on that day, once daily
+  use is added to the dossier and it's replayed.
 - Reading the JSON, and which problem is reported for a faulty dossier.
 - The command: its options, its exit codes, and that it prints the report.
 - That another project can add the library, build a dossier and read the answer.

@@ -5,7 +5,7 @@ pub module
 import ./src/calendar { last_day }
 import ./src/clock { are_successive }
 import ./src/dossier
-import ./src/end_to_end { end_to_end_of }
+import ./src/end_to_end { end_to_end_of, is_end_to_end_right }
 import ./src/forecast
 import ./src/history
 import ./src/lane
@@ -153,6 +153,7 @@ internal spec fn is_right(
 ) -> Bool {
   progress.standings.size == dossier.lane.stretches.size
     and progress.verdicts.size == property.routes.size
+    and progress.end_to_end.size == property.routes.size
     and every at, standing in progress.standings {
       standing.subject.property == property.name
         and standing.subject.stretch == dossier.lane.stretches[at].name
@@ -167,6 +168,12 @@ internal spec fn is_right(
     }
     and every at, route in property.routes {
       is_verdict_right(progress.verdicts[at], route, progress.standings)
+        and if progress.end_to_end[at] is some(whole) {
+          progress.verdicts[at] is :qualified(_)
+            and is_end_to_end_right(whole, route, progress.standings, dossier.rules.years_for(mode))
+        } else {
+          progress.verdicts[at] is :lacking(_)
+        }
     }
 }
 

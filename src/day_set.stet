@@ -1,5 +1,5 @@
 // A set of days, kept as spans so that its cost doesn't depend on how long they are.
-import ./calendar { Day, Span, last_day }
+import ./calendar { Day, Span, first_day, last_day }
 
 pub type DaySet { pub readonly spans: List<Span> }
   claim are_apart(@spans)
@@ -44,13 +44,60 @@ pub fn DaySet.has(self, day: Day) -> Bool {
   @span_from(day) is some(span) and span.first <= day
 }
 
-pub fn DaySet.size(self) -> Int { @spans.sum(span => span.size()) }
+pub fn DaySet.size(self) -> Int {
+  claim result == days_covered(@spans, last_day)
+
+  proof spans_add_up(@spans, last_day)
+  @spans.sum(span => span.size())
+}
+
+// Counts them one at a time, from the calendar's first day through this one.
+pub spec fn days_covered(spans: [Span], day: Int) -> Int {
+  decreases day - first_day + 1
+
+  if day < first_day or day > last_day { return 0 }
+  days_covered(spans, day - 1) + Int(covers(spans, day))
+}
+
+proof fn spans_add_up(spans: [Span], day: Int) {
+  require are_apart(spans) and first_day - 1 <= day <= last_day
+  decreases day - first_day + 1
+
+  claim days_covered(spans, day) == spans.sum(span => max(min(span.last, day) - span.first + 1, 0))
+
+  if day >= first_day {
+    spans_add_up(spans, day - 1)
+    a_day_adds_one(spans, day)
+  }
+}
+
+proof fn a_day_adds_one(spans: [Span], day: Day) {
+  require are_apart(spans)
+  decreases spans.size
+
+  claim spans.sum(span => max(min(span.last, day) - span.first + 1, 0))
+    == spans.sum(span => max(min(span.last, day - 1) - span.first + 1, 0)) + Int(covers(spans, day))
+
+  if spans.size > 0 { a_day_adds_one(spans[..spans.size - 1], day) }
+}
 
 pub fn DaySet.intersection(self, other: DaySet) -> DaySet {
+  claim every day: Day { result.has(day) == (@has(day) and other.has(day)) }
+
   var in_both = List<Span>()
-  for span in @spans {
+  for at, span in @spans {
+    invariant every day: Day {
+      covers(in_both, day) == (covers(@spans[..at], day) and other.has(day))
+    }
+
     var first: Int = span.first
     while first <= span.last {
+      invariant span.first <= first <= span.last + 1
+      invariant every day: Day {
+        covers(in_both, day)
+          == ((covers(@spans[..at], day) or span.first <= day < first) and other.has(day))
+      }
+
       last = min(other.steady_until(first), span.last)
       if other.has(first) { in_both.push(Span { first, last }) }
       first = last + 1

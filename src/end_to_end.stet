@@ -1,7 +1,8 @@
 // Whether a route was traveled as a whole. Rights are gained stretch by stretch, so it can qualify
 // though it never was.
-import ./calendar { Span, Years, first_day, last_day }
-import ./day_set { DaySet }
+import ./calendar { Day, Span, Years, first_day, last_day }
+import ./clock { is_counted }
+import ./day_set { DaySet, days_covered }
 import ./lane { Route }
 import ./standing { Standing }
 
@@ -11,15 +12,57 @@ pub data EndToEnd {
 }
 
 pub fn end_to_end_of(route: Route, standings: [Standing], years: Years) -> EndToEnd {
+  claim is_end_to_end_right(result, route, standings, years)
+
   var days = DaySet([Span { first: first_day, last: last_day }])
-  for standing in standings {
+  for at, standing in standings {
+    invariant every day: Day {
+      days.has(day) == is_counted_on_all(route, standings[..at], day)
+    }
+
     if route.along.has(standing.subject.stretch) { days = days.intersection(counted_in(standing)) }
   }
 
+  proof counts_agree(days, route, standings, last_day)
   days_counted = days.size()
   EndToEnd { days_counted, needs_caution: days_counted < 365 * years }
 }
 
 fn counted_in(standing: Standing) -> DaySet {
+  claim every day: Day { result.has(day) == is_counted(standing.periods, day) }
+
   DaySet(standing.periods.flat_map(period => period.counted))
+}
+
+pub spec fn is_end_to_end_right(
+  whole: EndToEnd,
+  route: Route,
+  standings: [Standing],
+  years: Years,
+) -> Bool {
+  whole.days_counted == days_end_to_end(route, standings, last_day)
+    and whole.needs_caution == (whole.days_counted < 365 * years)
+}
+
+// Counts them one at a time, from the calendar's first day through this one.
+pub spec fn days_end_to_end(route: Route, standings: [Standing], day: Int) -> Int {
+  decreases day - first_day + 1
+
+  if day < first_day or day > last_day { return 0 }
+  days_end_to_end(route, standings, day - 1) + Int(is_counted_on_all(route, standings, day))
+}
+
+spec fn is_counted_on_all(route: Route, standings: [Standing], day: Day) -> Bool {
+  every standing in standings {
+    if route.along.has(standing.subject.stretch) { is_counted(standing.periods, day) }
+  }
+}
+
+proof fn counts_agree(days: DaySet, route: Route, standings: [Standing], last: Int) {
+  require every day: Day { days.has(day) == is_counted_on_all(route, standings, day) }
+  decreases last - first_day + 1
+
+  claim days_covered(days.spans, last) == days_end_to_end(route, standings, last)
+
+  if last >= first_day { counts_agree(days, route, standings, last - 1) }
 }

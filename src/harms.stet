@@ -1,14 +1,16 @@
 // The harms that must never happen. They're stated of the records' own fields, so that they don't
 // rely on the code that matches records to claims. Where one requires that a dossier is sound, a
 // progress right or a standing faithful, `assess` claims that of everything that it returns.
-import ./calendar { Day, have_gone_by }
+import ./calendar { Day, first_day, have_gone_by, last_day }
 import ./clock { breaks_clock, grace_spent, is_counted }
 import ./day_set { covers }
 import ./dossier { Dossier, Property }
+import ./end_to_end { days_end_to_end }
 import ./forecast { Forecast, is_clear }
 import ./history {
   Entry, Event, Gate, Objection, Permission, Subject, Use, entries_for, is_recorded,
 }
+import ./lane { Route }
 import ./law { Mode, Rules, counts, restarts, spends_grace }
 import ./ownership { Ownership, starts_afresh }
 import ./period { Period }
@@ -197,6 +199,77 @@ pub proof fn no_route_qualifies_wrongly(
       if period.completed_on() is some(day) { day <= period.last_counted() }
     }
   }
+}
+
+// Nobody is told without a caution that a route has qualified, unless their own records show them
+// using all of it on the same days, for the full period.
+pub proof fn no_untraveled_route_lacks_a_caution(
+  dossier: Dossier,
+  property: Property,
+  mode: Mode,
+  progress: Progress,
+  at: Size,
+) {
+  require is_right(progress, dossier, property, mode)
+  require at < progress.verdicts.size and progress.verdicts[at] is :qualified(_)
+
+  spec route = property.routes[at]
+
+  claim (progress.end_to_end[at] is some(whole) and whole.needs_caution)
+    or days_traveled(dossier.history, property.name, mode, route, last_day)
+      >= 365 * dossier.rules.years_for(mode)
+
+  counted_days_were_traveled(dossier, property, mode, progress, route, last_day)
+}
+
+proof fn counted_days_were_traveled(
+  dossier: Dossier,
+  property: Property,
+  mode: Mode,
+  progress: Progress,
+  route: Route,
+  day: Int,
+) {
+  require is_right(progress, dossier, property, mode) and day <= last_day
+  require every stretch in route.along {
+    any standing in progress.standings { standing.subject.stretch == stretch }
+  }
+
+  decreases day - first_day + 1
+
+  claim days_end_to_end(route, progress.standings, day)
+    <= days_traveled(dossier.history, property.name, mode, route, day)
+
+  if day < first_day { return }
+  counted_days_were_traveled(dossier, property, mode, progress, route, day - 1)
+  prove every standing in progress.standings {
+    if is_counted(standing.periods, day) {
+      any event in dossier.history { event is :use(use) and speaks_of(use, standing.subject, day) }
+    }
+  } by {
+    no_day_is_counted_wrongly(
+      standing,
+      dossier.history,
+      property.owners,
+      dossier.rules,
+      dossier.as_of.day_number(),
+      day,
+    )
+  }
+}
+
+// The days, through this one, on which each of the route's stretches has a record of open use.
+spec fn days_traveled(events: [Event], property: Text, mode: Mode, route: Route, day: Int) -> Int {
+  decreases day - first_day + 1
+
+  if day < first_day or day > last_day { return 0 }
+  is_traveled = every stretch in route.along {
+    any event in events {
+      event is :use(use) and speaks_of(use, Subject { property, stretch, mode }, day)
+    }
+  }
+
+  days_traveled(events, property, mode, route, day - 1) + Int(is_traveled)
 }
 
 // Every claim about a clock is in terms of `recorded_facts`, so this ties them all to the fields.
