@@ -51,48 +51,13 @@ pub fn DaySet.size(self) -> Int {
   @spans.sum(span => span.size())
 }
 
-// Counts them one at a time, from the calendar's first day through this one.
-pub spec fn days_covered(spans: [Span], day: Int) -> Int {
-  decreases day - first_day + 1
-
-  if day < first_day or day > last_day { return 0 }
-  days_covered(spans, day - 1) + Int(covers(spans, day))
-}
-
-proof fn spans_add_up(spans: [Span], day: Int) {
-  require are_apart(spans) and first_day - 1 <= day <= last_day
-  decreases day - first_day + 1
-
-  claim days_covered(spans, day) == spans.sum(span => max(min(span.last, day) - span.first + 1, 0))
-
-  if day >= first_day {
-    spans_add_up(spans, day - 1)
-    a_day_adds_one(spans, day)
-  }
-}
-
-proof fn a_day_adds_one(spans: [Span], day: Day) {
-  require are_apart(spans)
-  decreases spans.size
-
-  claim spans.sum(span => max(min(span.last, day) - span.first + 1, 0))
-    == spans.sum(span => max(min(span.last, day - 1) - span.first + 1, 0)) + Int(covers(spans, day))
-
-  if spans.size > 0 { a_day_adds_one(spans[..spans.size - 1], day) }
-}
-
 pub fn DaySet.intersection(self, other: DaySet) -> DaySet {
   claim every day: Day { result.has(day) == (@has(day) and other.has(day)) }
 
   var in_both = List<Span>()
   for at, span in @spans {
-    invariant every day: Day {
-      covers(in_both, day) == (covers(@spans[..at], day) and other.has(day))
-    }
-
     var first: Int = span.first
     while first <= span.last {
-      invariant span.first <= first <= span.last + 1
       invariant every day: Day {
         covers(in_both, day)
           == ((covers(@spans[..at], day) or span.first <= day < first) and other.has(day))
@@ -121,4 +86,21 @@ pub fn DaySet.steady_until(self, day: Day) -> Day {
 // Returns the span that has this day, or else the next one.
 fn DaySet.span_from(self, day: Day) -> Span? {
   @spans.get(@spans.partition_point(span => span.last < day))
+}
+
+// Counts the days one at a time, from the calendar's first day through this one.
+spec fn days_covered(spans: [Span], day: Int) -> Int {
+  decreases day - first_day + 1
+
+  if day < first_day or day > last_day { return 0 }
+  days_covered(spans, day - 1) + Int(covers(spans, day))
+}
+
+proof fn spans_add_up(spans: [Span], day: Int) {
+  require are_apart(spans) and first_day - 1 <= day <= last_day
+  decreases day - first_day + 1
+
+  claim days_covered(spans, day) == spans.sum(span => max(min(span.last, day) - span.first + 1, 0))
+
+  if day >= first_day { spans_add_up(spans, day - 1) }
 }

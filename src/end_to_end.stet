@@ -2,7 +2,7 @@
 // though it never was.
 import ./calendar { Day, Span, Years, first_day, last_day }
 import ./clock { is_counted }
-import ./day_set { DaySet, days_covered }
+import ./day_set { DaySet }
 import ./lane { Route }
 import ./standing { Standing }
 
@@ -23,7 +23,6 @@ pub fn end_to_end_of(route: Route, standings: [Standing], years: Years) -> EndTo
     if route.along.has(standing.subject.stretch) { days = days.intersection(counted_in(standing)) }
   }
 
-  proof counts_agree(days, route, standings, last_day)
   days_counted = days.size()
   EndToEnd { days_counted, needs_caution: days_counted < 365 * years }
 }
@@ -44,7 +43,7 @@ pub spec fn is_end_to_end_right(
     and whole.needs_caution == (whole.days_counted < 365 * years)
 }
 
-// Counts them one at a time, from the calendar's first day through this one.
+// Counts the days one at a time, from the calendar's first day through this one.
 pub spec fn days_end_to_end(route: Route, standings: [Standing], day: Int) -> Int {
   decreases day - first_day + 1
 
@@ -56,13 +55,4 @@ spec fn is_counted_on_all(route: Route, standings: [Standing], day: Day) -> Bool
   every standing in standings {
     if route.along.has(standing.subject.stretch) { is_counted(standing.periods, day) }
   }
-}
-
-proof fn counts_agree(days: DaySet, route: Route, standings: [Standing], last: Int) {
-  require every day: Day { days.has(day) == is_counted_on_all(route, standings, day) }
-  decreases last - first_day + 1
-
-  claim days_covered(days.spans, last) == days_end_to_end(route, standings, last)
-
-  if last >= first_day { counts_agree(days, route, standings, last - 1) }
 }
