@@ -120,8 +120,8 @@ from its entrance to the road and names no stretch twice. For every dossier that
   be completed, by 9999-12-31. The day that's due is as far after `as_of` as the days still needed.
 - A forecast has no obstacle only if no day after `as_of`, through the one that's due, has a
   transfer that the rules don't join or a record against the household that they heed. Otherwise it
-  gives the first such day, and a cause that's true of it. That's a new owner if there is one. Which
-  of several records it names is only tested.
+  gives the first such day, and a cause that's true of it. That's a new owner if the day has such
+  a transfer. Which of several records it names is only tested.
 
 **Routes**
 - A route qualifies exactly when every stretch along it has completed a period, and its date is the

@@ -68,7 +68,7 @@ pub data Household { property: Text, walking: Progress, driving: Progress }
 pub data Progress {
   standings: List<Standing>,    // There's one for each stretch of the lane.
   verdicts: List<Verdict>,      // There's one for each of the property's routes.
-  end_to_end: List<EndToEnd?>,  // So there is here, which is none if the route isn't qualified.
+  end_to_end: List<EndToEnd?>,  // There's one beside each verdict, or none if that's `lacking`.
 }
 
 pub type Verdict =
