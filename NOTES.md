@@ -16,14 +16,25 @@ None.
 8. I'm never told that a period will complete on a day that the dossier's own records already rule
    out.
 9. A qualified route that wasn't counted from end to end for the full period always carries the
-   caution, and no other route does.
+   caution, and no other route does. Only days after the latest loss on any of its stretches count
+   toward that.
+10. I lose a right exactly when I release it, or when one kind of run reaches its full years. No mere
+    gap in the evidence ever costs me one.
+11. A lost right never qualifies a route, and no day from before the loss helps to regain it.
+12. A dossier with no release and no `years_to_lose` gets the same report as it did before a right
+    could be lost.
 
 ## Other rules
 - A period needs as many counted days as there are from its first day to its anniversary, so
   unbroken use completes on the day before the anniversary. That of February 29 is March 1 in a
   common year.
-- A completed period isn't lost. A later gate, permission, sale or disuse is shown, but the stretch
-  still qualifies.
+- A run is measured in the same way, so it loses a right on the day before its anniversary.
+- A period that completes while the right is held doesn't change the right's date.
+- Only a right that's held can be lost. Otherwise a run of any length has just the effect that the
+  rules give its days. A release then restarts the clock but isn't listed as a loss, so the days
+  before it still count from end to end.
+- A release gives up only what was gained or counted by its day. The same owner can start again on
+  the next. One from before the property's first owner is accepted, and does nothing.
 - The stretches of a route needn't complete their periods in the same years.
 - A pause has no limit, so one day of use after 27 unknown years can complete a period.
 - One counted day renews the whole grace. With 365 days of grace, two gates of a year each restart
@@ -36,10 +47,11 @@ None.
   leaves its own ground, and record years in which one person owned both as a permission.
 - A day is unknown if no record of use, secret use or no use covers it, even if a gate or a
   permission does. The rule for unknown days applies to it too.
-- A gate that blocks a household takes effect even on days that have a record of its use.
+- A gate that blocks a household has its effect on the clock even on days that have a record of its
+  use, though such a day breaks the gate's run.
 - If several things restart a clock on one day, a new owner is named first. Otherwise it's the cause
-  with the harshest effect, and among those the first of permission, gate, objection, secret use,
-  no use and no evidence.
+  with the harshest effect, and among those the first of release, permission, gate, objection,
+  secret use, no use and no evidence. "The right was lost" is named only if nothing else is.
 - The day of a transfer belongs to the new owner. Transfers are listed in date order, and several
   may share a day.
 - Names must match exactly. A dossier is refused for a repeated or unknown name, an unknown field,
@@ -50,6 +62,8 @@ None.
 - What happens after `as_of` isn't replayed. Only a forecast looks at it.
 - Among several obstacles on one day, a forecast names the one that a restart would. One that's
   already in force and goes on is dated the day after `as_of`.
+- A gate that the rules ignore is no obstacle to a forecast, even if its run puts a right at risk,
+  since a day of use would break the run.
 - For the caution, the full period is 365 days for each year. So with 20 years, 7,300 days from end
   to end bring no caution, though a stretch needs about 7,305.
 - A period that would complete after 9999-12-31 has no forecast.
