@@ -91,6 +91,7 @@ can't name a stretch more than once, though different routes may share one.
 | `permission` | The same | Without `to`, it's still in force. |
 | `gate` | `stretch`, `blocks`, `from`, `to`, `keyholders` | It stops the modes in `blocks`, except for any keyholders. Without `to`, it's still there. |
 | `objection` | `property`, `stretches`, `modes`, `on`, `to` | Without `property` it's made to everyone, and without `to` it lasts one day. |
+| `release` | `property`, `stretches`, `modes`, `on` | The household signs its claim away. Whatever the rules say, the day doesn't count, and restarts the clock. |
 
 ## What's proved
 `assess` accepts a dossier exactly when its names are unique, its records name only properties and

@@ -187,6 +187,7 @@ fn reason_text(reason: Reason) -> Text {
 }
 
 table cause_text(cause: Cause) -> Str {
+  :release     => "a release"
   :permission  => "permission"
   :gate        => "a gate"
   :objection   => "an objection"

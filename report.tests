@@ -125,7 +125,10 @@ fn expected_reason(reason: Reason) -> Text {
 }
 
 fn expected_cause(cause: Cause) -> Str {
-  ["permission", "a gate", "an objection", "secret use", "no use", "no evidence of use"][Int(cause)]
+  [
+    "a release", "permission", "a gate", "an objection", "secret use", "no use",
+    "no evidence of use",
+  ][Int(cause)]
 }
 
 fn expected_dates(first: Int, last: Int) -> Text {

@@ -36,6 +36,7 @@ pub type Use = history.Use
 pub type Permission = history.Permission
 pub type Gate = history.Gate
 pub type Objection = history.Objection
+pub type Release = history.Release
 pub type Names = history.Names
 pub type Modes = history.Modes
 

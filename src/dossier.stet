@@ -78,6 +78,7 @@ spec fn Dossier.is_sound_record(self, event: Event) -> Bool {
       and every name in gate.keyholders { @has_property(name) }
     :objection(objection) => @has_stretches(objection.stretches)
       and if objection.property is some(name) { @has_property(name) } else { true }
+    :release(release) => @has_stretches(release.stretches) and @has_property(release.property)
   }
 }
 
@@ -143,6 +144,10 @@ fn Dossier.check_event(self, event: Event) {
     :objection(objection) => {
       if objection.property is some(name) { _ = @property_named(name) }
       @check_stretches(objection.stretches)
+    }
+    :release(release) => {
+      _ = @property_named(release.property)
+      @check_stretches(release.stretches)
     }
   }
 }

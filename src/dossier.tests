@@ -1,6 +1,7 @@
-import ./history { Gate, Objection, Permission, Use }
+import ./history { Gate, Objection, Permission, Release, Use }
 import ./samples {
-  birch, date, dossier_with, mill_lane_json, through_lane, travels, two_stretch_dossier, walks,
+  birch, date, dossier_with, mill_lane_json, releases, through_lane, travels, two_stretch_dossier,
+  walks,
 }
 
 const use = walks("1980-01-01", "1989-12-31")
@@ -31,6 +32,7 @@ test "every property that a record names must exist" {
     Event.permission(Permission { ..permission, property: "Brich" }),
     Event.gate(Gate { ..gate, keyholders: ["Birch", "Brich"] }),
     Event.objection(Objection { ..objection, property: "Brich" }),
+    Event.release(Release { ..releases("1990-01-01"), property: "Brich" }),
   )
   expect complaint(dossier_with([:use(use), event]))
     == `history[1]: there's no property named "Brich"`
@@ -42,6 +44,7 @@ test "every stretch that a record names must exist" {
     Event.permission(Permission { ..permission, stretches: ["Ford"] }),
     Event.gate(Gate { ..gate, stretch: "Ford" }),
     Event.objection(Objection { ..objection, stretches: ["Ford"] }),
+    Event.release(Release { ..releases("1990-01-01"), stretches: ["Lower", "Ford"] }),
   )
   expect complaint(dossier_with([event])) == `history[0]: there's no stretch named "Ford"`
 }
@@ -120,6 +123,22 @@ test "a misspelled field or an empty list is refused" {
     == `"properties[1].routes[0].along": must name at least one stretch`
   expect complaint_after(`"blocks": ["driving"]`, `"blocks": []`)
     == `"history[3].blocks": must have walking, driving or both`
+}
+
+test "a release is read like other records, and has one day and one property" {
+  opening = `"objection", "property": "Oak Farm",`
+  source = mill_lane_json.replace(opening, `"release", "property": "Oak Farm",`)
+  expect Dossier.from_json(source).history[6] == :release(Release {
+    property: "Oak Farm",
+    stretches: ["Lower"],
+    modes: [:driving],
+    on: date("2018-08-20"),
+    note: "A solicitor's letter",
+  })
+
+  expect complaint_after(opening, `"release",`) == `"history[6].property": is needed`
+  expect complaint_after(opening, `"release", "property": "Oak Farm", "to": "2019-01-01",`)
+    == `"history[6]": line 58: the name at column 49 isn't allowed here`
 }
 
 test "a rule or a date that's given twice is refused" {

@@ -1,11 +1,11 @@
 import ./dossier { Dossier }
-import ./history { Event, Gate, Objection, Permission, Use }
+import ./history { Event, Gate, Objection, Permission, Release, Use }
 import ./law { Mode }
 import ./model { World, date_at, stretch_names }
 import ./ownership { Transfer }
 import ../report
 import ../rights { assess }
-import ./samples { date, day, one_stretch_dossier, travels }
+import ./samples { date, day, one_stretch_dossier, releases, travels }
 import ./standing { Standing }
 
 fn report_of(dossier: Dossier) -> Text { report.render(dossier, assess(dossier)) }
@@ -133,6 +133,31 @@ test "the harshest record is named, and a day with no record is no obstacle" {
           period 1980-01-01 to 1994-12-31, under Ada
             5,479 days counted, 7,305 needed
             would complete on 1999-12-31, but for no use on 1997-02-01
+
+    """
+}
+
+test "a release is an obstacle, and is named before permission" {
+  dossier = as_of_1994([
+    :permission(Permission { ..permission, from: date("1997-05-01") }),
+    :release(Release { ..releases("1997-05-01"), modes: [:driving] }),
+  ])
+  expect report_of(dossier) == """
+    Mill Lane, as of 1994-12-31
+
+    Birch, owned by Ada
+      Walking
+        Route from the oak along Lower: not qualified, lacks Lower
+        Lower: clock running, 75% done, 1,826 days to go
+          period 1980-01-01 to 1994-12-31, under Ada
+            5,479 days counted, 7,305 needed
+            would complete on 1999-12-31, but for permission on 1997-05-01
+      Driving
+        Route from the oak along Lower: not qualified, lacks Lower
+        Lower: clock running, 75% done, 1,826 days to go
+          period 1980-01-01 to 1994-12-31, under Ada
+            5,479 days counted, 7,305 needed
+            would complete on 1999-12-31, but for a release on 1997-05-01
 
     """
 }

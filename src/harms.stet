@@ -8,7 +8,7 @@ import ./dossier { Dossier, Property }
 import ./end_to_end { days_end_to_end }
 import ./forecast { Forecast, is_clear }
 import ./history {
-  Entry, Event, Gate, Objection, Permission, Subject, Use, entries_for, is_recorded,
+  Entry, Event, Gate, Objection, Permission, Release, Subject, Use, entries_for, is_recorded,
 }
 import ./lane { Route }
 import ./law { Mode, Rules, counts, restarts, spends_grace }
@@ -52,6 +52,9 @@ pub proof fn no_day_is_counted_wrongly(
       not (event is :objection(objection) and warns_off(objection, standing.subject, day))
     }
   }
+
+  // The day of a release never counts, whatever the rules say.
+  claim if is_counted(standing.periods, day) { not is_released(events, standing.subject, day) }
 
   // A day that a record of use or disuse speaks of isn't treated as unknown.
   claim if covers(standing.unknown, day) {
@@ -292,6 +295,8 @@ pub proof fn records_are_read_as_written(events: [Event], subject: Subject, day:
     event is :objection(objection) and warns_off(objection, subject, day)
   }
 
+  claim facts.is_released == is_released(events, subject, day)
+
   // Finding the record behind each fact first keeps the search short.
   prove facts.has_open_use == is_recorded(events, subject, :use, day)
   prove facts.has_secret_use == is_recorded(events, subject, :secret_use, day)
@@ -299,12 +304,14 @@ pub proof fn records_are_read_as_written(events: [Event], subject: Subject, day:
   prove facts.is_permitted == is_recorded(events, subject, :permission, day)
   prove facts.is_gated == is_recorded(events, subject, :gate, day)
   prove facts.is_objected_to == is_recorded(events, subject, :objection, day)
+  prove facts.is_released == is_recorded(events, subject, :release, day)
   prove every event in events {
     (event.bears_on(subject) and event.days().has(day)) == match event {
       :use(use) | :secret_use(use) | :no_use(use) => speaks_of(use, subject, day)
       :permission(permission) => allows(permission, subject, day)
       :gate(gate) => shuts_out(gate, subject, day)
       :objection(objection) => warns_off(objection, subject, day)
+      :release(release) => signs_away(release, subject, day)
     }
   }
 }
@@ -316,6 +323,7 @@ spec fn stands_against(event: Event, rules: Rules, subject: Subject, day: Day) -
     :permission(permission) => rules.permission != :ignored and allows(permission, subject, day)
     :gate(gate) => rules.gate != :ignored and shuts_out(gate, subject, day)
     :objection(objection) => rules.objection != :ignored and warns_off(objection, subject, day)
+    :release(release) => signs_away(release, subject, day)
   }
 }
 
@@ -351,4 +359,17 @@ spec fn warns_off(objection: Objection, subject: Subject, day: Day) -> Bool {
     } else {
       objection.on.day_number() == day
     }
+}
+
+spec fn is_released(events: [Event], subject: Subject, day: Day) -> Bool {
+  any event in events {
+    event is :release(release) and signs_away(release, subject, day)
+  }
+}
+
+spec fn signs_away(release: Release, subject: Subject, day: Day) -> Bool {
+  release.property == subject.property
+    and release.stretches.has(subject.stretch)
+    and release.modes.has(subject.mode)
+    and release.on.day_number() == day
 }

@@ -14,10 +14,11 @@ pub type Event =
   | permission(Permission)
   | gate(Gate)
   | objection(Objection)
+  | release(Release)
 
 pub Event is Json { tag = :member("type") }
 
-pub type Kind = use | secret_use | no_use | permission | gate | objection
+pub type Kind = use | secret_use | no_use | permission | gate | objection | release
 
 // An empty list would make a record bear on nothing, with no sign that it was dropped.
 pub type Names = List<Text> where it.size > 0, "must name at least one stretch"
@@ -63,6 +64,9 @@ pub data Objection {
   note: Text = "",
 } where is_in_order(on, to), "ends before it begins"
 
+// The household signs its claim away.
+pub data Release { property: Text, stretches: Names, modes: Modes, on: Date, note: Text = "" }
+
 fn is_in_order(from: Date, to: Date?) -> Bool { from.day_number() <= day_or_forever(to) }
 
 fn day_or_forever(date: Date?) -> Day {
@@ -102,6 +106,7 @@ pub fn Event.kind(self) -> Kind {
     :permission(_) => :permission
     :gate(_) => :gate
     :objection(_) => :objection
+    :release(_) => :release
   }
 }
 
@@ -111,6 +116,7 @@ pub fn Event.days(self) -> Span {
     :permission(permission) => days_from(permission.from, permission.to)
     :gate(gate) => days_from(gate.from, gate.to)
     :objection(objection) => days_from(objection.on, objection.to else objection.on)
+    :release(release) => days_from(release.on, release.on)
   }
 }
 
@@ -135,6 +141,9 @@ pub fn Event.bears_on(self, subject: Subject) -> Bool {
     :objection(objection) => {
       (objection.property is none or objection.property == subject.property)
         and lists(objection.stretches, objection.modes, subject)
+    }
+    :release(release) => {
+      release.property == subject.property and lists(release.stretches, release.modes, subject)
     }
   }
 }

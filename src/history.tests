@@ -1,4 +1,4 @@
-import ./samples { birch_walks_lower, date, span, walks }
+import ./samples { birch_walks_lower, date, releases, span, walks }
 
 const permission = Permission {
   property: "Birch",
@@ -15,6 +15,7 @@ test "a record bears only on its own property, stretch and mode" {
     Event.use(walks("1990-01-01", "1990-12-31")),
     Event.permission(permission),
     Event.objection(Objection { ..objection, property: "Birch" }),
+    Event.release(Release { ..releases("1990-01-01"), modes: [:walking] }),
   )
   expect event.bears_on(birch_walks_lower)
   expect not event.bears_on(Subject { ..birch_walks_lower, property: "Alder" })

@@ -35,13 +35,14 @@ pub data Facts {
   has_open_use: Bool = false,
   has_secret_use: Bool = false,
   has_no_use: Bool = false,
+  is_released: Bool = false,
   is_permitted: Bool = false,
   is_gated: Bool = false,
   is_objected_to: Bool = false,
 }
 
 // Why a day may not count. Among causes with the same effect, the earliest here is reported.
-pub type Cause = permission | gate | objection | secret_use | no_use | no_evidence
+pub type Cause = release | permission | gate | objection | secret_use | no_use | no_evidence
 
 // No record says whether the household used the stretch.
 pub fn Facts.is_unknown(self) -> Bool { not (@has_open_use or @has_secret_use or @has_no_use) }
@@ -62,6 +63,7 @@ pub fn Rules.years_for(self, mode: Mode) -> Years {
 
 pub fn Rules.effect_of(self, cause: Cause) -> Effect {
   match cause {
+    :release => :restarts
     :permission => @permission
     :gate => @gate
     :objection => @objection
@@ -73,6 +75,7 @@ pub fn Rules.effect_of(self, cause: Cause) -> Effect {
 
 pub fn Facts.shows(self, cause: Cause) -> Bool {
   match cause {
+    :release => @is_released
     :permission => @is_permitted
     :gate => @is_gated
     :objection => @is_objected_to
@@ -86,6 +89,7 @@ pub spec fn counts(rules: Rules, facts: Facts) -> Bool {
   facts.has_open_use
     and not facts.has_secret_use
     and not facts.has_no_use
+    and not facts.is_released
     and (not facts.is_permitted or rules.permission == :ignored)
     and (not facts.is_gated or rules.gate == :ignored)
     and (not facts.is_objected_to or rules.objection == :ignored)
@@ -98,7 +102,8 @@ pub spec fn spends_grace(rules: Rules, facts: Facts) -> Bool {
 }
 
 spec fn has_effect(rules: Rules, facts: Facts, effect: Effect) -> Bool {
-  (facts.is_permitted and rules.permission == effect)
+  (facts.is_released and effect == :restarts)
+    or (facts.is_permitted and rules.permission == effect)
     or (facts.is_gated and rules.gate == effect)
     or (facts.is_objected_to and rules.objection == effect)
     or (facts.has_secret_use and rules.secret_use == effect)

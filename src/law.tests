@@ -19,6 +19,14 @@ test "the harshest cause is reported, and the first of those that tie" {
   expect Rules { ..usual_rules, unknown: :restarts }.obstacle(gated) == :no_evidence
 }
 
+test "a release restarts the clock and is named first, whatever the rules" (
+  rules: Rules,
+  facts: Facts,
+) {
+  expect rules.obstacle(Facts { ..facts, is_released: true }) == :release
+  expect rules.effect_of(:release) == :restarts
+}
+
 test "a record against the household has its full effect, whatever contradicts it" {
   strict = Rules { ..usual_rules, secret_use: :restarts, no_use: :restarts, unknown: :pauses }
   expect strict.obstacle(Facts { has_secret_use: true, has_no_use: true }) == :secret_use

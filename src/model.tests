@@ -3,7 +3,7 @@
 import time { Date }
 import ./calendar { Span }
 import ./dossier { Dossier, Property }
-import ./history { Event, Gate, Kind, Objection, Permission, Use }
+import ./history { Event, Gate, Kind, Objection, Permission, Release, Use }
 import ./lane { Route }
 import ./law { Cause, Effect, Mode, Rules, TransferKind, YearsNeeded }
 import ./ownership { Ownership, Transfer }
@@ -27,6 +27,7 @@ type Aim = both | first | second
 type Reach = whole_lane | lower | middle | upper | lower_two
 
 // With no length, a permission, a gate or an objection has no `to`, and use lasts a day.
+// A release always lasts a day.
 data Record { kind: Kind, homes: Aim, modes: Aim, reach: Reach, from: Offset, length: Length? }
 data Handover { home: Home, on: Offset, by: TransferKind }
 
@@ -98,6 +99,8 @@ fn Record.events(self) -> List<Event> {
       property: Text? = if @homes == :both { none } else { names[0] }
       [:objection(Objection { property, stretches, modes, on: from, to })]
     }
+    :release =>
+      names.map(property => Event.release(Release { property, stretches, modes, on: from }))
   }
 }
 
@@ -146,13 +149,14 @@ pub fn World.dossier(self) -> Dossier {
 }
 
 fn Record.covers(self, day: Int) -> Bool {
-  if @length is some(length) { return @from <= day <= @from + length }
+  if @kind != :release and @length is some(length) { return @from <= day <= @from + length }
   if @kind is :permission | :gate { @from <= day } else { @from == day }
 }
 
 // Returns what's to be said against a day that has these kinds of record, with its effects.
 fn World.faults(self, kinds: [Kind]) -> List<(Cause, Effect)> {
   var faults = List<(Cause, Effect)>()
+  if kinds.has(:release) { faults.push((:release, :restarts)) }
   if kinds.has(:permission) { faults.push((:permission, @rules.permission)) }
   if kinds.has(:gate) { faults.push((:gate, @rules.gate)) }
   if kinds.has(:objection) { faults.push((:objection, @rules.objection)) }

@@ -2,7 +2,7 @@
 import time { Date }
 import ./calendar { Day, Span }
 import ./dossier { Dossier, Property }
-import ./history { Event, Subject, Use }
+import ./history { Event, Release, Subject, Use }
 import ./lane { Lane, Route, Stretch }
 import ./law { Facts, Rules, YearsNeeded }
 import ./ownership { Ownership }
@@ -69,6 +69,11 @@ pub fn dossier_with(history: List<Event>) -> Dossier {
 // Returns a record about Birch's walking and driving on one stretch.
 pub fn travels(stretch: Str, from: Str, to: Str) -> Use {
   Use { ..walks(from, to), stretches: [stretch], modes: [:walking, :driving] }
+}
+
+// Returns Birch's release of its walking and driving on the Lower stretch.
+pub fn releases(on: Str) -> Release {
+  Release { property: "Birch", stretches: ["Lower"], modes: [:walking, :driving], on: date(on) }
 }
 
 pub const twenty_year_rules = Rules {

@@ -11,6 +11,7 @@ type Evidence {
   use: DaySet,
   secret_use: DaySet,
   no_use: DaySet,
+  release: DaySet,
   permission: DaySet,
   gate: DaySet,
   objection: DaySet,
@@ -22,6 +23,7 @@ pub spec fn recorded_facts(entries: [Entry], day: Day) -> Facts {
     has_open_use: is_entered(entries, :use, day),
     has_secret_use: is_entered(entries, :secret_use, day),
     has_no_use: is_entered(entries, :no_use, day),
+    is_released: is_entered(entries, :release, day),
     is_permitted: is_entered(entries, :permission, day),
     is_gated: is_entered(entries, :gate, day),
     is_objected_to: is_entered(entries, :objection, day),
@@ -74,6 +76,7 @@ fn Evidence.new(entries: [Entry]) -> Evidence {
     use: recorded_days(entries, :use),
     secret_use: recorded_days(entries, :secret_use),
     no_use: recorded_days(entries, :no_use),
+    release: recorded_days(entries, :release),
     permission: recorded_days(entries, :permission),
     gate: recorded_days(entries, :gate),
     objection: recorded_days(entries, :objection),
@@ -100,6 +103,7 @@ fn Evidence.facts_on(self, day: Day) -> Facts {
     has_open_use: @use.has(day),
     has_secret_use: @secret_use.has(day),
     has_no_use: @no_use.has(day),
+    is_released: @release.has(day),
     is_permitted: @permission.has(day),
     is_gated: @gate.has(day),
     is_objected_to: @objection.has(day),
@@ -116,6 +120,7 @@ fn Evidence.steady_until(self, day: Day) -> Day {
   var last = @use.steady_until(day)
   last = min(last, @secret_use.steady_until(day))
   last = min(last, @no_use.steady_until(day))
+  last = min(last, @release.steady_until(day))
   last = min(last, @permission.steady_until(day))
   last = min(last, @gate.steady_until(day))
   min(last, @objection.steady_until(day))
