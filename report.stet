@@ -13,6 +13,8 @@ import ./src/ownership { Ownership }
 import ./src/period { Period, Reason }
 import ./rights { EndToEnd, Household, Progress, Verdict }
 import ./src/standing { Standing }
+import ./src/tenure { LostRight }
+import ./src/threat { Ground }
 import ./src/timeline { Spell }
 
 // `households` is what `assess` returned for this dossier. The timeline accounts for every day.
@@ -95,6 +97,7 @@ fn Page.standing(edit self, standing: Standing, owners: Ownership, as_of: Day) {
   claim shows_gaps(@text, standing.unknown)
 
   @line(2, "{standing.subject.stretch}: {headline(standing, as_of)}")
+  for loss in standing.tenure.losses { @line(3, loss_text(loss)) }
   for period in standing.periods { @period(period, owners) }
   if standing.forecast is some(forecast) { @line(4, forecast_text(forecast)) }
   for at, gap in standing.unknown {
@@ -165,6 +168,16 @@ fn headline(standing: Standing, as_of: Day) -> Text {
   progress = "{share} done, {period.days_left().with_noun("day")} to go"
   if period.last_counted() == as_of { return "clock running, {progress}" }
   "clock paused since {date(period.last_counted() + 1)}, {progress}"
+}
+
+fn loss_text(loss: LostRight) -> Text {
+  "gained on {date(loss.gained_on)}, lost on {date(loss.lost_on)}: {ground_text(loss.ground)}"
+}
+
+fn ground_text(ground: Ground) -> Text {
+  match ground {
+    :release => cause_text(:release)
+  }
 }
 
 fn forecast_text(forecast: Forecast) -> Text {

@@ -17,6 +17,7 @@ fn expected_report(world: World, with_timeline: Bool) -> List<Text> {
       lines += home.routes().flat_map(route => expected_route(route, mode, outcomes))
       for at, outcome in outcomes {
         lines.push("    {stretch_names[at]}: {expected_headline(outcome, world.as_of())}")
+        lines += outcome.losses.map(loss => expected_loss(loss))
         lines += outcome.runs.flat_map(run => expected_period(run, outcome, world, home))
         lines += expected_gaps("unknown", outcome.unknown)
         lines += expected_gaps("disputed", outcome.disputed)
@@ -46,7 +47,7 @@ fn expected_route(route: Route, mode: Mode, outcomes: [Outcome]) -> List<Text> {
 }
 
 fn expected_headline(outcome: Outcome, as_of: Int) -> Text {
-  if outcome.qualified_on() is some(day) { return "qualified on {date_at(day)}" }
+  if outcome.held_since is some(day) { return "qualified on {date_at(day)}" }
   run = outcome.runs.first_where(each_run => each_run.restarted is none)
     else return "no clock running"
   state: Text = if run.days.has(as_of) {
@@ -57,6 +58,11 @@ fn expected_headline(outcome: Outcome, as_of: Int) -> Text {
 
   days_to_go = run.needed - run.days.size
   "clock {state}, {100 * run.days.size / run.needed}% done, {days_to_go.with_noun("day")} to go"
+}
+
+fn expected_loss(loss: LostRight) -> Text {
+  (gained, lost) = (Date.from_day_number(loss.gained_on), Date.from_day_number(loss.lost_on))
+  "      gained on {gained}, lost on {lost}: a release"
 }
 
 fn expected_period(run: Run, outcome: Outcome, world: World, home: Home) -> List<Text> {

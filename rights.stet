@@ -3,7 +3,6 @@
 pub module
 
 import ./src/calendar { last_day }
-import ./src/clock { are_successive }
 import ./src/dossier
 import ./src/end_to_end { end_to_end_of, is_end_to_end_right }
 import ./src/forecast
@@ -13,6 +12,8 @@ import ./src/law
 import ./src/ownership
 import ./src/period
 import ./src/standing { is_faithful, standing_of }
+import ./src/tenure
+import ./src/threat
 import ./src/timeline
 
 // What goes into a dossier.
@@ -52,6 +53,9 @@ pub type Period = period.Period
 pub type Restart = period.Restart
 pub type Reason = period.Reason
 pub type Cause = law.Cause
+pub type Tenure = tenure.Tenure
+pub type LostRight = tenure.LostRight
+pub type Ground = threat.Ground
 pub type Forecast = forecast.Forecast
 pub type Obstacle = forecast.Obstacle
 pub type Hindrance = forecast.Hindrance
@@ -73,8 +77,8 @@ pub data Progress {
 }
 
 pub type Verdict =
-  | qualified(on: Day)              // The last of its stretches completed a period on this day.
-  | lacking(stretches: List<Text>)  // These haven't completed one.
+  | qualified(on: Day)              // The last of its stretches' rights was gained on this day.
+  | lacking(stretches: List<Text>)  // No right over these is held on the as-of day.
 
 // Returns a Household for each property, in order. Fails with a Problem if the dossier is unsound.
 pub fn assess(dossier: Dossier) -> List<Household> fails Problem {
@@ -178,7 +182,7 @@ internal spec fn is_right(
     }
 }
 
-// A route qualifies on the first day by which every stretch has. Until then, it lacks all the rest.
+// A route lacks each stretch whose right isn't held. If it lacks none, it has their latest date.
 spec fn is_verdict_right(verdict: Verdict, route: Route, standings: [Standing]) -> Bool {
   match verdict {
     :qualified(on) => every stretch in route.along { has_qualified_by(stretch, standings, on) }
@@ -191,14 +195,15 @@ spec fn is_verdict_right(verdict: Verdict, route: Route, standings: [Standing]) 
 
 spec fn has_qualified_by(stretch: Str, standings: [Standing], day: Int) -> Bool {
   any standing in standings {
-    standing.subject.stretch == stretch and standing.has_completed_by(day)
+    standing.subject.stretch == stretch
+      and standing.tenure.held_since is some(gained)
+      and gained <= day
   }
 }
 
-// Each stretch has one standing, whose periods are in order.
+// Each stretch has one standing.
 spec fn are_well_formed(standings: [Standing]) -> Bool {
   every i, standing in standings {
-    are_successive(standing.periods)
-      and every j in 0..i { standings[j].subject.stretch != standing.subject.stretch }
+    every j in 0..i { standings[j].subject.stretch != standing.subject.stretch }
   }
 }

@@ -10,6 +10,7 @@ import ./ownership { Ownership, Transfer }
 import ./period { Reason }
 import ../rights { EndToEnd, Verdict, assess }
 import ./samples { date, through_lane }
+import ./tenure { LostRight }
 
 type Offset = Int where 0 <= it <= 1000  // Days since Birch's first owner came.
 type Length = Int where 0 <= it <= 400
@@ -50,6 +51,8 @@ pub const stretch_names: List<Text> = ["Lower", "Middle", "Upper"]
 const origin = date("1999-06-01")  // Some periods have a leap day, and some don't.
 
 pub fn date_at(offset: Int) -> Date { origin.plus_days(offset) else panic("offsets are small") }
+
+fn day_at(offset: Int) -> Int { date_at(offset).day_number() }
 
 pub fn World.as_of(self) -> Int { 1000 - @days_left_out }
 
@@ -181,6 +184,8 @@ pub data Finding { has_open_use: Bool, causes: List<Cause>, is_counted: Bool }
 
 pub data Outcome {
   runs: List<Run> = [],
+  losses: List<LostRight> = [],
+  held_since: Int? = none,
   unknown: List<Int> = [],
   disputed: List<Int> = [],
   findings: List<(Int, Finding)> = [],  // There's one for each day.
@@ -213,6 +218,16 @@ pub fn World.model(self, home: Home, mode: Mode, stretch: Str) -> Outcome {
     }
 
     if fresh_starts.any(handover => handover.on == day) { reason = :new_owner }
+    if outcome.held_since is some(gained) and kinds.has(:release) {
+      outcome.losses.push(LostRight {
+        gained_on: day_at(gained),
+        lost_on: day_at(day),
+        ground: :release,
+      })
+
+      outcome.held_since = none
+    }
+
     if run.days.size > 0 and reason is some(why) {
       outcome.runs.push(Run { ..run, restarted: (day, why) })
       run = Run {}
@@ -225,7 +240,10 @@ pub fn World.model(self, home: Home, mode: Mode, stretch: Str) -> Outcome {
       if run.days.is_empty() { run.needed = days_to_anniversary(day, mode) }
       run.days.push(day)
       days_of_grace = 0
-      if run.days.size == run.needed { run.completed = day }
+      if run.days.size == run.needed {
+        run.completed = day
+        outcome.held_since = outcome.held_since else day
+      }
     }
   }
 
@@ -264,21 +282,19 @@ fn days_to_anniversary(offset: Int, mode: Mode) -> Int {
   (if mode == :walking { 365 } else { 730 }) + Int(has_leap_day)
 }
 
-pub fn Outcome.qualified_on(self) -> Int? { @runs.filter_map(run => run.completed).min() }
-
 // `outcomes` has one for each of `stretch_names`.
 pub fn model_verdict(route: Route, outcomes: [Outcome]) -> Verdict {
   var lacking = List<Text>(), latest = 0
   for stretch in route.along {
     at = stretch_names.find(stretch) else panic("the routes keep to the lane")
-    if outcomes[at].qualified_on() is some(day) {
+    if outcomes[at].held_since is some(day) {
       latest = max(latest, day)
     } else {
       lacking.push(stretch)
     }
   }
 
-  if lacking.is_empty() { :qualified(date_at(latest).day_number()) } else { :lacking(lacking) }
+  if lacking.is_empty() { :qualified(day_at(latest)) } else { :lacking(lacking) }
 }
 
 pub fn model_days_end_to_end(route: Route, outcomes: [Outcome]) -> Int {
@@ -305,6 +321,8 @@ test "the library agrees with a day-by-day model" (world: World, home: Home, mod
     standing = progress.standings[at]
     expect offsets_in(standing.unknown) == expected.unknown
     expect offsets_in(standing.disputed) == expected.disputed
+    expect standing.tenure.losses == expected.losses
+    expect standing.qualified_on().map(day => offset_of(day)) == expected.held_since
     expect expected.runs == standing.periods.map(period => Run {
       days: offsets_in(period.counted),
       needed: period.days_needed(),

@@ -7,12 +7,15 @@ import ./history { Entry, Event, Subject, entries_for }
 import ./law { Rules, counts }
 import ./ownership { Ownership, starts_afresh }
 import ./period { Period, Restart }
+import ./tenure { Tenure, tenure_of }
+import ./threat { threats_in }
 import ./timeline { Spell, recorded_facts, spells_of }
 
 pub data Standing {
   subject: Subject,
   spells: List<Spell>,    // Every day that was replayed is in one of these.
   periods: List<Period>,  // There's one for each time that the clock started, in order.
+  tenure: Tenure,         // This says whether the right is held, and when it was lost.
   unknown: List<Span>,    // No record says whether the stretch was used on these days.
   disputed: List<Span>,   // The records of use disagree about these.
   forecast: Forecast?,    // It's for the current period, if that's still to be completed.
@@ -31,7 +34,15 @@ pub fn standing_of(
 
   since = owners.since.day_number()
   if as_of < since {
-    return Standing { subject, spells: [], periods: [], unknown: [], disputed: [], forecast: none }
+    return Standing {
+      subject,
+      spells: [],
+      periods: [],
+      tenure: Tenure {},
+      unknown: [],
+      disputed: [],
+      forecast: none,
+    }
   }
 
   replayed = Span { first: since, last: as_of }
@@ -41,6 +52,7 @@ pub fn standing_of(
   Standing {
     subject,
     forecast: forecast_for(periods, entries, owners, rules, as_of),
+    tenure: tenure_of(periods, threats_in(spells)),
     periods,
     unknown: merged_days(spells.filter(spell => spell.facts.is_unknown())),
     disputed: merged_days(spells.filter(spell => spell.facts.is_disputed())),
@@ -48,28 +60,8 @@ pub fn standing_of(
   }
 }
 
-// Returns the day on which a period was first completed. Nothing later undoes that.
-pub fn Standing.qualified_on(self) -> Day? {
-  claim (result is not none) == @periods.any(period => period.completed_on() is not none)
-  claim if result is not none { @periods.any(period => period.completed_on() == result) }
-  claim if are_successive(@periods) {
-    every day: Int {
-      @has_completed_by(day) == (result is some(first) and first <= day)
-    }
-  }
-
-  for period in @periods {
-    if period.completed_on() is some(day) { return day }
-  }
-
-  none
-}
-
-pub spec fn Standing.has_completed_by(self, day: Int) -> Bool {
-  any period in @periods {
-    period.completed_on() is some(completed) and completed <= day
-  }
-}
+// Returns the day on which the right was gained, or none unless it's still held.
+pub fn Standing.qualified_on(self) -> Day? { @tenure.held_since }
 
 // Returns the period whose clock is running or paused on the last day that was replayed.
 pub fn Standing.current(self) -> read Period? {

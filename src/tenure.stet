@@ -1,0 +1,35 @@
+// Follows a claim's right as it's gained, lost and gained again.
+import ./calendar { Day, first_day }
+import ./period { Period }
+import ./threat { Ground, Threat, first_threat }
+
+pub data LostRight { gained_on: Day, lost_on: Day, ground: Ground }
+
+pub data Tenure {
+  losses: List<LostRight> = [],  // They're in date order.
+  held_since: Day? = none,       // It's none unless the right is held on the as-of day.
+}
+
+pub fn tenure_of(periods: [Period], threats: [Threat]) -> Tenure {
+  var tenure = Tenure {}
+  while first_completion(periods, tenure.day_after_losses()) is some(gained_on) {
+    threat = first_threat(threats, gained_on) else return Tenure { ..tenure, held_since: gained_on }
+    tenure.losses.push(LostRight { gained_on, lost_on: threat.lost_on, ground: threat.ground })
+  }
+
+  tenure
+}
+
+// No day before this one helps toward the right that's held, or is still to be gained.
+pub fn Tenure.day_after_losses(self) -> Int {
+  if @losses.last() is some(latest) { latest.lost_on + 1 } else { first_day }
+}
+
+// Returns the first day on which a period that began on or after `from` was completed.
+fn first_completion(periods: [Period], from: Int) -> Day? {
+  for period in periods {
+    if period.start() >= from and period.completed_on() is some(day) { return day }
+  }
+
+  none
+}
