@@ -177,6 +177,8 @@ fn loss_text(loss: LostRight) -> Text {
 fn ground_text(ground: Ground) -> Text {
   match ground {
     :release => cause_text(:release)
+    :run(:gate, since) => "{cause_text(:gate)} since {date(since)}"
+    :run(:no_use, since) => "{cause_text(:no_use)} since {date(since)}"
   }
 }
 
@@ -196,6 +198,7 @@ fn reason_text(reason: Reason) -> Text {
     :stopped_by(cause) => cause_text(cause)
     :grace_ran_out(cause) => "{cause_text(cause)}, past the days of grace"
     :new_owner => "a new owner, whose years aren't joined"
+    :right_lost => "the right was lost"
   }
 }
 

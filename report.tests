@@ -62,7 +62,12 @@ fn expected_headline(outcome: Outcome, as_of: Int) -> Text {
 
 fn expected_loss(loss: LostRight) -> Text {
   (gained, lost) = (Date.from_day_number(loss.gained_on), Date.from_day_number(loss.lost_on))
-  "      gained on {gained}, lost on {lost}: a release"
+  "      gained on {gained}, lost on {lost}: {expected_ground(loss.ground)}"
+}
+
+fn expected_ground(ground: Ground) -> Text {
+  :run(kind, since) = ground else return "a release"
+  "{if kind == :gate { "a gate" } else { "no use" }} since {Date.from_day_number(since)}"
 }
 
 fn expected_period(run: Run, outcome: Outcome, world: World, home: Home) -> List<Text> {
@@ -127,6 +132,7 @@ fn expected_reason(reason: Reason) -> Text {
     :stopped_by(cause) => expected_cause(cause)
     :grace_ran_out(cause) => "{expected_cause(cause)}, past the days of grace"
     :new_owner => "a new owner, whose years aren't joined"
+    :right_lost => "the right was lost"
   }
 }
 

@@ -24,6 +24,7 @@ pub type Transfer = ownership.Transfer
 pub type TransferKind = law.TransferKind
 pub type Rules = law.Rules
 pub type YearsNeeded = law.YearsNeeded
+pub type YearsToLose = law.YearsToLose
 pub type Years = calendar.Years
 pub type Effect = law.Effect
 pub type Loss = law.Loss
@@ -56,6 +57,7 @@ pub type Cause = law.Cause
 pub type Tenure = tenure.Tenure
 pub type LostRight = tenure.LostRight
 pub type Ground = threat.Ground
+pub type RunKind = law.RunKind
 pub type Forecast = forecast.Forecast
 pub type Obstacle = forecast.Obstacle
 pub type Hindrance = forecast.Hindrance

@@ -119,6 +119,7 @@ pub spec fn is_borne_out(restart: Restart, entries: [Entry], rules: Rules) -> Bo
       and rules.effect_of(cause) == :restarts_after_grace
       and grace_spent(entries, rules, restart.on) == rules.grace_days + 1
     :new_owner => true
+    :right_lost => not breaks_clock(entries, rules, restart.on)
   }
 }
 

@@ -116,6 +116,19 @@ test "the rules must be whole, and can't count days without open use" {
     == `"rules.grace_days": must be at least 0, and not too large`
 }
 
+test "the years that lose a right may be left out, and are otherwise 1 to 9999" {
+  grace = `"grace_days": 365`
+  for years in [`{}`, `{"gate": 1}`, `{"gate": 10, "no_use": 9999}`] {
+    expect complaint_after(grace, grace + `, "years_to_lose": ` + years) is none
+  }
+
+  (kind, years) = (each("gate", "no_use"), each(0, 10_000))
+  expect complaint_after(grace, "{grace}, \"years_to_lose\": \{\"{kind}\": {years}}")
+    == "\"rules.years_to_lose.{kind}\": must be 1 to 9999"
+  expect complaint_after(grace, grace + `, "years_to_lose": {"objection": 1}`)
+    == `"rules.years_to_lose": line 12: the name at column 42 isn't allowed here`
+}
+
 test "a misspelled field or an empty list is refused" {
   expect complaint_after(`"keyholders"`, `"keys"`)
     == `"history[3]": line 51: the name at column 65 isn't allowed here`

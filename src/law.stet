@@ -17,7 +17,13 @@ pub type Loss = Effect where it != :ignored, "can't be ignored, since only open 
 
 pub data YearsNeeded { walking: Years, driving: Years }
 
-// No field has a default, so that the library never supplies a law of its own.
+// An unbroken run of days that can lose a right: behind a gate, or with a record of no use.
+pub type RunKind = gate | no_use
+
+// A kind of run that's left out never loses a right.
+pub data YearsToLose { gate: Years? = none, no_use: Years? = none }
+
+// The library never supplies a law of its own, so the only default is that no run loses a right.
 pub data Rules {
   years: YearsNeeded,
   joins_owners_by: List<TransferKind>,
@@ -28,6 +34,7 @@ pub data Rules {
   no_use: Loss,
   unknown: Loss,
   grace_days: Size,
+  years_to_lose: YearsToLose = YearsToLose {},
 }
 
 // Which kinds of record cover one day of one claim.
@@ -50,6 +57,22 @@ pub fn Facts.is_unknown(self) -> Bool { not (@has_open_use or @has_secret_use or
 // The records of use disagree. Each still has its effect, so a dispute never helps a claim.
 pub fn Facts.is_disputed(self) -> Bool {
   (@has_open_use and (@has_secret_use or @has_no_use)) or (@has_secret_use and @has_no_use)
+}
+
+// Any record of use breaks a run, even a disputed one. The rules' effects play no part.
+pub fn Facts.extends_run(self, kind: RunKind) -> Bool {
+  if @has_open_use or @has_secret_use { return false }
+  match kind {
+    :gate => @is_gated
+    :no_use => @has_no_use
+  }
+}
+
+pub fn YearsToLose.for_run(self, kind: RunKind) -> Years? {
+  match kind {
+    :gate => @gate
+    :no_use => @no_use
+  }
 }
 
 pub fn Rules.years_for(self, mode: Mode) -> Years {

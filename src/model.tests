@@ -5,17 +5,19 @@ import ./calendar { Span }
 import ./dossier { Dossier, Property }
 import ./history { Event, Gate, Kind, Objection, Permission, Release, Use }
 import ./lane { Route }
-import ./law { Cause, Effect, Mode, Rules, TransferKind, YearsNeeded }
+import ./law { Cause, Effect, Mode, Rules, RunKind, TransferKind, YearsNeeded, YearsToLose }
 import ./ownership { Ownership, Transfer }
 import ./period { Reason }
 import ../rights { EndToEnd, Verdict, assess }
 import ./samples { date, through_lane }
 import ./tenure { LostRight }
+import ./threat { Ground }
 
 type Offset = Int where 0 <= it <= 1000  // Days since Birch's first owner came.
 type Length = Int where 0 <= it <= 400
 type Lag = Int where 0 <= it <= 300
 type Grace = Int where 0 <= it <= 60
+type Slack = Int where 0 <= it <= 3
 
 pub table Home | title: Str | since: Int {
   birch        | "Birch"    | 0
@@ -34,12 +36,29 @@ data Handover { home: Home, on: Offset, by: TransferKind }
 
 // Use of the whole lane by everyone, without which few drawn histories would complete a period.
 // If it's staggered, each stretch is used in its own two spells, so a route's days differ from its
-// stretches'.
-type Habit = unbroken | with_gaps | unrecorded | staggered(lower: Lag, middle: Lag, upper: Lag)
+// stretches'. If it's lapsed, a year of use is followed by a gate and a disuse that each last about
+// a year, and then by more use. Such a history goes on longer, so that a right can be regained.
+type Habit =
+  | unbroken
+  | with_gaps
+  | unrecorded
+  | staggered(lower: Lag, middle: Lag, upper: Lag)
+  | lapsed(gate: Lapse, no_use: Lapse, resumed: Lag)
+
+data Lapse { delay: Slack, extra_days: Slack }
+
+// How long a kind of run takes to lose a right.
+table Patience | years: Int? {
+  one_year     | 1
+  two_years    | 2
+  endless      | none
+}
 
 pub data World {
   rules: Rules,
   grace: Grace,
+  with_gate: Patience,
+  with_no_use: Patience,
   habit: Habit,
   records: List<Record>,
   handovers: List<Handover>,
@@ -54,7 +73,9 @@ pub fn date_at(offset: Int) -> Date { origin.plus_days(offset) else panic("offse
 
 fn day_at(offset: Int) -> Int { date_at(offset).day_number() }
 
-pub fn World.as_of(self) -> Int { 1000 - @days_left_out }
+pub fn World.as_of(self) -> Int {
+  (if @habit is :lapsed(_, _, _) { 1150 } else { 1000 }) - @days_left_out
+}
 
 fn World.all_records(self) -> List<Record> {
   @records + match @habit {
@@ -64,11 +85,17 @@ fn World.all_records(self) -> List<Record> {
     :staggered(lower, middle, upper) => everyone_uses(:lower, [lower, lower + 600], 370)
       + everyone_uses(:middle, [middle, middle + 500], 370)
       + everyone_uses(:upper, [upper, upper + 400], 370)
+    :lapsed(gate, no_use, resumed) => everyone_uses(:whole_lane, [0, 740 + resumed / 2], 370)
+      + [gate.record(:gate, :lower_two), no_use.record(:no_use, :whole_lane)]
   }
 }
 
 fn everyone_uses(reach: Reach, starts: [Offset], length: Length) -> List<Record> {
   starts.map(from => Record { kind: :use, homes: :both, modes: :both, reach, from, length })
+}
+
+fn Lapse.record(self, kind: Kind, reach: Reach) -> Record {
+  Record { kind, homes: :both, modes: :both, reach, from: 370 + @delay, length: 363 + @extra_days }
 }
 
 fn Aim.takes_in(self, position: Int) -> Bool { self == :both or Int(self) == position + 1 }
@@ -144,7 +171,12 @@ fn World.property(self, home: Home) -> Property {
 pub fn World.dossier(self) -> Dossier {
   Dossier {
     as_of: date_at(@as_of()),
-    rules: Rules { ..@rules, years: YearsNeeded { walking: 1, driving: 2 }, grace_days: @grace },
+    rules: Rules {
+      ..@rules,
+      years: YearsNeeded { walking: 1, driving: 2 },
+      grace_days: @grace,
+      years_to_lose: YearsToLose { gate: @with_gate.years, no_use: @with_no_use.years },
+    },
     lane: through_lane,
     properties: Home.all.map(home => @property(home)),
     history: @all_records().flat_map(record => record.events()),
@@ -201,6 +233,7 @@ pub fn World.model(self, home: Home, mode: Mode, stretch: Str) -> Outcome {
 
   fresh_starts = @handovers_of(home).filter(h => not @rules.joins_owners_by.has(h.by))
   var outcome = Outcome {}, run = Run {}, days_of_grace = 0
+  var lapses = Map<RunKind, Int>()  // The first day of each run that's going on.
   for day in home.since..=@as_of() {
     kinds = records.filter(record => record.covers(day)).map(record => record.kind)
     if reports_of_use(kinds) == 0 { outcome.unknown.push(day) }
@@ -218,14 +251,11 @@ pub fn World.model(self, home: Home, mode: Mode, stretch: Str) -> Outcome {
     }
 
     if fresh_starts.any(handover => handover.on == day) { reason = :new_owner }
-    if outcome.held_since is some(gained) and kinds.has(:release) {
-      outcome.losses.push(LostRight {
-        gained_on: day_at(gained),
-        lost_on: day_at(day),
-        ground: :release,
-      })
-
+    lapses = lapses_after(lapses, kinds, day)
+    if outcome.held_since is some(gained) and @ground_on(day, kinds, lapses) is some(ground) {
+      outcome.losses.push(LostRight { gained_on: day_at(gained), lost_on: day_at(day), ground })
       outcome.held_since = none
+      reason = reason else :right_lost
     }
 
     if run.days.size > 0 and reason is some(why) {
@@ -237,7 +267,10 @@ pub fn World.model(self, home: Home, mode: Mode, stretch: Str) -> Outcome {
     causes = faults.map(fault => fault.0)
     outcome.findings.push((day, Finding { has_open_use: kinds.has(:use), causes, is_counted }))
     if is_counted {
-      if run.days.is_empty() { run.needed = days_to_anniversary(day, mode) }
+      if run.days.is_empty() {
+        run.needed = days_to_anniversary(day, if mode == :walking { 1 } else { 2 })
+      }
+
       run.days.push(day)
       days_of_grace = 0
       if run.days.size == run.needed {
@@ -253,6 +286,28 @@ pub fn World.model(self, home: Home, mode: Mode, stretch: Str) -> Outcome {
   }
 
   outcome
+}
+
+fn lapses_after(lapses: Map<RunKind, Int>, kinds: [Kind], day: Int) -> Map<RunKind, Int> {
+  var going_on = Map<RunKind, Int>()
+  if kinds.has(:use) or kinds.has(:secret_use) { return going_on }
+  if kinds.has(:gate) { going_on[:gate] = lapses.get(:gate) else day }
+  if kinds.has(:no_use) { going_on[:no_use] = lapses.get(:no_use) else day }
+  going_on
+}
+
+fn World.deadline(self, kind: RunKind, since: Int) -> Int? {
+  years = try (if kind == :gate { @with_gate } else { @with_no_use }).years
+  since + days_to_anniversary(since, years) - 1
+}
+
+fn World.ground_on(self, day: Int, kinds: [Kind], lapses: Map<RunKind, Int>) -> Ground? {
+  if kinds.has(:release) { return :release }
+  for kind, since in lapses {
+    if @deadline(kind, since) == day { return :run(kind, day_at(since)) }
+  }
+
+  none
 }
 
 fn World.first_obstacle(
@@ -276,10 +331,11 @@ fn World.first_obstacle(
   none
 }
 
-// No period starts late enough to reach the leap day of 2004.
-fn days_to_anniversary(offset: Int, mode: Mode) -> Int {
-  has_leap_day = date_at(offset) <= date("2000-02-29")
-  (if mode == :walking { 365 } else { 730 }) + Int(has_leap_day)
+fn days_to_anniversary(offset: Int, years: Int) -> Int {
+  start = date_at(offset)
+  year = start.year + years
+  end = Date.of(year, start.month, start.day) else Date.of(year, 3, 1) else panic("years are few")
+  end.day_number() - start.day_number()
 }
 
 // `outcomes` has one for each of `stretch_names`.

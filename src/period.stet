@@ -2,7 +2,7 @@
 import ./calendar { Day, Span, Years, days_in_years, have_gone_by, reaches_anniversary }
 import ./law { Cause }
 
-pub type Reason = stopped_by(Cause) | grace_ran_out(Cause) | new_owner
+pub type Reason = stopped_by(Cause) | grace_ran_out(Cause) | new_owner | right_lost
 
 // The day on which the clock went back to zero, and why.
 pub data Restart { on: Day, reason: Reason }
@@ -30,6 +30,16 @@ internal fn Period.count(edit self, days: Span) {
   require @last_counted() < days.first
 
   @counted.push(days)
+}
+
+// Restarts the clock on a day that wasn't counted. Any later days make a period of their own.
+internal fn Period.split_at(self, restart: Restart) -> (Period, Period?) {
+  require @start() < restart.on
+
+  at = @counted.partition_point(span => span.first < restart.on)
+  before = Period { counted: copy @counted[..at], years: @years, restart }
+  if at == @counted.size { return (before, none) }
+  (before, Period { counted: copy @counted[at..], years: @years, restart: @restart })
 }
 
 pub fn Period.start(self) -> Day { @counted[0].first }

@@ -1,15 +1,15 @@
 // Replays one claim through all of its owners, to find how it stands on a given day.
 import ./calendar { Day, Span, Years }
 import ./clock { are_successive, is_counted, periods_of, runs_until_broken }
-import ./day_set { DaySet, covers }
+import ./day_set { covers }
 import ./forecast { Forecast, forecast_for, is_forecast_right }
 import ./history { Entry, Event, Subject, entries_for }
 import ./law { Rules, counts }
 import ./ownership { Ownership, starts_afresh }
 import ./period { Period, Restart }
-import ./tenure { Tenure, tenure_of }
+import ./tenure { Tenure, follow_right }
 import ./threat { threats_in }
-import ./timeline { Spell, recorded_facts, spells_of }
+import ./timeline { Spell, merged_days, recorded_facts, spells_of }
 
 pub data Standing {
   subject: Subject,
@@ -48,12 +48,14 @@ pub fn standing_of(
   replayed = Span { first: since, last: as_of }
   entries = entries_for(events, subject)
   spells = spells_of(entries, replayed)
-  periods = periods_across_owners(entries, owners, rules, rules.years_for(subject.mode), replayed)
+  years = rules.years_for(subject.mode)
+  var periods = periods_across_owners(entries, owners, rules, years, replayed)
+  tenure = follow_right(edit periods, threats_in(spells, rules))
   Standing {
     subject,
     forecast: forecast_for(periods, entries, owners, rules, as_of),
-    tenure: tenure_of(periods, threats_in(spells)),
     periods,
+    tenure,
     unknown: merged_days(spells.filter(spell => spell.facts.is_unknown())),
     disputed: merged_days(spells.filter(spell => spell.facts.is_disputed())),
     spells,
@@ -133,14 +135,6 @@ fn periods_in_chain(
   }
 
   periods
-}
-
-fn merged_days(spells: [Spell]) -> List<Span> {
-  claim every day: Day {
-    covers(result, day) == any spell in spells { spell.days.has(day) }
-  }
-
-  DaySet(spells.map(spell => spell.days)).spans
 }
 
 // What a standing promises, in terms of the records themselves.

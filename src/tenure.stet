@@ -1,6 +1,6 @@
 // Follows a claim's right as it's gained, lost and gained again.
 import ./calendar { Day, first_day }
-import ./period { Period }
+import ./period { Period, Restart }
 import ./threat { Ground, Threat, first_threat }
 
 pub data LostRight { gained_on: Day, lost_on: Day, ground: Ground }
@@ -10,11 +10,13 @@ pub data Tenure {
   held_since: Day? = none,       // It's none unless the right is held on the as-of day.
 }
 
-pub fn tenure_of(periods: [Period], threats: [Threat]) -> Tenure {
+// Each loss restarts the clock, so this changes the periods too.
+pub fn follow_right(edit periods: List<Period>, threats: [Threat]) -> Tenure {
   var tenure = Tenure {}
   while first_completion(periods, tenure.day_after_losses()) is some(gained_on) {
     threat = first_threat(threats, gained_on) else return Tenure { ..tenure, held_since: gained_on }
     tenure.losses.push(LostRight { gained_on, lost_on: threat.lost_on, ground: threat.ground })
+    restart_for_loss(edit periods, threat.lost_on)
   }
 
   tenure
@@ -32,4 +34,14 @@ fn first_completion(periods: [Period], from: Int) -> Day? {
   }
 
   none
+}
+
+// It does nothing if no clock is running, or if something else restarts it on that day.
+fn restart_for_loss(edit periods: List<Period>, day: Day) {
+  at = periods.find_last_where(period => period.start() < day) else return
+  if periods[at].restart is some(restart) and restart.on <= day { return }
+
+  (before, after) = periods[at].split_at(Restart { on: day, reason: :right_lost })
+  periods[at] = before
+  if after is some(rest) { periods.insert(at + 1, rest) }
 }

@@ -1,8 +1,11 @@
 import ./dossier { Dossier }
-import ./history { Event }
+import ./history { Event, Gate, Objection, Use }
+import ./law { YearsToLose }
+import ./ownership { Transfer }
+import ./period { Reason }
 import ../report
 import ../rights { assess }
-import ./samples { day, one_stretch_dossier, releases, travels }
+import ./samples { date, day, one_stretch_dossier, releases, travels }
 
 fn report_of(dossier: Dossier, with_timeline: Bool = false) -> Text {
   report.render(dossier, assess(dossier), with_timeline)
@@ -84,4 +87,109 @@ test "each right is lost once, and the losses are in date order" {
     ],
     held_since: day("2050-01-01"),
   }
+}
+
+fn unused(from: Str, to: Str) -> Event { :no_use(travels("Lower", from, to)) }
+
+fn gate_from(from: Str) -> Gate {
+  Gate { stretch: "Lower", blocks: [:walking, :driving], from: date(from) }
+}
+
+// A gate loses a right in 10 years, and no use in 20.
+fn with_losses(as_of: Str, history: List<Event>) -> Dossier {
+  var dossier = one_stretch_dossier(as_of, history)
+  dossier.rules.years_to_lose = YearsToLose { gate: 10, no_use: 20 }
+  dossier
+}
+
+test "a right is lost by whichever run first reaches its years" {
+  var dossier = with_losses("2026-12-31", [
+    used("1950-01-01", "1971-12-31"),
+    :no_use(Use { ..travels("Lower", "1972-01-01", "2026-12-31"), modes: [:walking] }),
+    :gate(gate_from("1995-01-01")),
+  ])
+  dossier.properties[0].owners.since = date("1950-01-01")
+  expect report_of(dossier) == """
+    Mill Lane, as of 2026-12-31
+
+    Birch, owned by Ada
+      Walking
+        Route from the oak along Lower: not qualified, lacks Lower
+        Lower: no clock running
+          gained on 1969-12-31, lost on 1991-12-31: no use since 1972-01-01
+          period 1950-01-01 to 1971-12-31, under Ada
+            8,035 days counted, 7,305 needed: completed on 1969-12-31
+            clock restarted on 1972-12-31: no use, past the days of grace
+      Driving
+        Route from the oak along Lower: not qualified, lacks Lower
+        Lower: no clock running
+          gained on 1969-12-31, lost on 2004-12-31: a gate since 1995-01-01
+          period 1950-01-01 to 1971-12-31, under Ada
+            8,035 days counted, 7,305 needed: completed on 1969-12-31
+            clock restarted on 1996-01-01: a gate, past the days of grace
+          unknown: 1972-01-01 to 2026-12-31 (20,089 days)
+
+    """
+}
+
+// The right is gained on 1999-12-31, and the use ends then.
+fn after_1999(as_of: Str, more: List<Event>) -> Dossier {
+  with_losses(as_of, [used("1980-01-01", "1999-12-31")] + more)
+}
+
+test "on a tie a release is named, then a gate, then no use" {
+  runs: List<Event> = [unused("2000-01-01", "2019-12-31"), :gate(gate_from("2010-01-01"))]
+  expect walking_tenure(after_1999("2019-12-31", runs)).losses
+    == [lost("1999-12-31", "2019-12-31", :run(:gate, day("2010-01-01")))]
+  expect walking_tenure(after_1999("2019-12-31", runs + [:release(releases("2019-12-31"))])).losses
+    == [lost("1999-12-31", "2019-12-31", :release)]
+}
+
+test "runs that are a day short aren't added together, and unknown days lose nothing" {
+  dossier = after_1999("9999-12-31", [
+    unused("2000-01-01", "2019-12-30"),
+    :gate(Gate { ..gate_from("2019-12-31"), to: date("2029-12-29") }),
+  ])
+  expect walking_tenure(dossier) == Tenure { held_since: day("1999-12-31") }
+}
+
+test "a loss restarts a later period's clock, unless something else does that day" {
+  objection = Objection { stretches: ["Lower"], modes: [:walking], on: date("2000-01-01") }
+  var dossier = after_1999("2026-12-31", [
+    :objection(objection),
+    used("2000-01-02", "2004-12-31"),
+    :gate(gate_from("2005-01-01")),
+    used("2015-01-01", "2026-12-31"),
+  ])
+  dossier.rules.gate = :ignored
+
+  var reason = Reason.right_lost
+  match each(0..3) {
+    0 => {}
+    1 => {
+      dossier.history.push(:objection(Objection { ..objection, on: date("2014-12-31") }))
+      reason = :stopped_by(:objection)
+    }
+    else => {
+      transfer = Transfer { on: date("2014-12-31"), by: :foreclosure, to: "Dee" }
+      dossier.properties[0].owners.transfers = [transfer]
+      reason = :new_owner
+    }
+  }
+
+  standing = assess(dossier)[0].walking.standings[0]
+  expect standing.tenure
+    == Tenure { losses: [lost("1999-12-31", "2014-12-31", :run(:gate, day("2005-01-01")))] }
+  expect standing.periods[1].restart == Restart { on: day("2014-12-31"), reason }
+  expect standing.forecast?.due == day("2034-12-31")
+}
+
+test "a run leaves a paused clock alone if no right is held" {
+  var dossier = with_losses("2026-12-31", [
+    used("1980-01-01", "1999-12-30"),
+    unused("1999-12-31", "2026-12-30"),
+    used("2026-12-31", "2026-12-31"),
+  ])
+  dossier.rules.no_use = :pauses
+  expect walking_tenure(dossier) == Tenure { held_since: day("2026-12-31") }
 }

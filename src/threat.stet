@@ -1,13 +1,19 @@
 // The days on which a claim's right is lost, if it's held then.
-import ./calendar { Day }
-import ./timeline { Spell }
+import ./calendar { Day, Span, Years, days_in_years }
+import ./law { Rules, RunKind }
+import ./timeline { Spell, merged_days }
 
-// Why a right is lost.
-pub type Ground = | release
+// Why a right is lost. `since` is the run's first day.
+pub type Ground = release | run(kind: RunKind, since: Day)
 
 pub data Threat { lost_on: Day, ground: Ground }
 
-pub fn threats_in(spells: [Spell]) -> List<Threat> {
+// They're in the order in which a tie is settled.
+pub fn threats_in(spells: [Spell], rules: Rules) -> List<Threat> {
+  releases_in(spells) + runs_in(spells, rules, :gate) + runs_in(spells, rules, :no_use)
+}
+
+fn releases_in(spells: [Spell]) -> List<Threat> {
   var threats = List<Threat>()
   for spell in spells {
     if not spell.facts.is_released { continue }
@@ -17,6 +23,21 @@ pub fn threats_in(spells: [Spell]) -> List<Threat> {
   }
 
   threats
+}
+
+fn runs_in(spells: [Spell], rules: Rules, kind: RunKind) -> List<Threat> {
+  years = rules.years_to_lose.for_run(kind) else return []
+  runs = merged_days(spells.filter(spell => spell.facts.extends_run(kind)))
+  runs.filter_map(run => threat_from(run, kind, years))
+}
+
+fn threat_from(run: Span, kind: RunKind, years: Years) -> Threat? {
+  // Measuring takes a step for each year, and most runs are far too short to need it.
+  if run.size() < 365 * years { return none }
+
+  deadline = run.first + days_in_years(run.first, years) - 1
+  if deadline > run.last { return none }
+  Threat { lost_on: deadline, ground: :run(kind, run.first) }
 }
 
 // Returns the first threat to a right that was gained on this day.

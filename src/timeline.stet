@@ -1,6 +1,6 @@
 // Turns one claim's records into spells: runs of days about which the same facts are known.
 import ./calendar { Day, Span }
-import ./day_set { DaySet }
+import ./day_set { DaySet, covers }
 import ./history { Entry, Kind, is_entered }
 import ./law { Facts }
 
@@ -69,6 +69,14 @@ pub fn spells_of(entries: [Entry], span: Span) -> List<Spell> {
   spells
 }
 
+pub fn merged_days(spells: [Spell]) -> List<Span> {
+  claim every day: Day {
+    covers(result, day) == any spell in spells { spell.days.has(day) }
+  }
+
+  DaySet(spells.map(spell => spell.days)).spans
+}
+
 fn Evidence.new(entries: [Entry]) -> Evidence {
   claim every day: Day { result.facts_on(day) == recorded_facts(entries, day) }
 
@@ -88,9 +96,7 @@ fn recorded_days(entries: [Entry], kind: Kind) -> DaySet {
 
   var spans = List<Span>()
   for at, entry in entries {
-    invariant every day: Day {
-      day_set.covers(spans, day) == is_entered(entries[..at], kind, day)
-    }
+    invariant every day: Day { covers(spans, day) == is_entered(entries[..at], kind, day) }
 
     if entry.kind == kind { spans.push(entry.days) }
   }
