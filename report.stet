@@ -14,7 +14,7 @@ import ./src/period { Period, Reason }
 import ./rights { EndToEnd, Household, Progress, Verdict }
 import ./src/standing { Standing }
 import ./src/tenure { LostRight }
-import ./src/threat { Ground }
+import ./src/threat { Ground, Threat }
 import ./src/timeline { Spell }
 
 // `households` is what `assess` returned for this dossier. The timeline accounts for every day.
@@ -98,6 +98,7 @@ fn Page.standing(edit self, standing: Standing, owners: Ownership, as_of: Day) {
 
   @line(2, "{standing.subject.stretch}: {headline(standing, as_of)}")
   for loss in standing.tenure.losses { @line(3, loss_text(loss)) }
+  if standing.tenure.risk is some(risk) { @line(3, risk_text(risk)) }
   for period in standing.periods { @period(period, owners) }
   if standing.forecast is some(forecast) { @line(4, forecast_text(forecast)) }
   for at, gap in standing.unknown {
@@ -172,6 +173,10 @@ fn headline(standing: Standing, as_of: Day) -> Text {
 
 fn loss_text(loss: LostRight) -> Text {
   "gained on {date(loss.gained_on)}, lost on {date(loss.lost_on)}: {ground_text(loss.ground)}"
+}
+
+fn risk_text(risk: Threat) -> Text {
+  "at risk: {ground_text(risk.ground)}, lost on {date(risk.lost_on)} if that goes on"
 }
 
 fn ground_text(ground: Ground) -> Text {

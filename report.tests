@@ -18,6 +18,7 @@ fn expected_report(world: World, with_timeline: Bool) -> List<Text> {
       for at, outcome in outcomes {
         lines.push("    {stretch_names[at]}: {expected_headline(outcome, world.as_of())}")
         lines += outcome.losses.map(loss => expected_loss(loss))
+        if outcome.risk is some(risk) { lines.push(expected_risk(risk)) }
         lines += outcome.runs.flat_map(run => expected_period(run, outcome, world, home))
         lines += expected_gaps("unknown", outcome.unknown)
         lines += expected_gaps("disputed", outcome.disputed)
@@ -63,6 +64,11 @@ fn expected_headline(outcome: Outcome, as_of: Int) -> Text {
 fn expected_loss(loss: LostRight) -> Text {
   (gained, lost) = (Date.from_day_number(loss.gained_on), Date.from_day_number(loss.lost_on))
   "      gained on {gained}, lost on {lost}: {expected_ground(loss.ground)}"
+}
+
+fn expected_risk(risk: Threat) -> Text {
+  deadline = Date.from_day_number(risk.lost_on)
+  "      at risk: {expected_ground(risk.ground)}, lost on {deadline} if that goes on"
 }
 
 fn expected_ground(ground: Ground) -> Text {

@@ -56,6 +56,7 @@ pub type Reason = period.Reason
 pub type Cause = law.Cause
 pub type Tenure = tenure.Tenure
 pub type LostRight = tenure.LostRight
+pub type Threat = threat.Threat
 pub type Ground = threat.Ground
 pub type RunKind = law.RunKind
 pub type Forecast = forecast.Forecast

@@ -11,7 +11,7 @@ import ./period { Reason }
 import ../rights { EndToEnd, Verdict, assess }
 import ./samples { date, through_lane }
 import ./tenure { LostRight }
-import ./threat { Ground }
+import ./threat { Ground, Threat }
 
 type Offset = Int where 0 <= it <= 1000  // Days since Birch's first owner came.
 type Length = Int where 0 <= it <= 400
@@ -218,6 +218,7 @@ pub data Outcome {
   runs: List<Run> = [],
   losses: List<LostRight> = [],
   held_since: Int? = none,
+  risk: Threat? = none,
   unknown: List<Int> = [],
   disputed: List<Int> = [],
   findings: List<(Int, Finding)> = [],  // There's one for each day.
@@ -280,6 +281,7 @@ pub fn World.model(self, home: Home, mode: Mode, stretch: Str) -> Outcome {
     }
   }
 
+  if outcome.held_since is not none { outcome.risk = @risk_from(lapses) }
   if run.days.size > 0 {
     outcome.obstacle = @first_obstacle(records, fresh_starts, @as_of() + run.needed - run.days.size)
     outcome.runs.push(run)
@@ -305,6 +307,18 @@ fn World.ground_on(self, day: Int, kinds: [Kind], lapses: Map<RunKind, Int>) -> 
   if kinds.has(:release) { return :release }
   for kind, since in lapses {
     if @deadline(kind, since) == day { return :run(kind, day_at(since)) }
+  }
+
+  none
+}
+
+// Lets the runs go on, day after day, until one loses the right.
+fn World.risk_from(self, lapses: Map<RunKind, Int>) -> Threat? {
+  if lapses.is_empty() { return none }
+  for day in @as_of() + 1..=@as_of() + 2 * 366 {
+    if @ground_on(day, [], lapses) is some(ground) {
+      return Threat { lost_on: day_at(day), ground }
+    }
   }
 
   none
@@ -379,6 +393,7 @@ test "the library agrees with a day-by-day model" (world: World, home: Home, mod
     expect offsets_in(standing.disputed) == expected.disputed
     expect standing.tenure.losses == expected.losses
     expect standing.qualified_on().map(day => offset_of(day)) == expected.held_since
+    expect standing.tenure.risk == expected.risk
     expect expected.runs == standing.periods.map(period => Run {
       days: offsets_in(period.counted),
       needed: period.days_needed(),

@@ -15,7 +15,7 @@ pub data Standing {
   subject: Subject,
   spells: List<Spell>,    // Every day that was replayed is in one of these.
   periods: List<Period>,  // There's one for each time that the clock started, in order.
-  tenure: Tenure,         // This says whether the right is held, and when it was lost.
+  tenure: Tenure,         // This says whether the right is held or at risk, and when it was lost.
   unknown: List<Span>,    // No record says whether the stretch was used on these days.
   disputed: List<Span>,   // The records of use disagree about these.
   forecast: Forecast?,    // It's for the current period, if that's still to be completed.
@@ -50,7 +50,7 @@ pub fn standing_of(
   spells = spells_of(entries, replayed)
   years = rules.years_for(subject.mode)
   var periods = periods_across_owners(entries, owners, rules, years, replayed)
-  tenure = follow_right(edit periods, threats_in(spells, rules))
+  tenure = follow_right(edit periods, threats_in(spells, rules, as_of), as_of)
   Standing {
     subject,
     forecast: forecast_for(periods, entries, owners, rules, as_of),

@@ -8,13 +8,18 @@ pub data LostRight { gained_on: Day, lost_on: Day, ground: Ground }
 pub data Tenure {
   losses: List<LostRight> = [],  // They're in date order.
   held_since: Day? = none,       // It's none unless the right is held on the as-of day.
+  risk: Threat? = none,          // It's lost then if a run goes on. The ground is never a release.
 }
 
 // Each loss restarts the clock, so this changes the periods too.
-pub fn follow_right(edit periods: List<Period>, threats: [Threat]) -> Tenure {
+pub fn follow_right(edit periods: List<Period>, threats: [Threat], as_of: Day) -> Tenure {
   var tenure = Tenure {}
   while first_completion(periods, tenure.day_after_losses()) is some(gained_on) {
     threat = first_threat(threats, gained_on) else return Tenure { ..tenure, held_since: gained_on }
+    if threat.lost_on > as_of {
+      return Tenure { ..tenure, held_since: gained_on, risk: threat }
+    }
+
     tenure.losses.push(LostRight { gained_on, lost_on: threat.lost_on, ground: threat.ground })
     restart_for_loss(edit periods, threat.lost_on)
   }

@@ -193,3 +193,133 @@ test "a run leaves a paused clock alone if no right is held" {
   dossier.rules.no_use = :pauses
   expect walking_tenure(dossier) == Tenure { held_since: day("2026-12-31") }
 }
+
+fn walking_only(from: Str, to: Str) -> Use {
+  Use { ..travels("Lower", from, to), modes: [:walking] }
+}
+
+fn driving_only(from: Str, to: Str) -> Use {
+  Use { ..travels("Lower", from, to), modes: [:driving] }
+}
+
+test "a run goes on from gate to gate though the rules ignore them, and use breaks it" {
+  var dossier = with_losses("2013-12-31", [
+    used("1980-01-01", "2003-12-31"),
+    :use(walking_only("2004-01-01", "2004-01-01")),
+    :gate(Gate { ..gate_from("2003-06-01"), to: date("2008-12-31") }),
+    :gate(gate_from("2009-01-01")),
+    used("2020-01-01", "2026-12-31"),
+  ])
+  dossier.rules.gate = :ignored
+  dossier.rules.years_to_lose.no_use = none
+  expect report_of(dossier) == """
+    Mill Lane, as of 2013-12-31
+
+    Birch, owned by Ada
+      Walking
+        Route from the oak along Lower: qualified on 1999-12-31
+        Lower: qualified on 1999-12-31
+          at risk: a gate since 2004-01-02, lost on 2014-01-01 if that goes on
+          period 1980-01-01 to 2004-01-01, under Ada
+            8,767 days counted, 7,305 needed: completed on 1999-12-31
+          unknown: 2004-01-02 to 2013-12-31 (3,652 days)
+      Driving
+        Route from the oak along Lower: not qualified, lacks Lower
+        Lower: no clock running
+          gained on 1999-12-31, lost on 2013-12-31: a gate since 2004-01-01
+          period 1980-01-01 to 2003-12-31, under Ada
+            8,766 days counted, 7,305 needed: completed on 1999-12-31
+            clock restarted on 2013-12-31: the right was lost
+          unknown: 2004-01-01 to 2013-12-31 (3,653 days)
+
+    """
+}
+
+test "an unknown day or disputed secret use breaks a run, and a keyholder isn't shut out" {
+  dossier = with_losses("2026-12-31", [
+    used("1980-01-01", "2003-12-31"),
+    :no_use(walking_only("2004-01-01", "2010-06-14")),
+    :no_use(walking_only("2010-06-16", "2026-12-31")),
+    :no_use(driving_only("2004-01-01", "2026-12-31")),
+    :secret_use(driving_only("2012-02-28", "2012-02-28")),
+    :gate(Gate { ..gate_from("2004-01-01"), keyholders: ["Birch"] }),
+  ])
+  expect report_of(dossier) == """
+    Mill Lane, as of 2026-12-31
+
+    Birch, owned by Ada
+      Walking
+        Route from the oak along Lower: qualified on 1999-12-31
+        Lower: qualified on 1999-12-31
+          at risk: no use since 2010-06-16, lost on 2030-06-15 if that goes on
+          period 1980-01-01 to 2003-12-31, under Ada
+            8,766 days counted, 7,305 needed: completed on 1999-12-31
+            clock restarted on 2004-12-31: no use, past the days of grace
+          unknown: 2010-06-15 to 2010-06-15 (1 day)
+      Driving
+        Route from the oak along Lower: qualified on 1999-12-31
+        Lower: qualified on 1999-12-31
+          at risk: no use since 2012-02-29, lost on 2032-02-28 if that goes on
+          period 1980-01-01 to 2003-12-31, under Ada
+            8,766 days counted, 7,305 needed: completed on 1999-12-31
+            clock restarted on 2004-12-31: no use, past the days of grace
+          disputed: 2012-02-28 to 2012-02-28 (1 day)
+
+    """
+}
+
+test "the risk is the earlier deadline, or the gate's on a tie, whoever owns the property" {
+  var dossier = with_losses("2026-12-31", [
+    used("1980-01-01", "2009-12-31"),
+    unused("2010-01-01", "2026-12-31"),
+    :gate(Gate { ..gate_from("2020-01-01"), blocks: [:walking] }),
+    :gate(Gate { ..gate_from("2020-01-02"), blocks: [:driving] }),
+  ])
+  transfer = Transfer { on: date("2015-03-01"), by: :foreclosure, to: "Dee" }
+  dossier.properties[0].owners.transfers = [transfer]
+  expect report_of(dossier) == """
+    Mill Lane, as of 2026-12-31
+
+    Birch, owned by Dee
+      Walking
+        Route from the oak along Lower: qualified on 1999-12-31
+        Lower: qualified on 1999-12-31
+          at risk: a gate since 2020-01-01, lost on 2029-12-31 if that goes on
+          period 1980-01-01 to 2009-12-31, under Ada
+            10,958 days counted, 7,305 needed: completed on 1999-12-31
+            clock restarted on 2011-01-01: no use, past the days of grace
+      Driving
+        Route from the oak along Lower: qualified on 1999-12-31
+        Lower: qualified on 1999-12-31
+          at risk: no use since 2010-01-01, lost on 2029-12-31 if that goes on
+          period 1980-01-01 to 2009-12-31, under Ada
+            10,958 days counted, 7,305 needed: completed on 1999-12-31
+            clock restarted on 2011-01-01: no use, past the days of grace
+
+    """
+}
+
+test "records of later days don't affect the risk" {
+  dossier = after_1999("2000-01-01", [
+    :gate(Gate { ..gate_from("2000-01-01"), to: date("2000-01-01") }),
+    used("2000-01-02", "2026-12-31"),
+    :release(releases("2000-01-02")),
+  ])
+  expect walking_tenure(dossier).risk
+    == Threat { lost_on: day("2009-12-31"), ground: :run(:gate, day("2000-01-01")) }
+  expect walking_tenure(Dossier {
+    ..dossier,
+    history: dossier.history[..2],
+    as_of: date("2000-01-02"),
+  }).risk is none
+}
+
+test "a deadline can be the calendar's last day, and no later" {
+  due_last = after_1999("9995-01-01", [:gate(gate_from("9990-01-01"))])
+  expect walking_tenure(due_last).risk?.lost_on == day("9999-12-31")
+  expect walking_tenure(Dossier { ..due_last, as_of: date("9999-12-31") }).losses
+    == [lost("1999-12-31", "9999-12-31", :run(:gate, day("9990-01-01")))]
+
+  too_late = after_1999(each("9995-01-01", "9999-12-31"), [:gate(gate_from("9990-01-02"))])
+  expect walking_tenure(too_late) == Tenure { held_since: day("1999-12-31") }
+}

@@ -1,5 +1,5 @@
 // The days on which a claim's right is lost, if it's held then.
-import ./calendar { Day, Span, Years, days_in_years }
+import ./calendar { Day, Span, Years, days_in_years, last_day }
 import ./law { Rules, RunKind }
 import ./timeline { Spell, merged_days }
 
@@ -8,9 +8,12 @@ pub type Ground = release | run(kind: RunKind, since: Day)
 
 pub data Threat { lost_on: Day, ground: Ground }
 
-// They're in the order in which a tie is settled.
-pub fn threats_in(spells: [Spell], rules: Rules) -> List<Threat> {
-  releases_in(spells) + runs_in(spells, rules, :gate) + runs_in(spells, rules, :no_use)
+// One that falls after `as_of` is from a run that's still going on then. They're in the order in
+// which a tie is settled.
+pub fn threats_in(spells: [Spell], rules: Rules, as_of: Day) -> List<Threat> {
+  releases_in(spells)
+    + runs_in(spells, rules, :gate, as_of)
+    + runs_in(spells, rules, :no_use, as_of)
 }
 
 fn releases_in(spells: [Spell]) -> List<Threat> {
@@ -25,18 +28,20 @@ fn releases_in(spells: [Spell]) -> List<Threat> {
   threats
 }
 
-fn runs_in(spells: [Spell], rules: Rules, kind: RunKind) -> List<Threat> {
+fn runs_in(spells: [Spell], rules: Rules, kind: RunKind, as_of: Day) -> List<Threat> {
   years = rules.years_to_lose.for_run(kind) else return []
   runs = merged_days(spells.filter(spell => spell.facts.extends_run(kind)))
-  runs.filter_map(run => threat_from(run, kind, years))
+  runs.filter_map(run => threat_from(run, kind, years, as_of))
 }
 
-fn threat_from(run: Span, kind: RunKind, years: Years) -> Threat? {
+fn threat_from(run: Span, kind: RunKind, years: Years, as_of: Day) -> Threat? {
+  latest = if run.last == as_of { last_day } else { run.last }
+
   // Measuring takes a step for each year, and most runs are far too short to need it.
-  if run.size() < 365 * years { return none }
+  if latest - run.first + 1 < 365 * years { return none }
 
   deadline = run.first + days_in_years(run.first, years) - 1
-  if deadline > run.last { return none }
+  if deadline > latest { return none }
   Threat { lost_on: deadline, ground: :run(kind, run.first) }
 }
 
