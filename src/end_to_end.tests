@@ -1,8 +1,9 @@
 import ./dossier { Dossier }
-import ./history { Gate, Use }
+import ./history { Gate, Release, Use }
+import ./law { YearsToLose }
 import ../report
 import ../rights { assess }
-import ./samples { date, travels, two_stretch_dossier, usual_rules }
+import ./samples { date, releases, travels, two_stretch_dossier, usual_rules }
 
 fn report_of(dossier: Dossier) -> Text { report.render(dossier, assess(dossier)) }
 
@@ -110,4 +111,66 @@ test "a route that isn't qualified has no caution" {
   dossier = two_stretch_dossier("2026-12-31", [:use(travels("Lower", "1980-01-01", "2026-12-31"))])
   expect assess(dossier)[0].walking.end_to_end == [none]
   expect not report_of(dossier).contains("caution")
+}
+
+test "a lost right holds back its route, and days from before the loss don't count toward it" {
+  var dossier = two_stretch_dossier("2026-12-31", [
+    :use(Use { ..travels("Lower", "1950-01-01", "1971-12-31"), stretches: ["Lower", "Upper"] }),
+    :no_use(travels("Lower", "1972-01-01", "1994-12-31")),
+    :use(Use { ..travels("Lower", "1995-01-01", "2026-12-31"), modes: [:walking] }),
+    :use(Use { ..travels("Upper", "2020-01-01", "2026-12-31"), modes: [:walking] }),
+    :use(Use { ..travels("Lower", "2015-01-01", "2026-12-31"), modes: [:driving] }),
+  ])
+  dossier.properties[0].owners.since = date("1950-01-01")
+  dossier.rules.no_use = :pauses
+  dossier.rules.years_to_lose = YearsToLose { no_use: 20 }
+  expect report_of(dossier) == """
+    Mill Lane, as of 2026-12-31
+
+    Birch, owned by Ada
+      Walking
+        Route from the well along Upper, Lower: qualified on 2014-12-31
+          caution: 2,557 days counted from end to end, less than the full period
+        Lower: qualified on 2014-12-31
+          gained on 1969-12-31, lost on 1991-12-31: no use since 1972-01-01
+          period 1950-01-01 to 1971-12-31, under Ada
+            8,035 days counted, 7,305 needed: completed on 1969-12-31
+            clock restarted on 1991-12-31: the right was lost
+          period 1995-01-01 to 2026-12-31, under Ada
+            11,688 days counted, 7,305 needed: completed on 2014-12-31
+        Upper: qualified on 1969-12-31
+          period 1950-01-01 to 2026-12-31, under Ada
+            10,592 days counted, 7,305 needed: completed on 1969-12-31
+          unknown: 1972-01-01 to 2019-12-31 (17,532 days)
+      Driving
+        Route from the well along Upper, Lower: not qualified, lacks Lower
+        Lower: clock running, 60% done, 2,922 days to go
+          gained on 1969-12-31, lost on 1991-12-31: no use since 1972-01-01
+          period 1950-01-01 to 1971-12-31, under Ada
+            8,035 days counted, 7,305 needed: completed on 1969-12-31
+            clock restarted on 1991-12-31: the right was lost
+          period 2015-01-01 to 2026-12-31, under Ada
+            4,383 days counted, 7,305 needed
+            will complete on 2034-12-31 if every further day counts
+          unknown: 1995-01-01 to 2014-12-31 (7,305 days)
+        Upper: qualified on 1969-12-31
+          period 1950-01-01 to 1971-12-31, under Ada
+            8,035 days counted, 7,305 needed: completed on 1969-12-31
+          unknown: 1972-01-01 to 2026-12-31 (20,089 days)
+
+    """
+}
+
+test "the count starts after the latest loss on any stretch, and not after a mere release" {
+  var dossier = two_stretch_dossier("2026-12-31", [
+    :use(Use { ..travels("Lower", "1980-01-01", "2026-12-31"), stretches: ["Lower", "Upper"] }),
+    :release(releases("1992-12-31")),
+    :release(Release { ..releases("1995-12-31"), stretches: ["Upper"] }),
+  ])
+  dossier.rules = usual_rules
+
+  // By then walking had its 10 years. Driving lacked its 20, so it lost just those two days.
+  household = assess(dossier)[0]
+  expect household.walking.end_to_end[0]?.days_counted == 11_323
+  expect household.driving.end_to_end[0]?.days_counted == 17_167 - 2
 }

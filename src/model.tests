@@ -369,12 +369,16 @@ pub fn model_verdict(route: Route, outcomes: [Outcome]) -> Verdict {
 
 pub fn model_days_end_to_end(route: Route, outcomes: [Outcome]) -> Int {
   var stretches_counted = Map<Int, Int>()  // By day.
+  var losses = List<LostRight>()
   for at, outcome in outcomes {
     if not route.along.has(stretch_names[at]) { continue }
     for day in outcome.runs.flat_map(run => run.days) { stretches_counted.increment(day) }
+    losses += outcome.losses
   }
 
-  stretches_counted.count((_, count) => count == route.along.size)
+  stretches_counted.count((day, count) => {
+    count == route.along.size and losses.all(loss => offset_of(loss.lost_on) < day)
+  })
 }
 
 fn offset_of(day: Int) -> Int { day - origin.day_number() }

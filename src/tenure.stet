@@ -28,7 +28,7 @@ pub fn follow_right(edit periods: List<Period>, threats: [Threat], as_of: Day) -
 }
 
 // No day before this one helps toward the right that's held, or is still to be gained.
-pub fn Tenure.day_after_losses(self) -> Int {
+fn Tenure.day_after_losses(self) -> Int {
   if @losses.last() is some(latest) { latest.lost_on + 1 } else { first_day }
 }
 
