@@ -17,7 +17,7 @@ pub fn periods_of(entries: [Entry], days: Span, rules: Rules, years: Years) -> L
     period.years == years
       and days.has(period.start())
       and runs_until_broken(period, entries, rules, days.last)
-      and period.restart?.reason != :new_owner
+      and period.restart?.reason is not some(:new_owner | :right_lost)
   }
 
   spells = spells_of(entries, days)
@@ -35,7 +35,7 @@ pub fn periods_of(entries: [Entry], days: Span, rules: Rules, years: Years) -> L
       period.years == years
         and days.has(period.start())
         and runs_until_broken(period, entries, rules, day_after(spells[..at], days) - 1)
-        and period.restart?.reason != :new_owner
+        and period.restart?.reason is not some(:new_owner | :right_lost)
     }
 
     invariant if periods.last() is some(latest) and latest.restart is none {
@@ -110,7 +110,7 @@ pub spec fn breaks_clock(entries: [Entry], rules: Rules, day: Day) -> Bool {
     or grace_spent(entries, rules, day) > rules.grace_days
 }
 
-// The records can't bear out a new owner, so whoever gives that reason has to claim it.
+// The records can't bear out a new owner or a lost right, so whoever gives one has to claim it.
 pub spec fn is_borne_out(restart: Restart, entries: [Entry], rules: Rules) -> Bool {
   facts = recorded_facts(entries, restart.on)
   match restart.reason {

@@ -5,7 +5,7 @@ pub type DaySet { pub readonly spans: List<Span> }
   claim are_apart(@spans)
 
 // The spans are in order, with at least one day between any two.
-spec fn are_apart(spans: [Span]) -> Bool {
+pub spec fn are_apart(spans: [Span]) -> Bool {
   every i in 0..spans.size {
     every j in i + 1..spans.size { spans[i].last + 1 < spans[j].first }
   }
@@ -103,4 +103,19 @@ proof fn spans_add_up(spans: [Span], day: Int) {
   claim days_covered(spans, day) == spans.sum(span => max(min(span.last, day) - span.first + 1, 0))
 
   if day >= first_day { spans_add_up(spans, day - 1) }
+}
+
+// Days in a row are all in one span, which starts with them if it lacks the day before.
+pub proof fn span_has_run(spans: [Span], first: Day, last: Day) {
+  require are_apart(spans)
+  decreases last - first
+
+  claim if first <= last and every day in first..=last { covers(spans, day) } {
+    any span in spans { span.first <= first and last <= span.last }
+  }
+
+  if first < last { span_has_run(spans, first, last - 1) }
+  prove if first <= last and every day in first..=last { covers(spans, day) } {
+    covers(spans, last)
+  }
 }

@@ -16,6 +16,7 @@ import ./ownership { Ownership, starts_afresh }
 import ./period { Period }
 import ../rights { Progress, is_right }
 import ./standing { Standing, is_faithful }
+import ./tenure { is_lost_on }
 import ./timeline { recorded_facts }
 
 pub proof fn no_day_is_counted_wrongly(
@@ -114,18 +115,39 @@ pub proof fn years_are_joined_rightly(
 
   // A household keeps its years unless something took them, and never keeps them if it did.
   claim are_joined == every day in before + 1..=after {
-    not breaks_clock(entries, rules, day) and not starts_afresh(owners, rules, day)
+    not breaks_clock(entries, rules, day)
+      and not starts_afresh(owners, rules, day)
+      and not is_lost_on(standing.tenure.losses, day)
   }
 
   // An interruption that's within the grace can't cost it those years.
   claim are_joined or days_between > rules.grace_days or any day in before + 1..=after {
-    restarts(rules, recorded_facts(entries, day)) or starts_afresh(owners, rules, day)
+    restarts(rules, recorded_facts(entries, day))
+      or starts_afresh(owners, rules, day)
+      or is_lost_on(standing.tenure.losses, day)
   }
 
   // A neighbor who keeps up an interruption past the grace has stopped the clock.
   claim not are_joined
     or days_between <= rules.grace_days
     or any day in before + 1..after { not spends_grace(rules, recorded_facts(entries, day)) }
+
+  spec end = period.last_day_running(as_of)
+  prove period.start() <= before <= period.last_counted() <= end
+  prove every day: Day {
+    if before < day <= end {
+      not breaks_clock(entries, rules, day)
+        and not starts_afresh(owners, rules, day)
+        and not is_lost_on(standing.tenure.losses, day)
+    }
+  }
+
+  prove are_joined == (after <= end)
+  prove if period.restart is some(restart) {
+    breaks_clock(entries, rules, restart.on)
+      or starts_afresh(owners, rules, restart.on)
+      or is_lost_on(standing.tenure.losses, restart.on)
+  }
 
   grace_is_spent_by_the_day(entries, rules, before, after - 1)
 }

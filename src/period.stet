@@ -1,5 +1,6 @@
 // One run of a claim's clock, from its first counted day until it's restarted.
 import ./calendar { Day, Span, Years, days_in_years, have_gone_by, reaches_anniversary }
+import ./day_set { covers }
 import ./law { Cause }
 
 pub type Reason = stopped_by(Cause) | grace_ran_out(Cause) | new_owner | right_lost
@@ -34,10 +35,41 @@ internal fn Period.count(edit self, days: Span) {
 
 // Restarts the clock on a day that wasn't counted. Any later days make a period of their own.
 internal fn Period.split_at(self, restart: Restart) -> (Period, Period?) {
-  require @start() < restart.on
+  proved require @start() < restart.on and not covers(@counted, restart.on)
+
+  claim result.0.start() == @start() and result.0.last_counted() < restart.on
+  claim result.0.years == @years and result.0.restart == restart
+  claim if result.1 is some(after) {
+    restart.on < after.start()
+      and after.last_counted() == @last_counted()
+      and after.years == @years
+      and after.restart == @restart
+  }
+
+  claim every day: Day {
+    covers(@counted, day)
+      == (covers(result.0.counted, day) or (result.1 is some(after) and covers(after.counted, day)))
+  }
+
+  claim every day: Day {
+    if day < restart.on { (result.0.completed_on() == day) == (@completed_on() == day) }
+  }
 
   at = @counted.partition_point(span => span.first < restart.on)
   before = Period { counted: copy @counted[..at], years: @years, restart }
+  prove every day: Day {
+    if day < restart.on {
+      days_through(before.counted, day) == days_through(@counted, day)
+    }
+  } by {
+    prove if day < restart.on { days_through(@counted[at..], day) == 0 }
+  }
+
+  prove before.days_needed() == @days_needed()
+  prove every day: Day {
+    if day < restart.on { covers(before.counted, day) == covers(@counted, day) }
+  }
+
   if at == @counted.size { return (before, none) }
   (before, Period { counted: copy @counted[at..], years: @years, restart: @restart })
 }
@@ -77,6 +109,10 @@ pub fn Period.completed_on(self) -> Day? {
   claim (result is not none) == (@counted.sum(span => span.last - span.first + 1) >= @days_needed())
   claim if result is some(day) {
     @counted.any(span => span.has(day)) and days_through(@counted, day) == @days_needed()
+  }
+
+  claim every day: Day {
+    if covers(@counted, day) and days_through(@counted, day) == @days_needed() { result == day }
   }
 
   // Whatever the spans are, the years have really gone by.

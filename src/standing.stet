@@ -7,9 +7,9 @@ import ./history { Entry, Event, Subject, entries_for }
 import ./law { Rules, counts }
 import ./ownership { Ownership, starts_afresh }
 import ./period { Period, Restart }
-import ./tenure { Tenure, follow_right }
-import ./threat { threats_in }
-import ./timeline { Spell, merged_days, recorded_facts, spells_of }
+import ./tenure { LostRight, Tenure, follow_right, is_lost_on, is_tenure_right }
+import ./threat { end_by, is_in_run, is_threat, threats_in }
+import ./timeline { Spell, are_spells_of, merged_days, recorded_facts, spells_of }
 
 pub data Standing {
   subject: Subject,
@@ -50,7 +50,28 @@ pub fn standing_of(
   spells = spells_of(entries, replayed)
   years = rules.years_for(subject.mode)
   var periods = periods_across_owners(entries, owners, rules, years, replayed)
-  tenure = follow_right(edit periods, threats_in(spells, rules, as_of), as_of)
+  threats = threats_in(spells, rules, as_of)
+  prove are_spells_of(spells, entries, since, as_of)
+  prove end_by(spells, as_of) by {
+    prove every spell in spells { spell.days.has(spell.days.last) }
+  }
+
+  prove every threat in threats { is_threat(threat, spells, rules, as_of) }
+  prove every threat in threats {
+    if threat.lost_on <= as_of and threat.ground is :run(kind, _) {
+      is_in_run(spells, kind, threat.lost_on)
+    }
+  }
+
+  prove every threat in threats {
+    threat.lost_on > as_of or not counts(rules, recorded_facts(entries, threat.lost_on))
+  }
+
+  tenure = follow_right(edit periods, threats, as_of)
+  prove every period in periods {
+    period.years == years and is_whole(period, entries, owners, rules, tenure.losses, as_of)
+  }
+
   Standing {
     subject,
     forecast: forecast_for(periods, entries, owners, rules, as_of),
@@ -80,7 +101,7 @@ fn periods_across_owners(
 ) -> List<Period> {
   claim are_successive(result)
   claim every period in result {
-    period.years == years and is_whole(period, entries, owners, rules, replayed.last)
+    period.years == years and is_whole(period, entries, owners, rules, [], replayed.last)
   }
 
   claim every day: Day {
@@ -120,6 +141,7 @@ fn periods_in_chain(
       and chain.has(period.last_day_running(as_of))
       and period.years == years
       and runs_until_broken(period, entries, rules, as_of)
+      and period.restart?.reason != :right_lost
       and not (period.restart is some(restart)
         and restart.reason == :new_owner
         and restart.on != chain.last + 1)
@@ -147,10 +169,14 @@ pub spec fn is_faithful(
 ) -> Bool {
   entries = entries_for(events, standing.subject)
   years = rules.years_for(standing.subject.mode)
+  threats = threats_in(standing.spells, rules, as_of)
   are_successive(standing.periods)
+    and are_spells_of(standing.spells, entries, owners.since.day_number(), as_of)
+    and is_tenure_right(standing.tenure, standing.periods, threats, as_of)
     and is_forecast_right(standing.forecast, standing.periods, entries, owners, rules, as_of)
     and every period in standing.periods {
-      period.years == years and is_whole(period, entries, owners, rules, as_of)
+      period.years == years
+        and is_whole(period, entries, owners, rules, standing.tenure.losses, as_of)
     }
     and every day: Day {
       is_replayed = owners.since.day_number() <= day <= as_of
@@ -161,12 +187,14 @@ pub spec fn is_faithful(
     }
 }
 
-// The clock runs until the records break it or a new owner has to start afresh, and no longer.
+// The clock runs until the records break it, a new owner has to start afresh or the right is lost,
+// and no longer.
 spec fn is_whole(
   period: Period,
   entries: [Entry],
   owners: Ownership,
   rules: Rules,
+  losses: [LostRight],
   as_of: Day,
 ) -> Bool {
   runs_until_broken(period, entries, rules, as_of)
@@ -175,7 +203,10 @@ spec fn is_whole(
         not starts_afresh(owners, rules, day)
       }
     }
-    and not (period.restart is some(restart)
-      and restart.reason == :new_owner
-      and not starts_afresh(owners, rules, restart.on))
+    and match period.restart {
+      some(Restart { on, reason: :new_owner }) => starts_afresh(owners, rules, on)
+      some(Restart { on, reason: :right_lost }) =>
+        not starts_afresh(owners, rules, on) and is_lost_on(losses, on)
+      else => true
+    }
 }

@@ -1,6 +1,6 @@
 // Turns one claim's records into spells: runs of days about which the same facts are known.
 import ./calendar { Day, Span }
-import ./day_set { DaySet, covers }
+import ./day_set { DaySet, are_apart, covers }
 import ./history { Entry, Kind, is_entered }
 import ./law { Facts }
 
@@ -41,6 +41,18 @@ pub spec fn day_after(spells: [Spell], span: Span) -> Int {
   if spells.last() is some(latest) { latest.days.last + 1 } else { span.first }
 }
 
+// They have just the days from `first` through `last`, with the facts that are recorded of each.
+pub spec fn are_spells_of(spells: [Spell], entries: [Entry], first: Day, last: Day) -> Bool {
+  every day: Day {
+    (first <= day <= last) == any spell in spells { spell.days.has(day) }
+  }
+    and every spell in spells {
+      every day: Day {
+        if spell.days.has(day) { spell.facts == recorded_facts(entries, day) }
+      }
+    }
+}
+
 // Divides a span into spells, in order.
 pub fn spells_of(entries: [Entry], span: Span) -> List<Spell> {
   claim are_in_order(result)
@@ -70,6 +82,7 @@ pub fn spells_of(entries: [Entry], span: Span) -> List<Spell> {
 }
 
 pub fn merged_days(spells: [Spell]) -> List<Span> {
+  claim are_apart(result)
   claim every day: Day {
     covers(result, day) == any spell in spells { spell.days.has(day) }
   }
