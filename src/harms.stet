@@ -1,7 +1,9 @@
 // The harms that must never happen. They're stated of the records' own fields, so that they don't
 // rely on the code that matches records to claims. Where one requires that a dossier is sound, a
 // progress right or a standing faithful, `assess` claims that of everything that it returns.
-import ./calendar { Day, first_day, have_gone_by, last_day }
+import ./calendar {
+  Day, Years, days_in_years, first_day, have_gone_by, last_day, reaches_anniversary,
+}
 import ./clock { breaks_clock, grace_spent, is_counted }
 import ./day_set { covers }
 import ./dossier { Dossier, Property }
@@ -11,12 +13,13 @@ import ./history {
   Entry, Event, Gate, Objection, Permission, Release, Subject, Use, entries_for, is_recorded,
 }
 import ./lane { Route }
-import ./law { Mode, Rules, counts, restarts, spends_grace }
+import ./law { Mode, Rules, RunKind, counts, restarts, spends_grace }
 import ./ownership { Ownership, starts_afresh }
 import ./period { Period }
 import ../rights { Progress, is_right }
 import ./standing { Standing, is_faithful }
-import ./tenure { is_lost_on }
+import ./tenure { LostRight, is_lost_on }
+import ./threat { Threat, end_by, is_in_run, is_released_on, is_threat, threats_in }
 import ./timeline { recorded_facts }
 
 pub proof fn no_day_is_counted_wrongly(
@@ -187,6 +190,199 @@ pub proof fn no_promise_is_ruled_out(
   records_are_read_as_written(events, standing.subject, day)
 }
 
+// Nobody loses a right but by signing it away, or by a run that has a record for each of its days,
+// and no record of use, for the full years. So a mere gap in the evidence never costs one.
+pub proof fn no_right_is_lost_wrongly(
+  standing: Standing,
+  events: [Event],
+  owners: Ownership,
+  rules: Rules,
+  as_of: Day,
+  loss: LostRight,
+) {
+  require is_faithful(standing, events, owners, rules, as_of)
+  require standing.tenure.losses.has(loss)
+
+  claim loss.gained_on < loss.lost_on <= as_of
+  claim if loss.ground == :release { is_released(events, standing.subject, loss.lost_on) }
+  claim if loss.ground is :run(kind, since) {
+    years_to_lose(rules, kind) is some(years)
+      and reaches_anniversary(since, years, loss.lost_on - since + 1)
+      and is_run(events, standing.subject, kind, since, loss.lost_on)
+  }
+
+  spec threat = Threat { lost_on: loss.lost_on, ground: loss.ground }
+  prove threats_in(standing.spells, rules, as_of).has(threat)
+  threats_are_read_as_written(standing, events, owners, rules, as_of, loss.gained_on, threat)
+}
+
+// A neighbor isn't held to a right that was signed away, or that a run has lost. The right was
+// gained on `gained_on`, and is said to be held through `day`.
+pub proof fn no_right_outlasts_its_loss(
+  standing: Standing,
+  events: [Event],
+  owners: Ownership,
+  rules: Rules,
+  as_of: Day,
+  gained_on: Day,
+  day: Day,
+  kind: RunKind,
+  since: Day,
+) {
+  require is_faithful(standing, events, owners, rules, as_of)
+  require gained_on < day <= as_of
+  require standing.tenure.held_since == gained_on
+    or any loss in standing.tenure.losses { loss.gained_on == gained_on and day < loss.lost_on }
+
+  claim not is_released(events, standing.subject, day)
+  claim if years_to_lose(rules, kind) is some(years)
+      and is_run(events, standing.subject, kind, since, day) {
+    day - since + 1 != days_in_years(since, years)
+  }
+
+  prove is_counted(standing.periods, gained_on)
+  prove every threat in threats_in(standing.spells, rules, as_of) { threat.lost_on != day }
+
+  threats_are_read_as_written(standing, events, owners, rules, as_of, gained_on, Threat {
+    lost_on: day,
+    ground: :release,
+  })
+
+  threats_are_read_as_written(standing, events, owners, rules, as_of, gained_on, Threat {
+    lost_on: day,
+    ground: :run(kind, since),
+  })
+}
+
+// Nobody is given a false deadline, or left to think that they have longer to act than they do.
+pub proof fn no_deadline_misleads(
+  standing: Standing,
+  events: [Event],
+  owners: Ownership,
+  rules: Rules,
+  as_of: Day,
+  gained_on: Day,
+  kind: RunKind,
+  since: Day,
+  deadline: Day,
+) {
+  require is_faithful(standing, events, owners, rules, as_of)
+  require standing.tenure.held_since == gained_on
+
+  claim if standing.tenure.risk is some(risk) {
+    as_of < risk.lost_on
+      and risk.ground is :run(its_kind, its_start)
+      and years_to_lose(rules, its_kind) is some(years)
+      and reaches_anniversary(its_start, years, risk.lost_on - its_start + 1)
+      and is_run(events, standing.subject, its_kind, its_start, as_of)
+  }
+
+  claim if years_to_lose(rules, kind) is some(years)
+      and is_run(events, standing.subject, kind, since, as_of)
+      and deadline - since + 1 == days_in_years(since, years) {
+    standing.tenure.risk is some(risk) and risk.lost_on <= deadline
+  }
+
+  prove is_counted(standing.periods, gained_on)
+
+  if standing.tenure.risk is some(risk) {
+    threats_are_read_as_written(standing, events, owners, rules, as_of, gained_on, risk)
+  }
+
+  threats_are_read_as_written(standing, events, owners, rules, as_of, gained_on, Threat {
+    lost_on: deadline,
+    ground: :run(kind, since),
+  })
+}
+
+// With no release and no years to lose, a right is held for good from the first completed period.
+pub proof fn no_right_is_lost_by_default(
+  standing: Standing,
+  events: [Event],
+  owners: Ownership,
+  rules: Rules,
+  as_of: Day,
+) {
+  require is_faithful(standing, events, owners, rules, as_of)
+  require rules.years_to_lose.gate is none and rules.years_to_lose.no_use is none
+  require every event in events { event is not :release(_) }
+
+  claim standing.tenure.losses.is_empty() and standing.tenure.risk is none
+  claim every period in standing.periods {
+    if period.completed_on() is some(day) {
+      standing.tenure.held_since is some(gained_on) and gained_on <= day
+    }
+  }
+
+  if standing.tenure.losses.first() is some(loss) {
+    no_right_is_lost_wrongly(standing, events, owners, rules, as_of, loss)
+  }
+
+  if standing.tenure.held_since is some(gained_on) {
+    no_deadline_misleads(standing, events, owners, rules, as_of, gained_on, :gate, as_of, as_of)
+  }
+}
+
+// A day that counted breaks every run, so what threatens a right after it lies within the replay.
+proof fn threats_are_read_as_written(
+  standing: Standing,
+  events: [Event],
+  owners: Ownership,
+  rules: Rules,
+  as_of: Day,
+  counted: Day,
+  threat: Threat,
+) {
+  require is_faithful(standing, events, owners, rules, as_of)
+  require is_counted(standing.periods, counted)
+
+  spec is_ahead = threats_in(standing.spells, rules, as_of).has(threat) and counted < threat.lost_on
+  spec last = min(threat.lost_on, as_of)
+
+  claim if threat.ground == :release {
+    is_ahead
+      == (counted < threat.lost_on <= as_of
+        and is_released(events, standing.subject, threat.lost_on))
+  }
+
+  claim if threat.ground is :run(kind, since) {
+    is_ahead
+      == (counted < since
+        and years_to_lose(rules, kind) is some(years)
+        and threat.lost_on - since + 1 == days_in_years(since, years)
+        and is_run(events, standing.subject, kind, since, last))
+  }
+
+  claim if threat.ground is :run(kind, _) {
+    not is_day_of_run(events, standing.subject, kind, counted)
+  }
+
+  prove end_by(standing.spells, as_of) by {
+    prove every spell in standing.spells { spell.days.has(spell.days.last) }
+  }
+
+  prove every day: Day {
+    is_released_on(standing.spells, day)
+      == (owners.since.day_number() <= day <= as_of and is_released(events, standing.subject, day))
+  } by {
+    records_are_read_as_written(events, standing.subject, day)
+  }
+
+  if threat.ground is :run(kind, since) {
+    prove every day: Day {
+      is_in_run(standing.spells, kind, day)
+        == (owners.since.day_number() <= day <= as_of
+          and is_day_of_run(events, standing.subject, kind, day))
+    } by {
+      records_are_read_as_written(events, standing.subject, day)
+    }
+
+    prove not is_day_of_run(events, standing.subject, kind, counted) by {
+      records_are_read_as_written(events, standing.subject, counted)
+    }
+  }
+}
+
 // Nobody is told that they may use a route that doesn't reach the road, or that has a stretch on
 // which the full years haven't gone by.
 pub proof fn no_route_qualifies_wrongly(
@@ -346,6 +542,30 @@ spec fn stands_against(event: Event, rules: Rules, subject: Subject, day: Day) -
     :gate(gate) => rules.gate != :ignored and shuts_out(gate, subject, day)
     :objection(objection) => rules.objection != :ignored and warns_off(objection, subject, day)
     :release(release) => signs_away(release, subject, day)
+  }
+}
+
+spec fn years_to_lose(rules: Rules, kind: RunKind) -> Years? {
+  if kind == :gate { rules.years_to_lose.gate } else { rules.years_to_lose.no_use }
+}
+
+// A run begins on `since`, and is unbroken through `last`.
+spec fn is_run(events: [Event], subject: Subject, kind: RunKind, since: Day, last: Day) -> Bool {
+  since <= last
+    and (since == first_day or not is_day_of_run(events, subject, kind, since - 1))
+    and every day: Day {
+      if since <= day <= last { is_day_of_run(events, subject, kind, day) }
+    }
+}
+
+spec fn is_day_of_run(events: [Event], subject: Subject, kind: RunKind, day: Day) -> Bool {
+  is_used = any event in events {
+    event is :use(use) | :secret_use(use) and speaks_of(use, subject, day)
+  }
+
+  not is_used and match kind {
+    :gate => any event in events { event is :gate(gate) and shuts_out(gate, subject, day) }
+    :no_use => any event in events { event is :no_use(use) and speaks_of(use, subject, day) }
   }
 }
 

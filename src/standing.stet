@@ -169,10 +169,15 @@ pub spec fn is_faithful(
 ) -> Bool {
   entries = entries_for(events, standing.subject)
   years = rules.years_for(standing.subject.mode)
-  threats = threats_in(standing.spells, rules, as_of)
   are_successive(standing.periods)
     and are_spells_of(standing.spells, entries, owners.since.day_number(), as_of)
-    and is_tenure_right(standing.tenure, standing.periods, threats, as_of)
+    and (standing.spells.is_empty() or threats_in(standing.spells, rules, as_of) returns _)
+    and is_tenure_right(
+      standing.tenure,
+      standing.periods,
+      threats_in(standing.spells, rules, as_of),
+      as_of,
+    )
     and is_forecast_right(standing.forecast, standing.periods, entries, owners, rules, as_of)
     and every period in standing.periods {
       period.years == years
