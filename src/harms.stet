@@ -384,7 +384,7 @@ proof fn threats_are_read_as_written(
 }
 
 // Nobody is told that they may use a route that doesn't reach the road, or that has a stretch on
-// which the full years haven't gone by.
+// which the full years haven't gone by since its right was last lost.
 pub proof fn no_route_qualifies_wrongly(
   dossier: Dossier,
   property: Property,
@@ -407,6 +407,8 @@ pub proof fn no_route_qualifies_wrongly(
         period.completed_on() is some(day)
           and day <= on
           and have_gone_by(period.start(), dossier.rules.years_for(mode), day)
+          and standing.tenure.held_since == day
+          and every loss in standing.tenure.losses { loss.lost_on < period.start() }
       }
     }
   }
@@ -423,24 +425,27 @@ pub proof fn no_route_qualifies_wrongly(
 }
 
 // Nobody is told without a caution that a route has qualified, unless their own records show them
-// using all of it on the same days, for the full period.
+// using all of it on the same days, for the full period. That's still so without the days before
+// `from`, which is the calendar's first day, or the one after any loss along the route.
 pub proof fn no_untraveled_route_lacks_a_caution(
   dossier: Dossier,
   property: Property,
   mode: Mode,
   progress: Progress,
   at: Size,
+  from: Day,
 ) {
   require is_right(progress, dossier, property, mode)
   require at < progress.verdicts.size and progress.verdicts[at] is :qualified(_)
+  require from == first_day or follows_loss(progress, property.routes[at], from)
 
   spec route = property.routes[at]
 
   claim (progress.end_to_end[at] is some(whole) and whole.needs_caution)
-    or days_traveled(dossier.history, property.name, mode, route, last_day)
+    or days_traveled(dossier.history, property.name, mode, route, from, last_day)
       >= 365 * dossier.rules.years_for(mode)
 
-  counted_days_were_traveled(dossier, property, mode, progress, route, last_day)
+  counted_days_were_traveled(dossier, property, mode, progress, route, from, last_day)
 }
 
 proof fn counted_days_were_traveled(
@@ -449,9 +454,11 @@ proof fn counted_days_were_traveled(
   mode: Mode,
   progress: Progress,
   route: Route,
+  from: Day,
   day: Int,
 ) {
   require is_right(progress, dossier, property, mode) and day <= last_day
+  require from == first_day or follows_loss(progress, route, from)
   require every stretch in route.along {
     any standing in progress.standings { standing.subject.stretch == stretch }
   }
@@ -459,10 +466,10 @@ proof fn counted_days_were_traveled(
   decreases day - first_day + 1
 
   claim days_end_to_end(route, progress.standings, day)
-    <= days_traveled(dossier.history, property.name, mode, route, day)
+    <= days_traveled(dossier.history, property.name, mode, route, from, day)
 
   if day < first_day { return }
-  counted_days_were_traveled(dossier, property, mode, progress, route, day - 1)
+  counted_days_were_traveled(dossier, property, mode, progress, route, from, day - 1)
   prove every standing in progress.standings {
     if is_counted(standing.periods, day) {
       any event in dossier.history { event is :use(use) and speaks_of(use, standing.subject, day) }
@@ -479,18 +486,33 @@ proof fn counted_days_were_traveled(
   }
 }
 
-// The days, through this one, on which each of the route's stretches has a record of open use.
-spec fn days_traveled(events: [Event], property: Text, mode: Mode, route: Route, day: Int) -> Int {
+spec fn follows_loss(progress: Progress, route: Route, day: Day) -> Bool {
+  any standing in progress.standings {
+    route.along.has(standing.subject.stretch)
+      and any loss in standing.tenure.losses { loss.lost_on + 1 == day }
+  }
+}
+
+// The days, from `from` through `day`, on which each of the route's stretches has a record of open
+// use.
+spec fn days_traveled(
+  events: [Event],
+  property: Text,
+  mode: Mode,
+  route: Route,
+  from: Day,
+  day: Int,
+) -> Int {
   decreases day - first_day + 1
 
-  if day < first_day or day > last_day { return 0 }
+  if day < from or day > last_day { return 0 }
   is_traveled = every stretch in route.along {
     any event in events {
       event is :use(use) and speaks_of(use, Subject { property, stretch, mode }, day)
     }
   }
 
-  days_traveled(events, property, mode, route, day - 1) + Int(is_traveled)
+  days_traveled(events, property, mode, route, from, day - 1) + Int(is_traveled)
 }
 
 // Every claim about a clock is in terms of `recorded_facts`, so this ties them all to the fields.
