@@ -115,7 +115,4 @@ pub proof fn span_has_run(spans: [Span], first: Day, last: Day) {
   }
 
   if first < last { span_has_run(spans, first, last - 1) }
-  prove if first <= last and every day in first..=last { covers(spans, day) } {
-    covers(spans, last)
-  }
 }

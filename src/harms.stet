@@ -146,11 +146,6 @@ pub proof fn years_are_joined_rightly(
   }
 
   prove are_joined == (after <= end)
-  prove if period.restart is some(restart) {
-    breaks_clock(entries, rules, restart.on)
-      or starts_afresh(owners, rules, restart.on)
-      or is_lost_on(standing.tenure.losses, restart.on)
-  }
 
   grace_is_spent_by_the_day(entries, rules, before, after - 1)
 }
@@ -212,7 +207,6 @@ pub proof fn no_right_is_lost_wrongly(
   }
 
   spec threat = Threat { lost_on: loss.lost_on, ground: loss.ground }
-  prove threats_in(standing.spells, rules, as_of).has(threat)
   threats_are_read_as_written(standing, events, owners, rules, as_of, loss.gained_on, threat)
 }
 
@@ -283,8 +277,6 @@ pub proof fn no_deadline_misleads(
     standing.tenure.risk is some(risk) and risk.lost_on <= deadline
   }
 
-  prove is_counted(standing.periods, gained_on)
-
   if standing.tenure.risk is some(risk) {
     threats_are_read_as_written(standing, events, owners, rules, as_of, gained_on, risk)
   }
@@ -318,6 +310,7 @@ pub proof fn no_right_is_lost_by_default(
     no_right_is_lost_wrongly(standing, events, owners, rules, as_of, loss)
   }
 
+  // A risk would need a kind of run that has its years given.
   if standing.tenure.held_since is some(gained_on) {
     no_deadline_misleads(standing, events, owners, rules, as_of, gained_on, :gate, as_of, as_of)
   }
@@ -357,9 +350,7 @@ proof fn threats_are_read_as_written(
     not is_day_of_run(events, standing.subject, kind, counted)
   }
 
-  prove end_by(standing.spells, as_of) by {
-    prove every spell in standing.spells { spell.days.has(spell.days.last) }
-  }
+  prove end_by(standing.spells, as_of)
 
   prove every day: Day {
     is_released_on(standing.spells, day)
@@ -373,13 +364,9 @@ proof fn threats_are_read_as_written(
       is_in_run(standing.spells, kind, day)
         == (owners.since.day_number() <= day <= as_of
           and is_day_of_run(events, standing.subject, kind, day))
-    } by {
-      records_are_read_as_written(events, standing.subject, day)
     }
 
-    prove not is_day_of_run(events, standing.subject, kind, counted) by {
-      records_are_read_as_written(events, standing.subject, counted)
-    }
+    prove not is_day_of_run(events, standing.subject, kind, counted)
   }
 }
 

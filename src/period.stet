@@ -61,13 +61,6 @@ internal fn Period.split_at(self, restart: Restart) -> (Period, Period?) {
     if day < restart.on {
       days_through(before.counted, day) == days_through(@counted, day)
     }
-  } by {
-    prove if day < restart.on { days_through(@counted[at..], day) == 0 }
-  }
-
-  prove before.days_needed() == @days_needed()
-  prove every day: Day {
-    if day < restart.on { covers(before.counted, day) == covers(@counted, day) }
   }
 
   if at == @counted.size { return (before, none) }

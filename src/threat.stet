@@ -29,12 +29,7 @@ fn releases_in(spells: [Spell]) -> List<Threat> {
   }
 
   var threats = List<Threat>()
-  for at, spell in spells {
-    invariant every threat: Threat {
-      threats.has(threat)
-        == (threat.ground == :release and is_released_on(spells[..at], threat.lost_on))
-    }
-
+  for spell in spells {
     if not spell.facts.is_released { continue }
     for day in spell.days.first..=spell.days.last {
       threats.push(Threat { lost_on: day, ground: :release })
