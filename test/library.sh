@@ -122,6 +122,24 @@ test "a caller can read a forecast and its obstacle" {
   }
 }
 
+test "a caller can have a right lost, and read the loss and the risk" {
+  var dossier = by_hand
+  dossier.rules.years_to_lose = rights.YearsToLose { no_use: 2 }
+  dossier.history.push(:no_use(walks("2003-01-01", "2003-12-31")))
+  ground = rights.Ground.run(rights.RunKind.no_use, day("2003-01-01"))
+  expect rights.assess(dossier)[0].walking.standings[0].tenure == rights.Tenure {
+    held_since: day("2002-01-04"),
+    risk: rights.Threat { lost_on: day("2004-12-31"), ground },
+  }
+
+  on = date("2003-06-01")
+  release = rights.Release { property: "Birch", stretches: ["Ford"], modes: [:walking], on }
+  dossier.history.push(:release(release))
+  expect rights.assess(dossier)[0].walking.standings[0].tenure.losses == [
+    rights.LostRight { gained_on: day("2002-01-04"), lost_on: day("2003-06-01"), ground: :release },
+  ]
+}
+
 test "a caller can tell why a dossier is refused" {
   astray = Dossier { ..by_hand, lane: Lane { ..by_hand.lane, road: ["North"] } }
   expect rights.assess(astray)
