@@ -74,7 +74,7 @@ pub fn date_at(offset: Int) -> Date { origin.plus_days(offset) else panic("offse
 fn day_at(offset: Int) -> Int { date_at(offset).day_number() }
 
 pub fn World.as_of(self) -> Int {
-  (if @habit is :lapsed(_, _, _) { 1150 } else { 1000 }) - @days_left_out
+  (if @habit is :lapsed(_, _, _) { 1134 } else { 1000 }) - @days_left_out
 }
 
 fn World.all_records(self) -> List<Record> {
@@ -388,6 +388,25 @@ fn offsets_in(spans: [Span]) -> List<Int> {
 }
 
 test "the library agrees with a day-by-day model" (world: World, home: Home, mode: Mode) {
+  expect_agreement(world, home, mode)
+}
+
+// Few drawn rules leave a clock paused all through a run, for the loss to restart it.
+test "it agrees with the day-by-day model where a run only pauses the clock" (
+  world: World,
+  gate: Lapse,
+  no_use: Lapse,
+  resumed: Lag,
+) {
+  rules = Rules { ..world.rules, gate: :pauses, no_use: :pauses, unknown: :pauses }
+  expect_agreement(
+    World { ..world, rules, habit: :lapsed(gate, no_use, resumed) },
+    :birch,
+    :walking,
+  )
+}
+
+fn expect_agreement(world: World, home: Home, mode: Mode) {
   household = assess(world.dossier())[Int(home)]
   progress = if mode == :walking { household.walking } else { household.driving }
   outcomes = stretch_names.map(stretch => world.model(home, mode, stretch))
