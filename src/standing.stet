@@ -51,22 +51,7 @@ pub fn standing_of(
   years = rules.years_for(subject.mode)
   var periods = periods_across_owners(entries, owners, rules, years, replayed)
   threats = threats_in(spells, rules, as_of)
-  prove are_spells_of(spells, entries, since, as_of)
-  prove end_by(spells, as_of) by {
-    prove every spell in spells { spell.days.has(spell.days.last) }
-  }
-
-  prove every threat in threats { is_threat(threat, spells, rules, as_of) }
-  prove every threat in threats {
-    if threat.lost_on <= as_of and threat.ground is :run(kind, _) {
-      is_in_run(spells, kind, threat.lost_on)
-    }
-  }
-
-  prove every threat in threats {
-    threat.lost_on > as_of or not counts(rules, recorded_facts(entries, threat.lost_on))
-  }
-
+  proof threats_never_count(spells, entries, rules, replayed)
   tenure = follow_right(edit periods, threats, as_of)
   prove every period in periods {
     period.years == years and is_whole(period, entries, owners, rules, tenure.losses, as_of)
@@ -80,6 +65,28 @@ pub fn standing_of(
     unknown: merged_days(spells.filter(spell => spell.facts.is_unknown())),
     disputed: merged_days(spells.filter(spell => spell.facts.is_disputed())),
     spells,
+  }
+}
+
+// A right is lost only on a day that doesn't count, so a loss never falls within a counted span.
+proof fn threats_never_count(spells: [Spell], entries: [Entry], rules: Rules, replayed: Span) {
+  require are_spells_of(spells, entries, replayed.first, replayed.last)
+
+  spec as_of = replayed.last
+  claim every threat in threats_in(spells, rules, as_of) {
+    threat.lost_on > as_of or not counts(rules, recorded_facts(entries, threat.lost_on))
+  }
+
+  spec threats = threats_in(spells, rules, as_of)
+  prove end_by(spells, as_of) by {
+    prove every spell in spells { spell.days.has(spell.days.last) }
+  }
+
+  prove every threat in threats { is_threat(threat, spells, rules, as_of) }
+  prove every threat in threats {
+    if threat.lost_on <= as_of and threat.ground is :run(kind, _) {
+      is_in_run(spells, kind, threat.lost_on)
+    }
   }
 }
 

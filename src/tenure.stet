@@ -140,7 +140,7 @@ spec fn is_first_completion(first: Day?, periods: [Period], from: Int) -> Bool {
 }
 
 // A period that began on or after `from` was completed on this day.
-pub spec fn completes(periods: [Period], from: Int, day: Day) -> Bool {
+spec fn completes(periods: [Period], from: Int, day: Day) -> Bool {
   any period in periods { period.start() >= from and period.completed_on() == day }
 }
 
@@ -154,13 +154,13 @@ spec fn are_in_bounds(periods: [Period]) -> Bool {
 }
 
 // Each period is cut from one of the wholes, and ends as that does, or else in a loss.
-pub spec fn are_parts_of(periods: [Period], wholes: [Period], losses: [LostRight]) -> Bool {
+spec fn are_parts_of(periods: [Period], wholes: [Period], losses: [LostRight]) -> Bool {
   every period in periods {
     any whole in wholes { is_part_of(period, whole, losses) }
   }
 }
 
-pub spec fn is_part_of(period: Period, whole: Period, losses: [LostRight]) -> Bool {
+spec fn is_part_of(period: Period, whole: Period, losses: [LostRight]) -> Bool {
   is_within(period, whole)
     and (period.restart == whole.restart
       or any loss in losses { is_cut_on(period, whole, loss.lost_on) })

@@ -99,8 +99,7 @@ pub spec fn is_first_threat(first: Threat?, threats: [Threat], gained_on: Day) -
     and every other in threats { not (gained_on < other.lost_on < threat.lost_on) }
 }
 
-// A run starts on `since`, and is unbroken up to its deadline, or for as long as the replay goes
-// on.
+// A run starts on `since`, and is unbroken through its deadline, or else through `as_of`.
 pub spec fn is_threat(threat: Threat, spells: [Spell], rules: Rules, as_of: Day) -> Bool {
   match threat.ground {
     :release => is_released_on(spells, threat.lost_on)
