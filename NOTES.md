@@ -18,8 +18,8 @@ None.
 9. A qualified route that wasn't counted from end to end for the full period always carries the
    caution, and no other route does. Only days after the latest loss on any of its stretches count
    toward that.
-10. I lose a right exactly when I release it, or when one kind of run reaches its full years. No mere
-    gap in the evidence ever costs me one.
+10. I lose a right exactly when I release it, or when one kind of run reaches its full years. No
+    mere gap in the evidence ever costs me one.
 11. A lost right never qualifies a route, and no day from before the loss helps to regain it.
 12. A dossier with no release and no `years_to_lose` gets the same report as it did before a right
     could be lost.

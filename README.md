@@ -2,8 +2,9 @@
 
 Replays decades of use, permission and obstruction along a private lane, to show how far each
 household has come toward a right of way. It follows each property's claim over each stretch, for
-walking and for driving, and reports completed periods, running clocks and gaps in the evidence. It
-applies the rules that you supply, and knows no law of its own.
+walking and for driving, and reports completed periods, running clocks, rights that were lost or
+are at risk, and gaps in the evidence. It applies the rules that you supply, and knows no law of its
+own.
 
 ## The command
 
@@ -11,8 +12,8 @@ applies the rules that you supply, and knows no law of its own.
     tmp/main examples/mill-lane.json
     tmp/main examples/mill-lane.json --as-of 2004-12-31 --timeline
 
-`--as-of` replays up to another day, and `--timeline` says why each day did or didn't count. The exit
-code is 1 for a faulty dossier, 2 for a wrong option or a file that can't be read, and 3 if the
+`--as-of` replays up to another day, and `--timeline` says why each day did or didn't count. The
+exit code is 1 for a faulty dossier, 2 for a wrong option or a file that can't be read, and 3 if the
 report couldn't be written in full. Here is part of [the example's report](examples/mill-lane.txt):
 
     Driving
@@ -28,14 +29,21 @@ report couldn't be written in full. Here is part of [the example's report](examp
         unknown: 1996-01-01 to 1996-09-14 (258 days)
 
 A forecast looks at the days after the as-of day, through the one that it gives. If any has a
-transfer that the rules don't join, or a record against the household that they don't ignore, it
-names the first such obstacle. A future day with no record is no obstacle.
+transfer that the rules don't join, a release, or a record against the household that they don't
+ignore, it names the first such obstacle. A future day with no record is no obstacle.
 
     would complete on 2014-12-31, but for a new owner on 2010-03-01
 
+A stretch is qualified only while its right is held, and its date is when that right was gained.
+Each loss is listed under its headline. So is the deadline, if the right is held and a run that
+could lose it includes the as-of day. Records of later days don't affect that line.
+
+    gained on 1969-12-31, lost on 1991-12-31: no use since 1972-01-01
+    at risk: a gate since 2024-03-01, lost on 2034-02-28 if that goes on
+
 Rights are gained stretch by stretch, so a route can qualify though its stretches were used in
-different years. If the days that counted on all of them, in whichever period, are fewer than 365
-times the years needed, a line under the verdict says so:
+different years. If the days that counted on all of them, since the latest loss on any, are fewer
+than 365 times the years needed, a line under the verdict says so:
 
     caution: 7,299 days counted from end to end, less than the full period
 
@@ -56,8 +64,9 @@ fn main() {
 }
 ```
 
-A standing's `forecast` has the day that's `due`, and any `obstacle`. Beside `verdicts`,
-`end_to_end` gives each qualified route's `days_counted`, and whether it `needs_caution`.
+A standing's `forecast` has the day that's `due`, and any `obstacle`. Its `tenure` has the `losses`,
+any `risk`, and the day that the right has been `held_since`. Beside `verdicts`, `end_to_end` gives
+each qualified route's `days_counted`, and whether it `needs_caution`.
 
 [rights.stet](rights.stet) lists the types. For the command's text, import `local/rights/report`,
 and give `report.render` a dossier and what `assess` returned for that same dossier.
@@ -77,6 +86,18 @@ days. If several apply on one day, the lowest in this table wins.
 | `pauses` | It doesn't count, and earlier days are kept. |
 | `restarts_after_grace` | It pauses. Once there are more than `grace_days` such days, of any cause, since the last counted day, it restarts. |
 | `restarts` | It doesn't count, and the clock goes back to zero. |
+
+The rules may have `"years_to_lose": {"gate": 10, "no_use": 20}`. Each is 1 to 9999, and one that's
+left out never loses a right. A right is held from the day that a period completes. It's lost on the
+day of a release, or on the day that an unbroken run reaches those years, measured as a period's
+are. There are two kinds of run, which are never added together:
+- days on which some gate shuts the household out, whatever effect the rules give gates, and even if
+  the day is listed as unknown
+- days with a record of no use
+
+Any other day breaks a run, and so does any record of open or secret use, even a disputed one. A
+transfer doesn't. On a tie, the report names a release, then a gate, then no use. A loss restarts
+any clock that's running or paused, and only a period begun after it gains the right again.
 
 **`lane`** has stretches between named points, and `road` lists the points on a public road.
 **`properties`** each have `owners`, and `routes` that lead from an entrance to the road. A route
@@ -102,42 +123,57 @@ from its entrance to the road and names no stretch twice. For every dossier that
 - A day counts only on a record of that property's open use, of that stretch, in that mode.
 - A day that a permission covers never counts, unless the rules ignore permission. The same goes for
   a gate and an objection, and each stops just the households, stretches, modes and days that the
-  table above says.
+  table above says. The day of a release never counts.
 - A replayed day with no record of use or disuse is listed as unknown, and never counts. No other
   day is listed so.
 - Every replayed day of open use is counted, and only once, unless a record of secret use or no use,
-  or one that the rules heed, stands against it.
+  a release, or a record that the rules heed stands against it.
 
 **Periods**
-- A clock restarts on the first day whose effect is `restarts`, that's past the days of grace, or
-  that has a transfer which the rules don't join. It restarts on no other day, so two counted days
-  are in one period exactly when no such day separates them.
+- A clock restarts on the first day whose effect is `restarts`, that's past the days of grace, that
+  has a release or a transfer which the rules don't join, or on which the right is lost. It restarts
+  on no other day, so two counted days are in one period exactly when no such day separates them.
+  The loss is given as the reason only if nothing else restarts it that day.
 - A period needs exactly as many days as there are from its first to its anniversary, and is
   completed on the day that its counted days reach that number. If the anniversary is after the year
   9999, it's proved only to need 365 to 366 a year, and not to complete before 9999-12-31.
+
+**Losing a right**
+- A right is gained on the first day that a period completes, of those begun after the latest loss.
+- It's then lost on the first day that has a release, or on which a run reaches its full years, and
+  on no other. Each day of that run has a record of the gate or of no use, and none of open or
+  secret use, so a gap in the evidence alone never loses a right.
+- A standing has a risk exactly when its right is held, and a run that includes `as_of` would reach
+  its years by 9999-12-31. The deadline is the earliest such day.
+- The cause that's given for a loss or a risk is true of it. Which is named on a tie is only tested.
+  A run is measured as a period is, with the same limit on what's proved past the year 9999.
+- With no release and no `years_to_lose`, nothing is lost or at risk, and a right is held from the
+  first completed period.
 
 **Forecasts**
 - A standing has a forecast exactly when its clock is running or paused, and its period is still to
   be completed, by 9999-12-31. The day that's due is as far after `as_of` as the days still needed.
 - A forecast has no obstacle only if no day after `as_of`, through the one that's due, has a
-  transfer that the rules don't join or a record against the household that they heed. Otherwise it
-  gives the first such day, and a cause that's true of it. That's a new owner if the day has such
-  a transfer. Which of several records it names is only tested.
+  transfer that the rules don't join, a release, or a record against the household that they heed.
+  Otherwise it gives the first such day, and a cause that's true of it. That's a new owner if the
+  day has such a transfer. Which of several records it names is only tested.
 
 **Routes**
-- A route qualifies exactly when every stretch along it has completed a period, and its date is the
-  first on which that was so. Otherwise its verdict lists just the stretches that haven't, in order.
+- A route qualifies exactly when the right over every stretch along it is held on `as_of`, and its
+  date is the latest of theirs. Otherwise its verdict lists just the stretches whose right isn't, in
+  order.
 - A route has a count from end to end exactly when it's qualified. That's the number of days that
-  counted on every one of its stretches, and it `needs_caution` exactly when they're fewer than 365
-  times that mode's years. So a qualified route that needs none has at least that many days on which
-  the household's open use of all its stretches is recorded.
+  counted on every one of its stretches, after the latest loss on any. It `needs_caution` exactly
+  when they're fewer than 365 times that mode's years. So a qualified route that needs none has at
+  least that many days since then on which the household's open use of all its stretches is
+  recorded.
 
 **The report**
 - For each property that has an owner by `as_of`, `report.render` writes a line from each route's
   own verdict, and one from each unknown gap.
 - What those lines say is only tested, down to "qualified" or "not qualified" and the dates. So is
   which property, mode and stretch they stand under, that a line is repeated wherever it applies,
-  and all the rest of the report, including that it prints each forecast and each caution.
+  and all the rest of the report, including that it prints each forecast, caution, loss and risk.
 
 The proofs begin with a `Dossier`. They're about calls that return, so they don't rule out a panic.
 src/harms.stet states the main ones in terms of the records' own fields.
@@ -149,9 +185,10 @@ don't ignore secret use, no use or unknown days.
 
 ## What's only tested
 - The whole report is compared, line for line, with one written from a day-by-day model. That
-  covers its layout, shares, forecasts, cautions, owners' names, disputed days, timeline, and the
-  cause that's named for a restart or an obstacle. The generated histories have two households, five
-  routes, three stretches, both modes and every kind of record, over 1,000 days.
+  covers its layout, shares, forecasts, cautions, losses, risks, owners' names, disputed days,
+  timeline, and the cause that's named for a restart, an obstacle or a tie. The generated histories
+  have two households, five routes, three stretches, both modes and every kind of record, over up to
+  1,134 days.
 - That the report says "will complete" of just the periods that do complete on that day, once daily
   use is added to the dossier and it's replayed.
 - Reading the JSON, and which problem is reported for a faulty dossier.
