@@ -78,11 +78,7 @@ proof fn threats_never_count(spells: [Spell], entries: [Entry], rules: Rules, re
   }
 
   spec threats = threats_in(spells, rules, as_of)
-  prove end_by(spells, as_of) by {
-    prove every spell in spells { spell.days.has(spell.days.last) }
-  }
 
-  prove every threat in threats { is_threat(threat, spells, rules, as_of) }
   prove every threat in threats {
     if threat.lost_on <= as_of and threat.ground is :run(kind, _) {
       is_in_run(spells, kind, threat.lost_on)
