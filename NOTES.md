@@ -1,7 +1,11 @@
 # Notes
 
 ## Open questions
-None.
+- Should `--as-of` move the end of a record of use, secret use or no use that has no `to`? Such a
+  record is to run "through the as-of day". I take that as the dossier's own `as_of`, whatever
+  `--as-of` says, since "we still do" is evidence up to that day and no further. Following a later
+  `--as-of` would count days, or lose a right, on no evidence (rules 3 and 10). Following an earlier
+  one would promise a date that the dossier's records rule out (rule 8).
 
 ## Rules that must always hold
 1. Use by permission never counts when the supplied rules exclude it.
@@ -23,6 +27,10 @@ None.
 11. A lost right never qualifies a route, and no day from before the loss helps to regain it.
 12. A dossier with no release and no `years_to_lose` gets the same report as it did before a right
     could be lost.
+13. A record with no `to` bears on no day before its `from`, and on no property, stretch or mode
+    that it doesn't name.
+14. A dossier in which every record of use, secret use and no use has a `to` gets the same report as
+    it did before `to` could be left out.
 
 ## Other rules
 - A period needs as many counted days as there are from its first day to its anniversary, so
@@ -41,6 +49,11 @@ None.
   nothing if one day of use lies between them.
 - When records of use disagree, the days are reported as disputed, and the record against the
   household has its full effect.
+- A record of use, secret use or no use that has no `to` covers each day from its `from` through the
+  dossier's `as_of`. Neither a transfer nor another record ends it. One that begins after that day
+  is checked like any other, and covers no day.
+- Such a record says nothing of later days. So it's no obstacle to a forecast on those, as a gate
+  with no `to` is, and a later `--as-of` finds them unknown.
 - A permission ends only on its own date, and not when either property is sold.
 - A key to a gate isn't a permission. If it was given as one, record a permission too.
 - The owner of the ground under the lane isn't recorded. Put a property's entrance where the lane
