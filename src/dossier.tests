@@ -50,7 +50,8 @@ test "every stretch that a record names must exist" {
 }
 
 test "open use needs an owner" {
-  expect complaint(dossier_with([:use(walks("1979-12-31", "1989-12-31"))]))
+  early = walks("1979-12-31", "1989-12-31")
+  expect complaint(dossier_with([:use(each(early, Use { ..early, to: none }))]))
     == "history[0]: the use begins before the property's first owner, on 1980-01-01"
 }
 
@@ -161,8 +162,14 @@ test "a rule or a date that's given twice is refused" {
     == `"history[2].to": appears twice`
 }
 
-test "dates must be real and in order, and use must have an end" {
-  expect complaint_after(`, "to": "2024-06-30"`, "") == `"history[4].to": is needed`
+test "use may leave out its last day, but not its first" {
+  expect complaint_after(`, "to": "2024-06-30"`, "") is none
+  expect complaint_after(`"from": "1995-01-01", "to": "2024-06-30"`, `"note": ""`)
+    == `"history[4].from": is needed`
+}
+
+test "dates must be real and in order" {
+  expect complaint_after("2024-06-30", "1994-12-31") == `"history[4]": ends before it begins`
   expect complaint_after("2011-05-31", "2001-05-31") == `"history[2]": ends before it begins`
   expect complaint_after("1999-09-30", "1999-09-31")
     == `"history[3].to": must be a date, such as 2026-01-02`

@@ -34,7 +34,9 @@ pub proof fn no_day_is_counted_wrongly(
 
   // Nobody gains a day without a record of their own open use, of that stretch and in that way.
   claim if is_counted(standing.periods, day) {
-    any event in events { event is :use(use) and speaks_of(use, standing.subject, day) }
+    any event in events {
+      event is :use(use) and speaks_of(use, standing.subject, as_of, day)
+    }
   }
 
   // A neighbor who gave permission isn't harmed by it, if the rules exclude such use.
@@ -64,18 +66,19 @@ pub proof fn no_day_is_counted_wrongly(
   claim if covers(standing.unknown, day) {
     every event in events {
       not (event is :use(use) | :secret_use(use) | :no_use(use)
-        and speaks_of(use, standing.subject, day))
+        and speaks_of(use, standing.subject, as_of, day))
     }
   }
 
   // A day on which no record speaks of the household's use is reported as unknown.
   claim if owners.since.day_number() <= day <= as_of and not covers(standing.unknown, day) {
     any event in events {
-      event is :use(use) | :secret_use(use) | :no_use(use) and speaks_of(use, standing.subject, day)
+      event is :use(use) | :secret_use(use) | :no_use(use)
+        and speaks_of(use, standing.subject, as_of, day)
     }
   }
 
-  records_are_read_as_written(events, standing.subject, day)
+  records_are_read_as_written(events, standing.subject, as_of, day)
 }
 
 // A household keeps each day of open use, unless a record that the rules heed stands against it.
@@ -89,12 +92,14 @@ pub proof fn no_day_is_lost(
 ) {
   require is_faithful(standing, events, owners, rules, as_of)
   require owners.since.day_number() <= day <= as_of
-  require any event in events { event is :use(use) and speaks_of(use, standing.subject, day) }
+  require any event in events {
+    event is :use(use) and speaks_of(use, standing.subject, as_of, day)
+  }
 
   claim is_counted(standing.periods, day)
-    or any event in events { stands_against(event, rules, standing.subject, day) }
+    or any event in events { stands_against(event, rules, standing.subject, as_of, day) }
 
-  records_are_read_as_written(events, standing.subject, day)
+  records_are_read_as_written(events, standing.subject, as_of, day)
 }
 
 // `before` and `after` are two days that were counted, and `period` has the first of them.
@@ -112,7 +117,7 @@ pub proof fn years_are_joined_rightly(
   require standing.periods.has(period) and covers(period.counted, before)
   require is_counted(standing.periods, after) and before < after
 
-  spec entries = entries_for(events, standing.subject)
+  spec entries = entries_for(events, standing.subject, as_of)
   spec are_joined = covers(period.counted, after)
   spec days_between = after - before - 1
 
@@ -178,11 +183,13 @@ pub proof fn no_promise_is_ruled_out(
     transfer.on.day_number() != day or rules.joins_owners_by.has(transfer.by)
   }
 
-  claim every event in events { not stands_against(event, rules, standing.subject, day) }
+  claim every event in events {
+    not stands_against(event, rules, standing.subject, as_of, day)
+  }
 
-  prove is_clear(entries_for(events, standing.subject), owners, rules, day)
+  prove is_clear(entries_for(events, standing.subject, as_of), owners, rules, day)
 
-  records_are_read_as_written(events, standing.subject, day)
+  records_are_read_as_written(events, standing.subject, as_of, day)
 }
 
 // Nobody loses a right but by signing it away, or by a run that has a record for each of its days,
@@ -203,7 +210,7 @@ pub proof fn no_right_is_lost_wrongly(
   claim if loss.ground is :run(kind, since) {
     years_to_lose(rules, kind) is some(years)
       and reaches_anniversary(since, years, loss.lost_on - since + 1)
-      and is_run(events, standing.subject, kind, since, loss.lost_on)
+      and is_run(events, standing.subject, as_of, kind, since, loss.lost_on)
   }
 
   spec threat = Threat { lost_on: loss.lost_on, ground: loss.ground }
@@ -230,7 +237,7 @@ pub proof fn no_right_outlasts_its_loss(
 
   claim not is_released(events, standing.subject, day)
   claim if years_to_lose(rules, kind) is some(years)
-      and is_run(events, standing.subject, kind, since, day) {
+      and is_run(events, standing.subject, as_of, kind, since, day) {
     day - since + 1 != days_in_years(since, years)
   }
 
@@ -268,11 +275,11 @@ pub proof fn no_deadline_misleads(
       and risk.ground is :run(its_kind, its_start)
       and years_to_lose(rules, its_kind) is some(years)
       and reaches_anniversary(its_start, years, risk.lost_on - its_start + 1)
-      and is_run(events, standing.subject, its_kind, its_start, as_of)
+      and is_run(events, standing.subject, as_of, its_kind, its_start, as_of)
   }
 
   claim if years_to_lose(rules, kind) is some(years)
-      and is_run(events, standing.subject, kind, since, as_of)
+      and is_run(events, standing.subject, as_of, kind, since, as_of)
       and deadline - since + 1 == days_in_years(since, years) {
     standing.tenure.risk is some(risk) and risk.lost_on <= deadline
   }
@@ -343,11 +350,11 @@ proof fn threats_are_read_as_written(
       == (counted < since
         and years_to_lose(rules, kind) is some(years)
         and threat.lost_on - since + 1 == days_in_years(since, years)
-        and is_run(events, standing.subject, kind, since, last))
+        and is_run(events, standing.subject, as_of, kind, since, last))
   }
 
   claim if threat.ground is :run(kind, _) {
-    not is_day_of_run(events, standing.subject, kind, counted)
+    not is_day_of_run(events, standing.subject, as_of, kind, counted)
   }
 
   prove end_by(standing.spells, as_of)
@@ -356,17 +363,17 @@ proof fn threats_are_read_as_written(
     is_released_on(standing.spells, day)
       == (owners.since.day_number() <= day <= as_of and is_released(events, standing.subject, day))
   } by {
-    records_are_read_as_written(events, standing.subject, day)
+    records_are_read_as_written(events, standing.subject, as_of, day)
   }
 
   if threat.ground is :run(kind, since) {
     prove every day: Day {
       is_in_run(standing.spells, kind, day)
         == (owners.since.day_number() <= day <= as_of
-          and is_day_of_run(events, standing.subject, kind, day))
+          and is_day_of_run(events, standing.subject, as_of, kind, day))
     }
 
-    prove not is_day_of_run(events, standing.subject, kind, counted)
+    prove not is_day_of_run(events, standing.subject, as_of, kind, counted)
   }
 }
 
@@ -429,7 +436,7 @@ pub proof fn no_untraveled_route_lacks_a_caution(
   spec route = property.routes[at]
 
   claim (progress.end_to_end[at] is some(whole) and whole.needs_caution)
-    or days_traveled(dossier.history, property.name, mode, route, from, last_day)
+    or days_traveled(dossier, property.name, mode, route, from, last_day)
       >= 365 * dossier.rules.years_for(mode)
 
   counted_days_were_traveled(dossier, property, mode, progress, route, from, last_day)
@@ -453,23 +460,19 @@ proof fn counted_days_were_traveled(
   decreases day - first_day + 1
 
   claim days_end_to_end(route, progress.standings, day)
-    <= days_traveled(dossier.history, property.name, mode, route, from, day)
+    <= days_traveled(dossier, property.name, mode, route, from, day)
 
   if day < first_day { return }
+  spec as_of = dossier.as_of.day_number()
   counted_days_were_traveled(dossier, property, mode, progress, route, from, day - 1)
   prove every standing in progress.standings {
     if is_counted(standing.periods, day) {
-      any event in dossier.history { event is :use(use) and speaks_of(use, standing.subject, day) }
+      any event in dossier.history {
+        event is :use(use) and speaks_of(use, standing.subject, as_of, day)
+      }
     }
   } by {
-    no_day_is_counted_wrongly(
-      standing,
-      dossier.history,
-      property.owners,
-      dossier.rules,
-      dossier.as_of.day_number(),
-      day,
-    )
+    no_day_is_counted_wrongly(standing, dossier.history, property.owners, dossier.rules, as_of, day)
   }
 }
 
@@ -483,7 +486,7 @@ spec fn follows_loss(progress: Progress, route: Route, day: Day) -> Bool {
 // The days, from `from` through `day`, on which each of the route's stretches has a record of open
 // use.
 spec fn days_traveled(
-  events: [Event],
+  dossier: Dossier,
   property: Text,
   mode: Mode,
   route: Route,
@@ -493,25 +496,30 @@ spec fn days_traveled(
   decreases day - first_day + 1
 
   if day < from or day > last_day { return 0 }
+  as_of = dossier.as_of.day_number()
   is_traveled = every stretch in route.along {
-    any event in events {
-      event is :use(use) and speaks_of(use, Subject { property, stretch, mode }, day)
+    any event in dossier.history {
+      event is :use(use) and speaks_of(use, Subject { property, stretch, mode }, as_of, day)
     }
   }
 
-  days_traveled(events, property, mode, route, from, day - 1) + Int(is_traveled)
+  days_traveled(dossier, property, mode, route, from, day - 1) + Int(is_traveled)
 }
 
 // Every claim about a clock is in terms of `recorded_facts`, so this ties them all to the fields.
-pub proof fn records_are_read_as_written(events: [Event], subject: Subject, day: Day) {
-  spec facts = recorded_facts(entries_for(events, subject), day)
+pub proof fn records_are_read_as_written(events: [Event], subject: Subject, as_of: Day, day: Day) {
+  spec facts = recorded_facts(entries_for(events, subject, as_of), day)
 
   claim facts.has_open_use
-    == any event in events { event is :use(use) and speaks_of(use, subject, day) }
-  claim facts.has_secret_use
-    == any event in events { event is :secret_use(use) and speaks_of(use, subject, day) }
-  claim facts.has_no_use
-    == any event in events { event is :no_use(use) and speaks_of(use, subject, day) }
+    == any event in events { event is :use(use) and speaks_of(use, subject, as_of, day) }
+  claim facts.has_secret_use == any event in events {
+    event is :secret_use(use) and speaks_of(use, subject, as_of, day)
+  }
+
+  claim facts.has_no_use == any event in events {
+    event is :no_use(use) and speaks_of(use, subject, as_of, day)
+  }
+
   claim facts.is_permitted == any event in events {
     event is :permission(permission) and allows(permission, subject, day)
   }
@@ -525,16 +533,16 @@ pub proof fn records_are_read_as_written(events: [Event], subject: Subject, day:
   claim facts.is_released == is_released(events, subject, day)
 
   // Finding the record behind each fact first keeps the search short.
-  prove facts.has_open_use == is_recorded(events, subject, :use, day)
-  prove facts.has_secret_use == is_recorded(events, subject, :secret_use, day)
-  prove facts.has_no_use == is_recorded(events, subject, :no_use, day)
-  prove facts.is_permitted == is_recorded(events, subject, :permission, day)
-  prove facts.is_gated == is_recorded(events, subject, :gate, day)
-  prove facts.is_objected_to == is_recorded(events, subject, :objection, day)
-  prove facts.is_released == is_recorded(events, subject, :release, day)
+  prove facts.has_open_use == is_recorded(events, subject, as_of, :use, day)
+  prove facts.has_secret_use == is_recorded(events, subject, as_of, :secret_use, day)
+  prove facts.has_no_use == is_recorded(events, subject, as_of, :no_use, day)
+  prove facts.is_permitted == is_recorded(events, subject, as_of, :permission, day)
+  prove facts.is_gated == is_recorded(events, subject, as_of, :gate, day)
+  prove facts.is_objected_to == is_recorded(events, subject, as_of, :objection, day)
+  prove facts.is_released == is_recorded(events, subject, as_of, :release, day)
   prove every event in events {
-    (event.bears_on(subject) and event.days().has(day)) == match event {
-      :use(use) | :secret_use(use) | :no_use(use) => speaks_of(use, subject, day)
+    (event.bears_on(subject) and event.covers(as_of, day)) == match event {
+      :use(use) | :secret_use(use) | :no_use(use) => speaks_of(use, subject, as_of, day)
       :permission(permission) => allows(permission, subject, day)
       :gate(gate) => shuts_out(gate, subject, day)
       :objection(objection) => warns_off(objection, subject, day)
@@ -543,10 +551,10 @@ pub proof fn records_are_read_as_written(events: [Event], subject: Subject, day:
   }
 }
 
-spec fn stands_against(event: Event, rules: Rules, subject: Subject, day: Day) -> Bool {
+spec fn stands_against(event: Event, rules: Rules, subject: Subject, as_of: Day, day: Day) -> Bool {
   match event {
     :use(_) => false
-    :secret_use(use) | :no_use(use) => speaks_of(use, subject, day)
+    :secret_use(use) | :no_use(use) => speaks_of(use, subject, as_of, day)
     :permission(permission) => rules.permission != :ignored and allows(permission, subject, day)
     :gate(gate) => rules.gate != :ignored and shuts_out(gate, subject, day)
     :objection(objection) => rules.objection != :ignored and warns_off(objection, subject, day)
@@ -559,30 +567,46 @@ spec fn years_to_lose(rules: Rules, kind: RunKind) -> Years? {
 }
 
 // A run begins on `since`, and is unbroken through `last`.
-spec fn is_run(events: [Event], subject: Subject, kind: RunKind, since: Day, last: Day) -> Bool {
+spec fn is_run(
+  events: [Event],
+  subject: Subject,
+  as_of: Day,
+  kind: RunKind,
+  since: Day,
+  last: Day,
+) -> Bool {
   since <= last
-    and (since == first_day or not is_day_of_run(events, subject, kind, since - 1))
+    and (since == first_day or not is_day_of_run(events, subject, as_of, kind, since - 1))
     and every day: Day {
-      if since <= day <= last { is_day_of_run(events, subject, kind, day) }
+      if since <= day <= last { is_day_of_run(events, subject, as_of, kind, day) }
     }
 }
 
-spec fn is_day_of_run(events: [Event], subject: Subject, kind: RunKind, day: Day) -> Bool {
+spec fn is_day_of_run(
+  events: [Event],
+  subject: Subject,
+  as_of: Day,
+  kind: RunKind,
+  day: Day,
+) -> Bool {
   is_used = any event in events {
-    event is :use(use) | :secret_use(use) and speaks_of(use, subject, day)
+    event is :use(use) | :secret_use(use) and speaks_of(use, subject, as_of, day)
   }
 
   not is_used and match kind {
     :gate => any event in events { event is :gate(gate) and shuts_out(gate, subject, day) }
-    :no_use => any event in events { event is :no_use(use) and speaks_of(use, subject, day) }
+    :no_use => any event in events {
+      event is :no_use(use) and speaks_of(use, subject, as_of, day)
+    }
   }
 }
 
-spec fn speaks_of(use: Use, subject: Subject, day: Day) -> Bool {
+spec fn speaks_of(use: Use, subject: Subject, as_of: Day, day: Day) -> Bool {
   use.property == subject.property
     and use.stretches.has(subject.stretch)
     and use.modes.has(subject.mode)
-    and use.from.day_number() <= day <= use.to.day_number()
+    and use.from.day_number() <= day
+    and if use.to is some(end) { day <= end.day_number() } else { day <= as_of }
 }
 
 spec fn allows(permission: Permission, subject: Subject, day: Day) -> Bool {

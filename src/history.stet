@@ -24,13 +24,13 @@ pub type Kind = use | secret_use | no_use | permission | gate | objection | rele
 pub type Names = List<Text> where it.size > 0, "must name at least one stretch"
 pub type Modes = List<Mode> where it.size > 0, "must have walking, driving or both"
 
-// `to` is required, since use that was assumed to go on would count days with no evidence.
+// With no `to`, it's still going on. That's evidence through the as-of day, and of no later one.
 pub data Use {
   property: Text,
   stretches: Names,
   modes: Modes,
   from: Date,
-  to: Date,
+  to: Date? = none,
   note: Text = "",
 } where is_in_order(from, to), "ends before it begins"
 
@@ -76,15 +76,16 @@ fn day_or_forever(date: Date?) -> Day {
 // What one record says, without its names.
 pub data Entry { kind: Kind, days: Span }
 
-pub fn entries_for(events: [Event], subject: Subject) -> List<Entry> {
+pub fn entries_for(events: [Event], subject: Subject, as_of: Day) -> List<Entry> {
   claim every kind: Kind {
     every day: Day {
-      is_entered(result, kind, day) == is_recorded(events, subject, kind, day)
+      is_entered(result, kind, day) == is_recorded(events, subject, as_of, kind, day)
     }
   }
 
   events.filter_map(event => {
-    if event.bears_on(subject) { Entry { kind: event.kind(), days: event.days() } } else { none }
+    if not event.bears_on(subject) { return none }
+    Entry { kind: event.kind(), days: try event.days(as_of) }
   })
 }
 
@@ -92,10 +93,20 @@ pub spec fn is_entered(entries: [Entry], kind: Kind, day: Day) -> Bool {
   any entry in entries { entry.kind == kind and entry.days.has(day) }
 }
 
-pub spec fn is_recorded(events: [Event], subject: Subject, kind: Kind, day: Day) -> Bool {
+pub spec fn is_recorded(
+  events: [Event],
+  subject: Subject,
+  as_of: Day,
+  kind: Kind,
+  day: Day,
+) -> Bool {
   any event in events {
-    event.kind() == kind and event.bears_on(subject) and event.days().has(day)
+    event.kind() == kind and event.bears_on(subject) and event.covers(as_of, day)
   }
+}
+
+pub spec fn Event.covers(self, as_of: Day, day: Day) -> Bool {
+  @days(as_of) is some(days) and days.has(day)
 }
 
 pub fn Event.kind(self) -> Kind {
@@ -110,14 +121,19 @@ pub fn Event.kind(self) -> Kind {
   }
 }
 
-pub fn Event.days(self) -> Span {
+// Returns none if it covers no day.
+pub fn Event.days(self, as_of: Day) -> Span? {
   match self {
-    :use(use) | :secret_use(use) | :no_use(use) => days_from(use.from, use.to)
+    :use(use) | :secret_use(use) | :no_use(use) => days_from(use.from, try use.end(as_of))
     :permission(permission) => days_from(permission.from, permission.to)
     :gate(gate) => days_from(gate.from, gate.to)
     :objection(objection) => days_from(objection.on, objection.to else objection.on)
     :release(release) => days_from(release.on, release.on)
   }
+}
+
+fn Use.end(self, as_of: Day) -> Date? {
+  if @to is none and @from.day_number() <= as_of { Date.from_day_number(as_of) } else { @to }
 }
 
 fn days_from(from: Date, to: Date?) -> Span {

@@ -1,4 +1,6 @@
-import ./samples { birch_walks_lower, date, releases, span, walks }
+import ./samples { birch_walks_lower, date, day, releases, span, walks }
+
+const as_of = day("1995-12-31")
 
 const permission = Permission {
   property: "Birch",
@@ -7,12 +9,16 @@ const permission = Permission {
   from: date("1990-01-01"),
 }
 
+const ongoing = Use { ..walks("1990-01-01", "1990-01-01"), to: none }
 const gate = Gate { stretch: "Lower", blocks: [:walking], from: date("1990-01-01") }
 const objection = Objection { stretches: ["Lower"], modes: [:walking], on: date("1990-01-01") }
 
 test "a record bears only on its own property, stretch and mode" {
   event = each(
     Event.use(walks("1990-01-01", "1990-12-31")),
+    Event.use(ongoing),
+    Event.secret_use(ongoing),
+    Event.no_use(ongoing),
     Event.permission(permission),
     Event.objection(Objection { ..objection, property: "Birch" }),
     Event.release(Release { ..releases("1990-01-01"), modes: [:walking] }),
@@ -44,10 +50,17 @@ test "an objection that names no property is made to everyone" {
 }
 
 test "with no end, a permission or a gate goes on, and an objection lasts a day" {
-  expect Event.permission(permission).days() == span("1990-01-01", "9999-12-31")
-  expect Event.gate(gate).days() == span("1990-01-01", "9999-12-31")
-  expect Event.objection(objection).days() == span("1990-01-01", "1990-01-01")
+  expect Event.permission(permission).days(as_of) == span("1990-01-01", "9999-12-31")
+  expect Event.gate(gate).days(as_of) == span("1990-01-01", "9999-12-31")
+  expect Event.objection(objection).days(as_of) == span("1990-01-01", "1990-01-01")
 
   sign = Objection { ..objection, to: date("1991-06-30") }
-  expect Event.objection(sign).days() == span("1990-01-01", "1991-06-30")
+  expect Event.objection(sign).days(as_of) == span("1990-01-01", "1991-06-30")
+}
+
+test "with no end, a record of use runs through the as-of day, if it has begun by then" {
+  event = each(Event.use(ongoing), Event.secret_use(ongoing), Event.no_use(ongoing))
+  expect event.days(as_of) == span("1990-01-01", "1995-12-31")
+  expect event.days(day("1990-01-01")) == span("1990-01-01", "1990-01-01")
+  expect event.days(day("1989-12-31")) is none
 }

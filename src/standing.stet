@@ -46,7 +46,7 @@ pub fn standing_of(
   }
 
   replayed = Span { first: since, last: as_of }
-  entries = entries_for(events, subject)
+  entries = entries_for(events, subject, as_of)
   spells = spells_of(entries, replayed)
   years = rules.years_for(subject.mode)
   var periods = periods_across_owners(entries, owners, rules, years, replayed)
@@ -170,7 +170,7 @@ pub spec fn is_faithful(
   rules: Rules,
   as_of: Day,
 ) -> Bool {
-  entries = entries_for(events, standing.subject)
+  entries = entries_for(events, standing.subject, as_of)
   years = rules.years_for(standing.subject.mode)
   are_successive(standing.periods)
     and are_spells_of(standing.spells, entries, owners.since.day_number(), as_of)
