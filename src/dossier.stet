@@ -24,6 +24,17 @@ pub fn Dossier.from_json(source: [u8]) -> Dossier fails json.Error {
   json.decode_strict<Dossier>(source)
 }
 
+// Asks about another day, on the same evidence. A record that's still going on keeps the days that
+// it has now, since it's no evidence of later ones, and still tells a forecast of earlier ones.
+pub fn Dossier.move_as_of(edit self, date: Date) fails Problem {
+  // A record that covers no day is about to be dropped, which would hide any fault in it.
+  @validate()
+
+  as_of = @as_of.day_number()
+  @history = @history.filter_map(event => event.pinned_to(as_of))
+  @as_of = date
+}
+
 // `path` says where the fault is, as in history[3].
 pub data Problem { path: Text, fault: Fault }
 

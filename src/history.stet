@@ -132,6 +132,16 @@ pub fn Event.days(self, as_of: Day) -> Span? {
   }
 }
 
+// The same record, with a last day in place of "still going on". It's none if that covers no day.
+pub fn Event.pinned_to(self, as_of: Day) -> Event? {
+  match self {
+    :use(use) => :use(Use { ..use, to: try use.end(as_of) })
+    :secret_use(use) => :secret_use(Use { ..use, to: try use.end(as_of) })
+    :no_use(use) => :no_use(Use { ..use, to: try use.end(as_of) })
+    else => self
+  }
+}
+
 fn Use.end(self, as_of: Day) -> Date? {
   if @to is none and @from.day_number() <= as_of { Date.from_day_number(as_of) } else { @to }
 }

@@ -19,7 +19,7 @@ Options is cli.Cli { file as "FILE", as_of as "--as-of DATE" }
 
 fn report_for(options: Options) -> Text {
   var dossier = Dossier.from_json(io.reader_or_stdin(options.file.path()).read_all())
-  if options.as_of is some(date) { dossier.as_of = date }
+  if options.as_of is some(date) { dossier.move_as_of(date) }
   report.render(dossier, rights.assess(dossier), with_timeline: options.timeline)
 }
 

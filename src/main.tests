@@ -37,6 +37,26 @@ test "a forecast heeds what the dossier records after --as-of" with scenarios {
   })
 }
 
+test "use with no last day ends on the dossier's date, whatever --as-of says" with scenarios {
+  with_tool(() => {
+    options = each("-", "- --as-of 1990-01-01", "- --as-of 2004-12-31", "- --as-of 2040-12-31")
+    copied = mill_lane_json.replace("2015-03-31", "2026-12-31")
+    expected = run_command(options, input: copied).stdout
+    expect run_command(options, input: copied.replace(`, "to": "2026-12-31"`, ""))
+      == CommandResult { stdout: expected }
+  })
+}
+
+test "open use with no last day can't begin before the first owner" with scenarios {
+  with_tool(() => {
+    early = run_on_example_with(`"from": "1984-05-01", "to": "1995-12-31"`, `"from": "1984-04-30"`)
+    expect early == CommandResult {
+      exit_code: 1,
+      stderr: "long-use: history[0]: the use begins before the property's first owner, on 1984-05-01\n",
+    }
+  })
+}
+
 test "--timeline accounts for every day" with scenarios {
   with_tool(() => {
     input = mill_lane_json.replace(`"permission": "restarts"`, `"permission": "ignored"`)

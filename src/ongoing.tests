@@ -1,12 +1,12 @@
 // Records of use, secret use and no use that have no last day.
-import ./dossier { Dossier }
+import ./dossier { Dossier, Problem }
 import ./forecast { Forecast }
 import ./history { Event, Permission, Use }
 import ./law { Mode, YearsToLose }
 import ./ownership { Transfer }
 import ../report
 import ../rights { assess }
-import ./samples { date, day, one_stretch_dossier, walks }
+import ./samples { date, day, one_stretch_dossier, span, walks }
 
 fn report_of(dossier: Dossier, with_timeline: Bool = false) -> Text {
   report.render(dossier, assess(dossier), with_timeline)
@@ -166,4 +166,72 @@ test "a record with no last day is no obstacle on a day after the as-of day" {
   dossier.rules.secret_use = :pauses
   due = day(if lapse.from == dossier.as_of { "2000-01-01" } else { "1999-12-31" })
   expect assess(dossier)[0].walking.standings[0].forecast == Forecast { due, obstacle: none }
+}
+
+fn moved_to(as_of: Str, take dossier: Dossier) -> Dossier {
+  var moved = dossier
+  moved.move_as_of(date(as_of))
+  moved
+}
+
+test "an earlier day's replay leaves out use that begins after it" {
+  dossier = one_stretch_dossier("2026-12-31", [
+    :use(since("1980-01-01", [:walking])),
+    :use(since("1995-01-01", [:driving])),
+  ])
+  expect report_of(moved_to("1990-12-31", dossier)) == """
+    Mill Lane, as of 1990-12-31
+
+    Birch, owned by Ada
+      Walking
+        Route from the oak along Lower: not qualified, lacks Lower
+        Lower: clock running, 55% done, 3,287 days to go
+          period 1980-01-01 to 1990-12-31, under Ada
+            4,018 days counted, 7,305 needed
+            will complete on 1999-12-31 if every further day counts
+      Driving
+        Route from the oak along Lower: not qualified, lacks Lower
+        Lower: no clock running
+          unknown: 1980-01-01 to 1990-12-31 (4,018 days)
+
+    """
+}
+
+test "an earlier day's forecast heeds a lapse that's still going on" {
+  lapse = since("1995-01-01", [:walking])
+  dossier = one_stretch_dossier("2026-12-31", [
+    :use(walks("1980-01-01", "1994-12-31")),
+    each(Event.no_use(lapse), Event.secret_use(lapse)),
+  ])
+  cause = if dossier.history[1] is :no_use(_) { "no use" } else { "secret use" }
+  expect report_of(moved_to("1990-12-31", dossier))
+    .contains("would complete on 1999-12-31, but for {cause} on 1995-01-01\n")
+}
+
+test "no right is gained or lost on days after the dossier's own date, which are unknown" {
+  var dossier = one_stretch_dossier("2004-12-31", [
+    :use(walks("1980-01-01", "2003-12-31")),
+    :no_use(since("2004-01-01", [:walking])),
+    :use(since("2000-01-01", [:driving])),
+    :use(since("2005-01-01", [:driving])),
+  ])
+  dossier.rules.years_to_lose = YearsToLose { no_use: 20 }
+  household = assess(moved_to("2030-12-31", dossier))[0]
+  expect household.walking.verdicts == [:qualified(day("1999-12-31"))]
+  expect household.walking.standings[0].unknown == [span("2005-01-01", "2030-12-31")]
+  expect household.driving.verdicts == [:lacking(["Lower"])]
+  expect household.driving.standings[0].unknown
+    == [span("1980-01-01", "1999-12-31"), span("2005-01-01", "2030-12-31")]
+}
+
+test "a record that covers no day is still checked, and keeps its place in the list" {
+  dossier = one_stretch_dossier("1994-12-31", [
+    :use(since("1995-01-01", [:walking])),
+    :no_use(Use { ..since("1995-01-01", [:walking]), stretches: ["Ford"] }),
+  ])
+  expect assess(dossier) fails Problem { path: "history[1]", fault: :no_such_stretch("Ford") }
+  expect moved_to("1990-12-31", dossier) fails Problem {
+    path: "history[1]",
+    fault: :no_such_stretch("Ford"),
+  }
 }
