@@ -1,8 +1,8 @@
 // Compares the whole report with one that's written from the day-by-day model's findings.
-import ./src/history { Event, Use }
+import ./src/history { Event, Kind, Use }
 import ./src/law { Mode }
 import ./src/model {
-  Home, Outcome, Run, World, date_at, model_days_end_to_end, model_verdict, stretch_names,
+  Home, Offset, Outcome, Run, World, date_at, model_days_end_to_end, model_verdict, stretch_names,
 }
 import ./rights { assess }
 import ./src/samples { dossier_with, walks }
@@ -156,6 +156,20 @@ fn expected_dates(first: Int, last: Int) -> Text {
 fn last_of(days: [Int]) -> Int { days[days.size - 1] }
 
 test "the report says what the model finds, line for line" (world: World, with_timeline: Bool) {
+  expect_same_report(world, with_timeline)
+}
+
+// Few drawn histories have a record that's still going on where it could affect a forecast.
+test "it says what the model finds where a record has no last day" (
+  world: World,
+  from: Offset,
+  pick: u8,
+) {
+  kind = [Kind.use, Kind.secret_use, Kind.no_use][pick % 3]
+  expect_same_report(world.with_ongoing(kind, from), with_timeline: true)
+}
+
+fn expect_same_report(world: World, with_timeline: Bool) {
   dossier = world.dossier()
   text = render(dossier, assess(dossier), with_timeline)
   expect text == expected_report(world, with_timeline).join("\n") + "\n"

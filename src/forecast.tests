@@ -210,7 +210,7 @@ test "a forecast can reach the calendar's last day, and no further" {
 fn with_best_future(world: World) -> Dossier {
   var dossier = world.dossier()
   (from, to) = (date_at(world.as_of() + 1), date_at(world.as_of() + 3 * 365))
-  dossier.as_of = to
+  dossier.move_as_of(to)
   dossier.history += dossier.properties.map(property => {
     Event.use(Use { property: property.name, stretches: stretch_names, modes: Mode.all, from, to })
   })

@@ -13,7 +13,7 @@ import ./samples { date, through_lane }
 import ./tenure { LostRight }
 import ./threat { Ground, Threat }
 
-type Offset = Int where 0 <= it <= 1000  // Days since Birch's first owner came.
+pub type Offset = Int where 0 <= it <= 1000  // Days since Birch's first owner came.
 type Length = Int where 0 <= it <= 400
 type Lag = Int where 0 <= it <= 300
 type Grace = Int where 0 <= it <= 60
@@ -29,9 +29,18 @@ type Aim = both | first | second
 
 type Reach = whole_lane | lower | middle | upper | lower_two
 
-// With no length, a permission, a gate or an objection has no `to`, and use lasts a day.
-// A release always lasts a day.
-data Record { kind: Kind, homes: Aim, modes: Aim, reach: Reach, from: Offset, length: Length? }
+// With no length, a permission, a gate or an objection has no `to`. Nor has a record of use if it's
+// ongoing, and otherwise that lasts a day. A release always lasts a day.
+data Record {
+  kind: Kind,
+  homes: Aim,
+  modes: Aim,
+  reach: Reach,
+  from: Offset,
+  length: Length?,
+  is_ongoing: Bool = false,
+}
+
 data Handover { home: Home, on: Offset, by: TransferKind }
 
 // Use of the whole lane by everyone, without which few drawn histories would complete a period.
@@ -94,6 +103,20 @@ fn everyone_uses(reach: Reach, starts: [Offset], length: Length) -> List<Record>
   starts.map(from => Record { kind: :use, homes: :both, modes: :both, reach, from, length })
 }
 
+pub fn World.with_ongoing(self, kind: Kind, from: Offset) -> World {
+  record = Record {
+    kind,
+    homes: :both,
+    modes: :both,
+    reach: :lower_two,
+    from,
+    length: none,
+    is_ongoing: true,
+  }
+
+  World { ..self, records: @records + [record] }
+}
+
 fn Lapse.record(self, kind: Kind, reach: Reach) -> Record {
   Record { kind, homes: :both, modes: :both, reach, from: 370 + @delay, length: 363 + @extra_days }
 }
@@ -116,7 +139,8 @@ fn Record.events(self) -> List<Event> {
   modes = Mode.all.filter(mode => @modes.takes_in(Int(mode)))
   stretches = @reach.stretches()
   (from, to) = (date_at(@from), @length.map(length => date_at(@from + length)))
-  uses = names.map(property => Use { property, stretches, modes, from, to: to else from })
+  last_use: Date? = if @is_ongoing { to } else { to else from }
+  uses = names.map(property => Use { property, stretches, modes, from, to: last_use })
   match @kind {
     :use => uses.map(use => Event.use(use))
     :secret_use => uses.map(use => Event.secret_use(use))
@@ -183,8 +207,9 @@ pub fn World.dossier(self) -> Dossier {
   }
 }
 
-fn Record.covers(self, day: Int) -> Bool {
+fn Record.covers(self, day: Int, as_of: Int) -> Bool {
   if @kind != :release and @length is some(length) { return @from <= day <= @from + length }
+  if @is_ongoing and @kind is :use | :secret_use | :no_use { return @from <= day <= as_of }
   if @kind is :permission | :gate { @from <= day } else { @from == day }
 }
 
@@ -236,7 +261,7 @@ pub fn World.model(self, home: Home, mode: Mode, stretch: Str) -> Outcome {
   var outcome = Outcome {}, run = Run {}, days_of_grace = 0
   var lapses = Map<RunKind, Int>()  // The first day of each run that's going on.
   for day in home.since..=@as_of() {
-    kinds = records.filter(record => record.covers(day)).map(record => record.kind)
+    kinds = records.filter(record => record.covers(day, @as_of())).map(record => record.kind)
     if reports_of_use(kinds) == 0 { outcome.unknown.push(day) }
     if reports_of_use(kinds) > 1 { outcome.disputed.push(day) }
 
@@ -333,7 +358,7 @@ fn World.first_obstacle(
   for day in @as_of() + 1..due + 1 {
     if fresh_starts.any(handover => handover.on == day) { return (day, :new_owner) }
 
-    kinds = records.filter(record => record.covers(day)).map(record => record.kind)
+    kinds = records.filter(record => record.covers(day, @as_of())).map(record => record.kind)
     faults = @faults(kinds).filter(fault => fault.0 != :no_evidence)
     for effect in [Effect.restarts, Effect.restarts_after_grace, Effect.pauses] {
       if faults.first_where(fault => fault.1 == effect) is some(fault) {

@@ -140,6 +140,18 @@ test "a caller can have a right lost, and read the loss and the risk" {
   ]
 }
 
+test "a caller can leave out a record's last day, and ask about another day" {
+  from = date("2003-06-01")
+  var dossier = by_hand
+  dossier.history.push(:use(Use { property: "Birch", stretches: ["Ford"], modes: [:walking], from }))
+  gap = span("2003-01-01", "2003-05-31")
+  expect rights.assess(dossier)[0].walking.standings[0].unknown == [gap]
+
+  dossier.move_as_of(date("2004-12-31"))
+  expect rights.assess(dossier)[0].walking.standings[0].unknown
+    == [gap, span("2004-01-01", "2004-12-31")]
+}
+
 test "a caller can tell why a dossier is refused" {
   astray = Dossier { ..by_hand, lane: Lane { ..by_hand.lane, road: ["North"] } }
   expect rights.assess(astray)
