@@ -13,7 +13,7 @@ import ./history {
   Entry, Event, Gate, Objection, Permission, Release, Subject, Use, entries_for, is_recorded,
 }
 import ./lane { Route }
-import ./law { Mode, Rules, RunKind, counts, restarts, spends_grace }
+import ./law { Facts, Mode, Rules, RunKind, counts, restarts, spends_grace }
 import ./ownership { Ownership, starts_afresh }
 import ./period { Period }
 import ../rights { Progress, is_right }
@@ -100,6 +100,22 @@ pub proof fn no_day_is_lost(
     or any event in events { stands_against(event, rules, standing.subject, as_of, day) }
 
   records_are_read_as_written(events, standing.subject, as_of, day)
+}
+
+// A record that's still going on reaches no day before it began or after the as-of day, and nothing
+// that it doesn't name. It leaves out none of the days between.
+pub proof fn no_ongoing_record_strays(event: Event, subject: Subject, as_of: Day, day: Day) {
+  spec facts = recorded_facts(entries_for([event], subject, as_of), day)
+
+  claim if event is :use(use) | :secret_use(use) | :no_use(use) and use.to is none {
+    (facts != Facts {})
+      == (use.from.day_number() <= day <= as_of
+        and use.property == subject.property
+        and use.stretches.has(subject.stretch)
+        and use.modes.has(subject.mode))
+  }
+
+  records_are_read_as_written([event], subject, as_of, day)
 }
 
 // `before` and `after` are two days that were counted, and `period` has the first of them.
