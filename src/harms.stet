@@ -114,8 +114,6 @@ pub proof fn no_ongoing_record_strays(event: Event, subject: Subject, as_of: Day
         and use.stretches.has(subject.stretch)
         and use.modes.has(subject.mode))
   }
-
-  records_are_read_as_written([event], subject, as_of, day)
 }
 
 // `before` and `after` are two days that were counted, and `period` has the first of them.
