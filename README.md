@@ -68,6 +68,9 @@ A standing's `forecast` has the day that's `due`, and any `obstacle`. Its `tenur
 any `risk`, and the day that the right has been `held_since`. Beside `verdicts`, `end_to_end` gives
 each qualified route's `days_counted`, and whether it `needs_caution`.
 
+To ask about another day, as `--as-of` does, call `dossier.move_as_of(date)` first. Setting `as_of`
+yourself redates the dossier, and so moves the end of each record of use that has no `to`.
+
 [rights.stet](rights.stet) lists the types. For the command's text, import `local/rights/report`,
 and give `report.render` a dossier and what `assess` returned for that same dossier.
 
@@ -107,12 +110,16 @@ can't name a stretch more than once, though different routes may share one.
 
 | `type` | Fields | Meaning |
 |-|-|-|
-| `use` | `property`, `stretches`, `modes`, `from`, `to` | Open use, kept up throughout these days. |
+| `use` | `property`, `stretches`, `modes`, `from`, `to` | Open use, kept up throughout these days. Without `to`, it's still going on. |
 | `secret_use`, `no_use` | The same | Use by stealth, or known disuse. |
 | `permission` | The same | Without `to`, it's still in force. |
 | `gate` | `stretch`, `blocks`, `from`, `to`, `keyholders` | It stops the modes in `blocks`, except for any keyholders. Without `to`, it's still there. |
 | `objection` | `property`, `stretches`, `modes`, `on`, `to` | Without `property` it's made to everyone, and without `to` it lasts one day. |
 | `release` | `property`, `stretches`, `modes`, `on` | The household signs its claim away. Whatever the rules say, the day doesn't count, and restarts the clock. |
+
+A record of use, secret use or no use without `to` covers each day from its `from` through the
+dossier's `as_of`, and none if it begins later. Neither a transfer nor another record ends it.
+`--as-of` doesn't move its end, so it's no evidence of a day after the dossier's own date.
 
 ## What's proved
 `assess` accepts a dossier exactly when its names are unique, its records name only properties and
@@ -121,6 +128,10 @@ from its entrance to the road and names no stretch twice. For every dossier that
 
 **Days**
 - A day counts only on a record of that property's open use, of that stretch, in that mode.
+- A record of use, secret use or no use without `to` covers exactly the days from its `from` through
+  `as_of`, for just the property, stretches and modes that it names. `move_as_of` refuses the same
+  dossiers as `assess`, and otherwise leaves the same kinds of record on each day of each claim.
+  That `--as-of` calls it is only tested.
 - A day that a permission covers never counts, unless the rules ignore permission. The same goes for
   a gate and an objection, and each stops just the households, stretches, modes and days that the
   table above says. The day of a release never counts.
@@ -187,8 +198,8 @@ don't ignore secret use, no use or unknown days.
 - The whole report is compared, line for line, with one written from a day-by-day model. That
   covers its layout, shares, forecasts, cautions, losses, risks, owners' names, disputed days,
   timeline, and the cause that's named for a restart, an obstacle or a tie. The generated histories
-  have two households, five routes, three stretches, both modes and every kind of record, over up to
-  1,134 days.
+  have two households, five routes, three stretches, both modes and every kind of record, with and
+  without a last day, over up to 1,134 days.
 - That the report says "will complete" of just the periods that do complete on that day, once daily
   use is added to the dossier and it's replayed.
 - Reading the JSON, and which problem is reported for a faulty dossier.
