@@ -122,6 +122,9 @@ dossier's `as_of`, and none if it begins later. Neither a transfer nor another r
 `--as-of` doesn't move its end, so it's no evidence of a day after the dossier's own date.
 
 ## What's proved
+The proofs are about the answer that `assess` returns for a `Dossier`. Reading the JSON, and nearly
+all of the printed report, are only tested.
+
 `assess` accepts a dossier exactly when its names are unique, its records name only properties and
 stretches that exist, no open use comes before the property's first owner, and every route leads
 from its entrance to the road and names no stretch twice. For every dossier that it accepts:
@@ -129,9 +132,10 @@ from its entrance to the road and names no stretch twice. For every dossier that
 **Days**
 - A day counts only on a record of that property's open use, of that stretch, in that mode.
 - A record of use, secret use or no use without `to` covers exactly the days from its `from` through
-  `as_of`, for just the property, stretches and modes that it names. `move_as_of` refuses the same
-  dossiers as `assess`, and otherwise leaves the same kinds of record on each day of each claim.
-  That `--as-of` calls it is only tested.
+  the dossier's own `as_of`, for just the property, stretches and modes that it names. So on later
+  days it's no obstacle to a forecast, and adds nothing to a period or a run.
+- `move_as_of` changes the day that's asked about, and not what's recorded of any day. It refuses
+  the same dossiers as `assess`. That `--as-of` calls it is only tested.
 - A day that a permission covers never counts, unless the rules ignore permission. The same goes for
   a gate and an objection, and each stops just the households, stretches, modes and days that the
   table above says. The day of a release never counts.
@@ -141,53 +145,55 @@ from its entrance to the road and names no stretch twice. For every dossier that
   a release, or a record that the rules heed stands against it.
 
 **Periods**
-- A clock restarts on the first day whose effect is `restarts`, that's past the days of grace, that
-  has a release or a transfer which the rules don't join, or on which the right is lost. It restarts
-  on no other day, so two counted days are in one period exactly when no such day separates them.
-  The loss is given as the reason only if nothing else restarts it that day.
+- A clock restarts on the first day that has any of these, and on no other: the effect `restarts`,
+  the grace running out, a release, a transfer that the rules don't join, or the loss of the right.
+  Two counted days are in one period exactly when no such day separates them.
+- A loss is given as the reason for a restart only if nothing else restarts the clock that day.
 - A period needs exactly as many days as there are from its first to its anniversary, and is
-  completed on the day that its counted days reach that number. If the anniversary is after the year
-  9999, it's proved only to need 365 to 366 a year, and not to complete before 9999-12-31.
+  completed on the day that its counted days reach that number.
 
 **Losing a right**
 - A right is gained on the first day that a period completes, of those begun after the latest loss.
 - It's then lost on the first day that has a release, or on which a run reaches its full years, and
   on no other. Each day of that run has a record of the gate or of no use, and none of open or
-  secret use, so a gap in the evidence alone never loses a right.
+  secret use. So unknown days can help to lose a right only if a gate shut the household out on
+  them.
 - A standing has a risk exactly when its right is held, and a run that includes `as_of` would reach
   its years by 9999-12-31. The deadline is the earliest such day.
 - The cause that's given for a loss or a risk is true of it. Which is named on a tie is only tested.
-  A run is measured as a period is, with the same limit on what's proved past the year 9999.
 - With no release and no `years_to_lose`, nothing is lost or at risk, and a right is held from the
   first completed period.
 
 **Forecasts**
 - A standing has a forecast exactly when its clock is running or paused, and its period is still to
   be completed, by 9999-12-31. The day that's due is as far after `as_of` as the days still needed.
-- A forecast has no obstacle only if no day after `as_of`, through the one that's due, has a
-  transfer that the rules don't join, a release, or a record against the household that they heed.
-  Otherwise it gives the first such day, and a cause that's true of it. That's a new owner if the
-  day has such a transfer. Which of several records it names is only tested.
+- Its obstacle is the first day after `as_of`, through the one that's due, that has a transfer which
+  the rules don't join, a release, or a record against the household that they heed. If there's no
+  such day, it has no obstacle.
+- The obstacle's cause is true of that day, and is a new owner if the day has such a transfer. Which
+  of several records it names is only tested.
 
 **Routes**
 - A route qualifies exactly when the right over every stretch along it is held on `as_of`, and its
   date is the latest of theirs. Otherwise its verdict lists just the stretches whose right isn't, in
   order.
 - A route has a count from end to end exactly when it's qualified. That's the number of days that
-  counted on every one of its stretches, after the latest loss on any. It `needs_caution` exactly
-  when they're fewer than 365 times that mode's years. So a qualified route that needs none has at
-  least that many days since then on which the household's open use of all its stretches is
-  recorded.
+  counted on every one of its stretches, after the latest loss on any. A release made while no right
+  was held isn't a loss, so it takes no earlier day from this count.
+- The route `needs_caution` exactly when that count is less than 365 times the mode's years. So a
+  qualified route without the caution has at least that many days of recorded open use from end to
+  end.
 
 **The report**
-- For each property that has an owner by `as_of`, `report.render` writes a line from each route's
-  own verdict, and one from each unknown gap.
-- What those lines say is only tested, down to "qualified" or "not qualified" and the dates. So is
-  which property, mode and stretch they stand under, that a line is repeated wherever it applies,
-  and all the rest of the report, including that it prints each forecast, caution, loss and risk.
+- For each property that has an owner by `as_of`, a line for each route's verdict and each unknown
+  gap appears somewhere in the report.
+- That those lines say the right thing, even "qualified" or "not qualified", is only tested. So is
+  that each stands under every property, mode and stretch that it belongs to, and all the rest of
+  the report, including each forecast, caution, loss and risk.
 
-The proofs begin with a `Dossier`. They're about calls that return, so they don't rule out a panic.
-src/harms.stet states the main ones in terms of the records' own fields.
+The proofs don't rule out a panic. The length of a period or a run is proved exact only if its
+anniversary is in the year 9999 or earlier. src/harms.stet states the main rules in terms of the
+records' own fields.
 
 ## What's checked at run time
 Each value is checked as it's read or built: that a record doesn't end before it begins, that
