@@ -170,7 +170,7 @@ test "it says what the model finds where a record has no last day" (
 }
 
 fn expect_same_report(world: World, with_timeline: Bool) {
-  dossier = world.dossier()
+  dossier = world.asked_dossier()
   text = render(dossier, assess(dossier), with_timeline)
   expect text == expected_report(world, with_timeline).join("\n") + "\n"
 }

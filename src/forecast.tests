@@ -225,7 +225,7 @@ fn standings_in(dossier: Dossier) -> List<Standing> {
 test "a date is promised exactly when daily use would make it come true" (world: World) {
   later = standings_in(with_best_future(world))
   var promises = List<Text>()
-  for at, standing in standings_in(world.dossier()) {
+  for at, standing in standings_in(world.asked_dossier()) {
     period = standing.current() else continue
     due = date_at(world.as_of() + period.days_left())
     completed = later[at].periods[standing.periods.size - 1].completed_on()
@@ -234,7 +234,7 @@ test "a date is promised exactly when daily use would make it come true" (world:
     }
   }
 
-  text = report_of(world.dossier())
+  text = report_of(world.asked_dossier())
   expect text.lines().filter(line => line.contains("will complete")).join("\n")
     == promises.join("\n")
 }

@@ -17,6 +17,7 @@ pub type Offset = Int where 0 <= it <= 1000  // Days since Birch's first owner c
 type Length = Int where 0 <= it <= 400
 type Lag = Int where 0 <= it <= 300
 type Grace = Int where 0 <= it <= 60
+type Shift = Int where -300 <= it <= 300
 type Slack = Int where 0 <= it <= 3
 
 pub table Home | title: Str | since: Int {
@@ -72,6 +73,7 @@ pub data World {
   records: List<Record>,
   handovers: List<Handover>,
   days_left_out: Length,
+  days_stale: Shift,  // How much later the day that's asked about is than the dossier's own date.
 }
 
 pub const stretch_names: List<Text> = ["Lower", "Middle", "Upper"]
@@ -85,6 +87,8 @@ fn day_at(offset: Int) -> Int { date_at(offset).day_number() }
 pub fn World.as_of(self) -> Int {
   (if @habit is :lapsed(_, _, _) { 1134 } else { 1000 }) - @days_left_out
 }
+
+pub fn World.dated(self) -> Int { @as_of() - @days_stale }
 
 fn World.all_records(self) -> List<Record> {
   @records + match @habit {
@@ -194,7 +198,7 @@ fn World.property(self, home: Home) -> Property {
 
 pub fn World.dossier(self) -> Dossier {
   Dossier {
-    as_of: date_at(@as_of()),
+    as_of: date_at(@dated()),
     rules: Rules {
       ..@rules,
       years: YearsNeeded { walking: 1, driving: 2 },
@@ -207,9 +211,15 @@ pub fn World.dossier(self) -> Dossier {
   }
 }
 
-fn Record.covers(self, day: Int, as_of: Int) -> Bool {
+pub fn World.asked_dossier(self) -> Dossier {
+  var dossier = @dossier()
+  dossier.move_as_of(date_at(@as_of()))
+  dossier
+}
+
+fn Record.covers(self, day: Int, dated: Int) -> Bool {
   if @kind != :release and @length is some(length) { return @from <= day <= @from + length }
-  if @is_ongoing and @kind is :use | :secret_use | :no_use { return @from <= day <= as_of }
+  if @is_ongoing and @kind is :use | :secret_use | :no_use { return @from <= day <= dated }
   if @kind is :permission | :gate { @from <= day } else { @from == day }
 }
 
@@ -261,7 +271,7 @@ pub fn World.model(self, home: Home, mode: Mode, stretch: Str) -> Outcome {
   var outcome = Outcome {}, run = Run {}, days_of_grace = 0
   var lapses = Map<RunKind, Int>()  // The first day of each run that's going on.
   for day in home.since..=@as_of() {
-    kinds = records.filter(record => record.covers(day, @as_of())).map(record => record.kind)
+    kinds = records.filter(record => record.covers(day, @dated())).map(record => record.kind)
     if reports_of_use(kinds) == 0 { outcome.unknown.push(day) }
     if reports_of_use(kinds) > 1 { outcome.disputed.push(day) }
 
@@ -358,7 +368,7 @@ fn World.first_obstacle(
   for day in @as_of() + 1..due + 1 {
     if fresh_starts.any(handover => handover.on == day) { return (day, :new_owner) }
 
-    kinds = records.filter(record => record.covers(day, @as_of())).map(record => record.kind)
+    kinds = records.filter(record => record.covers(day, @dated())).map(record => record.kind)
     faults = @faults(kinds).filter(fault => fault.0 != :no_evidence)
     for effect in [Effect.restarts, Effect.restarts_after_grace, Effect.pauses] {
       if faults.first_where(fault => fault.1 == effect) is some(fault) {
@@ -432,7 +442,7 @@ test "it agrees with the day-by-day model where a run only pauses the clock" (
 }
 
 fn expect_agreement(world: World, home: Home, mode: Mode) {
-  household = assess(world.dossier())[Int(home)]
+  household = assess(world.asked_dossier())[Int(home)]
   progress = if mode == :walking { household.walking } else { household.driving }
   outcomes = stretch_names.map(stretch => world.model(home, mode, stretch))
   for at, expected in outcomes {
