@@ -1,4 +1,5 @@
 // Records of use, secret use and no use that have no last day.
+import json
 import ./dossier { Dossier, Problem }
 import ./forecast { Forecast }
 import ./history { Event, Permission, Use }
@@ -234,4 +235,22 @@ test "a record that covers no day is still checked, and keeps its place in the l
     path: "history[1]",
     fault: :no_such_stretch("Ford"),
   }
+}
+
+test "a dossier that's saved after asking about another day can still be redated" {
+  var dossier = one_stretch_dossier("2026-12-31", [
+    :use(walks("1980-01-01", "2027-02-28")),
+    :no_use(Use { ..since("2027-03-01", [:walking]), note: "The farm is to stand empty." }),
+    :use(since("2010-01-01", [:driving])),
+  ])
+  dossier.rules.years_to_lose = YearsToLose { no_use: 2 }
+  original = json.encode(dossier)
+  dossier.move_as_of(date("2000-01-01"))
+  dossier.move_as_of(date("2026-12-31"))
+  expect json.encode(dossier) == original
+
+  var saved = Dossier.from_json(json.encode(dossier))
+  saved.as_of = date("2030-12-31")
+  expect report_of(saved).contains("lost on 2029-02-28: no use since 2027-03-01\n")
+  expect assess(saved)[0].driving.verdicts == [:qualified(day("2029-12-31"))]
 }
