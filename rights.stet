@@ -2,6 +2,7 @@
 
 pub module
 
+import time { Date }
 import ./src/calendar { last_day }
 import ./src/dossier
 import ./src/end_to_end { end_to_end_of, is_end_to_end_right }
@@ -84,7 +85,8 @@ pub type Verdict =
   | lacking(stretches: List<Text>)  // No right over these is held on the as-of day.
 
 // Returns a Household for each property, in order. Fails with a Problem if the dossier is unsound.
-pub fn assess(dossier: Dossier) -> List<Household> fails Problem {
+// To ask about a day other than the dossier's own date, give it as `as_of`.
+pub fn assess(dossier: Dossier, as_of: Date? = none) -> List<Household> fails Problem {
   claim succeeds == dossier.is_sound()
   claim if succeeds { result.size == dossier.properties.size }
   claim if succeeds {
@@ -96,6 +98,7 @@ pub fn assess(dossier: Dossier) -> List<Household> fails Problem {
   }
 
   dossier.validate()
+  if as_of is some(date) { dossier.move_as_of(date) }
   dossier.properties.map(property => Household {
     property: property.name,
     walking: progress_of(dossier, property, :walking),
