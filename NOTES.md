@@ -31,6 +31,7 @@
     that it doesn't name.
 14. A dossier in which every record of use, secret use and no use has a `to` gets the same report as
     it did before `to` could be left out.
+15. Asking about another day never changes my dossier.
 
 ## Other rules
 - A period needs as many counted days as there are from its first day to its anniversary, so

@@ -68,11 +68,19 @@ A standing's `forecast` has the day that's `due`, and any `obstacle`. Its `tenur
 any `risk`, and the day that the right has been `held_since`. Beside `verdicts`, `end_to_end` gives
 each qualified route's `days_counted`, and whether it `needs_caution`.
 
-To ask about another day, as `--as-of` does, call `dossier.move_as_of(date)` first. Setting `as_of`
-yourself redates the dossier, and so moves the end of each record of use that has no `to`.
-
 [rights.stet](rights.stet) lists the types. For the command's text, import `local/rights/report`,
 and give `report.render` a dossier and what `assess` returned for that same dossier.
+
+To ask about another day, as `--as-of` does, give it to both calls. They only read the dossier, and
+`render` panics if its day isn't the one that was assessed.
+
+```stet
+households = rights.assess(dossier, as_of: date)
+text = report.render(dossier, households, as_of: date)
+```
+
+Setting the dossier's own `as_of` redates it, and so moves the end of each record of use that has no
+`to`.
 
 ## The dossier
 Start from [examples/mill-lane.json](examples/mill-lane.json). Dates are YYYY-MM-DD, and a range
@@ -134,8 +142,8 @@ from its entrance to the road and names no stretch twice. For every dossier that
 - A record of use, secret use or no use without `to` covers exactly the days from its `from` through
   the dossier's own `as_of`, for just the property, stretches and modes that it names. So on later
   days it's no obstacle to a forecast, and adds nothing to a period or a run.
-- `move_as_of` changes the day that's asked about, and not what's recorded of any day. It refuses
-  the same dossiers as `assess`. That `--as-of` calls it is only tested.
+- Asking about another day changes which days are replayed, and not what's recorded of any day.
+  That `--as-of` passes its day on is only tested.
 - A day that a permission covers never counts, unless the rules ignore permission. The same goes for
   a gate and an objection, and each stops just the households, stretches, modes and days that the
   table above says. The day of a release never counts.

@@ -17,39 +17,47 @@ import ./src/tenure { LostRight }
 import ./src/threat { Ground, Threat }
 import ./src/timeline { Spell }
 
-// `households` is what `assess` returned for this dossier. The timeline accounts for every day.
-pub fn render(dossier: Dossier, households: [Household], with_timeline: Bool = false) -> Text {
+// `households` is what `assess` returned for this dossier and this `as_of`. The timeline accounts
+// for every day.
+pub fn render(
+  dossier: Dossier,
+  households: [Household],
+  with_timeline: Bool = false,
+  as_of: Date? = none,
+) -> Text {
   require households.size == dossier.properties.size
+  require households.all(household => household.as_of == (as_of else dossier.as_of))
 
   claim every at, property in dossier.properties {
-    if property.owners.since <= dossier.as_of {
+    if property.owners.since <= (as_of else dossier.as_of) {
       shows_progress(result, property.routes, households[at].walking)
         and shows_progress(result, property.routes, households[at].driving)
     }
   }
 
-  as_of = dossier.as_of.day_number()
+  asked = as_of else dossier.as_of
+  day = asked.day_number()
   var page = Page {}
-  page.line(0, "{dossier.lane.name}, as of {dossier.as_of}")
+  page.line(0, "{dossier.lane.name}, as of {asked}")
   for at, property in dossier.properties {
     invariant every done, earlier in dossier.properties[..at] {
-      if earlier.owners.since <= dossier.as_of {
+      if earlier.owners.since <= asked {
         shows_progress(page.text, earlier.routes, households[done].walking)
           and shows_progress(page.text, earlier.routes, households[done].driving)
       }
     }
 
     page.line(0, "")
-    owner = property.owners.owner_on(as_of) else {
+    owner = property.owners.owner_on(day) else {
       page.line(0, "{property.name} has no recorded owner until {property.owners.since}")
       continue
     }
 
     page.line(0, "{property.name}, owned by {owner}")
     page.line(1, "Walking")
-    page.progress(households[at].walking, property, dossier, with_timeline)
+    page.progress(households[at].walking, property, dossier, day, with_timeline)
     page.line(1, "Driving")
-    page.progress(households[at].driving, property, dossier, with_timeline)
+    page.progress(households[at].driving, property, dossier, day, with_timeline)
   }
 
   page.text
@@ -76,6 +84,7 @@ fn Page.progress(
   progress: Progress,
   property: Property,
   dossier: Dossier,
+  as_of: Day,
   with_timeline: Bool,
 ) {
   claim shows_progress(@text, property.routes, progress)
@@ -88,7 +97,7 @@ fn Page.progress(
   }
 
   for standing in progress.standings {
-    @standing(standing, property.owners, dossier.as_of.day_number())
+    @standing(standing, property.owners, as_of)
     if with_timeline { @timeline(standing.spells, dossier.rules) }
   }
 }

@@ -170,8 +170,8 @@ test "it says what the model finds where a record has no last day" (
 }
 
 fn expect_same_report(world: World, with_timeline: Bool) {
-  dossier = world.asked_dossier()
-  text = render(dossier, assess(dossier), with_timeline)
+  (dossier, as_of) = (world.dossier(), date_at(world.as_of()))
+  text = render(dossier, assess(dossier, as_of), with_timeline, as_of)
   expect text == expected_report(world, with_timeline).join("\n") + "\n"
 }
 

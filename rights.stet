@@ -71,7 +71,8 @@ pub type Day = calendar.Day
 // How far a qualified route was traveled as a whole.
 pub type EndToEnd = end_to_end.EndToEnd
 
-pub data Household { property: Text, walking: Progress, driving: Progress }
+// `as_of` is the day that was asked about.
+pub data Household { property: Text, as_of: Date, walking: Progress, driving: Progress }
 
 // Its lists are in the dossier's order.
 pub data Progress {
@@ -87,38 +88,42 @@ pub type Verdict =
 // Returns a Household for each property, in order. Fails with a Problem if the dossier is unsound.
 // To ask about a day other than the dossier's own date, give it as `as_of`.
 pub fn assess(dossier: Dossier, as_of: Date? = none) -> List<Household> fails Problem {
+  spec day = (as_of else dossier.as_of).day_number()
   claim succeeds == dossier.is_sound()
   claim if succeeds { result.size == dossier.properties.size }
   claim if succeeds {
     every at, property in dossier.properties {
-      is_right(result[at].walking, dossier, property, :walking)
-        and is_right(result[at].driving, dossier, property, :driving)
+      is_right(result[at].walking, dossier, property, :walking, day)
+        and is_right(result[at].driving, dossier, property, :driving, day)
         and result[at].property == property.name
+        and result[at].as_of.day_number() == day
     }
   }
 
   dossier.validate()
-  if as_of is some(date) { dossier.move_as_of(date) }
+  asked = as_of else dossier.as_of
   dossier.properties.map(property => Household {
     property: property.name,
-    walking: progress_of(dossier, property, :walking),
-    driving: progress_of(dossier, property, :driving),
+    as_of: asked,
+    walking: progress_of(dossier, property, :walking, asked.day_number()),
+    driving: progress_of(dossier, property, :driving, asked.day_number()),
   })
 }
 
-fn progress_of(dossier: Dossier, property: Property, mode: Mode) -> Progress {
+fn progress_of(dossier: Dossier, property: Property, mode: Mode, as_of: Day) -> Progress {
   proved require dossier.lane.has_unique_names()
 
-  claim is_right(result, dossier, property, mode)
+  claim is_right(result, dossier, property, mode, as_of)
 
   standings = dossier.lane.stretches.map(stretch => {
     subject = Subject { property: property.name, stretch: stretch.name, mode }
     standing_of(
       dossier.history,
+      dossier.as_of.day_number(),
       subject,
       property.owners,
       dossier.rules,
-      dossier.as_of.day_number(),
+      as_of,
     )
   })
 
@@ -161,6 +166,7 @@ internal spec fn is_right(
   dossier: Dossier,
   property: Property,
   mode: Mode,
+  as_of: Day,
 ) -> Bool {
   progress.standings.size == dossier.lane.stretches.size
     and progress.verdicts.size == property.routes.size
@@ -172,9 +178,10 @@ internal spec fn is_right(
         and is_faithful(
           standing,
           dossier.history,
+          dossier.as_of.day_number(),
           property.owners,
           dossier.rules,
-          dossier.as_of.day_number(),
+          as_of,
         )
     }
     and every at, route in property.routes {

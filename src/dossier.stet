@@ -1,8 +1,7 @@
 // All that the adviser supplies, and the checks that its parts refer to each other correctly.
 import json { Json }
 import time { Date }
-import ./calendar { Day }
-import ./history { Event, Kind, Subject, is_recorded }
+import ./history { Event }
 import ./lane { Lane, Route, RouteFault, are_distinct, find_repeat }
 import ./law { Rules }
 import ./ownership { Ownership }
@@ -23,33 +22,6 @@ pub Dossier is Json
 // results.
 pub fn Dossier.from_json(source: [u8]) -> Dossier fails json.Error {
   json.decode_strict<Dossier>(source)
-}
-
-// Asks about another day, on the same evidence. A record that's still going on keeps the days that
-// it has now, since it's no evidence of later ones, and still tells a forecast of earlier ones.
-pub fn Dossier.move_as_of(edit self, date: Date) fails Problem {
-  spec before = old self
-  claim succeeds == before.is_sound()
-  claim identical(
-    self,
-    if succeeds { Dossier { ..before, as_of: date, history: @history } } else { before },
-  )
-  claim if succeeds { @is_sound() }
-  claim every subject: Subject {
-    every kind: Kind {
-      every day: Day {
-        is_recorded(@history, subject, @as_of.day_number(), kind, day)
-          == is_recorded(before.history, subject, before.as_of.day_number(), kind, day)
-      }
-    }
-  }
-
-  // A record that covers no day is about to be dropped, which would hide any fault in it.
-  @validate()
-
-  as_of = @as_of.day_number()
-  @history = @history.filter_map(event => event.pinned_to(as_of))
-  @as_of = date
 }
 
 // `path` says where the fault is, as in history[3].

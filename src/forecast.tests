@@ -1,3 +1,4 @@
+import time { Date }
 import ./dossier { Dossier }
 import ./history { Event, Gate, Objection, Permission, Release, Use }
 import ./law { Mode }
@@ -210,7 +211,6 @@ test "a forecast can reach the calendar's last day, and no further" {
 fn with_best_future(world: World) -> Dossier {
   var dossier = world.dossier()
   (from, to) = (date_at(world.as_of() + 1), date_at(world.as_of() + 3 * 365))
-  dossier.move_as_of(to)
   dossier.history += dossier.properties.map(property => {
     Event.use(Use { property: property.name, stretches: stretch_names, modes: Mode.all, from, to })
   })
@@ -218,14 +218,16 @@ fn with_best_future(world: World) -> Dossier {
   dossier
 }
 
-fn standings_in(dossier: Dossier) -> List<Standing> {
-  assess(dossier).flat_map(household => household.walking.standings + household.driving.standings)
+fn standings_in(dossier: Dossier, as_of: Date) -> List<Standing> {
+  assess(dossier, as_of)
+    .flat_map(household => household.walking.standings + household.driving.standings)
 }
 
 test "a date is promised exactly when daily use would make it come true" (world: World) {
-  later = standings_in(with_best_future(world))
+  (dossier, as_of) = (world.dossier(), date_at(world.as_of()))
+  later = standings_in(with_best_future(world), date_at(world.as_of() + 3 * 365))
   var promises = List<Text>()
-  for at, standing in standings_in(world.asked_dossier()) {
+  for at, standing in standings_in(dossier, as_of) {
     period = standing.current() else continue
     due = date_at(world.as_of() + period.days_left())
     completed = later[at].periods[standing.periods.size - 1].completed_on()
@@ -234,7 +236,7 @@ test "a date is promised exactly when daily use would make it come true" (world:
     }
   }
 
-  text = report_of(world.asked_dossier())
+  text = report.render(dossier, assess(dossier, as_of), as_of: as_of)
   expect text.lines().filter(line => line.contains("will complete")).join("\n")
     == promises.join("\n")
 }

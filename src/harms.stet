@@ -1,6 +1,7 @@
 // The harms that must never happen. They're stated of the records' own fields, so that they don't
 // rely on the code that matches records to claims. Where one requires that a dossier is sound, a
 // progress right or a standing faithful, `assess` claims that of everything that it returns.
+// `as_of` is the day that's asked about, and `dated` is the dossier's own date.
 import ./calendar {
   Day, Years, days_in_years, first_day, have_gone_by, last_day, reaches_anniversary,
 }
@@ -25,17 +26,18 @@ import ./timeline { recorded_facts }
 pub proof fn no_day_is_counted_wrongly(
   standing: Standing,
   events: [Event],
+  dated: Day,
   owners: Ownership,
   rules: Rules,
   as_of: Day,
   day: Day,
 ) {
-  require is_faithful(standing, events, owners, rules, as_of)
+  require is_faithful(standing, events, dated, owners, rules, as_of)
 
   // Nobody gains a day without a record of their own open use, of that stretch and in that way.
   claim if is_counted(standing.periods, day) {
     any event in events {
-      event is :use(use) and speaks_of(use, standing.subject, as_of, day)
+      event is :use(use) and speaks_of(use, standing.subject, dated, day)
     }
   }
 
@@ -66,7 +68,7 @@ pub proof fn no_day_is_counted_wrongly(
   claim if covers(standing.unknown, day) {
     every event in events {
       not (event is :use(use) | :secret_use(use) | :no_use(use)
-        and speaks_of(use, standing.subject, as_of, day))
+        and speaks_of(use, standing.subject, dated, day))
     }
   }
 
@@ -74,42 +76,43 @@ pub proof fn no_day_is_counted_wrongly(
   claim if owners.since.day_number() <= day <= as_of and not covers(standing.unknown, day) {
     any event in events {
       event is :use(use) | :secret_use(use) | :no_use(use)
-        and speaks_of(use, standing.subject, as_of, day)
+        and speaks_of(use, standing.subject, dated, day)
     }
   }
 
-  records_are_read_as_written(events, standing.subject, as_of, day)
+  records_are_read_as_written(events, standing.subject, dated, day)
 }
 
 // A household keeps each day of open use, unless a record that the rules heed stands against it.
 pub proof fn no_day_is_lost(
   standing: Standing,
   events: [Event],
+  dated: Day,
   owners: Ownership,
   rules: Rules,
   as_of: Day,
   day: Day,
 ) {
-  require is_faithful(standing, events, owners, rules, as_of)
+  require is_faithful(standing, events, dated, owners, rules, as_of)
   require owners.since.day_number() <= day <= as_of
   require any event in events {
-    event is :use(use) and speaks_of(use, standing.subject, as_of, day)
+    event is :use(use) and speaks_of(use, standing.subject, dated, day)
   }
 
   claim is_counted(standing.periods, day)
-    or any event in events { stands_against(event, rules, standing.subject, as_of, day) }
+    or any event in events { stands_against(event, rules, standing.subject, dated, day) }
 
-  records_are_read_as_written(events, standing.subject, as_of, day)
+  records_are_read_as_written(events, standing.subject, dated, day)
 }
 
-// A record that's still going on reaches no day before it began or after the as-of day, and nothing
-// that it doesn't name. It leaves out none of the days between.
-pub proof fn no_ongoing_record_strays(event: Event, subject: Subject, as_of: Day, day: Day) {
-  spec facts = recorded_facts(entries_for([event], subject, as_of), day)
+// A record that's still going on reaches no day before it began or after the dossier's date, and
+// nothing that it doesn't name. It leaves out none of the days between.
+pub proof fn no_ongoing_record_strays(event: Event, subject: Subject, dated: Day, day: Day) {
+  spec facts = recorded_facts(entries_for([event], subject, dated), day)
 
   claim if event is :use(use) | :secret_use(use) | :no_use(use) and use.to is none {
     (facts != Facts {})
-      == (use.from.day_number() <= day <= as_of
+      == (use.from.day_number() <= day <= dated
         and use.property == subject.property
         and use.stretches.has(subject.stretch)
         and use.modes.has(subject.mode))
@@ -120,6 +123,7 @@ pub proof fn no_ongoing_record_strays(event: Event, subject: Subject, as_of: Day
 pub proof fn years_are_joined_rightly(
   standing: Standing,
   events: [Event],
+  dated: Day,
   owners: Ownership,
   rules: Rules,
   as_of: Day,
@@ -127,11 +131,11 @@ pub proof fn years_are_joined_rightly(
   before: Day,
   after: Day,
 ) {
-  require is_faithful(standing, events, owners, rules, as_of)
+  require is_faithful(standing, events, dated, owners, rules, as_of)
   require standing.periods.has(period) and covers(period.counted, before)
   require is_counted(standing.periods, after) and before < after
 
-  spec entries = entries_for(events, standing.subject, as_of)
+  spec entries = entries_for(events, standing.subject, dated)
   spec are_joined = covers(period.counted, after)
   spec days_between = after - before - 1
 
@@ -184,13 +188,14 @@ proof fn grace_is_spent_by_the_day(entries: [Entry], rules: Rules, counted: Day,
 pub proof fn no_promise_is_ruled_out(
   standing: Standing,
   events: [Event],
+  dated: Day,
   owners: Ownership,
   rules: Rules,
   as_of: Day,
   due: Day,
   day: Day,
 ) {
-  require is_faithful(standing, events, owners, rules, as_of)
+  require is_faithful(standing, events, dated, owners, rules, as_of)
   require standing.forecast == Forecast { due, obstacle: none } and as_of < day <= due
 
   claim every transfer in owners.transfers {
@@ -198,12 +203,12 @@ pub proof fn no_promise_is_ruled_out(
   }
 
   claim every event in events {
-    not stands_against(event, rules, standing.subject, as_of, day)
+    not stands_against(event, rules, standing.subject, dated, day)
   }
 
-  prove is_clear(entries_for(events, standing.subject, as_of), owners, rules, day)
+  prove is_clear(entries_for(events, standing.subject, dated), owners, rules, day)
 
-  records_are_read_as_written(events, standing.subject, as_of, day)
+  records_are_read_as_written(events, standing.subject, dated, day)
 }
 
 // Nobody loses a right but by signing it away, or by a run that has a record for each of its days,
@@ -211,12 +216,13 @@ pub proof fn no_promise_is_ruled_out(
 pub proof fn no_right_is_lost_wrongly(
   standing: Standing,
   events: [Event],
+  dated: Day,
   owners: Ownership,
   rules: Rules,
   as_of: Day,
   loss: LostRight,
 ) {
-  require is_faithful(standing, events, owners, rules, as_of)
+  require is_faithful(standing, events, dated, owners, rules, as_of)
   require standing.tenure.losses.has(loss)
 
   claim loss.gained_on < loss.lost_on <= as_of
@@ -224,11 +230,11 @@ pub proof fn no_right_is_lost_wrongly(
   claim if loss.ground is :run(kind, since) {
     years_to_lose(rules, kind) is some(years)
       and reaches_anniversary(since, years, loss.lost_on - since + 1)
-      and is_run(events, standing.subject, as_of, kind, since, loss.lost_on)
+      and is_run(events, standing.subject, dated, kind, since, loss.lost_on)
   }
 
   spec threat = Threat { lost_on: loss.lost_on, ground: loss.ground }
-  threats_are_read_as_written(standing, events, owners, rules, as_of, loss.gained_on, threat)
+  threats_are_read_as_written(standing, events, dated, owners, rules, as_of, loss.gained_on, threat)
 }
 
 // A neighbor isn't held to a right that was signed away, or that a run has lost. The right was
@@ -236,6 +242,7 @@ pub proof fn no_right_is_lost_wrongly(
 pub proof fn no_right_outlasts_its_loss(
   standing: Standing,
   events: [Event],
+  dated: Day,
   owners: Ownership,
   rules: Rules,
   as_of: Day,
@@ -244,26 +251,26 @@ pub proof fn no_right_outlasts_its_loss(
   kind: RunKind,
   since: Day,
 ) {
-  require is_faithful(standing, events, owners, rules, as_of)
+  require is_faithful(standing, events, dated, owners, rules, as_of)
   require gained_on < day <= as_of
   require standing.tenure.held_since == gained_on
     or any loss in standing.tenure.losses { loss.gained_on == gained_on and day < loss.lost_on }
 
   claim not is_released(events, standing.subject, day)
   claim if years_to_lose(rules, kind) is some(years)
-      and is_run(events, standing.subject, as_of, kind, since, day) {
+      and is_run(events, standing.subject, dated, kind, since, day) {
     day - since + 1 != days_in_years(since, years)
   }
 
   prove is_counted(standing.periods, gained_on)
   prove every threat in threats_in(standing.spells, rules, as_of) { threat.lost_on != day }
 
-  threats_are_read_as_written(standing, events, owners, rules, as_of, gained_on, Threat {
+  threats_are_read_as_written(standing, events, dated, owners, rules, as_of, gained_on, Threat {
     lost_on: day,
     ground: :release,
   })
 
-  threats_are_read_as_written(standing, events, owners, rules, as_of, gained_on, Threat {
+  threats_are_read_as_written(standing, events, dated, owners, rules, as_of, gained_on, Threat {
     lost_on: day,
     ground: :run(kind, since),
   })
@@ -273,6 +280,7 @@ pub proof fn no_right_outlasts_its_loss(
 pub proof fn no_deadline_misleads(
   standing: Standing,
   events: [Event],
+  dated: Day,
   owners: Ownership,
   rules: Rules,
   as_of: Day,
@@ -281,7 +289,7 @@ pub proof fn no_deadline_misleads(
   since: Day,
   deadline: Day,
 ) {
-  require is_faithful(standing, events, owners, rules, as_of)
+  require is_faithful(standing, events, dated, owners, rules, as_of)
   require standing.tenure.held_since == gained_on
 
   claim if standing.tenure.risk is some(risk) {
@@ -289,20 +297,20 @@ pub proof fn no_deadline_misleads(
       and risk.ground is :run(its_kind, its_start)
       and years_to_lose(rules, its_kind) is some(years)
       and reaches_anniversary(its_start, years, risk.lost_on - its_start + 1)
-      and is_run(events, standing.subject, as_of, its_kind, its_start, as_of)
+      and is_run(events, standing.subject, dated, its_kind, its_start, as_of)
   }
 
   claim if years_to_lose(rules, kind) is some(years)
-      and is_run(events, standing.subject, as_of, kind, since, as_of)
+      and is_run(events, standing.subject, dated, kind, since, as_of)
       and deadline - since + 1 == days_in_years(since, years) {
     standing.tenure.risk is some(risk) and risk.lost_on <= deadline
   }
 
   if standing.tenure.risk is some(risk) {
-    threats_are_read_as_written(standing, events, owners, rules, as_of, gained_on, risk)
+    threats_are_read_as_written(standing, events, dated, owners, rules, as_of, gained_on, risk)
   }
 
-  threats_are_read_as_written(standing, events, owners, rules, as_of, gained_on, Threat {
+  threats_are_read_as_written(standing, events, dated, owners, rules, as_of, gained_on, Threat {
     lost_on: deadline,
     ground: :run(kind, since),
   })
@@ -312,11 +320,12 @@ pub proof fn no_deadline_misleads(
 pub proof fn no_right_is_lost_by_default(
   standing: Standing,
   events: [Event],
+  dated: Day,
   owners: Ownership,
   rules: Rules,
   as_of: Day,
 ) {
-  require is_faithful(standing, events, owners, rules, as_of)
+  require is_faithful(standing, events, dated, owners, rules, as_of)
   require rules.years_to_lose.gate is none and rules.years_to_lose.no_use is none
   require every event in events { event is not :release(_) }
 
@@ -328,12 +337,14 @@ pub proof fn no_right_is_lost_by_default(
   }
 
   if standing.tenure.losses.first() is some(loss) {
-    no_right_is_lost_wrongly(standing, events, owners, rules, as_of, loss)
+    no_right_is_lost_wrongly(standing, events, dated, owners, rules, as_of, loss)
   }
 
   // A risk would need a kind of run that has its years given.
   if standing.tenure.held_since is some(gained_on) {
-    no_deadline_misleads(standing, events, owners, rules, as_of, gained_on, :gate, as_of, as_of)
+    no_deadline_misleads(
+      standing, events, dated, owners, rules, as_of, gained_on, :gate, as_of, as_of,
+    )
   }
 }
 
@@ -341,13 +352,14 @@ pub proof fn no_right_is_lost_by_default(
 proof fn threats_are_read_as_written(
   standing: Standing,
   events: [Event],
+  dated: Day,
   owners: Ownership,
   rules: Rules,
   as_of: Day,
   counted: Day,
   threat: Threat,
 ) {
-  require is_faithful(standing, events, owners, rules, as_of)
+  require is_faithful(standing, events, dated, owners, rules, as_of)
   require is_counted(standing.periods, counted)
 
   spec is_ahead = threats_in(standing.spells, rules, as_of).has(threat) and counted < threat.lost_on
@@ -364,11 +376,11 @@ proof fn threats_are_read_as_written(
       == (counted < since
         and years_to_lose(rules, kind) is some(years)
         and threat.lost_on - since + 1 == days_in_years(since, years)
-        and is_run(events, standing.subject, as_of, kind, since, last))
+        and is_run(events, standing.subject, dated, kind, since, last))
   }
 
   claim if threat.ground is :run(kind, _) {
-    not is_day_of_run(events, standing.subject, as_of, kind, counted)
+    not is_day_of_run(events, standing.subject, dated, kind, counted)
   }
 
   prove end_by(standing.spells, as_of)
@@ -377,17 +389,17 @@ proof fn threats_are_read_as_written(
     is_released_on(standing.spells, day)
       == (owners.since.day_number() <= day <= as_of and is_released(events, standing.subject, day))
   } by {
-    records_are_read_as_written(events, standing.subject, as_of, day)
+    records_are_read_as_written(events, standing.subject, dated, day)
   }
 
   if threat.ground is :run(kind, since) {
     prove every day: Day {
       is_in_run(standing.spells, kind, day)
         == (owners.since.day_number() <= day <= as_of
-          and is_day_of_run(events, standing.subject, as_of, kind, day))
+          and is_day_of_run(events, standing.subject, dated, kind, day))
     }
 
-    prove not is_day_of_run(events, standing.subject, as_of, kind, counted)
+    prove not is_day_of_run(events, standing.subject, dated, kind, counted)
   }
 }
 
@@ -397,18 +409,19 @@ pub proof fn no_route_qualifies_wrongly(
   dossier: Dossier,
   property: Property,
   mode: Mode,
+  as_of: Day,
   progress: Progress,
   at: Size,
   on: Day,
 ) {
   require dossier.is_sound() and dossier.properties.has(property)
-  require is_right(progress, dossier, property, mode)
+  require is_right(progress, dossier, property, mode, as_of)
   require at < progress.verdicts.size and progress.verdicts[at] == :qualified(on)
 
   spec route = property.routes[at]
 
   claim dossier.lane.leads_to_road(route.from, route.along)
-  claim on <= dossier.as_of.day_number()
+  claim on <= as_of
   claim every stretch in route.along {
     any standing in progress.standings {
       standing.subject.stretch == stretch and any period in standing.periods {
@@ -422,7 +435,7 @@ pub proof fn no_route_qualifies_wrongly(
   }
 
   prove every standing in progress.standings {
-    every period in standing.periods { period.last_counted() <= dossier.as_of.day_number() }
+    every period in standing.periods { period.last_counted() <= as_of }
   }
 
   prove every standing in progress.standings {
@@ -439,11 +452,12 @@ pub proof fn no_untraveled_route_lacks_a_caution(
   dossier: Dossier,
   property: Property,
   mode: Mode,
+  as_of: Day,
   progress: Progress,
   at: Size,
   from: Day,
 ) {
-  require is_right(progress, dossier, property, mode)
+  require is_right(progress, dossier, property, mode, as_of)
   require at < progress.verdicts.size and progress.verdicts[at] is :qualified(_)
   require from == first_day or follows_loss(progress, property.routes[at], from)
 
@@ -453,19 +467,20 @@ pub proof fn no_untraveled_route_lacks_a_caution(
     or days_traveled(dossier, property.name, mode, route, from, last_day)
       >= 365 * dossier.rules.years_for(mode)
 
-  counted_days_were_traveled(dossier, property, mode, progress, route, from, last_day)
+  counted_days_were_traveled(dossier, property, mode, as_of, progress, route, from, last_day)
 }
 
 proof fn counted_days_were_traveled(
   dossier: Dossier,
   property: Property,
   mode: Mode,
+  as_of: Day,
   progress: Progress,
   route: Route,
   from: Day,
   day: Int,
 ) {
-  require is_right(progress, dossier, property, mode) and day <= last_day
+  require is_right(progress, dossier, property, mode, as_of) and day <= last_day
   require from == first_day or follows_loss(progress, route, from)
   require every stretch in route.along {
     any standing in progress.standings { standing.subject.stretch == stretch }
@@ -477,16 +492,18 @@ proof fn counted_days_were_traveled(
     <= days_traveled(dossier, property.name, mode, route, from, day)
 
   if day < first_day { return }
-  spec as_of = dossier.as_of.day_number()
-  counted_days_were_traveled(dossier, property, mode, progress, route, from, day - 1)
+  spec dated = dossier.as_of.day_number()
+  counted_days_were_traveled(dossier, property, mode, as_of, progress, route, from, day - 1)
   prove every standing in progress.standings {
     if is_counted(standing.periods, day) {
       any event in dossier.history {
-        event is :use(use) and speaks_of(use, standing.subject, as_of, day)
+        event is :use(use) and speaks_of(use, standing.subject, dated, day)
       }
     }
   } by {
-    no_day_is_counted_wrongly(standing, dossier.history, property.owners, dossier.rules, as_of, day)
+    no_day_is_counted_wrongly(
+      standing, dossier.history, dated, property.owners, dossier.rules, as_of, day,
+    )
   }
 }
 
@@ -510,10 +527,10 @@ spec fn days_traveled(
   decreases day - first_day + 1
 
   if day < from or day > last_day { return 0 }
-  as_of = dossier.as_of.day_number()
+  dated = dossier.as_of.day_number()
   is_traveled = every stretch in route.along {
     any event in dossier.history {
-      event is :use(use) and speaks_of(use, Subject { property, stretch, mode }, as_of, day)
+      event is :use(use) and speaks_of(use, Subject { property, stretch, mode }, dated, day)
     }
   }
 
@@ -521,17 +538,17 @@ spec fn days_traveled(
 }
 
 // Every claim about a clock is in terms of `recorded_facts`, so this ties them all to the fields.
-pub proof fn records_are_read_as_written(events: [Event], subject: Subject, as_of: Day, day: Day) {
-  spec facts = recorded_facts(entries_for(events, subject, as_of), day)
+pub proof fn records_are_read_as_written(events: [Event], subject: Subject, dated: Day, day: Day) {
+  spec facts = recorded_facts(entries_for(events, subject, dated), day)
 
   claim facts.has_open_use
-    == any event in events { event is :use(use) and speaks_of(use, subject, as_of, day) }
+    == any event in events { event is :use(use) and speaks_of(use, subject, dated, day) }
   claim facts.has_secret_use == any event in events {
-    event is :secret_use(use) and speaks_of(use, subject, as_of, day)
+    event is :secret_use(use) and speaks_of(use, subject, dated, day)
   }
 
   claim facts.has_no_use == any event in events {
-    event is :no_use(use) and speaks_of(use, subject, as_of, day)
+    event is :no_use(use) and speaks_of(use, subject, dated, day)
   }
 
   claim facts.is_permitted == any event in events {
@@ -547,16 +564,16 @@ pub proof fn records_are_read_as_written(events: [Event], subject: Subject, as_o
   claim facts.is_released == is_released(events, subject, day)
 
   // Finding the record behind each fact first keeps the search short.
-  prove facts.has_open_use == is_recorded(events, subject, as_of, :use, day)
-  prove facts.has_secret_use == is_recorded(events, subject, as_of, :secret_use, day)
-  prove facts.has_no_use == is_recorded(events, subject, as_of, :no_use, day)
-  prove facts.is_permitted == is_recorded(events, subject, as_of, :permission, day)
-  prove facts.is_gated == is_recorded(events, subject, as_of, :gate, day)
-  prove facts.is_objected_to == is_recorded(events, subject, as_of, :objection, day)
-  prove facts.is_released == is_recorded(events, subject, as_of, :release, day)
+  prove facts.has_open_use == is_recorded(events, subject, dated, :use, day)
+  prove facts.has_secret_use == is_recorded(events, subject, dated, :secret_use, day)
+  prove facts.has_no_use == is_recorded(events, subject, dated, :no_use, day)
+  prove facts.is_permitted == is_recorded(events, subject, dated, :permission, day)
+  prove facts.is_gated == is_recorded(events, subject, dated, :gate, day)
+  prove facts.is_objected_to == is_recorded(events, subject, dated, :objection, day)
+  prove facts.is_released == is_recorded(events, subject, dated, :release, day)
   prove every event in events {
-    (event.bears_on(subject) and event.covers(as_of, day)) == match event {
-      :use(use) | :secret_use(use) | :no_use(use) => speaks_of(use, subject, as_of, day)
+    (event.bears_on(subject) and event.covers(dated, day)) == match event {
+      :use(use) | :secret_use(use) | :no_use(use) => speaks_of(use, subject, dated, day)
       :permission(permission) => allows(permission, subject, day)
       :gate(gate) => shuts_out(gate, subject, day)
       :objection(objection) => warns_off(objection, subject, day)
@@ -565,10 +582,10 @@ pub proof fn records_are_read_as_written(events: [Event], subject: Subject, as_o
   }
 }
 
-spec fn stands_against(event: Event, rules: Rules, subject: Subject, as_of: Day, day: Day) -> Bool {
+spec fn stands_against(event: Event, rules: Rules, subject: Subject, dated: Day, day: Day) -> Bool {
   match event {
     :use(_) => false
-    :secret_use(use) | :no_use(use) => speaks_of(use, subject, as_of, day)
+    :secret_use(use) | :no_use(use) => speaks_of(use, subject, dated, day)
     :permission(permission) => rules.permission != :ignored and allows(permission, subject, day)
     :gate(gate) => rules.gate != :ignored and shuts_out(gate, subject, day)
     :objection(objection) => rules.objection != :ignored and warns_off(objection, subject, day)
@@ -584,43 +601,43 @@ spec fn years_to_lose(rules: Rules, kind: RunKind) -> Years? {
 spec fn is_run(
   events: [Event],
   subject: Subject,
-  as_of: Day,
+  dated: Day,
   kind: RunKind,
   since: Day,
   last: Day,
 ) -> Bool {
   since <= last
-    and (since == first_day or not is_day_of_run(events, subject, as_of, kind, since - 1))
+    and (since == first_day or not is_day_of_run(events, subject, dated, kind, since - 1))
     and every day: Day {
-      if since <= day <= last { is_day_of_run(events, subject, as_of, kind, day) }
+      if since <= day <= last { is_day_of_run(events, subject, dated, kind, day) }
     }
 }
 
 spec fn is_day_of_run(
   events: [Event],
   subject: Subject,
-  as_of: Day,
+  dated: Day,
   kind: RunKind,
   day: Day,
 ) -> Bool {
   is_used = any event in events {
-    event is :use(use) | :secret_use(use) and speaks_of(use, subject, as_of, day)
+    event is :use(use) | :secret_use(use) and speaks_of(use, subject, dated, day)
   }
 
   not is_used and match kind {
     :gate => any event in events { event is :gate(gate) and shuts_out(gate, subject, day) }
     :no_use => any event in events {
-      event is :no_use(use) and speaks_of(use, subject, as_of, day)
+      event is :no_use(use) and speaks_of(use, subject, dated, day)
     }
   }
 }
 
-spec fn speaks_of(use: Use, subject: Subject, as_of: Day, day: Day) -> Bool {
+spec fn speaks_of(use: Use, subject: Subject, dated: Day, day: Day) -> Bool {
   use.property == subject.property
     and use.stretches.has(subject.stretch)
     and use.modes.has(subject.mode)
     and use.from.day_number() <= day
-    and if use.to is some(end) { day <= end.day_number() } else { day <= as_of }
+    and if use.to is some(end) { day <= end.day_number() } else { day <= dated }
 }
 
 spec fn allows(permission: Permission, subject: Subject, day: Day) -> Bool {

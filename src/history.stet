@@ -24,7 +24,7 @@ pub type Kind = use | secret_use | no_use | permission | gate | objection | rele
 pub type Names = List<Text> where it.size > 0, "must name at least one stretch"
 pub type Modes = List<Mode> where it.size > 0, "must have walking, driving or both"
 
-// With no `to`, it's still going on. That's evidence through the as-of day, and of no later one.
+// With no `to`, it's still going on. That's evidence of no day after the dossier's own date.
 pub data Use {
   property: Text,
   stretches: Names,
@@ -76,16 +76,16 @@ fn day_or_forever(date: Date?) -> Day {
 // What one record says, without its names.
 pub data Entry { kind: Kind, days: Span }
 
-pub fn entries_for(events: [Event], subject: Subject, as_of: Day) -> List<Entry> {
+pub fn entries_for(events: [Event], subject: Subject, dated: Day) -> List<Entry> {
   claim every kind: Kind {
     every day: Day {
-      is_entered(result, kind, day) == is_recorded(events, subject, as_of, kind, day)
+      is_entered(result, kind, day) == is_recorded(events, subject, dated, kind, day)
     }
   }
 
   events.filter_map(event => {
     if not event.bears_on(subject) { return none }
-    Entry { kind: event.kind(), days: try event.days(as_of) }
+    Entry { kind: event.kind(), days: try event.days(dated) }
   })
 }
 
@@ -96,17 +96,17 @@ pub spec fn is_entered(entries: [Entry], kind: Kind, day: Day) -> Bool {
 pub spec fn is_recorded(
   events: [Event],
   subject: Subject,
-  as_of: Day,
+  dated: Day,
   kind: Kind,
   day: Day,
 ) -> Bool {
   any event in events {
-    event.kind() == kind and event.bears_on(subject) and event.covers(as_of, day)
+    event.kind() == kind and event.bears_on(subject) and event.covers(dated, day)
   }
 }
 
-pub spec fn Event.covers(self, as_of: Day, day: Day) -> Bool {
-  @days(as_of) is some(days) and days.has(day)
+pub spec fn Event.covers(self, dated: Day, day: Day) -> Bool {
+  @days(dated) is some(days) and days.has(day)
 }
 
 pub fn Event.kind(self) -> Kind {
@@ -121,10 +121,10 @@ pub fn Event.kind(self) -> Kind {
   }
 }
 
-// Returns none if it covers no day.
-pub fn Event.days(self, as_of: Day) -> Span? {
+// Returns none if it covers no day. `dated` is the dossier's own date.
+pub fn Event.days(self, dated: Day) -> Span? {
   match self {
-    :use(use) | :secret_use(use) | :no_use(use) => days_from(use.from, try use.end(as_of))
+    :use(use) | :secret_use(use) | :no_use(use) => days_from(use.from, try use.end(dated))
     :permission(permission) => days_from(permission.from, permission.to)
     :gate(gate) => days_from(gate.from, gate.to)
     :objection(objection) => days_from(objection.on, objection.to else objection.on)
@@ -132,18 +132,8 @@ pub fn Event.days(self, as_of: Day) -> Span? {
   }
 }
 
-// The same record, with a last day in place of "still going on". It's none if that covers no day.
-pub fn Event.pinned_to(self, as_of: Day) -> Event? {
-  match self {
-    :use(use) => :use(Use { ..use, to: try use.end(as_of) })
-    :secret_use(use) => :secret_use(Use { ..use, to: try use.end(as_of) })
-    :no_use(use) => :no_use(Use { ..use, to: try use.end(as_of) })
-    else => self
-  }
-}
-
-fn Use.end(self, as_of: Day) -> Date? {
-  if @to is none and @from.day_number() <= as_of { Date.from_day_number(as_of) } else { @to }
+fn Use.end(self, dated: Day) -> Date? {
+  if @to is none and @from.day_number() <= dated { Date.from_day_number(dated) } else { @to }
 }
 
 fn days_from(from: Date, to: Date?) -> Span {

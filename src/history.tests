@@ -1,6 +1,6 @@
 import ./samples { birch_walks_lower, date, day, releases, span, walks }
 
-const as_of = day("1995-12-31")
+const dated = day("1995-12-31")
 
 const permission = Permission {
   property: "Birch",
@@ -50,17 +50,17 @@ test "an objection that names no property is made to everyone" {
 }
 
 test "with no end, a permission or a gate goes on, and an objection lasts a day" {
-  expect Event.permission(permission).days(as_of) == span("1990-01-01", "9999-12-31")
-  expect Event.gate(gate).days(as_of) == span("1990-01-01", "9999-12-31")
-  expect Event.objection(objection).days(as_of) == span("1990-01-01", "1990-01-01")
+  expect Event.permission(permission).days(dated) == span("1990-01-01", "9999-12-31")
+  expect Event.gate(gate).days(dated) == span("1990-01-01", "9999-12-31")
+  expect Event.objection(objection).days(dated) == span("1990-01-01", "1990-01-01")
 
   sign = Objection { ..objection, to: date("1991-06-30") }
-  expect Event.objection(sign).days(as_of) == span("1990-01-01", "1991-06-30")
+  expect Event.objection(sign).days(dated) == span("1990-01-01", "1991-06-30")
 }
 
-test "with no end, a record of use runs through the as-of day, if it has begun by then" {
+test "with no end, a record of use runs through the dossier's date, if it has begun by then" {
   event = each(Event.use(ongoing), Event.secret_use(ongoing), Event.no_use(ongoing))
-  expect event.days(as_of) == span("1990-01-01", "1995-12-31")
+  expect event.days(dated) == span("1990-01-01", "1995-12-31")
   expect event.days(day("1990-01-01")) == span("1990-01-01", "1990-01-01")
   expect event.days(day("1989-12-31")) is none
 }

@@ -18,9 +18,9 @@ data Options {
 Options is cli.Cli { file as "FILE", as_of as "--as-of DATE" }
 
 fn report_for(options: Options) -> Text {
-  var dossier = Dossier.from_json(io.reader_or_stdin(options.file.path()).read_all())
-  if options.as_of is some(date) { dossier.move_as_of(date) }
-  report.render(dossier, rights.assess(dossier), with_timeline: options.timeline)
+  dossier = Dossier.from_json(io.reader_or_stdin(options.file.path()).read_all())
+  households = rights.assess(dossier, options.as_of)
+  report.render(dossier, households, with_timeline: options.timeline, as_of: options.as_of)
 }
 
 fn complain(exit_code: u8, message: Str) -> u8 {

@@ -211,12 +211,6 @@ pub fn World.dossier(self) -> Dossier {
   }
 }
 
-pub fn World.asked_dossier(self) -> Dossier {
-  var dossier = @dossier()
-  dossier.move_as_of(date_at(@as_of()))
-  dossier
-}
-
 fn Record.covers(self, day: Int, dated: Int) -> Bool {
   if @kind != :release and @length is some(length) { return @from <= day <= @from + length }
   if @is_ongoing and @kind is :use | :secret_use | :no_use { return @from <= day <= dated }
@@ -442,7 +436,7 @@ test "it agrees with the day-by-day model where a run only pauses the clock" (
 }
 
 fn expect_agreement(world: World, home: Home, mode: Mode) {
-  household = assess(world.asked_dossier())[Int(home)]
+  household = assess(world.dossier(), date_at(world.as_of()))[Int(home)]
   progress = if mode == :walking { household.walking } else { household.driving }
   outcomes = stretch_names.map(stretch => world.model(home, mode, stretch))
   for at, expected in outcomes {

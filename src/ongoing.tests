@@ -169,10 +169,8 @@ test "a record with no last day is no obstacle on a day after the as-of day" {
   expect assess(dossier)[0].walking.standings[0].forecast == Forecast { due, obstacle: none }
 }
 
-fn moved_to(as_of: Str, take dossier: Dossier) -> Dossier {
-  var moved = dossier
-  moved.move_as_of(date(as_of))
-  moved
+fn report_as_of(as_of: Str, dossier: Dossier) -> Text {
+  report.render(dossier, assess(dossier, date(as_of)), as_of: date(as_of))
 }
 
 test "an earlier day's replay leaves out use that begins after it" {
@@ -180,7 +178,7 @@ test "an earlier day's replay leaves out use that begins after it" {
     :use(since("1980-01-01", [:walking])),
     :use(since("1995-01-01", [:driving])),
   ])
-  expect report_of(moved_to("1990-12-31", dossier)) == """
+  expect report_as_of("1990-12-31", dossier) == """
     Mill Lane, as of 1990-12-31
 
     Birch, owned by Ada
@@ -205,7 +203,7 @@ test "an earlier day's forecast heeds a lapse that's still going on" {
     each(Event.no_use(lapse), Event.secret_use(lapse)),
   ])
   cause = if dossier.history[1] is :no_use(_) { "no use" } else { "secret use" }
-  expect report_of(moved_to("1990-12-31", dossier))
+  expect report_as_of("1990-12-31", dossier)
     .contains("would complete on 1999-12-31, but for {cause} on 1995-01-01\n")
 }
 
@@ -217,7 +215,7 @@ test "no right is gained or lost on days after the dossier's own date, which are
     :use(since("2005-01-01", [:driving])),
   ])
   dossier.rules.years_to_lose = YearsToLose { no_use: 20 }
-  household = assess(moved_to("2030-12-31", dossier))[0]
+  household = assess(dossier, date("2030-12-31"))[0]
   expect household.walking.verdicts == [:qualified(day("1999-12-31"))]
   expect household.walking.standings[0].unknown == [span("2005-01-01", "2030-12-31")]
   expect household.driving.verdicts == [:lacking(["Lower"])]
@@ -231,7 +229,7 @@ test "a record that covers no day is still checked, and keeps its place in the l
     :no_use(Use { ..since("1995-01-01", [:walking]), stretches: ["Ford"] }),
   ])
   expect assess(dossier) fails Problem { path: "history[1]", fault: :no_such_stretch("Ford") }
-  expect moved_to("1990-12-31", dossier) fails Problem {
+  expect assess(dossier, date("1990-12-31")) fails Problem {
     path: "history[1]",
     fault: :no_such_stretch("Ford"),
   }
@@ -245,8 +243,8 @@ test "a dossier that's saved after asking about another day can still be redated
   ])
   dossier.rules.years_to_lose = YearsToLose { no_use: 2 }
   original = json.encode(dossier)
-  dossier.move_as_of(date("2000-01-01"))
-  dossier.move_as_of(date("2026-12-31"))
+  expect report_as_of("2000-01-01", dossier).starts_with("Mill Lane, as of 2000-01-01\n")
+  expect report_as_of("2026-12-31", dossier) == report_of(dossier)
   expect json.encode(dossier) == original
 
   var saved = Dossier.from_json(json.encode(dossier))

@@ -21,16 +21,18 @@ pub data Standing {
   forecast: Forecast?,    // It's for the current period, if that's still to be completed.
 }
 
-// Replays the days from the first owner's arrival to the end of `as_of`.
+// Replays the days from the first owner's arrival to the end of `as_of`. `dated` is the dossier's
+// own date, past which a record that's still going on is no evidence.
 pub fn standing_of(
   events: [Event],
+  dated: Day,
   subject: Subject,
   owners: Ownership,
   rules: Rules,
   as_of: Day,
 ) -> Standing {
   claim result.subject == subject
-  claim is_faithful(result, events, owners, rules, as_of)
+  claim is_faithful(result, events, dated, owners, rules, as_of)
 
   since = owners.since.day_number()
   if as_of < since {
@@ -46,7 +48,7 @@ pub fn standing_of(
   }
 
   replayed = Span { first: since, last: as_of }
-  entries = entries_for(events, subject, as_of)
+  entries = entries_for(events, subject, dated)
   spells = spells_of(entries, replayed)
   years = rules.years_for(subject.mode)
   var periods = periods_across_owners(entries, owners, rules, years, replayed)
@@ -166,11 +168,12 @@ fn periods_in_chain(
 pub spec fn is_faithful(
   standing: Standing,
   events: [Event],
+  dated: Day,
   owners: Ownership,
   rules: Rules,
   as_of: Day,
 ) -> Bool {
-  entries = entries_for(events, standing.subject, as_of)
+  entries = entries_for(events, standing.subject, dated)
   years = rules.years_for(standing.subject.mode)
   are_successive(standing.periods)
     and are_spells_of(standing.spells, entries, owners.since.day_number(), as_of)

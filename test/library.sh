@@ -147,9 +147,10 @@ test "a caller can leave out a record's last day, and ask about another day" {
   gap = span("2003-01-01", "2003-05-31")
   expect rights.assess(dossier)[0].walking.standings[0].unknown == [gap]
 
-  dossier.move_as_of(date("2004-12-31"))
-  expect rights.assess(dossier)[0].walking.standings[0].unknown
-    == [gap, span("2004-01-01", "2004-12-31")]
+  later = date("2004-12-31")
+  households = rights.assess(dossier, as_of: later)
+  expect households[0].walking.standings[0].unknown == [gap, span("2004-01-01", "2004-12-31")]
+  expect report.render(dossier, households, as_of: later).contains(", as of 2004-12-31\n")
 }
 
 test "a caller can tell why a dossier is refused" {
