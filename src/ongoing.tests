@@ -2,7 +2,7 @@
 import json
 import ./dossier { Dossier, Problem }
 import ./forecast { Forecast }
-import ./history { Event, Permission, Use }
+import ./history { Event, Gate, Permission, Use }
 import ./law { Mode, YearsToLose }
 import ./ownership { Transfer }
 import ../report
@@ -251,4 +251,58 @@ test "a dossier that's saved after asking about another day can still be redated
   saved.as_of = date("2030-12-31")
   expect report_of(saved).contains("lost on 2029-02-28: no use since 2027-03-01\n")
   expect assess(saved)[0].driving.verdicts == [:qualified(day("2029-12-31"))]
+}
+
+test "a later day warns of each record that isn't followed that far" {
+  var dossier = one_stretch_dossier("2026-12-31", [
+    :use(walks("1980-01-01", "2007-01-04")),
+    :no_use(since("2007-01-05", [:walking])),
+    :use(since("2007-01-05", [:driving])),
+  ])
+  dossier.rules.years_to_lose = YearsToLose { no_use: 20 }
+  expect report_as_of("2027-01-08", dossier) == """
+    Mill Lane, as of 2027-01-08
+
+    Birch, owned by Ada
+      Walking
+        Route from the oak along Lower: qualified on 1999-12-31
+        Lower: qualified on 1999-12-31
+          out of date: a record of no use has no last day, and isn't followed past 2026-12-31
+          period 1980-01-01 to 2007-01-04, under Ada
+            9,866 days counted, 7,305 needed: completed on 1999-12-31
+            clock restarted on 2008-01-05: no use, past the days of grace
+          unknown: 2027-01-01 to 2027-01-08 (8 days)
+      Driving
+        Route from the oak along Lower: not qualified, lacks Lower
+        Lower: clock paused since 2027-01-01, 99% done, 4 days to go
+          out of date: a record of use has no last day, and isn't followed past 2026-12-31
+          period 2007-01-05 to 2026-12-31, under Ada
+            7,301 days counted, 7,305 needed
+            will complete on 2027-01-12 if every further day counts
+          unknown: 1980-01-01 to 2007-01-04 (9,866 days)
+          unknown: 2027-01-01 to 2027-01-08 (8 days)
+
+    """
+}
+
+test "each kind is warned of once, in order and after the risk, if it has begun by that day" {
+  var dossier = one_stretch_dossier("2026-12-31", [
+    :no_use(since("2027-01-01", [:walking])),
+    :secret_use(since("2026-12-01", [:walking])),
+    :use(since("1980-01-01", [:walking])),
+    :use(since("1990-01-01", [:walking])),
+    :gate(Gate { stretch: "Lower", blocks: [:walking], from: date("2027-01-01") }),
+    :use(Use { ..walks("2010-01-01", "2027-01-01"), modes: [:driving] }),
+    :no_use(since("2027-01-02", [:driving])),
+  ])
+  dossier.rules.years_to_lose = YearsToLose { gate: 10 }
+  expect report_as_of("2027-01-01", dossier).contains("""
+        Lower: qualified on 1999-12-31
+          at risk: a gate since 2027-01-01, lost on 2036-12-31 if that goes on
+          out of date: a record of use has no last day, and isn't followed past 2026-12-31
+          out of date: a record of secret use has no last day, and isn't followed past 2026-12-31
+          out of date: a record of no use has no last day, and isn't followed past 2026-12-31
+          period 1980-01-01 to 2026-11-30, under Ada
+    """)
+  expect report_as_of("2027-01-01", dossier).count("out of date") == 3
 }
