@@ -19,6 +19,7 @@ fn expected_report(world: World, with_timeline: Bool) -> List<Text> {
         lines.push("    {stretch_names[at]}: {expected_headline(outcome, world.as_of())}")
         lines += outcome.losses.map(loss => expected_loss(loss))
         if outcome.risk is some(risk) { lines.push(expected_risk(risk)) }
+        lines += outcome.out_of_date.map(kind => expected_warning(kind, world))
         lines += outcome.runs.flat_map(run => expected_period(run, outcome, world, home))
         lines += expected_gaps("unknown", outcome.unknown)
         lines += expected_gaps("disputed", outcome.disputed)
@@ -69,6 +70,11 @@ fn expected_loss(loss: LostRight) -> Text {
 fn expected_risk(risk: Threat) -> Text {
   deadline = Date.from_day_number(risk.lost_on)
   "      at risk: {expected_ground(risk.ground)}, lost on {deadline} if that goes on"
+}
+
+fn expected_warning(kind: Kind, world: World) -> Text {
+  record = "a record of {kind.name.replace("_", " ")}"
+  "      out of date: {record} has no last day, and isn't followed past {date_at(world.dated())}"
 }
 
 fn expected_ground(ground: Ground) -> Text {

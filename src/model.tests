@@ -211,9 +211,13 @@ pub fn World.dossier(self) -> Dossier {
   }
 }
 
+fn Record.goes_on(self) -> Bool {
+  @is_ongoing and @length is none and @kind is :use | :secret_use | :no_use
+}
+
 fn Record.covers(self, day: Int, dated: Int) -> Bool {
   if @kind != :release and @length is some(length) { return @from <= day <= @from + length }
-  if @is_ongoing and @kind is :use | :secret_use | :no_use { return @from <= day <= dated }
+  if @goes_on() { return @from <= day <= dated }
   if @kind is :permission | :gate { @from <= day } else { @from == day }
 }
 
@@ -248,6 +252,7 @@ pub data Outcome {
   losses: List<LostRight> = [],
   held_since: Int? = none,
   risk: Threat? = none,
+  out_of_date: List<Kind> = [],
   unknown: List<Int> = [],
   disputed: List<Int> = [],
   findings: List<(Int, Finding)> = [],  // There's one for each day.
@@ -311,6 +316,12 @@ pub fn World.model(self, home: Home, mode: Mode, stretch: Str) -> Outcome {
   }
 
   if outcome.held_since is not none { outcome.risk = @risk_from(lapses) }
+  if @as_of() > @dated() {
+    begun = records.filter(record => record.goes_on() and record.from <= @as_of())
+    kinds_begun = begun.map(record => record.kind)
+    outcome.out_of_date = [Kind.use, Kind.secret_use, Kind.no_use].filter(k => kinds_begun.has(k))
+  }
+
   if run.days.size > 0 {
     outcome.obstacle = @first_obstacle(records, fresh_starts, @as_of() + run.needed - run.days.size)
     outcome.runs.push(run)
