@@ -1,11 +1,7 @@
 # Notes
 
 ## Open questions
-- Should `--as-of` move the end of a record of use, secret use or no use that has no `to`? Such a
-  record is to run "through the as-of day". I take that as the dossier's own `as_of`, whatever
-  `--as-of` says, since "we still do" is evidence up to that day and no further. Following a later
-  `--as-of` would count days, or lose a right, on no evidence (rules 3 and 10). Following an earlier
-  one would promise a date that the dossier's records rule out (rule 8).
+None.
 
 ## Rules that must always hold
 1. Use by permission never counts when the supplied rules exclude it.
@@ -32,6 +28,8 @@
 14. A dossier in which every record of use, secret use and no use has a `to` gets the same report as
     it did before `to` could be left out.
 15. Asking about another day never changes my dossier.
+16. An ongoing record (use, secret use or no use with no `to`) never earns me a day, or costs me a
+    right, after the dossier's own date. If I ask about a later day, I'm told that it's out of date.
 
 ## Other rules
 - A period needs as many counted days as there are from its first day to its anniversary, so
@@ -55,6 +53,8 @@
   is checked like any other, and covers no day.
 - Such a record says nothing of later days. So it's no obstacle to a forecast on those, as a gate
   with no `to` is, and a later `--as-of` finds them unknown.
+- A property that has no owner yet on the day asked about has no stretches in the report, and so no
+  "out of date" line. The library's answer still gives the kinds.
 - A permission ends only on its own date, and not when either property is sold.
 - A key to a gate isn't a permission. If it was given as one, record a permission too.
 - The owner of the ground under the lane isn't recorded. Put a property's entrance where the lane

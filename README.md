@@ -65,8 +65,9 @@ fn main() {
 ```
 
 A standing's `forecast` has the day that's `due`, and any `obstacle`. Its `tenure` has the `losses`,
-any `risk`, and the day that the right has been `held_since`. Beside `verdicts`, `end_to_end` gives
-each qualified route's `days_counted`, and whether it `needs_caution`.
+any `risk`, and the day that the right has been `held_since`. Its `out_of_date` has the kinds of
+ongoing record that the report warns of. Beside `verdicts`, `end_to_end` gives each qualified route's
+`days_counted`, and whether it `needs_caution`.
 
 [rights.stet](rights.stet) lists the types. For the command's text, import `local/rights/report`,
 and give `report.render` a dossier and what `assess` returned for that same dossier.
@@ -127,7 +128,13 @@ can't name a stretch more than once, though different routes may share one.
 
 A record of use, secret use or no use without `to` covers each day from its `from` through the
 dossier's `as_of`, and none if it begins later. Neither a transfer nor another record ends it.
-`--as-of` doesn't move its end, so it's no evidence of a day after the dossier's own date.
+
+**`--as-of` never moves the end of such an ongoing record.** It's no evidence of a day after the
+dossier's own date, so a later day's report can lack a loss, a risk or a completed period that the
+record would bring. That report warns of each kind that has begun by then, under each stretch that it
+names. **If the records still hold, redate the dossier** by changing its `as_of`.
+
+    out of date: a record of no use has no last day, and isn't followed past 2026-12-31
 
 ## What's proved
 The proofs are about the answer that `assess` returns for a `Dossier`. Reading the JSON, and nearly
@@ -144,6 +151,9 @@ from its entrance to the road and names no stretch twice. For every dossier that
   days it's no obstacle to a forecast, and adds nothing to a period or a run.
 - Asking about another day changes which days are replayed, and not what's recorded of any day.
   That `--as-of` passes its day on is only tested.
+- A kind is in a standing's `out_of_date` exactly when the day asked about is after the dossier's
+  date, and an ongoing record of that kind names the property, stretch and mode, and has begun by
+  then. The order of the kinds is only tested.
 - A day that a permission covers never counts, unless the rules ignore permission. The same goes for
   a gate and an objection, and each stops just the households, stretches, modes and days that the
   table above says. The day of a release never counts.
@@ -197,7 +207,7 @@ from its entrance to the road and names no stretch twice. For every dossier that
   gap appears somewhere in the report.
 - That those lines say the right thing, even "qualified" or "not qualified", is only tested. So is
   that each stands under every property, mode and stretch that it belongs to, and all the rest of
-  the report, including each forecast, caution, loss and risk.
+  the report, including each forecast, caution, loss, risk and "out of date" line.
 
 The proofs don't rule out a panic. The length of a period or a run is proved exact only if its
 anniversary is in the year 9999 or earlier. src/harms.stet states the main rules in terms of the

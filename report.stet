@@ -7,6 +7,7 @@ import time { Date }
 import ./src/calendar { Day, Span }
 import ./src/dossier { Dossier, Property }
 import ./src/forecast { Forecast }
+import ./src/history { Kind }
 import ./src/lane { Route }
 import ./src/law { Cause, Rules }
 import ./src/ownership { Ownership }
@@ -97,17 +98,18 @@ fn Page.progress(
   }
 
   for standing in progress.standings {
-    @standing(standing, property.owners, as_of)
+    @standing(standing, property.owners, dossier.as_of, as_of)
     if with_timeline { @timeline(standing.spells, dossier.rules) }
   }
 }
 
-fn Page.standing(edit self, standing: Standing, owners: Ownership, as_of: Day) {
+fn Page.standing(edit self, standing: Standing, owners: Ownership, dated: Date, as_of: Day) {
   claim shows_gaps(@text, standing.unknown)
 
   @line(2, "{standing.subject.stretch}: {headline(standing, as_of)}")
   for loss in standing.tenure.losses { @line(3, loss_text(loss)) }
   if standing.tenure.risk is some(risk) { @line(3, risk_text(risk)) }
+  for kind in standing.out_of_date { @line(3, out_of_date_text(kind, dated)) }
   for period in standing.periods { @period(period, owners) }
   if standing.forecast is some(forecast) { @line(4, forecast_text(forecast)) }
   for at, gap in standing.unknown {
@@ -186,6 +188,11 @@ fn loss_text(loss: LostRight) -> Text {
 
 fn risk_text(risk: Threat) -> Text {
   "at risk: {ground_text(risk.ground)}, lost on {date(risk.lost_on)} if that goes on"
+}
+
+fn out_of_date_text(kind: Kind, dated: Date) -> Text {
+  words = kind.name.replace("_", " ")
+  "out of date: a record of {words} has no last day, and isn't followed past {dated}"
 }
 
 fn ground_text(ground: Ground) -> Text {

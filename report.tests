@@ -73,7 +73,7 @@ fn expected_risk(risk: Threat) -> Text {
 }
 
 fn expected_warning(kind: Kind, world: World) -> Text {
-  record = "a record of {kind.name.replace("_", " ")}"
+  record = "a record of {["use", "secret use", "no use"][Int(kind)]}"
   "      out of date: {record} has no last day, and isn't followed past {date_at(world.dated())}"
 }
 

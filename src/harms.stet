@@ -11,7 +11,8 @@ import ./dossier { Dossier, Property }
 import ./end_to_end { days_end_to_end }
 import ./forecast { Forecast, is_clear }
 import ./history {
-  Entry, Event, Gate, Objection, Permission, Release, Subject, Use, entries_for, is_recorded,
+  Entry, Event, Gate, Kind, Objection, Permission, Release, Subject, Use, entries_for, followed_to,
+  is_recorded,
 }
 import ./lane { Route }
 import ./law { Facts, Mode, Rules, RunKind, counts, restarts, spends_grace }
@@ -108,7 +109,7 @@ pub proof fn no_day_is_lost(
 // A record that's still going on reaches no day before it began or after the dossier's date, and
 // nothing that it doesn't name. It leaves out none of the days between.
 pub proof fn no_ongoing_record_strays(event: Event, subject: Subject, dated: Day, day: Day) {
-  spec facts = recorded_facts(entries_for([event], subject, dated), day)
+  spec facts = recorded_facts(followed_to(entries_for([event], subject), dated), day)
 
   claim if event is :use(use) | :secret_use(use) | :no_use(use) and use.to is none {
     (facts != Facts {})
@@ -117,6 +118,30 @@ pub proof fn no_ongoing_record_strays(event: Event, subject: Subject, dated: Day
         and use.stretches.has(subject.stretch)
         and use.modes.has(subject.mode))
   }
+}
+
+// Nobody who asks about a later day is left to think that an ongoing record was followed that far,
+// and nobody else is warned.
+pub proof fn no_record_goes_out_of_date_silently(
+  standing: Standing,
+  events: [Event],
+  dated: Day,
+  owners: Ownership,
+  rules: Rules,
+  as_of: Day,
+  kind: Kind,
+) {
+  require is_faithful(standing, events, dated, owners, rules, as_of)
+
+  claim standing.out_of_date.has(kind)
+    == (dated < as_of and any event in events {
+      match event {
+        :use(use) => kind == :use and goes_on(use, standing.subject, as_of)
+        :secret_use(use) => kind == :secret_use and goes_on(use, standing.subject, as_of)
+        :no_use(use) => kind == :no_use and goes_on(use, standing.subject, as_of)
+        else => false
+      }
+    })
 }
 
 // `before` and `after` are two days that were counted, and `period` has the first of them.
@@ -135,7 +160,7 @@ pub proof fn years_are_joined_rightly(
   require standing.periods.has(period) and covers(period.counted, before)
   require is_counted(standing.periods, after) and before < after
 
-  spec entries = entries_for(events, standing.subject, dated)
+  spec entries = followed_to(entries_for(events, standing.subject), dated)
   spec are_joined = covers(period.counted, after)
   spec days_between = after - before - 1
 
@@ -206,7 +231,7 @@ pub proof fn no_promise_is_ruled_out(
     not stands_against(event, rules, standing.subject, dated, day)
   }
 
-  prove is_clear(entries_for(events, standing.subject, dated), owners, rules, day)
+  prove is_clear(followed_to(entries_for(events, standing.subject), dated), owners, rules, day)
 
   records_are_read_as_written(events, standing.subject, dated, day)
 }
@@ -539,7 +564,7 @@ spec fn days_traveled(
 
 // Every claim about a clock is in terms of `recorded_facts`, so this ties them all to the fields.
 pub proof fn records_are_read_as_written(events: [Event], subject: Subject, dated: Day, day: Day) {
-  spec facts = recorded_facts(entries_for(events, subject, dated), day)
+  spec facts = recorded_facts(followed_to(entries_for(events, subject), dated), day)
 
   claim facts.has_open_use
     == any event in events { event is :use(use) and speaks_of(use, subject, dated, day) }
@@ -638,6 +663,11 @@ spec fn speaks_of(use: Use, subject: Subject, dated: Day, day: Day) -> Bool {
     and use.modes.has(subject.mode)
     and use.from.day_number() <= day
     and if use.to is some(end) { day <= end.day_number() } else { day <= dated }
+}
+
+// It has no last day, and has begun by this one.
+spec fn goes_on(use: Use, subject: Subject, day: Day) -> Bool {
+  use.to is none and speaks_of(use, subject, last_day, day)
 }
 
 spec fn allows(permission: Permission, subject: Subject, day: Day) -> Bool {

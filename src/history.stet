@@ -73,24 +73,56 @@ fn day_or_forever(date: Date?) -> Day {
   if date is some(end) { end.day_number() } else { last_day }
 }
 
-// What one record says, without its names.
-pub data Entry { kind: Kind, days: Span }
+// What one record says, without its names. An ongoing record's days have no end, so they're
+// evidence only once they've been through `followed_to`.
+pub data Entry { kind: Kind, days: Span, is_ongoing: Bool = false }
 
-pub fn entries_for(events: [Event], subject: Subject, dated: Day) -> List<Entry> {
-  claim every kind: Kind {
-    every day: Day {
-      is_entered(result, kind, day) == is_recorded(events, subject, dated, kind, day)
+pub fn entries_for(events: [Event], subject: Subject) -> List<Entry> {
+  claim every dated: Day {
+    every kind: Kind {
+      every day: Day {
+        is_followed(result, dated, kind, day) == is_recorded(events, subject, dated, kind, day)
+      }
     }
   }
 
   events.filter_map(event => {
     if not event.bears_on(subject) { return none }
-    Entry { kind: event.kind(), days: try event.days(dated) }
+    Entry { kind: event.kind(), days: event.days(), is_ongoing: event.is_ongoing() }
+  })
+}
+
+// Ends each ongoing entry on the dossier's own date, and leaves out any that begins after it.
+pub fn followed_to(entries: [Entry], dated: Day) -> List<Entry> {
+  claim every kind: Kind {
+    every day: Day {
+      is_entered(result, kind, day) == is_followed(entries, dated, kind, day)
+    }
+  }
+
+  entries.filter_map(entry => {
+    if not entry.is_ongoing or entry.days.last <= dated { return entry }
+    if entry.days.first > dated { return none }
+    Entry { ..entry, days: Span { first: entry.days.first, last: dated } }
+  })
+}
+
+// Returns the kinds of ongoing entry that have begun by `as_of`, but aren't followed that far.
+pub fn out_of_date_kinds(entries: [Entry], dated: Day, as_of: Day) -> List<Kind> {
+  if as_of <= dated { return [] }
+  Kind.all.filter(kind => {
+    entries.any(entry => entry.is_ongoing and entry.kind == kind and entry.days.first <= as_of)
   })
 }
 
 pub spec fn is_entered(entries: [Entry], kind: Kind, day: Day) -> Bool {
   any entry in entries { entry.kind == kind and entry.days.has(day) }
+}
+
+spec fn is_followed(entries: [Entry], dated: Day, kind: Kind, day: Day) -> Bool {
+  any entry in entries {
+    entry.kind == kind and entry.days.has(day) and (day <= dated or not entry.is_ongoing)
+  }
 }
 
 pub spec fn is_recorded(
@@ -106,7 +138,7 @@ pub spec fn is_recorded(
 }
 
 pub spec fn Event.covers(self, dated: Day, day: Day) -> Bool {
-  @days(dated) is some(days) and days.has(day)
+  @days().has(day) and (day <= dated or not @is_ongoing())
 }
 
 pub fn Event.kind(self) -> Kind {
@@ -121,10 +153,9 @@ pub fn Event.kind(self) -> Kind {
   }
 }
 
-// Returns none if it covers no day. `dated` is the dossier's own date.
-pub fn Event.days(self, dated: Day) -> Span? {
+pub fn Event.days(self) -> Span {
   match self {
-    :use(use) | :secret_use(use) | :no_use(use) => days_from(use.from, try use.end(dated))
+    :use(use) | :secret_use(use) | :no_use(use) => days_from(use.from, use.to)
     :permission(permission) => days_from(permission.from, permission.to)
     :gate(gate) => days_from(gate.from, gate.to)
     :objection(objection) => days_from(objection.on, objection.to else objection.on)
@@ -132,8 +163,8 @@ pub fn Event.days(self, dated: Day) -> Span? {
   }
 }
 
-fn Use.end(self, dated: Day) -> Date? {
-  if @to is none and @from.day_number() <= dated { Date.from_day_number(dated) } else { @to }
+pub fn Event.is_ongoing(self) -> Bool {
+  self is :use(use) | :secret_use(use) | :no_use(use) and use.to is none
 }
 
 fn days_from(from: Date, to: Date?) -> Span {

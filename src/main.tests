@@ -42,8 +42,15 @@ test "use with no last day ends on the dossier's date, whatever --as-of says" wi
     options = each("-", "- --as-of 1990-01-01", "- --as-of 2004-12-31", "- --as-of 2040-12-31")
     copied = mill_lane_json.replace("2015-03-31", "2026-12-31")
     expected = run_command(options, input: copied).stdout
-    expect run_command(options, input: copied.replace(`, "to": "2026-12-31"`, ""))
-      == CommandResult { stdout: expected }
+    var ongoing = run_command(options, input: copied.replace(`, "to": "2026-12-31"`, ""))
+    for (kind, claims) in [("use", 4), ("no use", 1)] {
+      record = "      out of date: a record of {kind}"
+      warning = "{record} has no last day, and isn't followed past 2026-12-31\n"
+      expect ongoing.stdout.count(warning) == if options.contains("2040") { claims } else { 0 }
+      ongoing.stdout = ongoing.stdout.replace(warning, "")
+    }
+
+    expect ongoing == CommandResult { stdout: expected }
   })
 }
 

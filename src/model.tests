@@ -457,6 +457,7 @@ fn expect_agreement(world: World, home: Home, mode: Mode) {
     expect standing.tenure.losses == expected.losses
     expect standing.qualified_on().map(day => offset_of(day)) == expected.held_since
     expect standing.tenure.risk == expected.risk
+    expect standing.out_of_date == expected.out_of_date
     expect expected.runs == standing.periods.map(period => Run {
       days: offsets_in(period.counted),
       needed: period.days_needed(),

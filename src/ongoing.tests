@@ -306,3 +306,10 @@ test "each kind is warned of once, in order and after the risk, if it has begun 
     """)
   expect report_as_of("2027-01-01", dossier).count("out of date") == 3
 }
+
+test "a record that's out of date is in the answer, even before the property has an owner" {
+  dossier = one_stretch_dossier("1970-12-31", [:no_use(since("1970-01-01", [:walking]))])
+  household = assess(dossier, date("1979-12-31"))[0]
+  expect household.walking.standings[0].out_of_date == [:no_use]
+  expect household.driving.standings[0].out_of_date.is_empty()
+}

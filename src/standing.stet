@@ -3,7 +3,7 @@ import ./calendar { Day, Span, Years }
 import ./clock { are_successive, is_counted, periods_of, runs_until_broken }
 import ./day_set { covers }
 import ./forecast { Forecast, forecast_for, is_forecast_right }
-import ./history { Entry, Event, Subject, entries_for }
+import ./history { Entry, Event, Kind, Subject, entries_for, followed_to, out_of_date_kinds }
 import ./law { Rules, counts }
 import ./ownership { Ownership, starts_afresh }
 import ./period { Period, Restart }
@@ -19,6 +19,8 @@ pub data Standing {
   unknown: List<Span>,    // No record says whether the stretch was used on these days.
   disputed: List<Span>,   // The records of use disagree about these.
   forecast: Forecast?,    // It's for the current period, if that's still to be completed.
+  // Ongoing records of these kinds have begun by the as-of day, but aren't followed that far.
+  out_of_date: List<Kind>,
 }
 
 // Replays the days from the first owner's arrival to the end of `as_of`. `dated` is the dossier's
@@ -34,6 +36,8 @@ pub fn standing_of(
   claim result.subject == subject
   claim is_faithful(result, events, dated, owners, rules, as_of)
 
+  as_written = entries_for(events, subject)
+  out_of_date = out_of_date_kinds(as_written, dated, as_of)
   since = owners.since.day_number()
   if as_of < since {
     return Standing {
@@ -44,11 +48,12 @@ pub fn standing_of(
       unknown: [],
       disputed: [],
       forecast: none,
+      out_of_date,
     }
   }
 
   replayed = Span { first: since, last: as_of }
-  entries = entries_for(events, subject, dated)
+  entries = followed_to(as_written, dated)
   spells = spells_of(entries, replayed)
   years = rules.years_for(subject.mode)
   var periods = periods_across_owners(entries, owners, rules, years, replayed)
@@ -67,6 +72,7 @@ pub fn standing_of(
     unknown: merged_days(spells.filter(spell => spell.facts.is_unknown())),
     disputed: merged_days(spells.filter(spell => spell.facts.is_disputed())),
     spells,
+    out_of_date,
   }
 }
 
@@ -173,7 +179,8 @@ pub spec fn is_faithful(
   rules: Rules,
   as_of: Day,
 ) -> Bool {
-  entries = entries_for(events, standing.subject, dated)
+  as_written = entries_for(events, standing.subject)
+  entries = followed_to(as_written, dated)
   years = rules.years_for(standing.subject.mode)
   are_successive(standing.periods)
     and are_spells_of(standing.spells, entries, owners.since.day_number(), as_of)
@@ -185,6 +192,7 @@ pub spec fn is_faithful(
       as_of,
     )
     and is_forecast_right(standing.forecast, standing.periods, entries, owners, rules, as_of)
+    and standing.out_of_date == out_of_date_kinds(as_written, dated, as_of)
     and every period in standing.periods {
       period.years == years
         and is_whole(period, entries, owners, rules, standing.tenure.losses, as_of)

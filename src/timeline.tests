@@ -7,7 +7,7 @@ const unknown = Facts {}
 fn spell(first: Str, last: Str, facts: Facts) -> Spell { Spell { days: span(first, last), facts } }
 
 fn spells_from(events: [Event], days: Span) -> List<Spell> {
-  spells_of(entries_for(events, birch_walks_lower, days.last), days)
+  spells_of(entries_for(events, birch_walks_lower), days)
 }
 
 test "with no records, every day is unknown" {

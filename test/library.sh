@@ -150,6 +150,7 @@ test "a caller can leave out a record's last day, and ask about another day" {
   later = date("2004-12-31")
   households = rights.assess(dossier, as_of: later)
   expect households[0].walking.standings[0].unknown == [gap, span("2004-01-01", "2004-12-31")]
+  expect households[0].walking.standings[0].out_of_date == [rights.Kind.use]
   expect report.render(dossier, households, as_of: later).contains(", as of 2004-12-31\n")
 }
 
