@@ -296,15 +296,31 @@ test "each kind is warned of once, in order and after the risk, if it has begun 
     :no_use(since("2027-01-02", [:driving])),
   ])
   dossier.rules.years_to_lose = YearsToLose { gate: 10 }
-  expect report_as_of("2027-01-01", dossier).contains("""
+  expect report_as_of("2027-01-01", dossier) == """
+    Mill Lane, as of 2027-01-01
+
+    Birch, owned by Ada
+      Walking
+        Route from the oak along Lower: qualified on 1999-12-31
         Lower: qualified on 1999-12-31
           at risk: a gate since 2027-01-01, lost on 2036-12-31 if that goes on
           out of date: a record of use has no last day, and isn't followed past 2026-12-31
           out of date: a record of secret use has no last day, and isn't followed past 2026-12-31
           out of date: a record of no use has no last day, and isn't followed past 2026-12-31
           period 1980-01-01 to 2026-11-30, under Ada
-    """)
-  expect report_as_of("2027-01-01", dossier).count("out of date") == 3
+            17,136 days counted, 7,305 needed: completed on 1999-12-31
+            clock restarted on 2026-12-01: secret use
+          unknown: 2027-01-01 to 2027-01-01 (1 day)
+          disputed: 2026-12-01 to 2026-12-31 (31 days)
+      Driving
+        Route from the oak along Lower: not qualified, lacks Lower
+        Lower: clock running, 85% done, 1,095 days to go
+          period 2010-01-01 to 2027-01-01, under Ada
+            6,210 days counted, 7,305 needed
+            would complete on 2029-12-31, but for no use on 2027-01-02
+          unknown: 1980-01-01 to 2009-12-31 (10,958 days)
+
+    """
 }
 
 test "a record that's out of date is in the answer, even before the property has an owner" {
@@ -312,4 +328,92 @@ test "a record that's out of date is in the answer, even before the property has
   household = assess(dossier, date("1979-12-31"))[0]
   expect household.walking.standings[0].out_of_date == [:no_use]
   expect household.driving.standings[0].out_of_date.is_empty()
+}
+
+test "a forecast names no use that's still going on, or is still to begin" {
+  dossier = one_stretch_dossier("2026-12-31", [
+    :use(walks("2010-01-01", "2026-06-30")),
+    :no_use(since("2026-07-01", [:walking])),
+    :use(since("2010-01-01", [:driving])),
+    :no_use(since("2028-01-01", [:driving])),
+  ])
+  expect report_of(dossier) == """
+    Mill Lane, as of 2026-12-31
+
+    Birch, owned by Ada
+      Walking
+        Route from the oak along Lower: not qualified, lacks Lower
+        Lower: clock paused since 2026-07-01, 82% done, 1,280 days to go
+          period 2010-01-01 to 2026-06-30, under Ada
+            6,025 days counted, 7,305 needed
+            would complete on 2030-07-03, but for no use on 2027-01-01
+          unknown: 1980-01-01 to 2009-12-31 (10,958 days)
+      Driving
+        Route from the oak along Lower: not qualified, lacks Lower
+        Lower: clock running, 84% done, 1,096 days to go
+          period 2010-01-01 to 2026-12-31, under Ada
+            6,209 days counted, 7,305 needed
+            would complete on 2029-12-31, but for no use on 2028-01-01
+          unknown: 1980-01-01 to 2009-12-31 (10,958 days)
+
+    """
+  expect report_as_of("2026-12-31", dossier) == report_of(dossier)
+}
+
+test "an earlier day's forecast names secret use that begins by the day that's due" {
+  dossier = one_stretch_dossier("2026-12-31", [
+    :use(since("2010-01-01", [:walking, :driving])),
+    :secret_use(since("2029-12-31", [:walking])),
+    :secret_use(since("2030-01-01", [:driving])),
+  ])
+  expect report_as_of("2020-12-31", dossier) == """
+    Mill Lane, as of 2020-12-31
+
+    Birch, owned by Ada
+      Walking
+        Route from the oak along Lower: not qualified, lacks Lower
+        Lower: clock running, 55% done, 3,287 days to go
+          period 2010-01-01 to 2020-12-31, under Ada
+            4,018 days counted, 7,305 needed
+            would complete on 2029-12-31, but for secret use on 2029-12-31
+          unknown: 1980-01-01 to 2009-12-31 (10,958 days)
+      Driving
+        Route from the oak along Lower: not qualified, lacks Lower
+        Lower: clock running, 55% done, 3,287 days to go
+          period 2010-01-01 to 2020-12-31, under Ada
+            4,018 days counted, 7,305 needed
+            will complete on 2029-12-31 if every further day counts
+          unknown: 1980-01-01 to 2009-12-31 (10,958 days)
+
+    """
+}
+
+test "a later day's forecast names no use that's out of date" {
+  dossier = one_stretch_dossier("2026-12-31", [
+    :use(Use { ..walks("2010-01-01", "2026-06-30"), modes: [:walking, :driving] }),
+    :no_use(since("2026-07-01", [:walking])),
+  ])
+  expect report_as_of("2027-12-31", dossier) == """
+    Mill Lane, as of 2027-12-31
+
+    Birch, owned by Ada
+      Walking
+        Route from the oak along Lower: not qualified, lacks Lower
+        Lower: clock paused since 2026-07-01, 82% done, 1,280 days to go
+          out of date: a record of no use has no last day, and isn't followed past 2026-12-31
+          period 2010-01-01 to 2026-06-30, under Ada
+            6,025 days counted, 7,305 needed
+            would complete on 2031-07-03, but for no use on 2028-01-01
+          unknown: 1980-01-01 to 2009-12-31 (10,958 days)
+          unknown: 2027-01-01 to 2027-12-31 (365 days)
+      Driving
+        Route from the oak along Lower: not qualified, lacks Lower
+        Lower: clock paused since 2026-07-01, 82% done, 1,280 days to go
+          period 2010-01-01 to 2026-06-30, under Ada
+            6,025 days counted, 7,305 needed
+            will complete on 2031-07-03 if every further day counts
+          unknown: 1980-01-01 to 2009-12-31 (10,958 days)
+          unknown: 2026-07-01 to 2027-12-31 (549 days)
+
+    """
 }
