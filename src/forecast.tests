@@ -207,15 +207,26 @@ test "a forecast can reach the calendar's last day, and no further" {
   expect walking_forecast(Dossier { ..due_last, as_of: date("9990-01-02") }) is none
 }
 
-// Returns the dossier as it will be in three years, if everyone uses the whole lane every day.
+// Returns the dossier as it will be in three years, if everyone uses the whole lane every day,
+// and each record of secret use or no use that's still going on stays true.
 fn with_best_future(world: World) -> Dossier {
   var dossier = world.dossier()
   (from, to) = (date_at(world.as_of() + 1), date_at(world.as_of() + 3 * 365))
+  dossier.history += dossier.history.filter_map(event => match event {
+    :secret_use(use) => Event.secret_use(try carried_on(use, from, to))
+    :no_use(use) => Event.no_use(try carried_on(use, from, to))
+    else => none
+  })
+
   dossier.history += dossier.properties.map(property => {
     Event.use(Use { property: property.name, stretches: stretch_names, modes: Mode.all, from, to })
   })
 
   dossier
+}
+
+fn carried_on(use: Use, from: Date, to: Date) -> Use? {
+  if use.to is none { Use { ..use, from: max(use.from, from), to } } else { none }
 }
 
 fn standings_in(dossier: Dossier, as_of: Date) -> List<Standing> {

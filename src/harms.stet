@@ -227,8 +227,9 @@ pub proof fn no_promise_is_ruled_out(
     transfer.on.day_number() != day or rules.joins_owners_by.has(transfer.by)
   }
 
+  // What's still going on rules a day out, whatever the dossier's date.
   claim every event in events {
-    not stands_against(event, rules, standing.subject, dated, day)
+    not stands_against(event, rules, standing.subject, last_day, day)
   }
 
   prove is_clear(followed_to(entries_for(events, standing.subject), dated), owners, rules, day)

@@ -373,7 +373,8 @@ fn World.first_obstacle(
   for day in @as_of() + 1..due + 1 {
     if fresh_starts.any(handover => handover.on == day) { return (day, :new_owner) }
 
-    kinds = records.filter(record => record.covers(day, @dated())).map(record => record.kind)
+    // For a forecast, what's going on still will be on that day.
+    kinds = records.filter(record => record.covers(day, day)).map(record => record.kind)
     faults = @faults(kinds).filter(fault => fault.0 != :no_evidence)
     for effect in [Effect.restarts, Effect.restarts_after_grace, Effect.pauses] {
       if faults.first_where(fault => fault.1 == effect) is some(fault) {
