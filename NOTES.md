@@ -14,7 +14,7 @@ None.
    that the rules don't join.
 7. I lose no day that the rules let me count.
 8. I'm never told that a period will complete on a day that the dossier's own records already rule
-   out.
+   out. For a forecast alone, no use or secret use with no `to` runs from its `from` without end.
 9. A qualified route that wasn't counted from end to end for the full period always carries the
    caution, and no other route does. Only days after the latest loss on any of its stretches count
    toward that.
@@ -51,8 +51,6 @@ None.
 - A record of use, secret use or no use that has no `to` covers each day from its `from` through the
   dossier's `as_of`. Neither a transfer nor another record ends it. One that begins after that day
   is checked like any other, and covers no day.
-- Such a record says nothing of later days. So it's no obstacle to a forecast on those, as a gate
-  with no `to` is, and a later `--as-of` finds them unknown.
 - A property that has no owner yet on the day asked about has no stretches in the report, and so no
   "out of date" line. The library's answer still gives the kinds.
 - A permission ends only on its own date, and not when either property is sold.

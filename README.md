@@ -30,7 +30,9 @@ report couldn't be written in full. Here is part of [the example's report](examp
 
 A forecast looks at the days after the as-of day, through the one that it gives. If any has a
 transfer that the rules don't join, a release, or a record against the household that they don't
-ignore, it names the first such obstacle. A future day with no record is no obstacle.
+ignore, it names the first such obstacle. A future day with no record is no obstacle. For a forecast
+alone, no use or secret use with no `to` runs on without end, as a gate does, whichever day is asked
+about.
 
     would complete on 2014-12-31, but for a new owner on 2010-03-01
 
@@ -148,7 +150,7 @@ from its entrance to the road and names no stretch twice. For every dossier that
 - A day counts only on a record of that property's open use, of that stretch, in that mode.
 - A record of use, secret use or no use without `to` covers exactly the days from its `from` through
   the dossier's own `as_of`, for just the property, stretches and modes that it names. So on later
-  days it's no obstacle to a forecast, and adds nothing to a period or a run.
+  days it adds nothing to a period or a run.
 - Asking about another day changes which days are replayed, and not what's recorded of any day.
   That `--as-of` passes its day on is only tested.
 - A kind is in a standing's `out_of_date` exactly when the day asked about is after the dossier's
@@ -187,7 +189,7 @@ from its entrance to the road and names no stretch twice. For every dossier that
   be completed, by 9999-12-31. The day that's due is as far after `as_of` as the days still needed.
 - Its obstacle is the first day after `as_of`, through the one that's due, that has a transfer which
   the rules don't join, a release, or a record against the household that they heed. If there's no
-  such day, it has no obstacle.
+  such day, it has no obstacle. Here, no use or secret use without `to` has no end.
 - The obstacle's cause is true of that day, and is a new owner if the day has such a transfer. Which
   of several records it names is only tested.
 

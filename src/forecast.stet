@@ -16,7 +16,8 @@ pub data Obstacle { on: Day, hindrance: Hindrance }
 pub type Hindrance = new_owner | recorded(Cause)
 
 // Looks ahead for the last of a claim's periods. Returns none if that has ended in a restart, is
-// complete, or wouldn't be before the calendar ends.
+// complete, or wouldn't be before the calendar ends. Ongoing entries must still have no end, since
+// they stand in the way for as long as they go on.
 pub fn forecast_for(
   periods: [Period],
   entries: [Entry],

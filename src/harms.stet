@@ -232,9 +232,11 @@ pub proof fn no_promise_is_ruled_out(
     not stands_against(event, rules, standing.subject, last_day, day)
   }
 
-  prove is_clear(followed_to(entries_for(events, standing.subject), dated), owners, rules, day)
+  spec as_written = entries_for(events, standing.subject)
+  prove is_clear(as_written, owners, rules, day)
+  prove recorded_facts(as_written, day) == recorded_facts(followed_to(as_written, last_day), day)
 
-  records_are_read_as_written(events, standing.subject, dated, day)
+  records_are_read_as_written(events, standing.subject, last_day, day)
 }
 
 // Nobody loses a right but by signing it away, or by a run that has a record for each of its days,

@@ -24,7 +24,8 @@ pub type Kind = use | secret_use | no_use | permission | gate | objection | rele
 pub type Names = List<Text> where it.size > 0, "must name at least one stretch"
 pub type Modes = List<Mode> where it.size > 0, "must have walking, driving or both"
 
-// With no `to`, it's still going on. That's evidence of no day after the dossier's own date.
+// With no `to`, it's still going on. That's evidence of no day after the dossier's own date, but
+// a forecast expects it to go on.
 pub data Use {
   property: Text,
   stretches: Names,

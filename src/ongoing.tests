@@ -1,7 +1,7 @@
 // Records of use, secret use and no use that have no last day.
 import json
 import ./dossier { Dossier, Problem }
-import ./forecast { Forecast }
+import ./forecast { Forecast, Obstacle }
 import ./history { Event, Gate, Permission, Use }
 import ./law { Mode, YearsToLose }
 import ./ownership { Transfer }
@@ -158,7 +158,7 @@ test "secret use with no last day disputes open use, and use can begin on the as
     """
 }
 
-test "a record with no last day is no obstacle on a day after the as-of day" {
+test "a record with no last day is an obstacle from its first day after the as-of day" {
   lapse = since(each("1994-12-31", "1995-01-01", "1997-01-01"), [:walking])
   var dossier = one_stretch_dossier("1994-12-31", [
     :use(since("1980-01-01", [:walking])),
@@ -166,7 +166,12 @@ test "a record with no last day is no obstacle on a day after the as-of day" {
   ])
   dossier.rules.secret_use = :pauses
   due = day(if lapse.from == dossier.as_of { "2000-01-01" } else { "1999-12-31" })
-  expect assess(dossier)[0].walking.standings[0].forecast == Forecast { due, obstacle: none }
+  obstacle = Obstacle {
+    on: max(lapse.from.day_number(), day("1995-01-01")),
+    hindrance: :recorded(if dossier.history[1] is :no_use(_) { :no_use } else { :secret_use }),
+  }
+
+  expect assess(dossier)[0].walking.standings[0].forecast == Forecast { due, obstacle }
 }
 
 fn report_as_of(as_of: Str, dossier: Dossier) -> Text {

@@ -66,7 +66,7 @@ pub fn standing_of(
 
   Standing {
     subject,
-    forecast: forecast_for(periods, entries, owners, rules, as_of),
+    forecast: forecast_for(periods, as_written, owners, rules, as_of),
     periods,
     tenure,
     unknown: merged_days(spells.filter(spell => spell.facts.is_unknown())),
@@ -191,7 +191,7 @@ pub spec fn is_faithful(
       threats_in(standing.spells, rules, as_of),
       as_of,
     )
-    and is_forecast_right(standing.forecast, standing.periods, entries, owners, rules, as_of)
+    and is_forecast_right(standing.forecast, standing.periods, as_written, owners, rules, as_of)
     and standing.out_of_date == out_of_date_kinds(as_written, dated, as_of)
     and every period in standing.periods {
       period.years == years
