@@ -174,3 +174,82 @@ test "the count starts after the latest loss on any stretch, and not after a mer
   expect household.walking.end_to_end[0]?.days_counted == 11_323
   expect household.driving.end_to_end[0]?.days_counted == 17_167 - 2
 }
+
+test "days that were signed away don't spare a route the caution, though no right was held" {
+  var dossier = two_stretch_dossier("2026-12-31", [
+    :use(travels("Upper", "1960-01-01", "1979-11-30")),
+    :use(travels("Upper", "2000-01-01", "2026-12-31")),
+    :use(travels("Lower", "1960-01-01", "1979-12-31")),
+    :use(travels("Lower", "2020-01-01", "2020-01-31")),
+    :release(Release { ..releases("1979-12-01"), stretches: ["Upper"], modes: [:walking] }),
+  ])
+  dossier.properties[0].owners.since = date("1960-01-01")
+  dossier.properties[0].routes.push(Route { from: "the oak", along: ["Lower"] })
+  expect report_of(dossier) == """
+    Mill Lane, as of 2026-12-31
+
+    Birch, owned by Ada
+      Walking
+        Route from the well along Upper, Lower: qualified on 2019-12-31
+          caution: 31 days counted from end to end, less than the full period
+        Route from the oak along Lower: qualified on 1979-12-31
+        Lower: qualified on 1979-12-31
+          period 1960-01-01 to 2020-01-31, under Ada
+            7,336 days counted, 7,305 needed: completed on 1979-12-31
+          unknown: 1980-01-01 to 2019-12-31 (14,610 days)
+          unknown: 2020-02-01 to 2026-12-31 (2,526 days)
+        Upper: qualified on 2019-12-31
+          period 1960-01-01 to 1979-11-30, under Ada
+            7,274 days counted, 7,305 needed
+            clock restarted on 1979-12-01: a release
+          period 2000-01-01 to 2026-12-31, under Ada
+            9,862 days counted, 7,305 needed: completed on 2019-12-31
+          unknown: 1979-12-01 to 1999-12-31 (7,336 days)
+      Driving
+        Route from the well along Upper, Lower: qualified on 2000-01-31
+        Route from the oak along Lower: qualified on 1979-12-31
+        Lower: qualified on 1979-12-31
+          period 1960-01-01 to 2020-01-31, under Ada
+            7,336 days counted, 7,305 needed: completed on 1979-12-31
+          unknown: 1980-01-01 to 2019-12-31 (14,610 days)
+          unknown: 2020-02-01 to 2026-12-31 (2,526 days)
+        Upper: qualified on 2000-01-31
+          period 1960-01-01 to 2026-12-31, under Ada
+            17,136 days counted, 7,305 needed: completed on 2000-01-31
+          unknown: 1979-12-01 to 1999-12-31 (7,336 days)
+
+    """
+}
+
+test "a release after the day that's asked about changes nothing" {
+  dossier = two_stretch_dossier("2026-12-31", [
+    :use(Use { ..travels("Lower", "1980-01-01", "2026-12-31"), stretches: ["Lower", "Upper"] }),
+    :release(Release { ..releases("2005-01-01"), stretches: ["Upper"], modes: [:walking] }),
+    :release(Release { ..releases("2004-12-31"), stretches: ["Upper"], modes: [:driving] }),
+  ])
+  as_of = date("2004-12-31")
+  expect report.render(dossier, assess(dossier, as_of), as_of: as_of) == """
+    Mill Lane, as of 2004-12-31
+
+    Birch, owned by Ada
+      Walking
+        Route from the well along Upper, Lower: qualified on 1999-12-31
+        Lower: qualified on 1999-12-31
+          period 1980-01-01 to 2004-12-31, under Ada
+            9,132 days counted, 7,305 needed: completed on 1999-12-31
+        Upper: qualified on 1999-12-31
+          period 1980-01-01 to 2004-12-31, under Ada
+            9,132 days counted, 7,305 needed: completed on 1999-12-31
+      Driving
+        Route from the well along Upper, Lower: not qualified, lacks Upper
+        Lower: qualified on 1999-12-31
+          period 1980-01-01 to 2004-12-31, under Ada
+            9,132 days counted, 7,305 needed: completed on 1999-12-31
+        Upper: no clock running
+          gained on 1999-12-31, lost on 2004-12-31: a release
+          period 1980-01-01 to 2004-12-30, under Ada
+            9,131 days counted, 7,305 needed: completed on 1999-12-31
+            clock restarted on 2004-12-31: a release
+
+    """
+}
