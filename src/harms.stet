@@ -475,7 +475,7 @@ pub proof fn no_route_qualifies_wrongly(
 
 // Nobody is told without a caution that a route has qualified, unless their own records show them
 // using all of it on the same days, for the full period. That's still so without the days before
-// `from`, which is the calendar's first day, or the one after any loss along the route.
+// `from`, which is the calendar's first day, or the one after any loss or release along the route.
 pub proof fn no_untraveled_route_lacks_a_caution(
   dossier: Dossier,
   property: Property,
@@ -487,7 +487,9 @@ pub proof fn no_untraveled_route_lacks_a_caution(
 ) {
   require is_right(progress, dossier, property, mode, as_of)
   require at < progress.verdicts.size and progress.verdicts[at] is :qualified(_)
-  require from == first_day or follows_loss(progress, property.routes[at], from)
+  require from == first_day
+    or follows_loss(progress, property.routes[at], from)
+    or follows_release(dossier, property.name, mode, as_of, property.routes[at], from)
 
   spec route = property.routes[at]
 
@@ -509,7 +511,9 @@ proof fn counted_days_were_traveled(
   day: Int,
 ) {
   require is_right(progress, dossier, property, mode, as_of) and day <= last_day
-  require from == first_day or follows_loss(progress, route, from)
+  require from == first_day
+    or follows_loss(progress, route, from)
+    or follows_release(dossier, property.name, mode, as_of, route, from)
   require every stretch in route.along {
     any standing in progress.standings { standing.subject.stretch == stretch }
   }
@@ -539,6 +543,20 @@ spec fn follows_loss(progress: Progress, route: Route, day: Day) -> Bool {
   any standing in progress.standings {
     route.along.has(standing.subject.stretch)
       and any loss in standing.tenure.losses { loss.lost_on + 1 == day }
+  }
+}
+
+// The household signed away one of the route's stretches on the day before, whatever it held then.
+spec fn follows_release(
+  dossier: Dossier,
+  property: Text,
+  mode: Mode,
+  as_of: Day,
+  route: Route,
+  day: Day,
+) -> Bool {
+  first_day <= day - 1 <= as_of and any stretch in route.along {
+    is_released(dossier.history, Subject { property, stretch, mode }, day - 1)
   }
 }
 

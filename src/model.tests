@@ -250,6 +250,7 @@ pub data Finding { has_open_use: Bool, causes: List<Cause>, is_counted: Bool }
 pub data Outcome {
   runs: List<Run> = [],
   losses: List<LostRight> = [],
+  releases: List<Int> = [],
   held_since: Int? = none,
   risk: Threat? = none,
   out_of_date: List<Kind> = [],
@@ -273,6 +274,7 @@ pub fn World.model(self, home: Home, mode: Mode, stretch: Str) -> Outcome {
     kinds = records.filter(record => record.covers(day, @dated())).map(record => record.kind)
     if reports_of_use(kinds) == 0 { outcome.unknown.push(day) }
     if reports_of_use(kinds) > 1 { outcome.disputed.push(day) }
+    if kinds.has(:release) { outcome.releases.push(day) }
 
     faults = @faults(kinds)
     var reason: Reason? = none
@@ -410,15 +412,15 @@ pub fn model_verdict(route: Route, outcomes: [Outcome]) -> Verdict {
 
 pub fn model_days_end_to_end(route: Route, outcomes: [Outcome]) -> Int {
   var stretches_counted = Map<Int, Int>()  // By day.
-  var losses = List<LostRight>()
+  var forfeits = List<Int>()               // The days of losses and releases.
   for at, outcome in outcomes {
     if not route.along.has(stretch_names[at]) { continue }
     for day in outcome.runs.flat_map(run => run.days) { stretches_counted.increment(day) }
-    losses += outcome.losses
+    forfeits += outcome.losses.map(loss => offset_of(loss.lost_on)) + outcome.releases
   }
 
   stretches_counted.count((day, count) => {
-    count == route.along.size and losses.all(loss => offset_of(loss.lost_on) < day)
+    count == route.along.size and forfeits.all(forfeit => forfeit < day)
   })
 }
 
@@ -445,6 +447,16 @@ test "it agrees with the day-by-day model where a run only pauses the clock" (
     :birch,
     :walking,
   )
+}
+
+// Few drawn histories have a release on a route that goes on to qualify.
+test "it agrees with the day-by-day model where a claim is signed away before it's complete" (
+  world: World,
+  reach: Reach,
+  from: Lag,
+) {
+  release = Record { kind: :release, homes: :both, modes: :both, reach, from, length: none }
+  expect_agreement(World { ..world, records: world.records + [release] }, :birch, :walking)
 }
 
 fn expect_agreement(world: World, home: Home, mode: Mode) {
