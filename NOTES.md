@@ -16,8 +16,9 @@ None.
 8. I'm never told that a period will complete on a day that the dossier's own records already rule
    out. For a forecast alone, no use or secret use with no `to` runs from its `from` without end.
 9. A qualified route that wasn't counted from end to end for the full period always carries the
-   caution, and no other route does. Only days after the latest loss on any of its stretches count
-   toward that.
+   caution, and no other route does. Only days after the latest loss or release on any of its
+   stretches count toward that, whether or not a right was held. A release after the day asked about
+   changes nothing.
 10. I lose a right exactly when I release it, or when one kind of run reaches its full years. No
     mere gap in the evidence ever costs me one.
 11. A lost right never qualifies a route, and no day from before the loss helps to regain it.
@@ -26,7 +27,7 @@ None.
 13. A record with no `to` bears on no day before its `from`, and on no property, stretch or mode
     that it doesn't name.
 14. A dossier in which every record of use, secret use and no use has a `to` gets the same report as
-    it did before `to` could be left out.
+    it did before `to` could be left out, except for a caution that a release brings under rule 9.
 15. Asking about another day never changes my dossier.
 16. An ongoing record (use, secret use or no use with no `to`) never earns me a day, or costs me a
     right, after the dossier's own date. If I ask about a later day, I'm told that it's out of date.
@@ -38,8 +39,7 @@ None.
 - A run is measured in the same way, so it loses a right on the day before its anniversary.
 - A period that completes while the right is held doesn't change the right's date.
 - Only a right that's held can be lost. Otherwise a run of any length has just the effect that the
-  rules give its days. A release then restarts the clock but isn't listed as a loss, so the days
-  before it still count from end to end.
+  rules give its days. A release then restarts the clock but isn't listed as a loss.
 - A release gives up only what was gained or counted by its day. The same owner can start again on
   the next. One from before the property's first owner is accepted, and does nothing.
 - The stretches of a route needn't complete their periods in the same years.

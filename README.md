@@ -44,8 +44,8 @@ could lose it includes the as-of day. Records of later days don't affect that li
     at risk: a gate since 2024-03-01, lost on 2034-02-28 if that goes on
 
 Rights are gained stretch by stretch, so a route can qualify though its stretches were used in
-different years. If the days that counted on all of them, since the latest loss on any, are fewer
-than 365 times the years needed, a line under the verdict says so:
+different years. If the days that counted on all of them, since the latest loss or release on any,
+are fewer than 365 times the years needed, a line under the verdict says so:
 
     caution: 7,299 days counted from end to end, less than the full period
 
@@ -198,8 +198,8 @@ from its entrance to the road and names no stretch twice. For every dossier that
   date is the latest of theirs. Otherwise its verdict lists just the stretches whose right isn't, in
   order.
 - A route has a count from end to end exactly when it's qualified. That's the number of days that
-  counted on every one of its stretches, after the latest loss on any. A release made while no right
-  was held isn't a loss, so it takes no earlier day from this count.
+  counted on every one of its stretches, after the latest loss or release on any, whether or not a
+  right was held. A release after `as_of` takes no day from this count.
 - The route `needs_caution` exactly when that count is less than 365 times the mode's years. So a
   qualified route without the caution has at least that many days of recorded open use from end to
   end.

@@ -7,7 +7,7 @@ import ./lane { Route }
 import ./standing { Standing }
 
 pub data EndToEnd {
-  days_counted: Int,    // These counted on every stretch of the route, since the latest loss.
+  days_counted: Int,    // These counted on every stretch of the route, since any loss or release.
   needs_caution: Bool,  // They're fewer than 365 for each year that's needed.
 }
 
@@ -28,10 +28,14 @@ pub fn end_to_end_of(route: Route, standings: [Standing], years: Years) -> EndTo
 }
 
 fn counted_in(standing: Standing) -> DaySet {
-  claim every day: Day { result.has(day) == is_counted_since_losses(standing, day) }
+  claim every day: Day { result.has(day) == is_counted_and_kept(standing, day) }
 
   counted = DaySet(standing.periods.flat_map(period => period.counted))
-  latest = standing.tenure.losses.map(loss => loss.lost_on).max() else return counted
+  losses = standing.tenure.losses.map(loss => loss.lost_on)
+
+  // A release gives up the days before it even if no right was held, when it isn't a loss.
+  releases = standing.spells.filter(spell => spell.facts.is_released).map(spell => spell.days.last)
+  latest = (losses + releases).max() else return counted
   if latest == last_day { return DaySet([]) }
   counted.intersection(DaySet([Span { first: latest + 1, last: last_day }]))
 }
@@ -56,10 +60,12 @@ pub spec fn days_end_to_end(route: Route, standings: [Standing], day: Int) -> In
 
 spec fn is_counted_on_all(route: Route, standings: [Standing], day: Day) -> Bool {
   every standing in standings {
-    if route.along.has(standing.subject.stretch) { is_counted_since_losses(standing, day) }
+    if route.along.has(standing.subject.stretch) { is_counted_and_kept(standing, day) }
   }
 }
 
-spec fn is_counted_since_losses(standing: Standing, day: Day) -> Bool {
-  is_counted(standing.periods, day) and every loss in standing.tenure.losses { loss.lost_on < day }
+spec fn is_counted_and_kept(standing: Standing, day: Day) -> Bool {
+  is_counted(standing.periods, day)
+    and every loss in standing.tenure.losses { loss.lost_on < day }
+    and every spell in standing.spells { not spell.facts.is_released or spell.days.last < day }
 }

@@ -161,7 +161,7 @@ test "a lost right holds back its route, and days from before the loss don't cou
     """
 }
 
-test "the count starts after the latest loss on any stretch, and not after a mere release" {
+test "the count starts after the latest loss or release on any stretch" {
   var dossier = two_stretch_dossier("2026-12-31", [
     :use(Use { ..travels("Lower", "1980-01-01", "2026-12-31"), stretches: ["Lower", "Upper"] }),
     :release(releases("1992-12-31")),
@@ -169,10 +169,11 @@ test "the count starts after the latest loss on any stretch, and not after a mer
   ])
   dossier.rules = usual_rules
 
-  // By then walking had its 10 years. Driving lacked its 20, so it lost just those two days.
+  // By then walking had its 10 years. Driving lacked its 20, so it had no right to lose.
   household = assess(dossier)[0]
   expect household.walking.end_to_end[0]?.days_counted == 11_323
-  expect household.driving.end_to_end[0]?.days_counted == 17_167 - 2
+  expect household.driving.end_to_end[0]?.days_counted == 11_323
+  expect household.driving.standings.all(standing => standing.tenure.losses.is_empty())
 }
 
 test "days that were signed away don't spare a route the caution, though no right was held" {

@@ -537,6 +537,47 @@ proof fn counted_days_were_traveled(
       standing, dossier.history, dated, property.owners, dossier.rules, as_of, day,
     )
   }
+
+  if from <= day or from > as_of + 1 { return }
+  prove every standing in progress.standings {
+    if is_counted(standing.periods, day)
+        and is_released(dossier.history, standing.subject, from - 1) {
+      is_released_on(standing.spells, from - 1)
+    }
+  } by {
+    later_release_was_replayed(
+      standing,
+      dossier.history,
+      dated,
+      property.owners,
+      dossier.rules,
+      as_of,
+      day,
+      from - 1,
+    )
+  }
+}
+
+proof fn later_release_was_replayed(
+  standing: Standing,
+  events: [Event],
+  dated: Day,
+  owners: Ownership,
+  rules: Rules,
+  as_of: Day,
+  counted: Day,
+  released: Day,
+) {
+  require is_faithful(standing, events, dated, owners, rules, as_of)
+  require is_counted(standing.periods, counted) and counted <= released <= as_of
+  require is_released(events, standing.subject, released)
+
+  claim is_released_on(standing.spells, released)
+
+  prove owners.since.day_number() <= counted
+  prove any spell in standing.spells { spell.days.has(released) }
+
+  records_are_read_as_written(events, standing.subject, dated, released)
 }
 
 spec fn follows_loss(progress: Progress, route: Route, day: Day) -> Bool {
