@@ -120,6 +120,40 @@ pub proof fn no_ongoing_record_strays(event: Event, subject: Subject, dated: Day
   }
 }
 
+// After the dossier's date, a day helps to gain a right, or to lose one through no use, only on a
+// record that has a last day. So what's still going on does neither, though a forecast heeds it.
+pub proof fn no_ongoing_record_outlives_the_dossier(
+  standing: Standing,
+  events: [Event],
+  dated: Day,
+  owners: Ownership,
+  rules: Rules,
+  as_of: Day,
+  day: Day,
+  loss: LostRight,
+) {
+  require is_faithful(standing, events, dated, owners, rules, as_of) and dated < day
+
+  claim if is_counted(standing.periods, day) {
+    any event in events {
+      event is :use(use) and use.to is not none and speaks_of(use, standing.subject, dated, day)
+    }
+  }
+
+  claim if standing.tenure.losses.has(loss)
+      and loss.ground is :run(:no_use, since)
+      and since <= day <= loss.lost_on {
+    any event in events {
+      event is :no_use(use) and use.to is not none and speaks_of(use, standing.subject, dated, day)
+    }
+  }
+
+  no_day_is_counted_wrongly(standing, events, dated, owners, rules, as_of, day)
+  if standing.tenure.losses.has(loss) {
+    no_right_is_lost_wrongly(standing, events, dated, owners, rules, as_of, loss)
+  }
+}
+
 // Nobody who asks about a later day is left to think that an ongoing record was followed that far,
 // and nobody else is warned.
 pub proof fn no_record_goes_out_of_date_silently(
