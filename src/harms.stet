@@ -608,7 +608,6 @@ proof fn later_release_was_replayed(
 
   claim is_released_on(standing.spells, released)
 
-  prove owners.since.day_number() <= counted
   prove any spell in standing.spells { spell.days.has(released) }
 
   records_are_read_as_written(events, standing.subject, dated, released)
