@@ -36,9 +36,12 @@ pub fn standing_of(
   claim result.subject == subject
   claim is_faithful(result, events, dated, owners, rules, as_of)
 
-  as_written = entries_for(events, subject)
-  out_of_date = out_of_date_kinds(as_written, dated, as_of)
   since = owners.since.day_number()
+
+  // Searching the history is the slow part, and may not be needed before there's an owner.
+  is_needed = since <= as_of or dated < as_of
+  as_written = if is_needed { entries_for(events, subject) } else { List<Entry>() }
+  out_of_date = out_of_date_kinds(as_written, dated, as_of)
   if as_of < since {
     return Standing {
       subject,
