@@ -30,7 +30,9 @@ None.
     it did before `to` could be left out, except for a caution that a release brings under rule 9.
 15. Asking about another day never changes my dossier.
 16. An ongoing record (use, secret use or no use with no `to`) never earns me a day, or costs me a
-    right, after the dossier's own date. If I ask about a later day, I'm told that it's out of date.
+    right, after the dossier's own date.
+17. If I ask about a day after the dossier's own date, I'm warned of each kind of ongoing record that
+    has begun by then, under each stretch that it names.
 
 ## Other rules
 - A period needs as many counted days as there are from its first day to its anniversary, so
@@ -51,6 +53,8 @@ None.
 - A record of use, secret use or no use that has no `to` covers each day from its `from` through the
   dossier's `as_of`. Neither a transfer nor another record ends it. One that begins after that day
   is checked like any other, and covers no day.
+- The days that such a record does cover stay in a run. So if a record with a `to` carries the run on
+  past the dossier's date, the right can be lost on a later day.
 - A property that has no owner yet on the day asked about has no stretches in the report, and so no
   "out of date" line. The library's answer still gives the kinds.
 - A permission ends only on its own date, and not when either property is sold.

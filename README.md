@@ -68,8 +68,8 @@ fn main() {
 
 A standing's `forecast` has the day that's `due`, and any `obstacle`. Its `tenure` has the `losses`,
 any `risk`, and the day that the right has been `held_since`. Its `out_of_date` has the kinds of
-ongoing record that the report warns of. Beside `verdicts`, `end_to_end` gives each qualified route's
-`days_counted`, and whether it `needs_caution`.
+ongoing record that the report warns of. Beside `verdicts`, `end_to_end` gives each qualified
+route's `days_counted`, and whether it `needs_caution`.
 
 [rights.stet](rights.stet) lists the types. For the command's text, import `local/rights/report`,
 and give `report.render` a dossier and what `assess` returned for that same dossier.
@@ -133,14 +133,15 @@ dossier's `as_of`, and none if it begins later. Neither a transfer nor another r
 
 **`--as-of` never moves the end of such an ongoing record.** It's no evidence of a day after the
 dossier's own date, so a later day's report can lack a loss, a risk or a completed period that the
-record would bring. That report warns of each kind that has begun by then, under each stretch that it
-names. **If the records still hold, redate the dossier** by changing its `as_of`.
+record would bring. That report warns of each kind that has begun by then, under each stretch that
+it names. **If the records still hold, redate the dossier** by changing its `as_of`.
 
     out of date: a record of no use has no last day, and isn't followed past 2026-12-31
 
 ## What's proved
 The proofs are about the answer that `assess` returns for a `Dossier`. Reading the JSON, and nearly
-all of the printed report, are only tested.
+all of the printed report, are only tested. Below, `as_of` is the day that's asked about, unless it's
+called the dossier's own.
 
 `assess` accepts a dossier exactly when its names are unique, its records name only properties and
 stretches that exist, no open use comes before the property's first owner, and every route leads
@@ -225,7 +226,8 @@ don't ignore secret use, no use or unknown days.
   covers its layout, shares, forecasts, cautions, losses, risks, owners' names, disputed days,
   timeline, and the cause that's named for a restart, an obstacle or a tie. The generated histories
   have two households, five routes, three stretches, both modes and every kind of record, with and
-  without a last day, over up to 1,134 days.
+  without a last day, over up to 1,134 days. The day asked about is up to 300 days before or after
+  the dossier's own.
 - That the report says "will complete" of just the periods that do complete on that day, once daily
   use is added to the dossier and it's replayed.
 - Reading the JSON, and which problem is reported for a faulty dossier.

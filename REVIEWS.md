@@ -1,4 +1,5 @@
 # Reviews
+The owner has since settled cases 1 to 4 below. README.md and NOTES.md say what holds today.
 
 ## 2027-01-08, at 2ad6829
 **No bug found.** Three cases follow README.md and NOTES.md but could hurt a user, and are listed
