@@ -4,8 +4,7 @@ import ./src/law { Mode }
 import ./src/model {
   Home, Offset, Outcome, Run, World, date_at, model_days_end_to_end, model_verdict, stretch_names,
 }
-import ./rights { assess }
-import ./src/samples { dossier_with, walks }
+import ./src/samples { dossier_with, report_of, walks }
 
 fn expected_report(world: World, with_timeline: Bool) -> List<Text> {
   var lines: List<Text> = ["Mill Lane, as of {date_at(world.as_of())}"]
@@ -176,19 +175,13 @@ test "it says what the model finds where a record has no last day" (
 }
 
 fn expect_same_report(world: World, with_timeline: Bool) {
-  (dossier, as_of) = (world.dossier(), date_at(world.as_of()))
-  text = render(dossier, assess(dossier, as_of), with_timeline, as_of)
+  text = report_of(world.dossier(), date_at(world.as_of()), with_timeline)
   expect text == expected_report(world, with_timeline).join("\n") + "\n"
-}
-
-fn report_on(history: List<Event>) -> Text {
-  dossier = dossier_with(history)
-  render(dossier, assess(dossier))
 }
 
 test "each route has its own verdict" {
   use = Use { ..walks("1980-01-01", "1999-12-31"), stretches: ["Lower", "Middle"] }
-  expect report_on([:use(use)]).contains("""
+  expect report_of(dossier_with([:use(use)])).contains("""
       Walking
         Route from well along Middle, Lower: qualified on 1989-12-31
         Route from well along Upper: not qualified, lacks Upper
@@ -196,9 +189,9 @@ test "each route has its own verdict" {
 }
 
 test "every gap in the evidence is listed" {
-  text =
-    report_on([:use(walks("1981-01-01", "1984-12-31")), :use(walks("1985-01-02", "1998-12-31"))])
-  expect text.contains("""
+  dossier =
+    dossier_with([:use(walks("1981-01-01", "1984-12-31")), :use(walks("1985-01-02", "1998-12-31"))])
+  expect report_of(dossier).contains("""
           unknown: 1980-01-01 to 1980-12-31 (366 days)
           unknown: 1985-01-01 to 1985-01-01 (1 day)
           unknown: 1999-01-01 to 1999-12-31 (365 days)

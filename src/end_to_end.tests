@@ -1,11 +1,8 @@
 import ./dossier { Dossier }
 import ./history { Gate, Release, Use }
 import ./law { YearsToLose }
-import ../report
 import ../rights { assess }
-import ./samples { date, releases, travels, two_stretch_dossier, usual_rules }
-
-fn report_of(dossier: Dossier) -> Text { report.render(dossier, assess(dossier)) }
+import ./samples { date, releases, report_of, travels, two_stretch_dossier, usual_rules }
 
 test "a route that nobody traveled still qualifies, but with a caution" {
   dossier = two_stretch_dossier("2026-12-31", [
@@ -228,8 +225,7 @@ test "a release after the day that's asked about changes nothing" {
     :release(Release { ..releases("2005-01-01"), stretches: ["Upper"], modes: [:walking] }),
     :release(Release { ..releases("2004-12-31"), stretches: ["Upper"], modes: [:driving] }),
   ])
-  as_of = date("2004-12-31")
-  expect report.render(dossier, assess(dossier, as_of), as_of: as_of) == """
+  expect report_of(dossier, as_of: date("2004-12-31")) == """
     Mill Lane, as of 2004-12-31
 
     Birch, owned by Ada

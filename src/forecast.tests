@@ -4,12 +4,9 @@ import ./history { Event, Gate, Objection, Permission, Release, Use }
 import ./law { Mode }
 import ./model { World, date_at, stretch_names }
 import ./ownership { Transfer }
-import ../report
 import ../rights { assess }
-import ./samples { date, day, one_stretch_dossier, releases, travels }
+import ./samples { date, day, one_stretch_dossier, releases, report_of, travels }
 import ./standing { Standing }
-
-fn report_of(dossier: Dossier) -> Text { report.render(dossier, assess(dossier)) }
 
 // Birch has walked and driven since 1980, so as of 1994 it's due to complete on 1999-12-31.
 fn as_of_1994(more: List<Event>) -> Dossier {
@@ -247,7 +244,6 @@ test "a date is promised exactly when daily use would make it come true" (world:
     }
   }
 
-  text = report.render(dossier, assess(dossier, as_of), as_of: as_of)
-  expect text.lines().filter(line => line.contains("will complete")).join("\n")
+  expect report_of(dossier, as_of).lines().filter(line => line.contains("will complete")).join("\n")
     == promises.join("\n")
 }

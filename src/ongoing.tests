@@ -5,13 +5,8 @@ import ./forecast { Forecast, Obstacle }
 import ./history { Event, Gate, Permission, Use }
 import ./law { Mode, YearsToLose }
 import ./ownership { Transfer }
-import ../report
 import ../rights { assess }
-import ./samples { date, day, one_stretch_dossier, span, walks }
-
-fn report_of(dossier: Dossier, with_timeline: Bool = false) -> Text {
-  report.render(dossier, assess(dossier), with_timeline)
-}
+import ./samples { date, day, one_stretch_dossier, report_of, span, walks }
 
 fn since(from: Str, modes: List<Mode>) -> Use {
   Use { property: "Birch", stretches: ["Lower"], modes, from: date(from) }
@@ -174,16 +169,12 @@ test "a record with no last day is an obstacle from its first day after the as-o
   expect assess(dossier)[0].walking.standings[0].forecast == Forecast { due, obstacle }
 }
 
-fn report_as_of(as_of: Str, dossier: Dossier) -> Text {
-  report.render(dossier, assess(dossier, date(as_of)), as_of: date(as_of))
-}
-
 test "an earlier day's replay leaves out use that begins after it" {
   dossier = one_stretch_dossier("2026-12-31", [
     :use(since("1980-01-01", [:walking])),
     :use(since("1995-01-01", [:driving])),
   ])
-  expect report_as_of("1990-12-31", dossier) == """
+  expect report_of(dossier, as_of: date("1990-12-31")) == """
     Mill Lane, as of 1990-12-31
 
     Birch, owned by Ada
@@ -208,7 +199,7 @@ test "an earlier day's forecast heeds a lapse that's still going on" {
     each(Event.no_use(lapse), Event.secret_use(lapse)),
   ])
   cause = if dossier.history[1] is :no_use(_) { "no use" } else { "secret use" }
-  expect report_as_of("1990-12-31", dossier)
+  expect report_of(dossier, as_of: date("1990-12-31"))
     .contains("would complete on 1999-12-31, but for {cause} on 1995-01-01\n")
 }
 
@@ -248,8 +239,8 @@ test "a dossier that's saved after asking about another day can still be redated
   ])
   dossier.rules.years_to_lose = YearsToLose { no_use: 2 }
   original = json.encode(dossier)
-  expect report_as_of("2000-01-01", dossier).starts_with("Mill Lane, as of 2000-01-01\n")
-  expect report_as_of("2026-12-31", dossier) == report_of(dossier)
+  expect report_of(dossier, as_of: date("2000-01-01")).starts_with("Mill Lane, as of 2000-01-01\n")
+  expect report_of(dossier, as_of: date("2026-12-31")) == report_of(dossier)
   expect json.encode(dossier) == original
 
   var saved = Dossier.from_json(json.encode(dossier))
@@ -265,7 +256,7 @@ test "a later day warns of each record that isn't followed that far" {
     :use(since("2007-01-05", [:driving])),
   ])
   dossier.rules.years_to_lose = YearsToLose { no_use: 20 }
-  expect report_as_of("2027-01-08", dossier) == """
+  expect report_of(dossier, as_of: date("2027-01-08")) == """
     Mill Lane, as of 2027-01-08
 
     Birch, owned by Ada
@@ -301,7 +292,7 @@ test "each kind is warned of once, in order and after the risk, if it has begun 
     :no_use(since("2027-01-02", [:driving])),
   ])
   dossier.rules.years_to_lose = YearsToLose { gate: 10 }
-  expect report_as_of("2027-01-01", dossier) == """
+  expect report_of(dossier, as_of: date("2027-01-01")) == """
     Mill Lane, as of 2027-01-01
 
     Birch, owned by Ada
@@ -362,7 +353,7 @@ test "a forecast names no use that's still going on, or is still to begin" {
           unknown: 1980-01-01 to 2009-12-31 (10,958 days)
 
     """
-  expect report_as_of("2026-12-31", dossier) == report_of(dossier)
+  expect report_of(dossier, as_of: date("2026-12-31")) == report_of(dossier)
 }
 
 test "an earlier day's forecast names secret use that begins by the day that's due" {
@@ -371,7 +362,7 @@ test "an earlier day's forecast names secret use that begins by the day that's d
     :secret_use(since("2029-12-31", [:walking])),
     :secret_use(since("2030-01-01", [:driving])),
   ])
-  expect report_as_of("2020-12-31", dossier) == """
+  expect report_of(dossier, as_of: date("2020-12-31")) == """
     Mill Lane, as of 2020-12-31
 
     Birch, owned by Ada
@@ -398,7 +389,7 @@ test "a later day's forecast names no use that's out of date" {
     :use(Use { ..walks("2010-01-01", "2026-06-30"), modes: [:walking, :driving] }),
     :no_use(since("2026-07-01", [:walking])),
   ])
-  expect report_as_of("2027-12-31", dossier) == """
+  expect report_of(dossier, as_of: date("2027-12-31")) == """
     Mill Lane, as of 2027-12-31
 
     Birch, owned by Ada

@@ -6,12 +6,19 @@ import ./history { Event, Release, Subject, Use }
 import ./lane { Lane, Route, Stretch }
 import ./law { Facts, Rules, YearsNeeded }
 import ./ownership { Ownership }
+import ../report
+import ../rights { assess }
 
 pub fn date(text: Str) -> Date { Date.parse(text) else panic("a test writes only real dates") }
 
 pub fn day(text: Str) -> Day { date(text).day_number() }
 
 pub fn span(first: Str, last: Str) -> Span { Span { first: day(first), last: day(last) } }
+
+// Returns what the command prints for this dossier and these options.
+pub fn report_of(dossier: Dossier, as_of: Date? = none, with_timeline: Bool = false) -> Text {
+  report.render(dossier, assess(dossier, as_of), with_timeline, as_of)
+}
 
 pub const mill_lane_json: Str = embed "../examples/mill-lane.json"
 

@@ -3,13 +3,8 @@ import ./history { Event, Gate, Objection, Use }
 import ./law { YearsToLose }
 import ./ownership { Transfer }
 import ./period { Reason }
-import ../report
 import ../rights { assess }
-import ./samples { date, day, one_stretch_dossier, releases, travels }
-
-fn report_of(dossier: Dossier, with_timeline: Bool = false) -> Text {
-  report.render(dossier, assess(dossier), with_timeline)
-}
+import ./samples { date, day, one_stretch_dossier, releases, report_of, travels }
 
 fn walking_tenure(dossier: Dossier) -> Tenure { assess(dossier)[0].walking.standings[0].tenure }
 
