@@ -1,10 +1,10 @@
 // Compares the whole report with one that's written from the day-by-day model's findings.
-import ./src/history { Event, Kind, Use }
+import ./src/history { Kind }
 import ./src/law { Mode }
 import ./src/model {
   Home, Offset, Outcome, Run, World, date_at, model_days_end_to_end, model_verdict, stretch_names,
 }
-import ./src/samples { dossier_with, report_of, walks }
+import ./src/samples { by_birch, dossier_with, report_of }
 
 fn expected_report(world: World, with_timeline: Bool) -> List<Text> {
   var lines: List<Text> = ["Mill Lane, as of {date_at(world.as_of())}"]
@@ -180,7 +180,7 @@ fn expect_same_report(world: World, with_timeline: Bool) {
 }
 
 test "each route has its own verdict" {
-  use = Use { ..walks("1980-01-01", "1999-12-31"), stretches: ["Lower", "Middle"] }
+  use = by_birch("1980-01-01", "1999-12-31", modes: [:walking], stretches: ["Lower", "Middle"])
   expect report_of(dossier_with([:use(use)])).contains("""
       Walking
         Route from well along Middle, Lower: qualified on 1989-12-31
@@ -189,8 +189,10 @@ test "each route has its own verdict" {
 }
 
 test "every gap in the evidence is listed" {
-  dossier =
-    dossier_with([:use(walks("1981-01-01", "1984-12-31")), :use(walks("1985-01-02", "1998-12-31"))])
+  dossier = dossier_with([
+    :use(by_birch("1981-01-01", "1984-12-31", modes: [:walking])),
+    :use(by_birch("1985-01-02", "1998-12-31", modes: [:walking])),
+  ])
   expect report_of(dossier).contains("""
           unknown: 1980-01-01 to 1980-12-31 (366 days)
           unknown: 1985-01-01 to 1985-01-01 (1 day)

@@ -1,20 +1,21 @@
 import ./src/dossier { Problem }
-import ./src/history { Event, Objection, Permission, Use }
-import ./src/samples { birch, date, day, dossier_with, walks }
-
-fn walks_on(stretch: Str, from: Str) -> Event {
-  :use(Use { ..walks(from, "1999-12-31"), stretches: [stretch] })
-}
+import ./src/history { Objection, Permission }
+import ./src/samples { birch, by_birch, date, day, dossier_with }
 
 test "a route qualifies on the day that its last stretch does" {
-  dossier = dossier_with([walks_on("Lower", "1980-01-01"), walks_on("Middle", "1985-01-01")])
+  dossier = dossier_with([
+    :use(by_birch("1980-01-01", "1999-12-31", modes: [:walking])),
+    :use(by_birch("1985-01-01", "1999-12-31", modes: [:walking], stretches: ["Middle"])),
+  ])
   expect assess(dossier)[0].walking.verdicts == [:qualified(day("1994-12-31")), :lacking(["Upper"])]
 }
 
 test "a verdict names every stretch that's lacking, in the route's order" {
   long_way = Route { from: "North", along: ["Upper", "Middle", "Lower"] }
   dossier = Dossier {
-    ..dossier_with([walks_on("Middle", "1980-01-01")]),
+    ..dossier_with([
+      :use(by_birch("1980-01-01", "1999-12-31", modes: [:walking], stretches: ["Middle"])),
+    ]),
     properties: [Property { ..birch, routes: [long_way] }],
   }
 
@@ -26,7 +27,7 @@ test "a second completed period doesn't put off the route's date" {
   objection = Objection { stretches: ["Upper"], modes: [:walking], on: date("1990-01-01") }
   dossier = Dossier {
     ..dossier_with([
-      :use(Use { ..walks("1980-01-01", "2009-12-31"), stretches: ["Upper"] }),
+      :use(by_birch("1980-01-01", "2009-12-31", modes: [:walking], stretches: ["Upper"])),
       :objection(objection),
     ]),
     as_of: date("2009-12-31"),
@@ -47,8 +48,8 @@ test "permission on one stretch holds back the whole route" {
   }
 
   dossier = dossier_with([
-    walks_on("Lower", "1980-01-01"),
-    walks_on("Middle", "1980-01-01"),
+    :use(by_birch("1980-01-01", "1999-12-31", modes: [:walking])),
+    :use(by_birch("1980-01-01", "1999-12-31", modes: [:walking], stretches: ["Middle"])),
     :permission(permission),
   ])
   expect assess(dossier)[0].walking.verdicts[0] == :lacking(["Middle"])
@@ -56,7 +57,9 @@ test "permission on one stretch holds back the whole route" {
 
 test "walking earns nothing toward driving, or for a neighbor" {
   dossier = Dossier {
-    ..dossier_with([walks_on("Upper", "1980-01-01")]),
+    ..dossier_with([
+      :use(by_birch("1980-01-01", "1999-12-31", modes: [:walking], stretches: ["Upper"])),
+    ]),
     properties: [birch, Property { ..birch, name: "Alder" }],
   }
 
@@ -67,5 +70,6 @@ test "walking earns nothing toward driving, or for a neighbor" {
 }
 
 test "an unsound dossier isn't assessed" {
-  expect assess(dossier_with([walks_on("Ford", "1980-01-01")])) fails Problem { .. }
+  astray = by_birch("1980-01-01", "1999-12-31", modes: [:walking], stretches: ["Ford"])
+  expect assess(dossier_with([:use(astray)])) fails Problem { .. }
 }

@@ -1,10 +1,10 @@
 import ./history { Gate, Objection, Permission, Release, Use }
 import ./samples {
-  birch, date, dossier_with, mill_lane_json, releases, through_lane, travels, two_stretch_dossier,
-  walks,
+  birch, birch_releases, by_birch, date, dossier_with, mill_lane_json, through_lane,
+  two_stretch_dossier,
 }
 
-const use = walks("1980-01-01", "1989-12-31")
+const use = by_birch("1980-01-01", "1989-12-31", modes: [:walking])
 const gate = Gate { stretch: "Lower", blocks: [:walking], keyholders: ["Birch"], from: use.from }
 const objection = Objection { stretches: ["Lower"], modes: [:walking], on: use.from }
 
@@ -32,7 +32,7 @@ test "every property that a record names must exist" {
     Event.permission(Permission { ..permission, property: "Brich" }),
     Event.gate(Gate { ..gate, keyholders: ["Birch", "Brich"] }),
     Event.objection(Objection { ..objection, property: "Brich" }),
-    Event.release(Release { ..releases("1990-01-01"), property: "Brich" }),
+    Event.release(Release { ..birch_releases("1990-01-01"), property: "Brich" }),
   )
   expect complaint(dossier_with([:use(use), event]))
     == `history[1]: there's no property named "Brich"`
@@ -44,13 +44,13 @@ test "every stretch that a record names must exist" {
     Event.permission(Permission { ..permission, stretches: ["Ford"] }),
     Event.gate(Gate { ..gate, stretch: "Ford" }),
     Event.objection(Objection { ..objection, stretches: ["Ford"] }),
-    Event.release(Release { ..releases("1990-01-01"), stretches: ["Lower", "Ford"] }),
+    Event.release(birch_releases("1990-01-01", stretches: ["Lower", "Ford"])),
   )
   expect complaint(dossier_with([event])) == `history[0]: there's no stretch named "Ford"`
 }
 
 test "open use needs an owner" {
-  early = walks("1979-12-31", "1989-12-31")
+  early = by_birch("1979-12-31", "1989-12-31", modes: [:walking])
   expect complaint(dossier_with([:use(each(early, Use { ..early, to: none }))]))
     == "history[0]: the use begins before the property's first owner, on 1980-01-01"
 }
@@ -87,7 +87,7 @@ test "a route can't name a stretch that the lane lacks" {
 }
 
 test "a route can't double back" {
-  use_of_lower = travels("Lower", "1980-01-01", "1994-12-31")
+  use_of_lower = by_birch("1980-01-01", "1994-12-31")
   var dossier = two_stretch_dossier("1994-12-31", [:use(use_of_lower)])
   dossier.properties[0].routes[0].along = ["Upper", "Upper", "Upper", "Lower"]
   expect complaint(dossier)

@@ -1,14 +1,14 @@
 import ./dossier { Dossier }
-import ./history { Gate, Release, Use }
+import ./history { Gate }
 import ./law { YearsToLose }
 import ../rights { assess }
-import ./samples { date, releases, report_of, travels, two_stretch_dossier, usual_rules }
+import ./samples { birch_releases, by_birch, date, report_of, two_stretch_dossier, usual_rules }
 
 test "a route that nobody traveled still qualifies, but with a caution" {
   dossier = two_stretch_dossier("2026-12-31", [
-    :use(travels("Lower", "1980-01-01", "1999-12-31")),
+    :use(by_birch("1980-01-01", "1999-12-31")),
     :gate(Gate { stretch: "Lower", blocks: [:walking, :driving], from: date("2000-01-01") }),
-    :use(travels("Upper", "2005-01-01", "2026-12-31")),
+    :use(by_birch("2005-01-01", "2026-12-31", stretches: ["Upper"])),
   ])
   expect report_of(dossier) == """
     Mill Lane, as of 2026-12-31
@@ -44,9 +44,9 @@ test "a route that nobody traveled still qualifies, but with a caution" {
 
 test "365 days for each year are enough, and one fewer brings the caution" {
   dossier = two_stretch_dossier("2000-01-06", [
-    :use(travels("Lower", "1980-01-01", "1999-12-31")),
-    :use(Use { ..travels("Upper", "1980-01-06", "2000-01-06"), modes: [:walking] }),
-    :use(Use { ..travels("Upper", "1980-01-07", "2000-01-06"), modes: [:driving] }),
+    :use(by_birch("1980-01-01", "1999-12-31")),
+    :use(by_birch("1980-01-06", "2000-01-06", modes: [:walking], stretches: ["Upper"])),
+    :use(by_birch("1980-01-07", "2000-01-06", modes: [:driving], stretches: ["Upper"])),
   ])
   expect report_of(dossier) == """
     Mill Lane, as of 2000-01-06
@@ -79,8 +79,8 @@ test "365 days for each year are enough, and one fewer brings the caution" {
 
 test "a single day from end to end is written as one" {
   dossier = two_stretch_dossier("2026-12-31", [
-    :use(travels("Lower", "1980-01-01", "2005-01-01")),
-    :use(travels("Upper", "2005-01-01", "2026-12-31")),
+    :use(by_birch("1980-01-01", "2005-01-01")),
+    :use(by_birch("2005-01-01", "2026-12-31", stretches: ["Upper"])),
   ])
   expect report_of(dossier).contains("      caution: 1 day counted from end to end, less than")
 }
@@ -88,11 +88,11 @@ test "a single day from end to end is written as one" {
 test "the days of every period count, through the as-of day, against that mode's years" {
   dossier = Dossier {
     ..two_stretch_dossier("2020-12-31", [
-      :use(travels("Lower", "1980-01-01", "1984-12-31")),
-      :no_use(travels("Lower", "1985-01-01", "2000-12-31")),
-      :use(travels("Lower", "2001-01-01", "2026-12-31")),
-      :use(travels("Upper", "1980-01-01", "1999-12-31")),
-      :use(travels("Upper", "2016-01-01", "2026-12-31")),
+      :use(by_birch("1980-01-01", "1984-12-31")),
+      :no_use(by_birch("1985-01-01", "2000-12-31")),
+      :use(by_birch("2001-01-01", "2026-12-31")),
+      :use(by_birch("1980-01-01", "1999-12-31", stretches: ["Upper"])),
+      :use(by_birch("2016-01-01", "2026-12-31", stretches: ["Upper"])),
     ]),
     rules: usual_rules,
   }
@@ -105,18 +105,18 @@ test "the days of every period count, through the as-of day, against that mode's
 }
 
 test "a route that isn't qualified has no caution" {
-  dossier = two_stretch_dossier("2026-12-31", [:use(travels("Lower", "1980-01-01", "2026-12-31"))])
+  dossier = two_stretch_dossier("2026-12-31", [:use(by_birch("1980-01-01", "2026-12-31"))])
   expect assess(dossier)[0].walking.end_to_end == [none]
   expect not report_of(dossier).contains("caution")
 }
 
 test "a lost right holds back its route, and days from before the loss don't count toward it" {
   var dossier = two_stretch_dossier("2026-12-31", [
-    :use(Use { ..travels("Lower", "1950-01-01", "1971-12-31"), stretches: ["Lower", "Upper"] }),
-    :no_use(travels("Lower", "1972-01-01", "1994-12-31")),
-    :use(Use { ..travels("Lower", "1995-01-01", "2026-12-31"), modes: [:walking] }),
-    :use(Use { ..travels("Upper", "2020-01-01", "2026-12-31"), modes: [:walking] }),
-    :use(Use { ..travels("Lower", "2015-01-01", "2026-12-31"), modes: [:driving] }),
+    :use(by_birch("1950-01-01", "1971-12-31", stretches: ["Lower", "Upper"])),
+    :no_use(by_birch("1972-01-01", "1994-12-31")),
+    :use(by_birch("1995-01-01", "2026-12-31", modes: [:walking])),
+    :use(by_birch("2020-01-01", "2026-12-31", modes: [:walking], stretches: ["Upper"])),
+    :use(by_birch("2015-01-01", "2026-12-31", modes: [:driving])),
   ])
   dossier.properties[0].owners.since = date("1950-01-01")
   dossier.rules.no_use = :pauses
@@ -160,9 +160,9 @@ test "a lost right holds back its route, and days from before the loss don't cou
 
 test "the count starts after the latest loss or release on any stretch" {
   var dossier = two_stretch_dossier("2026-12-31", [
-    :use(Use { ..travels("Lower", "1980-01-01", "2026-12-31"), stretches: ["Lower", "Upper"] }),
-    :release(releases("1992-12-31")),
-    :release(Release { ..releases("1995-12-31"), stretches: ["Upper"] }),
+    :use(by_birch("1980-01-01", "2026-12-31", stretches: ["Lower", "Upper"])),
+    :release(birch_releases("1992-12-31")),
+    :release(birch_releases("1995-12-31", stretches: ["Upper"])),
   ])
   dossier.rules = usual_rules
 
@@ -175,11 +175,11 @@ test "the count starts after the latest loss or release on any stretch" {
 
 test "days that were signed away don't spare a route the caution, though no right was held" {
   var dossier = two_stretch_dossier("2026-12-31", [
-    :use(travels("Upper", "1960-01-01", "1979-11-30")),
-    :use(travels("Upper", "2000-01-01", "2026-12-31")),
-    :use(travels("Lower", "1960-01-01", "1979-12-31")),
-    :use(travels("Lower", "2020-01-01", "2020-01-31")),
-    :release(Release { ..releases("1979-12-01"), stretches: ["Upper"], modes: [:walking] }),
+    :use(by_birch("1960-01-01", "1979-11-30", stretches: ["Upper"])),
+    :use(by_birch("2000-01-01", "2026-12-31", stretches: ["Upper"])),
+    :use(by_birch("1960-01-01", "1979-12-31")),
+    :use(by_birch("2020-01-01", "2020-01-31")),
+    :release(birch_releases("1979-12-01", modes: [:walking], stretches: ["Upper"])),
   ])
   dossier.properties[0].owners.since = date("1960-01-01")
   dossier.properties[0].routes.push(Route { from: "the oak", along: ["Lower"] })
@@ -221,9 +221,9 @@ test "days that were signed away don't spare a route the caution, though no righ
 
 test "a release after the day that's asked about changes nothing" {
   dossier = two_stretch_dossier("2026-12-31", [
-    :use(Use { ..travels("Lower", "1980-01-01", "2026-12-31"), stretches: ["Lower", "Upper"] }),
-    :release(Release { ..releases("2005-01-01"), stretches: ["Upper"], modes: [:walking] }),
-    :release(Release { ..releases("2004-12-31"), stretches: ["Upper"], modes: [:driving] }),
+    :use(by_birch("1980-01-01", "2026-12-31", stretches: ["Lower", "Upper"])),
+    :release(birch_releases("2005-01-01", modes: [:walking], stretches: ["Upper"])),
+    :release(birch_releases("2004-12-31", modes: [:driving], stretches: ["Upper"])),
   ])
   expect report_of(dossier, as_of: date("2004-12-31")) == """
     Mill Lane, as of 2004-12-31

@@ -1,16 +1,16 @@
 import time { Date }
 import ./dossier { Dossier }
-import ./history { Event, Gate, Objection, Permission, Release, Use }
+import ./history { Event, Gate, Objection, Permission, Use }
 import ./law { Mode }
 import ./model { World, date_at, stretch_names }
 import ./ownership { Transfer }
 import ../rights { assess }
-import ./samples { date, day, one_stretch_dossier, releases, report_of, travels }
+import ./samples { birch_releases, by_birch, date, day, one_stretch_dossier, report_of }
 import ./standing { Standing }
 
 // Birch has walked and driven since 1980, so as of 1994 it's due to complete on 1999-12-31.
 fn as_of_1994(more: List<Event>) -> Dossier {
-  use = Event.use(travels("Lower", "1980-01-01", "1994-12-31"))
+  use = Event.use(by_birch("1980-01-01", "1994-12-31"))
   one_stretch_dossier("1994-12-31", [use] + more)
 }
 
@@ -28,7 +28,7 @@ const permission = Permission {
 }
 
 test "a later transfer is an obstacle, unless the rules join it" {
-  use = travels("Lower", "1980-01-01", "2026-12-31")
+  use = by_birch("1980-01-01", "2026-12-31")
   var dossier = one_stretch_dossier("1990-12-31", [:use(use)])
   dossier.properties[0].owners.transfers = [
     Transfer { on: date("1992-01-01"), by: :sale, to: "Ben" },
@@ -112,7 +112,7 @@ test "the harshest record is named, and a day with no record is no obstacle" {
   var dossier = as_of_1994([
     :gate(Gate { ..gate, blocks: [:walking], from: date("1996-05-01"), to: date("1996-05-31") }),
     objection_on("1996-05-01", :walking),
-    :no_use(Use { ..travels("Lower", "1997-02-01", "1997-02-28"), modes: [:driving] }),
+    :no_use(by_birch("1997-02-01", "1997-02-28", modes: [:driving])),
   ])
   dossier.rules.unknown = :restarts
   expect report_of(dossier) == """
@@ -138,7 +138,7 @@ test "the harshest record is named, and a day with no record is no obstacle" {
 test "a release is an obstacle, and is named before permission" {
   dossier = as_of_1994([
     :permission(Permission { ..permission, from: date("1997-05-01") }),
-    :release(Release { ..releases("1997-05-01"), modes: [:driving] }),
+    :release(birch_releases("1997-05-01", modes: [:driving])),
   ])
   expect report_of(dossier) == """
     Mill Lane, as of 1994-12-31
@@ -199,7 +199,7 @@ test "what ends on the as-of day is no obstacle" {
 }
 
 test "a forecast can reach the calendar's last day, and no further" {
-  due_last = one_stretch_dossier("9990-01-01", [:use(travels("Lower", "9980-01-01", "9990-01-01"))])
+  due_last = one_stretch_dossier("9990-01-01", [:use(by_birch("9980-01-01", "9990-01-01"))])
   expect walking_forecast(due_last) == Forecast { due: last_day, obstacle: none }
   expect walking_forecast(Dossier { ..due_last, as_of: date("9990-01-02") }) is none
 }

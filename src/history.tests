@@ -1,4 +1,4 @@
-import ./samples { birch_walks_lower, date, day, releases, span, walks }
+import ./samples { birch_releases, birch_walks_lower, by_birch, date, day, span }
 
 const permission = Permission {
   property: "Birch",
@@ -7,19 +7,19 @@ const permission = Permission {
   from: date("1990-01-01"),
 }
 
-const ongoing = Use { ..walks("1990-01-01", "1990-01-01"), to: none }
+const ongoing = by_birch("1990-01-01", modes: [:walking])
 const gate = Gate { stretch: "Lower", blocks: [:walking], from: date("1990-01-01") }
 const objection = Objection { stretches: ["Lower"], modes: [:walking], on: date("1990-01-01") }
 
 test "a record bears only on its own property, stretch and mode" {
   event = each(
-    Event.use(walks("1990-01-01", "1990-12-31")),
+    Event.use(by_birch("1990-01-01", "1990-12-31", modes: [:walking])),
     Event.use(ongoing),
     Event.secret_use(ongoing),
     Event.no_use(ongoing),
     Event.permission(permission),
     Event.objection(Objection { ..objection, property: "Birch" }),
-    Event.release(Release { ..releases("1990-01-01"), modes: [:walking] }),
+    Event.release(birch_releases("1990-01-01", modes: [:walking])),
   )
   expect event.bears_on(birch_walks_lower)
   expect not event.bears_on(Subject { ..birch_walks_lower, property: "Alder" })

@@ -3,19 +3,15 @@ import json
 import ./dossier { Dossier, Problem }
 import ./forecast { Forecast, Obstacle }
 import ./history { Event, Gate, Permission, Use }
-import ./law { Mode, YearsToLose }
+import ./law { YearsToLose }
 import ./ownership { Transfer }
 import ../rights { assess }
-import ./samples { date, day, one_stretch_dossier, report_of, span, walks }
-
-fn since(from: Str, modes: List<Mode>) -> Use {
-  Use { property: "Birch", stretches: ["Lower"], modes, from: date(from) }
-}
+import ./samples { by_birch, date, day, one_stretch_dossier, report_of, span }
 
 test "use with no last day counts through the as-of day" {
   dossier = one_stretch_dossier("1999-12-31", [
-    :use(since("1980-01-01", [:walking])),
-    :use(since("1980-01-02", [:driving])),
+    :use(by_birch("1980-01-01", modes: [:walking])),
+    :use(by_birch("1980-01-02", modes: [:driving])),
   ])
   expect report_of(dossier) == """
     Mill Lane, as of 1999-12-31
@@ -39,7 +35,7 @@ test "use with no last day counts through the as-of day" {
 
 test "neither a transfer nor another record ends it" {
   var dossier = one_stretch_dossier("2026-12-31", [
-    :use(since("1984-05-01", [:walking, :driving])),
+    :use(by_birch("1984-05-01")),
     :permission(Permission {
       property: "Birch",
       stretches: ["Lower"],
@@ -47,7 +43,7 @@ test "neither a transfer nor another record ends it" {
       from: date("2001-06-01"),
       to: date("2011-05-31"),
     }),
-    :no_use(walks("2015-01-01", "2015-03-31")),
+    :no_use(by_birch("2015-01-01", "2015-03-31", modes: [:walking])),
   ])
   dossier.properties[0].owners.transfers = [
     Transfer { on: date("1996-09-15"), by: :sale, to: "Ben" },
@@ -89,10 +85,10 @@ test "neither a transfer nor another record ends it" {
 
 test "no use with no last day loses a right, or puts it at risk" {
   var dossier = one_stretch_dossier("2026-12-31", [
-    :use(walks("1980-01-01", "2003-12-31")),
-    :no_use(since("2004-01-01", [:walking])),
-    :use(Use { ..walks("1980-01-01", "2009-12-31"), modes: [:driving] }),
-    :no_use(since("2010-01-01", [:driving])),
+    :use(by_birch("1980-01-01", "2003-12-31", modes: [:walking])),
+    :no_use(by_birch("2004-01-01", modes: [:walking])),
+    :use(by_birch("1980-01-01", "2009-12-31", modes: [:driving])),
+    :no_use(by_birch("2010-01-01", modes: [:driving])),
   ])
   dossier.rules.years_to_lose = YearsToLose { no_use: 20 }
   expect report_of(dossier) == """
@@ -119,9 +115,9 @@ test "no use with no last day loses a right, or puts it at risk" {
 
 test "secret use with no last day disputes open use, and use can begin on the as-of day" {
   dossier = one_stretch_dossier("2026-12-31", [
-    :use(walks("2010-01-01", "2026-12-31")),
-    :secret_use(since("2025-01-01", [:walking])),
-    :use(since("2026-12-31", [:driving])),
+    :use(by_birch("2010-01-01", "2026-12-31", modes: [:walking])),
+    :secret_use(by_birch("2025-01-01", modes: [:walking])),
+    :use(by_birch("2026-12-31", modes: [:driving])),
   ])
   expect report_of(dossier, with_timeline: true) == """
     Mill Lane, as of 2026-12-31
@@ -154,9 +150,9 @@ test "secret use with no last day disputes open use, and use can begin on the as
 }
 
 test "a record with no last day is an obstacle from its first day after the as-of day" {
-  lapse = since(each("1994-12-31", "1995-01-01", "1997-01-01"), [:walking])
+  lapse = by_birch(each("1994-12-31", "1995-01-01", "1997-01-01"), modes: [:walking])
   var dossier = one_stretch_dossier("1994-12-31", [
-    :use(since("1980-01-01", [:walking])),
+    :use(by_birch("1980-01-01", modes: [:walking])),
     each(Event.no_use(lapse), Event.secret_use(lapse)),
   ])
   dossier.rules.secret_use = :pauses
@@ -171,8 +167,8 @@ test "a record with no last day is an obstacle from its first day after the as-o
 
 test "an earlier day's replay leaves out use that begins after it" {
   dossier = one_stretch_dossier("2026-12-31", [
-    :use(since("1980-01-01", [:walking])),
-    :use(since("1995-01-01", [:driving])),
+    :use(by_birch("1980-01-01", modes: [:walking])),
+    :use(by_birch("1995-01-01", modes: [:driving])),
   ])
   expect report_of(dossier, as_of: date("1990-12-31")) == """
     Mill Lane, as of 1990-12-31
@@ -193,9 +189,9 @@ test "an earlier day's replay leaves out use that begins after it" {
 }
 
 test "an earlier day's forecast heeds a lapse that's still going on" {
-  lapse = since("1995-01-01", [:walking])
+  lapse = by_birch("1995-01-01", modes: [:walking])
   dossier = one_stretch_dossier("2026-12-31", [
-    :use(walks("1980-01-01", "1994-12-31")),
+    :use(by_birch("1980-01-01", "1994-12-31", modes: [:walking])),
     each(Event.no_use(lapse), Event.secret_use(lapse)),
   ])
   cause = if dossier.history[1] is :no_use(_) { "no use" } else { "secret use" }
@@ -205,10 +201,10 @@ test "an earlier day's forecast heeds a lapse that's still going on" {
 
 test "no right is gained or lost on days after the dossier's own date, which are unknown" {
   var dossier = one_stretch_dossier("2004-12-31", [
-    :use(walks("1980-01-01", "2003-12-31")),
-    :no_use(since("2004-01-01", [:walking])),
-    :use(since("2000-01-01", [:driving])),
-    :use(since("2005-01-01", [:driving])),
+    :use(by_birch("1980-01-01", "2003-12-31", modes: [:walking])),
+    :no_use(by_birch("2004-01-01", modes: [:walking])),
+    :use(by_birch("2000-01-01", modes: [:driving])),
+    :use(by_birch("2005-01-01", modes: [:driving])),
   ])
   dossier.rules.years_to_lose = YearsToLose { no_use: 20 }
   household = assess(dossier, date("2030-12-31"))[0]
@@ -221,8 +217,8 @@ test "no right is gained or lost on days after the dossier's own date, which are
 
 test "a record that covers no day is still checked, and keeps its place in the list" {
   dossier = one_stretch_dossier("1994-12-31", [
-    :use(since("1995-01-01", [:walking])),
-    :no_use(Use { ..since("1995-01-01", [:walking]), stretches: ["Ford"] }),
+    :use(by_birch("1995-01-01", modes: [:walking])),
+    :no_use(by_birch("1995-01-01", modes: [:walking], stretches: ["Ford"])),
   ])
   expect assess(dossier) fails Problem { path: "history[1]", fault: :no_such_stretch("Ford") }
   expect assess(dossier, date("1990-12-31")) fails Problem {
@@ -232,10 +228,11 @@ test "a record that covers no day is still checked, and keeps its place in the l
 }
 
 test "a dossier that's saved after asking about another day can still be redated" {
+  absence = by_birch("2027-03-01", modes: [:walking])
   var dossier = one_stretch_dossier("2026-12-31", [
-    :use(walks("1980-01-01", "2027-02-28")),
-    :no_use(Use { ..since("2027-03-01", [:walking]), note: "The farm is to stand empty." }),
-    :use(since("2010-01-01", [:driving])),
+    :use(by_birch("1980-01-01", "2027-02-28", modes: [:walking])),
+    :no_use(Use { ..absence, note: "The farm is to stand empty." }),
+    :use(by_birch("2010-01-01", modes: [:driving])),
   ])
   dossier.rules.years_to_lose = YearsToLose { no_use: 2 }
   original = json.encode(dossier)
@@ -251,9 +248,9 @@ test "a dossier that's saved after asking about another day can still be redated
 
 test "a later day warns of each record that isn't followed that far" {
   var dossier = one_stretch_dossier("2026-12-31", [
-    :use(walks("1980-01-01", "2007-01-04")),
-    :no_use(since("2007-01-05", [:walking])),
-    :use(since("2007-01-05", [:driving])),
+    :use(by_birch("1980-01-01", "2007-01-04", modes: [:walking])),
+    :no_use(by_birch("2007-01-05", modes: [:walking])),
+    :use(by_birch("2007-01-05", modes: [:driving])),
   ])
   dossier.rules.years_to_lose = YearsToLose { no_use: 20 }
   expect report_of(dossier, as_of: date("2027-01-08")) == """
@@ -283,13 +280,13 @@ test "a later day warns of each record that isn't followed that far" {
 
 test "each kind is warned of once, in order and after the risk, if it has begun by that day" {
   var dossier = one_stretch_dossier("2026-12-31", [
-    :no_use(since("2027-01-01", [:walking])),
-    :secret_use(since("2026-12-01", [:walking])),
-    :use(since("1980-01-01", [:walking])),
-    :use(since("1990-01-01", [:walking])),
+    :no_use(by_birch("2027-01-01", modes: [:walking])),
+    :secret_use(by_birch("2026-12-01", modes: [:walking])),
+    :use(by_birch("1980-01-01", modes: [:walking])),
+    :use(by_birch("1990-01-01", modes: [:walking])),
     :gate(Gate { stretch: "Lower", blocks: [:walking], from: date("2027-01-01") }),
-    :use(Use { ..walks("2010-01-01", "2027-01-01"), modes: [:driving] }),
-    :no_use(since("2027-01-02", [:driving])),
+    :use(by_birch("2010-01-01", "2027-01-01", modes: [:driving])),
+    :no_use(by_birch("2027-01-02", modes: [:driving])),
   ])
   dossier.rules.years_to_lose = YearsToLose { gate: 10 }
   expect report_of(dossier, as_of: date("2027-01-01")) == """
@@ -320,7 +317,7 @@ test "each kind is warned of once, in order and after the risk, if it has begun 
 }
 
 test "a record that's out of date is in the answer, even before the property has an owner" {
-  dossier = one_stretch_dossier("1970-12-31", [:no_use(since("1970-01-01", [:walking]))])
+  dossier = one_stretch_dossier("1970-12-31", [:no_use(by_birch("1970-01-01", modes: [:walking]))])
   household = assess(dossier, date("1979-12-31"))[0]
   expect household.walking.standings[0].out_of_date == [:no_use]
   expect household.driving.standings[0].out_of_date.is_empty()
@@ -328,10 +325,10 @@ test "a record that's out of date is in the answer, even before the property has
 
 test "a forecast names no use that's still going on, or is still to begin" {
   dossier = one_stretch_dossier("2026-12-31", [
-    :use(walks("2010-01-01", "2026-06-30")),
-    :no_use(since("2026-07-01", [:walking])),
-    :use(since("2010-01-01", [:driving])),
-    :no_use(since("2028-01-01", [:driving])),
+    :use(by_birch("2010-01-01", "2026-06-30", modes: [:walking])),
+    :no_use(by_birch("2026-07-01", modes: [:walking])),
+    :use(by_birch("2010-01-01", modes: [:driving])),
+    :no_use(by_birch("2028-01-01", modes: [:driving])),
   ])
   expect report_of(dossier) == """
     Mill Lane, as of 2026-12-31
@@ -358,9 +355,9 @@ test "a forecast names no use that's still going on, or is still to begin" {
 
 test "an earlier day's forecast names secret use that begins by the day that's due" {
   dossier = one_stretch_dossier("2026-12-31", [
-    :use(since("2010-01-01", [:walking, :driving])),
-    :secret_use(since("2029-12-31", [:walking])),
-    :secret_use(since("2030-01-01", [:driving])),
+    :use(by_birch("2010-01-01")),
+    :secret_use(by_birch("2029-12-31", modes: [:walking])),
+    :secret_use(by_birch("2030-01-01", modes: [:driving])),
   ])
   expect report_of(dossier, as_of: date("2020-12-31")) == """
     Mill Lane, as of 2020-12-31
@@ -386,8 +383,8 @@ test "an earlier day's forecast names secret use that begins by the day that's d
 
 test "a later day's forecast names no use that's out of date" {
   dossier = one_stretch_dossier("2026-12-31", [
-    :use(Use { ..walks("2010-01-01", "2026-06-30"), modes: [:walking, :driving] }),
-    :no_use(since("2026-07-01", [:walking])),
+    :use(by_birch("2010-01-01", "2026-06-30")),
+    :no_use(by_birch("2026-07-01", modes: [:walking])),
   ])
   expect report_of(dossier, as_of: date("2027-12-31")) == """
     Mill Lane, as of 2027-12-31

@@ -2,7 +2,7 @@
 import time { Date }
 import ./calendar { Day, Span }
 import ./dossier { Dossier, Property }
-import ./history { Event, Release, Subject, Use }
+import ./history { Event, Modes, Names, Release, Subject, Use }
 import ./lane { Lane, Route, Stretch }
 import ./law { Facts, Rules, YearsNeeded }
 import ./ownership { Ownership }
@@ -38,9 +38,22 @@ pub const open_use = Facts { has_open_use: true }
 
 pub const birch_walks_lower = Subject { property: "Birch", stretch: "Lower", mode: :walking }
 
-// Returns a record about Birch's walking on the Lower stretch.
-pub fn walks(from: Str, to: Str) -> Use {
-  Use { property: "Birch", stretches: ["Lower"], modes: [:walking], from: date(from), to: date(to) }
+// Returns what a record of use, secret use or no use says of Birch. With no `to`, it's ongoing.
+pub fn by_birch(
+  from: Str,
+  to: Str? = none,
+  modes: Modes = [:walking, :driving],
+  stretches: Names = ["Lower"],
+) -> Use {
+  Use { property: "Birch", stretches, modes, from: date(from), to: to.map(last => date(last)) }
+}
+
+pub fn birch_releases(
+  on: Str,
+  modes: Modes = [:walking, :driving],
+  stretches: Names = ["Lower"],
+) -> Release {
+  Release { property: "Birch", stretches, modes, on: date(on) }
 }
 
 // It meets the road at both ends: South, Lower, oak, Middle, well, Upper, North.
@@ -71,16 +84,6 @@ pub fn dossier_with(history: List<Event>) -> Dossier {
     properties: [birch],
     history,
   }
-}
-
-// Returns a record about Birch's walking and driving on one stretch.
-pub fn travels(stretch: Str, from: Str, to: Str) -> Use {
-  Use { ..walks(from, to), stretches: [stretch], modes: [:walking, :driving] }
-}
-
-// Returns Birch's release of its walking and driving on the Lower stretch.
-pub fn releases(on: Str) -> Release {
-  Release { property: "Birch", stretches: ["Lower"], modes: [:walking, :driving], on: date(on) }
 }
 
 pub const twenty_year_rules = Rules {

@@ -1,7 +1,7 @@
 import ./history { Gate }
 import ./law { TransferKind }
 import ./ownership { Transfer }
-import ./samples { birch_walks_lower, date, day, span, usual_rules, walks }
+import ./samples { birch_walks_lower, by_birch, date, day, span, usual_rules }
 
 const ada = Ownership { first: "Ada", since: date("1980-01-01") }
 
@@ -14,7 +14,7 @@ fn replay(events: [Event], owners: Ownership, as_of: Str) -> Standing {
 }
 
 test "successive owners' years are joined only where the rules allow" {
-  events: List<Event> = [:use(walks("1980-01-01", "1999-12-31"))]
+  events: List<Event> = [:use(by_birch("1980-01-01", "1999-12-31", modes: [:walking]))]
   expect replay(events, sold_in_1986(:sale), "1999-12-31").qualified_on() == day("1989-12-31")
 
   apart = replay(events, sold_in_1986(:foreclosure), "1999-12-31")
@@ -24,7 +24,7 @@ test "successive owners' years are joined only where the rules allow" {
 }
 
 test "nothing after the day asked about is replayed" {
-  events: List<Event> = [:use(walks("1980-01-01", "1999-12-31"))]
+  events: List<Event> = [:use(by_birch("1980-01-01", "1999-12-31", modes: [:walking]))]
   standing = replay(events, sold_in_1986(:foreclosure), "1985-12-31")
   expect standing.qualified_on() is none
   expect standing.current()?.last_counted() == day("1985-12-31")
@@ -33,15 +33,16 @@ test "nothing after the day asked about is replayed" {
 
 test "a completed period outlasts a later gate" {
   gate = Gate { stretch: "Lower", blocks: [:walking], from: date("1992-01-01") }
-  standing = replay([:use(walks("1980-01-01", "1991-12-31")), :gate(gate)], ada, "1999-12-31")
+  use = by_birch("1980-01-01", "1991-12-31", modes: [:walking])
+  standing = replay([:use(use), :gate(gate)], ada, "1999-12-31")
   expect standing.qualified_on() == day("1989-12-31")
   expect standing.current() is none
 }
 
 test "a gap is reported whole, whatever else happened during it" {
   events: List<Event> = [
-    :use(walks("1981-01-01", "1984-12-31")),
-    :no_use(walks("1984-12-01", "1984-12-31")),
+    :use(by_birch("1981-01-01", "1984-12-31", modes: [:walking])),
+    :no_use(by_birch("1984-12-01", "1984-12-31", modes: [:walking])),
     :gate(Gate { stretch: "Lower", blocks: [:walking], from: date("1987-01-01") }),
   ]
   standing = replay(events, sold_in_1986(:gift), "1989-12-31")

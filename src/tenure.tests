@@ -1,14 +1,12 @@
 import ./dossier { Dossier }
-import ./history { Event, Gate, Objection, Use }
+import ./history { Event, Gate, Objection }
 import ./law { YearsToLose }
 import ./ownership { Transfer }
 import ./period { Reason }
 import ../rights { assess }
-import ./samples { date, day, one_stretch_dossier, releases, report_of, travels }
+import ./samples { birch_releases, by_birch, date, day, one_stretch_dossier, report_of }
 
 fn walking_tenure(dossier: Dossier) -> Tenure { assess(dossier)[0].walking.standings[0].tenure }
-
-fn used(from: Str, to: Str) -> Event { :use(travels("Lower", from, to)) }
 
 fn lost(gained_on: Str, lost_on: Str, ground: Ground) -> LostRight {
   LostRight { gained_on: day(gained_on), lost_on: day(lost_on), ground }
@@ -16,8 +14,8 @@ fn lost(gained_on: Str, lost_on: Str, ground: Ground) -> LostRight {
 
 test "a release loses a right that's held, and a new period gains it again" {
   var dossier = one_stretch_dossier("2006-12-31", [
-    used("1980-01-01", "2006-12-31"),
-    :release(releases("1995-07-01")),
+    :use(by_birch("1980-01-01", "2006-12-31")),
+    :release(birch_releases("1995-07-01")),
   ])
   dossier.rules.years.walking = 10
   expect report_of(dossier, with_timeline: true) == """
@@ -55,8 +53,8 @@ test "a release loses a right that's held, and a new period gains it again" {
 }
 
 fn released_on(days: [Str], as_of: Str) -> Dossier {
-  deeds = days.map(on => Event.release(releases(on)))
-  one_stretch_dossier(as_of, [used("1980-01-01", "2059-12-31")] + deeds)
+  deeds = days.map(on => Event.release(birch_releases(on)))
+  one_stretch_dossier(as_of, [:use(by_birch("1980-01-01", "2059-12-31"))] + deeds)
 }
 
 test "a right is lost on the very day of a release, and its route with it" {
@@ -84,8 +82,6 @@ test "each right is lost once, and the losses are in date order" {
   }
 }
 
-fn unused(from: Str, to: Str) -> Event { :no_use(travels("Lower", from, to)) }
-
 fn gate_from(from: Str) -> Gate {
   Gate { stretch: "Lower", blocks: [:walking, :driving], from: date(from) }
 }
@@ -99,8 +95,8 @@ fn with_losses(as_of: Str, history: List<Event>) -> Dossier {
 
 test "a right is lost by whichever run first reaches its years" {
   var dossier = with_losses("2026-12-31", [
-    used("1950-01-01", "1971-12-31"),
-    :no_use(Use { ..travels("Lower", "1972-01-01", "2026-12-31"), modes: [:walking] }),
+    :use(by_birch("1950-01-01", "1971-12-31")),
+    :no_use(by_birch("1972-01-01", "2026-12-31", modes: [:walking])),
     :gate(gate_from("1995-01-01")),
   ])
   dossier.properties[0].owners.since = date("1950-01-01")
@@ -129,20 +125,25 @@ test "a right is lost by whichever run first reaches its years" {
 
 // The right is gained on 1999-12-31, and the use ends then.
 fn after_1999(as_of: Str, more: List<Event>) -> Dossier {
-  with_losses(as_of, [used("1980-01-01", "1999-12-31")] + more)
+  with_losses(as_of, [:use(by_birch("1980-01-01", "1999-12-31"))] + more)
 }
 
 test "on a tie a release is named, then a gate, then no use" {
-  runs: List<Event> = [unused("2000-01-01", "2019-12-31"), :gate(gate_from("2010-01-01"))]
+  runs: List<Event> = [
+    :no_use(by_birch("2000-01-01", "2019-12-31")),
+    :gate(gate_from("2010-01-01")),
+  ]
   expect walking_tenure(after_1999("2019-12-31", runs)).losses
     == [lost("1999-12-31", "2019-12-31", :run(:gate, day("2010-01-01")))]
-  expect walking_tenure(after_1999("2019-12-31", runs + [:release(releases("2019-12-31"))])).losses
+
+  release = Event.release(birch_releases("2019-12-31"))
+  expect walking_tenure(after_1999("2019-12-31", runs + [release])).losses
     == [lost("1999-12-31", "2019-12-31", :release)]
 }
 
 test "runs that are a day short aren't added together, and unknown days lose nothing" {
   dossier = after_1999("9999-12-31", [
-    unused("2000-01-01", "2019-12-30"),
+    :no_use(by_birch("2000-01-01", "2019-12-30")),
     :gate(Gate { ..gate_from("2019-12-31"), to: date("2029-12-29") }),
   ])
   expect walking_tenure(dossier) == Tenure { held_since: day("1999-12-31") }
@@ -152,9 +153,9 @@ test "a loss restarts a later period's clock, unless something else does that da
   objection = Objection { stretches: ["Lower"], modes: [:walking], on: date("2000-01-01") }
   var dossier = after_1999("2026-12-31", [
     :objection(objection),
-    used("2000-01-02", "2004-12-31"),
+    :use(by_birch("2000-01-02", "2004-12-31")),
     :gate(gate_from("2005-01-01")),
-    used("2015-01-01", "2026-12-31"),
+    :use(by_birch("2015-01-01", "2026-12-31")),
   ])
   dossier.rules.gate = :ignored
 
@@ -181,29 +182,21 @@ test "a loss restarts a later period's clock, unless something else does that da
 
 test "a run leaves a paused clock alone if no right is held" {
   var dossier = with_losses("2026-12-31", [
-    used("1980-01-01", "1999-12-30"),
-    unused("1999-12-31", "2026-12-30"),
-    used("2026-12-31", "2026-12-31"),
+    :use(by_birch("1980-01-01", "1999-12-30")),
+    :no_use(by_birch("1999-12-31", "2026-12-30")),
+    :use(by_birch("2026-12-31", "2026-12-31")),
   ])
   dossier.rules.no_use = :pauses
   expect walking_tenure(dossier) == Tenure { held_since: day("2026-12-31") }
 }
 
-fn walking_only(from: Str, to: Str) -> Use {
-  Use { ..travels("Lower", from, to), modes: [:walking] }
-}
-
-fn driving_only(from: Str, to: Str) -> Use {
-  Use { ..travels("Lower", from, to), modes: [:driving] }
-}
-
 test "a run goes on from gate to gate though the rules ignore them, and use breaks it" {
   var dossier = with_losses("2013-12-31", [
-    used("1980-01-01", "2003-12-31"),
-    :use(walking_only("2004-01-01", "2004-01-01")),
+    :use(by_birch("1980-01-01", "2003-12-31")),
+    :use(by_birch("2004-01-01", "2004-01-01", modes: [:walking])),
     :gate(Gate { ..gate_from("2003-06-01"), to: date("2008-12-31") }),
     :gate(gate_from("2009-01-01")),
-    used("2020-01-01", "2026-12-31"),
+    :use(by_birch("2020-01-01", "2026-12-31")),
   ])
   dossier.rules.gate = :ignored
   dossier.rules.years_to_lose.no_use = none
@@ -232,11 +225,11 @@ test "a run goes on from gate to gate though the rules ignore them, and use brea
 
 test "an unknown day or disputed secret use breaks a run, and a keyholder isn't shut out" {
   dossier = with_losses("2026-12-31", [
-    used("1980-01-01", "2003-12-31"),
-    :no_use(walking_only("2004-01-01", "2010-06-14")),
-    :no_use(walking_only("2010-06-16", "2026-12-31")),
-    :no_use(driving_only("2004-01-01", "2026-12-31")),
-    :secret_use(driving_only("2012-02-28", "2012-02-28")),
+    :use(by_birch("1980-01-01", "2003-12-31")),
+    :no_use(by_birch("2004-01-01", "2010-06-14", modes: [:walking])),
+    :no_use(by_birch("2010-06-16", "2026-12-31", modes: [:walking])),
+    :no_use(by_birch("2004-01-01", "2026-12-31", modes: [:driving])),
+    :secret_use(by_birch("2012-02-28", "2012-02-28", modes: [:driving])),
     :gate(Gate { ..gate_from("2004-01-01"), keyholders: ["Birch"] }),
   ])
   expect report_of(dossier) == """
@@ -265,8 +258,8 @@ test "an unknown day or disputed secret use breaks a run, and a keyholder isn't 
 
 test "the risk is the earlier deadline, or the gate's on a tie, whoever owns the property" {
   var dossier = with_losses("2026-12-31", [
-    used("1980-01-01", "2009-12-31"),
-    unused("2010-01-01", "2026-12-31"),
+    :use(by_birch("1980-01-01", "2009-12-31")),
+    :no_use(by_birch("2010-01-01", "2026-12-31")),
     :gate(Gate { ..gate_from("2020-01-01"), blocks: [:walking] }),
     :gate(Gate { ..gate_from("2020-01-02"), blocks: [:driving] }),
   ])
@@ -297,8 +290,8 @@ test "the risk is the earlier deadline, or the gate's on a tie, whoever owns the
 test "records of later days don't affect the risk" {
   dossier = after_1999("2000-01-01", [
     :gate(Gate { ..gate_from("2000-01-01"), to: date("2000-01-01") }),
-    used("2000-01-02", "2026-12-31"),
-    :release(releases("2000-01-02")),
+    :use(by_birch("2000-01-02", "2026-12-31")),
+    :release(birch_releases("2000-01-02")),
   ])
   expect walking_tenure(dossier).risk
     == Threat { lost_on: day("2009-12-31"), ground: :run(:gate, day("2000-01-01")) }

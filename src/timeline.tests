@@ -1,5 +1,5 @@
 import ./history { Event, Gate, entries_for }
-import ./samples { birch_walks_lower, date, open_use, span, walks }
+import ./samples { birch_walks_lower, by_birch, date, open_use, span }
 
 const year_1990 = span("1990-01-01", "1990-12-31")
 const unknown = Facts {}
@@ -16,9 +16,9 @@ test "with no records, every day is unknown" {
 
 test "a spell ends wherever the facts change, and nowhere else" {
   events: List<Event> = [
-    :use(walks("1990-07-01", "1995-01-01")),
+    :use(by_birch("1990-07-01", "1995-01-01", modes: [:walking])),
     :gate(Gate { stretch: "Lower", blocks: [:walking], from: date("1990-12-31") }),
-    :use(walks("1990-03-01", "1990-06-30")),
+    :use(by_birch("1990-03-01", "1990-06-30", modes: [:walking])),
   ]
   expect spells_from(events, year_1990) == [
     spell("1990-01-01", "1990-02-28", unknown),
@@ -29,9 +29,9 @@ test "a spell ends wherever the facts change, and nowhere else" {
 
 test "days on which the records disagree keep both facts" {
   events: List<Event> = [
-    :use(walks("1990-01-01", "1990-06-30")),
-    :no_use(walks("1990-06-01", "1990-07-31")),
-    :secret_use(walks("1990-08-01", "1990-12-31")),
+    :use(by_birch("1990-01-01", "1990-06-30", modes: [:walking])),
+    :no_use(by_birch("1990-06-01", "1990-07-31", modes: [:walking])),
+    :secret_use(by_birch("1990-08-01", "1990-12-31", modes: [:walking])),
   ]
   expect spells_from(events, year_1990).map(found => found.facts) == [
     open_use,
@@ -43,6 +43,6 @@ test "days on which the records disagree keep both facts" {
 
 test "a spell can end with the calendar" {
   days = span("9999-01-01", "9999-12-31")
-  expect spells_from([:use(walks("9000-01-01", "9999-12-31"))], days)
+  expect spells_from([:use(by_birch("9000-01-01", "9999-12-31", modes: [:walking]))], days)
     == [Spell { days, facts: open_use }]
 }
