@@ -1,9 +1,12 @@
 // Compares the whole report with one that's written from the day-by-day model's findings.
+import sim
+import tasks
 import ./src/history { Kind }
 import ./src/law { Mode }
 import ./src/model {
   Home, Offset, Outcome, Run, World, date_at, model_days_end_to_end, model_verdict, stretch_names,
 }
+import ./rights { assess }
 import ./src/samples { by_birch, dossier_with, report_of }
 
 fn expected_report(world: World, with_timeline: Bool) -> List<Text> {
@@ -199,4 +202,18 @@ test "every gap in the evidence is listed" {
           unknown: 1999-01-01 to 1999-12-31 (365 days)
         Middle: no clock running
     """)
+}
+
+test "it refuses to report on a day that isn't the one that was assessed" {
+  dossier = dossier_with([])
+  (earlier, later) = (dossier.as_of.plus_days(-1), dossier.as_of.plus_days(1))
+  (assessed, rendered) = each<(Date?, Date?)>((earlier, none), (none, later), (earlier, later))
+  households = assess(dossier, assessed)
+  expect render(dossier, households, as_of: assessed).starts_with("Mill Lane, as of ")
+
+  sim.allow_panics(1)
+  expect tasks.isolated(() => render(dossier, households, as_of: rendered)) fails tasks.StopReport {
+    reason: :panic,
+    ..,
+  }
 }

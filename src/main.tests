@@ -1,6 +1,7 @@
 // These tests run the real main on a simulated machine.
 import server/scenarios { CommandResult, run_command }
-import ./samples { mill_lane_json }
+import ./history { Gate }
+import ./samples { by_birch, date, mill_lane_json, one_stretch_dossier }
 
 const mill_lane_report: Str = embed "../examples/mill-lane.txt"
 
@@ -116,6 +117,25 @@ test "a faulty dossier exits with 1, and a file that can't be read with 2" with 
     expect run_command("x")
       == CommandResult { exit_code: 2, stderr: "long-use: \"x\": no such file or folder\n" }
     expect run_command("lane.json --as-of 2005-02-30").exit_code == 2
+  })
+}
+
+test "a misspelled keyholder or a missing file is named, and no report is printed" with scenarios {
+  with_tool(() => {
+    from = date("1990-01-01")
+    dossier = one_stretch_dossier("2026-12-31", [
+      :use(by_birch("1980-01-01", "2026-12-31")),
+      :gate(Gate { stretch: "Lower", blocks: [:walking, :driving], keyholders: ["Brich"], from }),
+    ])
+    expect run_command("-", input: json.encode(dossier)) == CommandResult {
+      exit_code: 1,
+      stderr: "long-use: history[1]: there's no property named \"Brich\"\n",
+    }
+
+    expect run_command("missing.json") == CommandResult {
+      exit_code: 2,
+      stderr: "long-use: \"missing.json\": no such file or folder\n",
+    }
   })
 }
 

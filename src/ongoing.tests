@@ -6,7 +6,7 @@ import ./history { Event, Gate, Permission, Use }
 import ./law { YearsToLose }
 import ./ownership { Transfer }
 import ../rights { assess }
-import ./samples { by_birch, date, day, one_stretch_dossier, report_of, span }
+import ./samples { alder_since, by_birch, date, day, one_stretch_dossier, report_of, span }
 
 test "use with no last day counts through the as-of day" {
   dossier = one_stretch_dossier("1999-12-31", [
@@ -213,6 +213,41 @@ test "no right is gained or lost on days after the dossier's own date, which are
   expect household.driving.verdicts == [:lacking(["Lower"])]
   expect household.driving.standings[0].unknown
     == [span("1980-01-01", "1999-12-31"), span("2005-01-01", "2030-12-31")]
+}
+
+test "a record with a last day can carry an ongoing record's run on to a loss" {
+  var dossier = one_stretch_dossier("2026-12-31", [
+    :use(by_birch("1980-01-01", "2009-12-31")),
+    :no_use(by_birch("2010-01-01")),
+    :no_use(by_birch("2027-01-01", "2030-12-31", modes: [:walking])),
+    :no_use(Use { ..by_birch("2020-01-01"), property: "Alder" }),
+  ])
+  dossier.rules.years_to_lose = YearsToLose { no_use: 20 }
+  dossier.properties.push(alder_since("2031-01-01"))
+  expect report_of(dossier, as_of: date("2030-12-31")) == """
+    Mill Lane, as of 2030-12-31
+
+    Birch, owned by Ada
+      Walking
+        Route from the oak along Lower: not qualified, lacks Lower
+        Lower: no clock running
+          gained on 1999-12-31, lost on 2029-12-31: no use since 2010-01-01
+          out of date: a record of no use has no last day, and isn't followed past 2026-12-31
+          period 1980-01-01 to 2009-12-31, under Ada
+            10,958 days counted, 7,305 needed: completed on 1999-12-31
+            clock restarted on 2011-01-01: no use, past the days of grace
+      Driving
+        Route from the oak along Lower: qualified on 1999-12-31
+        Lower: qualified on 1999-12-31
+          out of date: a record of no use has no last day, and isn't followed past 2026-12-31
+          period 1980-01-01 to 2009-12-31, under Ada
+            10,958 days counted, 7,305 needed: completed on 1999-12-31
+            clock restarted on 2011-01-01: no use, past the days of grace
+          unknown: 2027-01-01 to 2030-12-31 (1,461 days)
+
+    Alder has no recorded owner until 2031-01-01
+
+    """
 }
 
 test "a record that covers no day is still checked, and keeps its place in the list" {

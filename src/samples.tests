@@ -94,6 +94,8 @@ pub const twenty_year_rules = Rules {
   grace_days: 365,
 }
 
+pub const lower_route = Route { from: "the oak", along: ["Lower"] }
+
 // Birch is at the end of a lane with one stretch, Lower.
 pub fn one_stretch_dossier(as_of: Str, history: List<Event>) -> Dossier {
   lower = Stretch { name: "Lower", between: ("Post Road", "the oak") }
@@ -101,7 +103,7 @@ pub fn one_stretch_dossier(as_of: Str, history: List<Event>) -> Dossier {
     as_of: date(as_of),
     rules: twenty_year_rules,
     lane: Lane { name: "Mill Lane", road: ["Post Road"], stretches: [lower] },
-    properties: [Property { ..birch, routes: [Route { from: "the oak", along: ["Lower"] }] }],
+    properties: [Property { ..birch, routes: [lower_route] }],
     history,
   }
 }
@@ -112,4 +114,10 @@ pub fn two_stretch_dossier(as_of: Str, history: List<Event>) -> Dossier {
   dossier.lane.stretches.push(Stretch { name: "Upper", between: ("the oak", "the well") })
   dossier.properties[0].routes = [Route { from: "the well", along: ["Upper", "Lower"] }]
   dossier
+}
+
+// Returns a neighbor for Birch on either of those two lanes.
+pub fn alder_since(since: Str) -> Property {
+  owners = Ownership { first: "Cy", since: date(since) }
+  Property { name: "Alder", owners, routes: [lower_route] }
 }
