@@ -4,8 +4,8 @@ pub module
 
 import printf
 import time { Date }
-import ./src/calendar { Day, Span }
-import ./src/dossier { Dossier, Property }
+import ./src/calendar { Dates, Day, Span }
+import ./src/dossier { Dossier, Property, dates_for }
 import ./src/forecast { Forecast }
 import ./src/history { Kind }
 import ./src/lane { Route }
@@ -36,29 +36,28 @@ pub fn render(
     }
   }
 
-  asked = as_of else dossier.as_of
-  day = asked.day_number()
+  dates = dates_for(dossier, as_of)
   var page = Page {}
-  page.line(0, "{dossier.lane.name}, as of {asked}")
+  page.line(0, "{dossier.lane.name}, as of {date(dates.asked)}")
   for at, property in dossier.properties {
     invariant every done, earlier in dossier.properties[..at] {
-      if earlier.owners.since <= asked {
+      if earlier.owners.since.day_number() <= dates.asked {
         shows_progress(page.text, earlier.routes, households[done].walking)
           and shows_progress(page.text, earlier.routes, households[done].driving)
       }
     }
 
     page.line(0, "")
-    owner = property.owners.owner_on(day) else {
+    owner = property.owners.owner_on(dates.asked) else {
       page.line(0, "{property.name} has no recorded owner until {property.owners.since}")
       continue
     }
 
     page.line(0, "{property.name}, owned by {owner}")
     page.line(1, "Walking")
-    page.progress(households[at].walking, property, dossier, day, with_timeline)
+    page.progress(households[at].walking, property, dossier.rules, dates, with_timeline)
     page.line(1, "Driving")
-    page.progress(households[at].driving, property, dossier, day, with_timeline)
+    page.progress(households[at].driving, property, dossier.rules, dates, with_timeline)
   }
 
   page.text
@@ -84,8 +83,8 @@ fn Page.progress(
   edit self,
   progress: Progress,
   property: Property,
-  dossier: Dossier,
-  as_of: Day,
+  rules: Rules,
+  dates: Dates,
   with_timeline: Bool,
 ) {
   claim shows_progress(@text, property.routes, progress)
@@ -98,18 +97,18 @@ fn Page.progress(
   }
 
   for standing in progress.standings {
-    @standing(standing, property.owners, dossier.as_of, as_of)
-    if with_timeline { @timeline(standing.spells, dossier.rules) }
+    @standing(standing, property.owners, dates)
+    if with_timeline { @timeline(standing.spells, rules) }
   }
 }
 
-fn Page.standing(edit self, standing: Standing, owners: Ownership, dated: Date, as_of: Day) {
+fn Page.standing(edit self, standing: Standing, owners: Ownership, dates: Dates) {
   claim shows_gaps(@text, standing.unknown)
 
-  @line(2, "{standing.subject.stretch}: {headline(standing, as_of)}")
+  @line(2, "{standing.subject.stretch}: {headline(standing, dates.asked)}")
   for loss in standing.tenure.losses { @line(3, loss_text(loss)) }
   if standing.tenure.risk is some(risk) { @line(3, risk_text(risk)) }
-  for kind in standing.out_of_date { @line(3, out_of_date_text(kind, dated)) }
+  for kind in standing.out_of_date { @line(3, out_of_date_text(kind, dates)) }
   for period in standing.periods { @period(period, owners) }
   if standing.forecast is some(forecast) { @line(4, forecast_text(forecast)) }
   for at, gap in standing.unknown {
@@ -171,14 +170,14 @@ fn caution_line(whole: EndToEnd) -> Text {
   indented(3, "caution: {counted} counted from end to end, less than the full period")
 }
 
-fn headline(standing: Standing, as_of: Day) -> Text {
+fn headline(standing: Standing, asked: Day) -> Text {
   if standing.qualified_on() is some(day) { return "qualified on {date(day)}" }
   period = standing.current() else return "no clock running"
 
   // The share is rounded down, so that an unfinished period never shows 100%.
   share = "{period.days_counted() * 100 / period.days_needed()}%"
   progress = "{share} done, {period.days_left().with_noun("day")} to go"
-  if period.last_counted() == as_of { return "clock running, {progress}" }
+  if period.last_counted() == asked { return "clock running, {progress}" }
   "clock paused since {date(period.last_counted() + 1)}, {progress}"
 }
 
@@ -190,9 +189,9 @@ fn risk_text(risk: Threat) -> Text {
   "at risk: {ground_text(risk.ground)}, lost on {date(risk.lost_on)} if that goes on"
 }
 
-fn out_of_date_text(kind: Kind, dated: Date) -> Text {
+fn out_of_date_text(kind: Kind, dates: Dates) -> Text {
   words = kind.name.replace("_", " ")
-  "out of date: a record of {words} has no last day, and isn't followed past {dated}"
+  "out of date: a record of {words} has no last day, and isn't followed past {date(dates.dossier)}"
 }
 
 fn ground_text(ground: Ground) -> Text {

@@ -3,8 +3,8 @@
 pub module
 
 import time { Date }
-import ./src/calendar { last_day }
-import ./src/dossier
+import ./src/calendar { Dates, last_day }
+import ./src/dossier { dates_for }
 import ./src/end_to_end { end_to_end_of, is_end_to_end_right }
 import ./src/forecast
 import ./src/history
@@ -83,48 +83,41 @@ pub data Progress {
 
 pub type Verdict =
   | qualified(on: Day)              // The last of its stretches' rights was gained on this day.
-  | lacking(stretches: List<Text>)  // No right over these is held on the as-of day.
+  | lacking(stretches: List<Text>)  // No right over these is held on the day asked about.
 
 // Returns a Household for each property, in order. Fails with a Problem if the dossier is unsound.
 // To ask about a day other than the dossier's own date, give it as `as_of`.
 pub fn assess(dossier: Dossier, as_of: Date? = none) -> List<Household> fails Problem {
-  spec day = (as_of else dossier.as_of).day_number()
+  spec asked = (as_of else dossier.as_of).day_number()
   claim succeeds == dossier.is_sound()
   claim if succeeds { result.size == dossier.properties.size }
   claim if succeeds {
     every at, property in dossier.properties {
-      is_right(result[at].walking, dossier, property, :walking, day)
-        and is_right(result[at].driving, dossier, property, :driving, day)
+      is_right(result[at].walking, dossier, property, :walking, asked)
+        and is_right(result[at].driving, dossier, property, :driving, asked)
         and result[at].property == property.name
-        and result[at].as_of.day_number() == day
+        and result[at].as_of.day_number() == asked
     }
   }
 
   dossier.validate()
-  asked = as_of else dossier.as_of
+  dates = dates_for(dossier, as_of)
   dossier.properties.map(property => Household {
     property: property.name,
-    as_of: asked,
-    walking: progress_of(dossier, property, :walking, asked.day_number()),
-    driving: progress_of(dossier, property, :driving, asked.day_number()),
+    as_of: as_of else dossier.as_of,
+    walking: progress_of(dossier, property, :walking, dates),
+    driving: progress_of(dossier, property, :driving, dates),
   })
 }
 
-fn progress_of(dossier: Dossier, property: Property, mode: Mode, as_of: Day) -> Progress {
-  proved require dossier.lane.has_unique_names()
+fn progress_of(dossier: Dossier, property: Property, mode: Mode, dates: Dates) -> Progress {
+  proved require dossier.lane.has_unique_names() and dates.dossier == dossier.as_of.day_number()
 
-  claim is_right(result, dossier, property, mode, as_of)
+  claim is_right(result, dossier, property, mode, dates.asked)
 
   standings = dossier.lane.stretches.map(stretch => {
     subject = Subject { property: property.name, stretch: stretch.name, mode }
-    standing_of(
-      dossier.history,
-      dossier.as_of.day_number(),
-      subject,
-      property.owners,
-      dossier.rules,
-      as_of,
-    )
+    standing_of(dossier.history, subject, property.owners, dossier.rules, dates)
   })
 
   years = dossier.rules.years_for(mode)
@@ -166,8 +159,9 @@ internal spec fn is_right(
   dossier: Dossier,
   property: Property,
   mode: Mode,
-  as_of: Day,
+  asked: Day,
 ) -> Bool {
+  dates = Dates { dossier: dossier.as_of.day_number(), asked }
   progress.standings.size == dossier.lane.stretches.size
     and progress.verdicts.size == property.routes.size
     and progress.end_to_end.size == property.routes.size
@@ -175,14 +169,7 @@ internal spec fn is_right(
       standing.subject.property == property.name
         and standing.subject.stretch == dossier.lane.stretches[at].name
         and standing.subject.mode == mode
-        and is_faithful(
-          standing,
-          dossier.history,
-          dossier.as_of.day_number(),
-          property.owners,
-          dossier.rules,
-          as_of,
-        )
+        and is_faithful(standing, dossier.history, property.owners, dossier.rules, dates)
     }
     and every at, route in property.routes {
       is_verdict_right(progress.verdicts[at], route, progress.standings)

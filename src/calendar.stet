@@ -10,6 +10,12 @@ pub type Years = Int where 1 <= it <= 9999
 pub const first_day: Day = -719_528  // 0000-01-01
 pub const last_day: Day = 2_932_896  // 9999-12-31
 
+// The two dates of an assessment. They're the same unless the caller asks about another day.
+pub data Dates {
+  dossier: Day,  // The dossier's own date, past which an ongoing record is no evidence.
+  asked: Day,    // The day that's asked about, on which the replay ends.
+}
+
 // Both ends are included, so a span is never empty.
 pub data Span { first: Day, last: Day } where first <= last
 

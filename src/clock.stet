@@ -92,14 +92,14 @@ pub spec fn are_successive(periods: [Period]) -> Bool {
 }
 
 // The clock runs on no day that breaks it, and a restart has a true reason.
-pub spec fn runs_until_broken(period: Period, entries: [Entry], rules: Rules, as_of: Int) -> Bool {
-  end = period.last_day_running(as_of)
+pub spec fn runs_until_broken(period: Period, entries: [Entry], rules: Rules, asked: Int) -> Bool {
+  end = period.last_day_running(asked)
   period.last_counted() <= end
     and every day: Day {
       if period.start() <= day <= end { not breaks_clock(entries, rules, day) }
     }
     and if period.restart is some(restart) {
-      restart.on <= as_of and is_borne_out(restart, entries, rules)
+      restart.on <= asked and is_borne_out(restart, entries, rules)
     } else {
       true
     }

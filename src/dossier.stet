@@ -1,6 +1,7 @@
 // All that the adviser supplies, and the checks that its parts refer to each other correctly.
 import json { Json }
 import time { Date }
+import ./calendar { Dates }
 import ./history { Event }
 import ./lane { Lane, Route, RouteFault, are_distinct, find_repeat }
 import ./law { Rules }
@@ -22,6 +23,11 @@ pub Dossier is Json
 // results.
 pub fn Dossier.from_json(source: [u8]) -> Dossier fails json.Error {
   json.decode_strict<Dossier>(source)
+}
+
+// With no other day to ask about, it's the dossier's own date that's asked about.
+pub fn dates_for(dossier: Dossier, asked: Date?) -> Dates {
+  Dates { dossier: dossier.as_of.day_number(), asked: (asked else dossier.as_of).day_number() }
 }
 
 // `path` says where the fault is, as in history[3].

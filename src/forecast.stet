@@ -23,31 +23,31 @@ pub fn forecast_for(
   entries: [Entry],
   owners: Ownership,
   rules: Rules,
-  as_of: Day,
+  asked: Day,
 ) -> Forecast? {
-  claim is_forecast_right(result, periods, entries, owners, rules, as_of)
+  claim is_forecast_right(result, periods, entries, owners, rules, asked)
 
   period = try periods.last()
   days_left = period.days_left()
-  if period.restart is not none or days_left == 0 or as_of + days_left > last_day { return none }
+  if period.restart is not none or days_left == 0 or asked + days_left > last_day { return none }
 
-  due = as_of + days_left
-  Forecast { due, obstacle: first_obstacle(entries, owners, rules, as_of, due) }
+  due = asked + days_left
+  Forecast { due, obstacle: first_obstacle(entries, owners, rules, asked, due) }
 }
 
 fn first_obstacle(
   entries: [Entry],
   owners: Ownership,
   rules: Rules,
-  as_of: Day,
+  asked: Day,
   due: Day,
 ) -> Obstacle? {
-  proved require as_of < due
+  proved require asked < due
 
-  claim is_first_obstacle(result, entries, owners, rules, as_of, due)
+  claim is_first_obstacle(result, entries, owners, rules, asked, due)
 
-  last_joined = owners.end_of_chain(rules, Span { first: as_of, last: due })
-  for spell in spells_of(entries, Span { first: as_of + 1, last: due }) {
+  last_joined = owners.end_of_chain(rules, Span { first: asked, last: due })
+  for spell in spells_of(entries, Span { first: asked + 1, last: due }) {
     if spell.days.first > last_joined { break }
     if rules.obstacle(if_used(spell.facts)) is some(cause) {
       return Obstacle { on: spell.days.first, hindrance: :recorded(cause) }
@@ -66,15 +66,15 @@ pub spec fn is_forecast_right(
   entries: [Entry],
   owners: Ownership,
   rules: Rules,
-  as_of: Day,
+  asked: Day,
 ) -> Bool {
   period = periods.last() else return forecast is none
-  due = as_of + period.days_needed() - period.counted.sum(span => span.last - span.first + 1)
-  is_expected = period.restart is none and as_of < due <= last_day
+  due = asked + period.days_needed() - period.counted.sum(span => span.last - span.first + 1)
+  is_expected = period.restart is none and asked < due <= last_day
   if forecast is some(made) {
     is_expected
       and made.due == due
-      and is_first_obstacle(made.obstacle, entries, owners, rules, as_of, made.due)
+      and is_first_obstacle(made.obstacle, entries, owners, rules, asked, made.due)
   } else {
     not is_expected
   }
@@ -86,15 +86,15 @@ spec fn is_first_obstacle(
   entries: [Entry],
   owners: Ownership,
   rules: Rules,
-  as_of: Day,
+  asked: Day,
   due: Day,
 ) -> Bool {
   last_clear = if obstacle is some(first) { first.on - 1 } else { due }
   every day: Day {
-    if as_of < day <= last_clear { is_clear(entries, owners, rules, day) }
+    if asked < day <= last_clear { is_clear(entries, owners, rules, day) }
   }
     and if obstacle is some(first) {
-      as_of < first.on <= due and is_real(first, entries, owners, rules)
+      asked < first.on <= due and is_real(first, entries, owners, rules)
     } else {
       true
     }

@@ -1,9 +1,8 @@
 // The harms that must never happen. They're stated of the records' own fields, so that they don't
 // rely on the code that matches records to claims. Where one requires that a dossier is sound, a
 // progress right or a standing faithful, `assess` claims that of everything that it returns.
-// `as_of` is the day that's asked about, and `dated` is the dossier's own date.
 import ./calendar {
-  Day, Years, days_in_years, first_day, have_gone_by, last_day, reaches_anniversary,
+  Dates, Day, Years, days_in_years, first_day, have_gone_by, last_day, reaches_anniversary,
 }
 import ./clock { breaks_clock, grace_spent, is_counted }
 import ./day_set { covers }
@@ -27,18 +26,17 @@ import ./timeline { recorded_facts }
 pub proof fn no_day_is_counted_wrongly(
   standing: Standing,
   events: [Event],
-  dated: Day,
   owners: Ownership,
   rules: Rules,
-  as_of: Day,
+  dates: Dates,
   day: Day,
 ) {
-  require is_faithful(standing, events, dated, owners, rules, as_of)
+  require is_faithful(standing, events, owners, rules, dates)
 
   // Nobody gains a day without a record of their own open use, of that stretch and in that way.
   claim if is_counted(standing.periods, day) {
     any event in events {
-      event is :use(use) and speaks_of(use, standing.subject, dated, day)
+      event is :use(use) and speaks_of(use, standing.subject, dates.dossier, day)
     }
   }
 
@@ -69,41 +67,41 @@ pub proof fn no_day_is_counted_wrongly(
   claim if covers(standing.unknown, day) {
     every event in events {
       not (event is :use(use) | :secret_use(use) | :no_use(use)
-        and speaks_of(use, standing.subject, dated, day))
+        and speaks_of(use, standing.subject, dates.dossier, day))
     }
   }
 
   // A day on which no record speaks of the household's use is reported as unknown.
-  claim if owners.since.day_number() <= day <= as_of and not covers(standing.unknown, day) {
+  claim if owners.since.day_number() <= day <= dates.asked and not covers(standing.unknown, day) {
     any event in events {
       event is :use(use) | :secret_use(use) | :no_use(use)
-        and speaks_of(use, standing.subject, dated, day)
+        and speaks_of(use, standing.subject, dates.dossier, day)
     }
   }
 
-  records_are_read_as_written(events, standing.subject, dated, day)
+  records_are_read_as_written(events, standing.subject, dates.dossier, day)
 }
 
 // A household keeps each day of open use, unless a record that the rules heed stands against it.
 pub proof fn no_day_is_lost(
   standing: Standing,
   events: [Event],
-  dated: Day,
   owners: Ownership,
   rules: Rules,
-  as_of: Day,
+  dates: Dates,
   day: Day,
 ) {
-  require is_faithful(standing, events, dated, owners, rules, as_of)
-  require owners.since.day_number() <= day <= as_of
+  require is_faithful(standing, events, owners, rules, dates)
+  require owners.since.day_number() <= day <= dates.asked
   require any event in events {
-    event is :use(use) and speaks_of(use, standing.subject, dated, day)
+    event is :use(use) and speaks_of(use, standing.subject, dates.dossier, day)
   }
 
-  claim is_counted(standing.periods, day)
-    or any event in events { stands_against(event, rules, standing.subject, dated, day) }
+  claim is_counted(standing.periods, day) or any event in events {
+    stands_against(event, rules, standing.subject, dates.dossier, day)
+  }
 
-  records_are_read_as_written(events, standing.subject, dated, day)
+  records_are_read_as_written(events, standing.subject, dates.dossier, day)
 }
 
 // A record that's still going on reaches no day before it began or after the dossier's date, and
@@ -125,18 +123,19 @@ pub proof fn no_ongoing_record_strays(event: Event, subject: Subject, dated: Day
 pub proof fn no_ongoing_record_outlives_the_dossier(
   standing: Standing,
   events: [Event],
-  dated: Day,
   owners: Ownership,
   rules: Rules,
-  as_of: Day,
+  dates: Dates,
   day: Day,
   loss: LostRight,
 ) {
-  require is_faithful(standing, events, dated, owners, rules, as_of) and dated < day
+  require is_faithful(standing, events, owners, rules, dates) and dates.dossier < day
 
   claim if is_counted(standing.periods, day) {
     any event in events {
-      event is :use(use) and use.to is not none and speaks_of(use, standing.subject, dated, day)
+      event is :use(use)
+        and use.to is not none
+        and speaks_of(use, standing.subject, dates.dossier, day)
     }
   }
 
@@ -144,13 +143,15 @@ pub proof fn no_ongoing_record_outlives_the_dossier(
       and loss.ground is :run(:no_use, since)
       and since <= day <= loss.lost_on {
     any event in events {
-      event is :no_use(use) and use.to is not none and speaks_of(use, standing.subject, dated, day)
+      event is :no_use(use)
+        and use.to is not none
+        and speaks_of(use, standing.subject, dates.dossier, day)
     }
   }
 
-  no_day_is_counted_wrongly(standing, events, dated, owners, rules, as_of, day)
+  no_day_is_counted_wrongly(standing, events, owners, rules, dates, day)
   if standing.tenure.losses.has(loss) {
-    no_right_is_lost_wrongly(standing, events, dated, owners, rules, as_of, loss)
+    no_right_is_lost_wrongly(standing, events, owners, rules, dates, loss)
   }
 }
 
@@ -159,42 +160,52 @@ pub proof fn no_ongoing_record_outlives_the_dossier(
 pub proof fn no_record_goes_out_of_date_silently(
   standing: Standing,
   events: [Event],
-  dated: Day,
   owners: Ownership,
   rules: Rules,
-  as_of: Day,
+  dates: Dates,
   kind: Kind,
 ) {
-  require is_faithful(standing, events, dated, owners, rules, as_of)
+  require is_faithful(standing, events, owners, rules, dates)
 
   claim standing.out_of_date.has(kind)
-    == (dated < as_of and any event in events {
+    == (dates.dossier < dates.asked and any event in events {
       match event {
-        :use(use) => kind == :use and goes_on(use, standing.subject, as_of)
-        :secret_use(use) => kind == :secret_use and goes_on(use, standing.subject, as_of)
-        :no_use(use) => kind == :no_use and goes_on(use, standing.subject, as_of)
+        :use(use) => kind == :use and goes_on(use, standing.subject, dates.asked)
+        :secret_use(use) => kind == :secret_use and goes_on(use, standing.subject, dates.asked)
+        :no_use(use) => kind == :no_use and goes_on(use, standing.subject, dates.asked)
         else => false
       }
     })
+
+  spec has_begun = any entry in entries_for(events, standing.subject) {
+    entry.is_ongoing and entry.kind == kind and entry.days.first <= dates.asked
+  }
+
+  prove standing.out_of_date.has(kind) == (dates.dossier < dates.asked and has_begun)
+  prove has_begun == any event in events {
+    event.bears_on(standing.subject)
+      and event.is_ongoing()
+      and event.kind() == kind
+      and event.days().first <= dates.asked
+  }
 }
 
 // `before` and `after` are two days that were counted, and `period` has the first of them.
 pub proof fn years_are_joined_rightly(
   standing: Standing,
   events: [Event],
-  dated: Day,
   owners: Ownership,
   rules: Rules,
-  as_of: Day,
+  dates: Dates,
   period: Period,
   before: Day,
   after: Day,
 ) {
-  require is_faithful(standing, events, dated, owners, rules, as_of)
+  require is_faithful(standing, events, owners, rules, dates)
   require standing.periods.has(period) and covers(period.counted, before)
   require is_counted(standing.periods, after) and before < after
 
-  spec entries = followed_to(entries_for(events, standing.subject), dated)
+  spec entries = followed_to(entries_for(events, standing.subject), dates.dossier)
   spec are_joined = covers(period.counted, after)
   spec days_between = after - before - 1
 
@@ -217,7 +228,7 @@ pub proof fn years_are_joined_rightly(
     or days_between <= rules.grace_days
     or any day in before + 1..after { not spends_grace(rules, recorded_facts(entries, day)) }
 
-  spec end = period.last_day_running(as_of)
+  spec end = period.last_day_running(dates.asked)
   prove period.start() <= before <= period.last_counted() <= end
   prove every day: Day {
     if before < day <= end {
@@ -247,15 +258,14 @@ proof fn grace_is_spent_by_the_day(entries: [Entry], rules: Rules, counted: Day,
 pub proof fn no_promise_is_ruled_out(
   standing: Standing,
   events: [Event],
-  dated: Day,
   owners: Ownership,
   rules: Rules,
-  as_of: Day,
+  dates: Dates,
   due: Day,
   day: Day,
 ) {
-  require is_faithful(standing, events, dated, owners, rules, as_of)
-  require standing.forecast == Forecast { due, obstacle: none } and as_of < day <= due
+  require is_faithful(standing, events, owners, rules, dates)
+  require standing.forecast == Forecast { due, obstacle: none } and dates.asked < day <= due
 
   claim every transfer in owners.transfers {
     transfer.on.day_number() != day or rules.joins_owners_by.has(transfer.by)
@@ -278,25 +288,24 @@ pub proof fn no_promise_is_ruled_out(
 pub proof fn no_right_is_lost_wrongly(
   standing: Standing,
   events: [Event],
-  dated: Day,
   owners: Ownership,
   rules: Rules,
-  as_of: Day,
+  dates: Dates,
   loss: LostRight,
 ) {
-  require is_faithful(standing, events, dated, owners, rules, as_of)
+  require is_faithful(standing, events, owners, rules, dates)
   require standing.tenure.losses.has(loss)
 
-  claim loss.gained_on < loss.lost_on <= as_of
+  claim loss.gained_on < loss.lost_on <= dates.asked
   claim if loss.ground == :release { is_released(events, standing.subject, loss.lost_on) }
   claim if loss.ground is :run(kind, since) {
     years_to_lose(rules, kind) is some(years)
       and reaches_anniversary(since, years, loss.lost_on - since + 1)
-      and is_run(events, standing.subject, dated, kind, since, loss.lost_on)
+      and is_run(events, standing.subject, dates.dossier, kind, since, loss.lost_on)
   }
 
   spec threat = Threat { lost_on: loss.lost_on, ground: loss.ground }
-  threats_are_read_as_written(standing, events, dated, owners, rules, as_of, loss.gained_on, threat)
+  threats_are_read_as_written(standing, events, owners, rules, dates, loss.gained_on, threat)
 }
 
 // A neighbor isn't held to a right that was signed away, or that a run has lost. The right was
@@ -304,35 +313,34 @@ pub proof fn no_right_is_lost_wrongly(
 pub proof fn no_right_outlasts_its_loss(
   standing: Standing,
   events: [Event],
-  dated: Day,
   owners: Ownership,
   rules: Rules,
-  as_of: Day,
+  dates: Dates,
   gained_on: Day,
   day: Day,
   kind: RunKind,
   since: Day,
 ) {
-  require is_faithful(standing, events, dated, owners, rules, as_of)
-  require gained_on < day <= as_of
+  require is_faithful(standing, events, owners, rules, dates)
+  require gained_on < day <= dates.asked
   require standing.tenure.held_since == gained_on
     or any loss in standing.tenure.losses { loss.gained_on == gained_on and day < loss.lost_on }
 
   claim not is_released(events, standing.subject, day)
   claim if years_to_lose(rules, kind) is some(years)
-      and is_run(events, standing.subject, dated, kind, since, day) {
+      and is_run(events, standing.subject, dates.dossier, kind, since, day) {
     day - since + 1 != days_in_years(since, years)
   }
 
   prove is_counted(standing.periods, gained_on)
-  prove every threat in threats_in(standing.spells, rules, as_of) { threat.lost_on != day }
+  prove every threat in threats_in(standing.spells, rules, dates.asked) { threat.lost_on != day }
 
-  threats_are_read_as_written(standing, events, dated, owners, rules, as_of, gained_on, Threat {
+  threats_are_read_as_written(standing, events, owners, rules, dates, gained_on, Threat {
     lost_on: day,
     ground: :release,
   })
 
-  threats_are_read_as_written(standing, events, dated, owners, rules, as_of, gained_on, Threat {
+  threats_are_read_as_written(standing, events, owners, rules, dates, gained_on, Threat {
     lost_on: day,
     ground: :run(kind, since),
   })
@@ -342,37 +350,36 @@ pub proof fn no_right_outlasts_its_loss(
 pub proof fn no_deadline_misleads(
   standing: Standing,
   events: [Event],
-  dated: Day,
   owners: Ownership,
   rules: Rules,
-  as_of: Day,
+  dates: Dates,
   gained_on: Day,
   kind: RunKind,
   since: Day,
   deadline: Day,
 ) {
-  require is_faithful(standing, events, dated, owners, rules, as_of)
+  require is_faithful(standing, events, owners, rules, dates)
   require standing.tenure.held_since == gained_on
 
   claim if standing.tenure.risk is some(risk) {
-    as_of < risk.lost_on
+    dates.asked < risk.lost_on
       and risk.ground is :run(its_kind, its_start)
       and years_to_lose(rules, its_kind) is some(years)
       and reaches_anniversary(its_start, years, risk.lost_on - its_start + 1)
-      and is_run(events, standing.subject, dated, its_kind, its_start, as_of)
+      and is_run(events, standing.subject, dates.dossier, its_kind, its_start, dates.asked)
   }
 
   claim if years_to_lose(rules, kind) is some(years)
-      and is_run(events, standing.subject, dated, kind, since, as_of)
+      and is_run(events, standing.subject, dates.dossier, kind, since, dates.asked)
       and deadline - since + 1 == days_in_years(since, years) {
     standing.tenure.risk is some(risk) and risk.lost_on <= deadline
   }
 
   if standing.tenure.risk is some(risk) {
-    threats_are_read_as_written(standing, events, dated, owners, rules, as_of, gained_on, risk)
+    threats_are_read_as_written(standing, events, owners, rules, dates, gained_on, risk)
   }
 
-  threats_are_read_as_written(standing, events, dated, owners, rules, as_of, gained_on, Threat {
+  threats_are_read_as_written(standing, events, owners, rules, dates, gained_on, Threat {
     lost_on: deadline,
     ground: :run(kind, since),
   })
@@ -382,12 +389,11 @@ pub proof fn no_deadline_misleads(
 pub proof fn no_right_is_lost_by_default(
   standing: Standing,
   events: [Event],
-  dated: Day,
   owners: Ownership,
   rules: Rules,
-  as_of: Day,
+  dates: Dates,
 ) {
-  require is_faithful(standing, events, dated, owners, rules, as_of)
+  require is_faithful(standing, events, owners, rules, dates)
   require rules.years_to_lose.gate is none and rules.years_to_lose.no_use is none
   require every event in events { event is not :release(_) }
 
@@ -399,13 +405,13 @@ pub proof fn no_right_is_lost_by_default(
   }
 
   if standing.tenure.losses.first() is some(loss) {
-    no_right_is_lost_wrongly(standing, events, dated, owners, rules, as_of, loss)
+    no_right_is_lost_wrongly(standing, events, owners, rules, dates, loss)
   }
 
   // A risk would need a kind of run that has its years given.
   if standing.tenure.held_since is some(gained_on) {
     no_deadline_misleads(
-      standing, events, dated, owners, rules, as_of, gained_on, :gate, as_of, as_of,
+      standing, events, owners, rules, dates, gained_on, :gate, dates.asked, dates.asked,
     )
   }
 }
@@ -414,22 +420,22 @@ pub proof fn no_right_is_lost_by_default(
 proof fn threats_are_read_as_written(
   standing: Standing,
   events: [Event],
-  dated: Day,
   owners: Ownership,
   rules: Rules,
-  as_of: Day,
+  dates: Dates,
   counted: Day,
   threat: Threat,
 ) {
-  require is_faithful(standing, events, dated, owners, rules, as_of)
+  require is_faithful(standing, events, owners, rules, dates)
   require is_counted(standing.periods, counted)
 
-  spec is_ahead = threats_in(standing.spells, rules, as_of).has(threat) and counted < threat.lost_on
-  spec last = min(threat.lost_on, as_of)
+  spec is_ahead =
+    threats_in(standing.spells, rules, dates.asked).has(threat) and counted < threat.lost_on
+  spec last = min(threat.lost_on, dates.asked)
 
   claim if threat.ground == :release {
     is_ahead
-      == (counted < threat.lost_on <= as_of
+      == (counted < threat.lost_on <= dates.asked
         and is_released(events, standing.subject, threat.lost_on))
   }
 
@@ -438,30 +444,31 @@ proof fn threats_are_read_as_written(
       == (counted < since
         and years_to_lose(rules, kind) is some(years)
         and threat.lost_on - since + 1 == days_in_years(since, years)
-        and is_run(events, standing.subject, dated, kind, since, last))
+        and is_run(events, standing.subject, dates.dossier, kind, since, last))
   }
 
   claim if threat.ground is :run(kind, _) {
-    not is_day_of_run(events, standing.subject, dated, kind, counted)
+    not is_day_of_run(events, standing.subject, dates.dossier, kind, counted)
   }
 
-  prove end_by(standing.spells, as_of)
+  prove end_by(standing.spells, dates.asked)
 
   prove every day: Day {
     is_released_on(standing.spells, day)
-      == (owners.since.day_number() <= day <= as_of and is_released(events, standing.subject, day))
+      == (owners.since.day_number() <= day <= dates.asked
+        and is_released(events, standing.subject, day))
   } by {
-    records_are_read_as_written(events, standing.subject, dated, day)
+    records_are_read_as_written(events, standing.subject, dates.dossier, day)
   }
 
   if threat.ground is :run(kind, since) {
     prove every day: Day {
       is_in_run(standing.spells, kind, day)
-        == (owners.since.day_number() <= day <= as_of
-          and is_day_of_run(events, standing.subject, dated, kind, day))
+        == (owners.since.day_number() <= day <= dates.asked
+          and is_day_of_run(events, standing.subject, dates.dossier, kind, day))
     }
 
-    prove not is_day_of_run(events, standing.subject, dated, kind, counted)
+    prove not is_day_of_run(events, standing.subject, dates.dossier, kind, counted)
   }
 }
 
@@ -471,19 +478,19 @@ pub proof fn no_route_qualifies_wrongly(
   dossier: Dossier,
   property: Property,
   mode: Mode,
-  as_of: Day,
+  asked: Day,
   progress: Progress,
   at: Size,
   on: Day,
 ) {
   require dossier.is_sound() and dossier.properties.has(property)
-  require is_right(progress, dossier, property, mode, as_of)
+  require is_right(progress, dossier, property, mode, asked)
   require at < progress.verdicts.size and progress.verdicts[at] == :qualified(on)
 
   spec route = property.routes[at]
 
   claim dossier.lane.leads_to_road(route.from, route.along)
-  claim on <= as_of
+  claim on <= asked
   claim every stretch in route.along {
     any standing in progress.standings {
       standing.subject.stretch == stretch and any period in standing.periods {
@@ -497,7 +504,7 @@ pub proof fn no_route_qualifies_wrongly(
   }
 
   prove every standing in progress.standings {
-    every period in standing.periods { period.last_counted() <= as_of }
+    every period in standing.periods { period.last_counted() <= asked }
   }
 
   prove every standing in progress.standings {
@@ -514,16 +521,16 @@ pub proof fn no_untraveled_route_lacks_a_caution(
   dossier: Dossier,
   property: Property,
   mode: Mode,
-  as_of: Day,
+  asked: Day,
   progress: Progress,
   at: Size,
   from: Day,
 ) {
-  require is_right(progress, dossier, property, mode, as_of)
+  require is_right(progress, dossier, property, mode, asked)
   require at < progress.verdicts.size and progress.verdicts[at] is :qualified(_)
   require from == first_day
     or follows_loss(progress, property.routes[at], from)
-    or follows_release(dossier, property.name, mode, as_of, property.routes[at], from)
+    or follows_release(dossier, property.name, mode, asked, property.routes[at], from)
 
   spec route = property.routes[at]
 
@@ -531,23 +538,23 @@ pub proof fn no_untraveled_route_lacks_a_caution(
     or days_traveled(dossier, property.name, mode, route, from, last_day)
       >= 365 * dossier.rules.years_for(mode)
 
-  counted_days_were_traveled(dossier, property, mode, as_of, progress, route, from, last_day)
+  counted_days_were_traveled(dossier, property, mode, asked, progress, route, from, last_day)
 }
 
 proof fn counted_days_were_traveled(
   dossier: Dossier,
   property: Property,
   mode: Mode,
-  as_of: Day,
+  asked: Day,
   progress: Progress,
   route: Route,
   from: Day,
   day: Int,
 ) {
-  require is_right(progress, dossier, property, mode, as_of) and day <= last_day
+  require is_right(progress, dossier, property, mode, asked) and day <= last_day
   require from == first_day
     or follows_loss(progress, route, from)
-    or follows_release(dossier, property.name, mode, as_of, route, from)
+    or follows_release(dossier, property.name, mode, asked, route, from)
   require every stretch in route.along {
     any standing in progress.standings { standing.subject.stretch == stretch }
   }
@@ -558,8 +565,9 @@ proof fn counted_days_were_traveled(
     <= days_traveled(dossier, property.name, mode, route, from, day)
 
   if day < first_day { return }
-  spec dated = dossier.as_of.day_number()
-  counted_days_were_traveled(dossier, property, mode, as_of, progress, route, from, day - 1)
+  spec dates = Dates { dossier: dossier.as_of.day_number(), asked }
+  spec dated = dates.dossier
+  counted_days_were_traveled(dossier, property, mode, asked, progress, route, from, day - 1)
   prove every standing in progress.standings {
     if is_counted(standing.periods, day) {
       any event in dossier.history {
@@ -567,12 +575,10 @@ proof fn counted_days_were_traveled(
       }
     }
   } by {
-    no_day_is_counted_wrongly(
-      standing, dossier.history, dated, property.owners, dossier.rules, as_of, day,
-    )
+    no_day_is_counted_wrongly(standing, dossier.history, property.owners, dossier.rules, dates, day)
   }
 
-  if from <= day or from > as_of + 1 { return }
+  if from <= day or from > asked + 1 { return }
   prove every standing in progress.standings {
     if is_counted(standing.periods, day)
         and is_released(dossier.history, standing.subject, from - 1) {
@@ -582,10 +588,9 @@ proof fn counted_days_were_traveled(
     later_release_was_replayed(
       standing,
       dossier.history,
-      dated,
       property.owners,
       dossier.rules,
-      as_of,
+      dates,
       day,
       from - 1,
     )
@@ -595,22 +600,21 @@ proof fn counted_days_were_traveled(
 proof fn later_release_was_replayed(
   standing: Standing,
   events: [Event],
-  dated: Day,
   owners: Ownership,
   rules: Rules,
-  as_of: Day,
+  dates: Dates,
   counted: Day,
   released: Day,
 ) {
-  require is_faithful(standing, events, dated, owners, rules, as_of)
-  require is_counted(standing.periods, counted) and counted <= released <= as_of
+  require is_faithful(standing, events, owners, rules, dates)
+  require is_counted(standing.periods, counted) and counted <= released <= dates.asked
   require is_released(events, standing.subject, released)
 
   claim is_released_on(standing.spells, released)
 
   prove any spell in standing.spells { spell.days.has(released) }
 
-  records_are_read_as_written(events, standing.subject, dated, released)
+  records_are_read_as_written(events, standing.subject, dates.dossier, released)
 }
 
 spec fn follows_loss(progress: Progress, route: Route, day: Day) -> Bool {
@@ -625,11 +629,11 @@ spec fn follows_release(
   dossier: Dossier,
   property: Text,
   mode: Mode,
-  as_of: Day,
+  asked: Day,
   route: Route,
   day: Day,
 ) -> Bool {
-  first_day <= day - 1 <= as_of and any stretch in route.along {
+  first_day <= day - 1 <= asked and any stretch in route.along {
     is_released(dossier.history, Subject { property, stretch, mode }, day - 1)
   }
 }

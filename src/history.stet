@@ -1,7 +1,7 @@
 // The records of what happened on the lane, and which claims and days each one bears on.
 import json { Json }
 import time { Date }
-import ./calendar { Day, Span, last_day }
+import ./calendar { Dates, Day, Span, last_day }
 import ./law { Mode }
 
 // One property's claim over one stretch, for one way of traveling.
@@ -108,11 +108,14 @@ pub fn followed_to(entries: [Entry], dated: Day) -> List<Entry> {
   })
 }
 
-// Returns the kinds of ongoing entry that have begun by `as_of`, but aren't followed that far.
-pub fn out_of_date_kinds(entries: [Entry], dated: Day, as_of: Day) -> List<Kind> {
-  if as_of <= dated { return [] }
+// Returns the kinds of ongoing entry that have begun by the day asked about, but aren't followed
+// that far.
+pub fn out_of_date_kinds(entries: [Entry], dates: Dates) -> List<Kind> {
+  if dates.asked <= dates.dossier { return [] }
   Kind.all.filter(kind => {
-    entries.any(entry => entry.is_ongoing and entry.kind == kind and entry.days.first <= as_of)
+    entries.any(
+      entry => entry.is_ongoing and entry.kind == kind and entry.days.first <= dates.asked
+    )
   })
 }
 

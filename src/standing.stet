@@ -1,5 +1,5 @@
 // Replays one claim through all of its owners, to find how it stands on a given day.
-import ./calendar { Day, Span, Years }
+import ./calendar { Dates, Day, Span, Years }
 import ./clock { are_successive, is_counted, periods_of, runs_until_broken }
 import ./day_set { covers }
 import ./forecast { Forecast, forecast_for, is_forecast_right }
@@ -19,79 +19,83 @@ pub data Standing {
   unknown: List<Span>,    // No record says whether the stretch was used on these days.
   disputed: List<Span>,   // The records of use disagree about these.
   forecast: Forecast?,    // It's for the current period, if that's still to be completed.
-  // Ongoing records of these kinds have begun by the as-of day, but aren't followed that far.
+  // Ongoing records of these kinds have begun by the day asked about, but aren't followed to it.
   out_of_date: List<Kind>,
 }
 
-// Replays the days from the first owner's arrival to the end of `as_of`. `dated` is the dossier's
-// own date, past which a record that's still going on is no evidence.
+// Replays the days from the first owner's arrival to the end of the day asked about.
 pub fn standing_of(
   events: [Event],
-  dated: Day,
   subject: Subject,
   owners: Ownership,
   rules: Rules,
-  as_of: Day,
+  dates: Dates,
 ) -> Standing {
   claim result.subject == subject
-  claim is_faithful(result, events, dated, owners, rules, as_of)
+  claim is_faithful(result, events, owners, rules, dates)
 
   since = owners.since.day_number()
+  if dates.asked < since { return standing_with_no_owner(events, subject, dates) }
 
-  // Searching the history is the slow part, and may not be needed before there's an owner.
-  is_needed = since <= as_of or dated < as_of
-  as_written = if is_needed { entries_for(events, subject) } else { List<Entry>() }
-  out_of_date = out_of_date_kinds(as_written, dated, as_of)
-  if as_of < since {
-    return Standing {
-      subject,
-      spells: [],
-      periods: [],
-      tenure: Tenure {},
-      unknown: [],
-      disputed: [],
-      forecast: none,
-      out_of_date,
-    }
-  }
-
-  replayed = Span { first: since, last: as_of }
-  entries = followed_to(as_written, dated)
+  replayed = Span { first: since, last: dates.asked }
+  as_written = entries_for(events, subject)
+  entries = followed_to(as_written, dates.dossier)
   spells = spells_of(entries, replayed)
   years = rules.years_for(subject.mode)
   var periods = periods_across_owners(entries, owners, rules, years, replayed)
-  threats = threats_in(spells, rules, as_of)
+  threats = threats_in(spells, rules, dates.asked)
   proof threats_never_count(spells, entries, rules, replayed)
-  tenure = follow_right(edit periods, threats, as_of)
+  tenure = follow_right(edit periods, threats, dates.asked)
   prove every period in periods {
-    period.years == years and is_whole(period, entries, owners, rules, tenure.losses, as_of)
+    period.years == years and is_whole(period, entries, owners, rules, tenure.losses, dates.asked)
   }
 
   Standing {
     subject,
-    forecast: forecast_for(periods, as_written, owners, rules, as_of),
+    forecast: forecast_for(periods, as_written, owners, rules, dates.asked),
     periods,
     tenure,
     unknown: merged_days(spells.filter(spell => spell.facts.is_unknown())),
     disputed: merged_days(spells.filter(spell => spell.facts.is_disputed())),
     spells,
-    out_of_date,
+    out_of_date: out_of_date_kinds(as_written, dates),
   }
+}
+
+// Before the first owner there's no day to replay, but a record can still be out of date.
+fn standing_with_no_owner(events: [Event], subject: Subject, dates: Dates) -> Standing {
+  var standing = Standing {
+    subject,
+    spells: [],
+    periods: [],
+    tenure: Tenure {},
+    unknown: [],
+    disputed: [],
+    forecast: none,
+    out_of_date: [],
+  }
+
+  // Searching the history is the slow part, and only a day after the dossier's date needs it.
+  if dates.dossier < dates.asked {
+    standing.out_of_date = out_of_date_kinds(entries_for(events, subject), dates)
+  }
+
+  standing
 }
 
 // A right is lost only on a day that doesn't count, so a loss never falls within a counted span.
 proof fn threats_never_count(spells: [Spell], entries: [Entry], rules: Rules, replayed: Span) {
   require are_spells_of(spells, entries, replayed.first, replayed.last)
 
-  spec as_of = replayed.last
-  claim every threat in threats_in(spells, rules, as_of) {
-    threat.lost_on > as_of or not counts(rules, recorded_facts(entries, threat.lost_on))
+  spec asked = replayed.last
+  claim every threat in threats_in(spells, rules, asked) {
+    threat.lost_on > asked or not counts(rules, recorded_facts(entries, threat.lost_on))
   }
 
-  spec threats = threats_in(spells, rules, as_of)
+  spec threats = threats_in(spells, rules, asked)
 
   prove every threat in threats {
-    if threat.lost_on <= as_of and threat.ground is :run(kind, _) {
+    if threat.lost_on <= asked and threat.ground is :run(kind, _) {
       is_in_run(spells, kind, threat.lost_on)
     }
   }
@@ -145,16 +149,16 @@ fn periods_in_chain(
   rules: Rules,
   years: Years,
   chain: Span,
-  as_of: Day,
+  asked: Day,
 ) -> List<Period> {
-  proved require chain.last <= as_of
+  proved require chain.last <= asked
 
   claim are_successive(result)
   claim every period in result {
     chain.has(period.start())
-      and chain.has(period.last_day_running(as_of))
+      and chain.has(period.last_day_running(asked))
       and period.years == years
-      and runs_until_broken(period, entries, rules, as_of)
+      and runs_until_broken(period, entries, rules, asked)
       and period.restart?.reason != :right_lost
       and not (period.restart is some(restart)
         and restart.reason == :new_owner
@@ -166,7 +170,7 @@ fn periods_in_chain(
   }
 
   var periods = periods_of(entries, chain, rules, years)
-  if chain.last < as_of and edit periods.last() is some(latest) and latest.restart is none {
+  if chain.last < asked and edit periods.last() is some(latest) and latest.restart is none {
     latest.restart = Restart { on: chain.last + 1, reason: :new_owner }
   }
 
@@ -177,31 +181,32 @@ fn periods_in_chain(
 pub spec fn is_faithful(
   standing: Standing,
   events: [Event],
-  dated: Day,
   owners: Ownership,
   rules: Rules,
-  as_of: Day,
+  dates: Dates,
 ) -> Bool {
   as_written = entries_for(events, standing.subject)
-  entries = followed_to(as_written, dated)
+  entries = followed_to(as_written, dates.dossier)
   years = rules.years_for(standing.subject.mode)
   are_successive(standing.periods)
-    and are_spells_of(standing.spells, entries, owners.since.day_number(), as_of)
-    and (standing.spells.is_empty() or threats_in(standing.spells, rules, as_of) returns _)
+    and are_spells_of(standing.spells, entries, owners.since.day_number(), dates.asked)
+    and (standing.spells.is_empty() or threats_in(standing.spells, rules, dates.asked) returns _)
     and is_tenure_right(
       standing.tenure,
       standing.periods,
-      threats_in(standing.spells, rules, as_of),
-      as_of,
+      threats_in(standing.spells, rules, dates.asked),
+      dates.asked,
     )
-    and is_forecast_right(standing.forecast, standing.periods, as_written, owners, rules, as_of)
-    and standing.out_of_date == out_of_date_kinds(as_written, dated, as_of)
+    and is_forecast_right(
+      standing.forecast, standing.periods, as_written, owners, rules, dates.asked,
+    )
+    and standing.out_of_date == out_of_date_kinds(as_written, dates)
     and every period in standing.periods {
       period.years == years
-        and is_whole(period, entries, owners, rules, standing.tenure.losses, as_of)
+        and is_whole(period, entries, owners, rules, standing.tenure.losses, dates.asked)
     }
     and every day: Day {
-      is_replayed = owners.since.day_number() <= day <= as_of
+      is_replayed = owners.since.day_number() <= day <= dates.asked
       facts = recorded_facts(entries, day)
       is_counted(standing.periods, day) == (is_replayed and counts(rules, facts))
         and covers(standing.unknown, day) == (is_replayed and facts.is_unknown())
@@ -217,11 +222,11 @@ spec fn is_whole(
   owners: Ownership,
   rules: Rules,
   losses: [LostRight],
-  as_of: Day,
+  asked: Day,
 ) -> Bool {
-  runs_until_broken(period, entries, rules, as_of)
+  runs_until_broken(period, entries, rules, asked)
     and every day: Day {
-      if period.start() < day <= period.last_day_running(as_of) {
+      if period.start() < day <= period.last_day_running(asked) {
         not starts_afresh(owners, rules, day)
       }
     }

@@ -12,7 +12,8 @@ fn sold_in_1986(by: TransferKind) -> Ownership {
 }
 
 fn replay(events: [Event], owners: Ownership, as_of: Str) -> Standing {
-  standing_of(events, day(as_of), birch_walks_lower, owners, usual_rules, day(as_of))
+  dates = Dates { dossier: day(as_of), asked: day(as_of) }
+  standing_of(events, birch_walks_lower, owners, usual_rules, dates)
 }
 
 test "successive owners' years are joined only where the rules allow" {

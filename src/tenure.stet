@@ -8,16 +8,16 @@ pub data LostRight { gained_on: Day, lost_on: Day, ground: Ground }
 
 pub data Tenure {
   losses: List<LostRight> = [],  // They're in date order.
-  held_since: Day? = none,       // It's none unless the right is held on the as-of day.
+  held_since: Day? = none,       // It's none unless the right is held on the day asked about.
   risk: Threat? = none,          // It's lost then if a run goes on. The ground is never a release.
 }
 
 // Each loss restarts the clock, so this changes the periods too.
-pub fn follow_right(edit periods: List<Period>, threats: [Threat], as_of: Day) -> Tenure {
+pub fn follow_right(edit periods: List<Period>, threats: [Threat], asked: Day) -> Tenure {
   proved require are_successive(periods) and are_in_bounds(periods)
   proved require every threat in threats { not is_counted(periods, threat.lost_on) }
 
-  claim is_tenure_right(result, periods, threats, as_of)
+  claim is_tenure_right(result, periods, threats, asked)
   claim are_successive(periods)
   claim every day: Day { is_counted(periods, day) == is_counted(old periods, day) }
   claim are_parts_of(periods, old periods, result.losses)
@@ -25,13 +25,13 @@ pub fn follow_right(edit periods: List<Period>, threats: [Threat], as_of: Day) -
   var tenure = Tenure {}
   while first_completion(periods, day_after(tenure.losses)) is some(gained_on) {
     invariant tenure.held_since is none and tenure.risk is none
-    invariant are_losses_right(tenure.losses, periods, threats, as_of)
+    invariant are_losses_right(tenure.losses, periods, threats, asked)
     invariant are_successive(periods) and are_in_bounds(periods)
     invariant every day: Day { is_counted(periods, day) == is_counted(old periods, day) }
     invariant are_parts_of(periods, old periods, tenure.losses)
 
     threat = first_threat(threats, gained_on) else return Tenure { ..tenure, held_since: gained_on }
-    if threat.lost_on > as_of {
+    if threat.lost_on > asked {
       return Tenure { ..tenure, held_since: gained_on, risk: threat }
     }
 
@@ -97,13 +97,13 @@ pub spec fn is_tenure_right(
   tenure: Tenure,
   periods: [Period],
   threats: [Threat],
-  as_of: Day,
+  asked: Day,
 ) -> Bool {
-  are_losses_right(tenure.losses, periods, threats, as_of)
+  are_losses_right(tenure.losses, periods, threats, asked)
     and is_first_completion(tenure.held_since, periods, day_after(tenure.losses))
     and if tenure.held_since is some(gained_on) {
       is_first_threat(tenure.risk, threats, gained_on)
-        and not (tenure.risk is some(risk) and risk.lost_on <= as_of)
+        and not (tenure.risk is some(risk) and risk.lost_on <= asked)
     } else {
       tenure.risk is none
     }
@@ -113,7 +113,7 @@ spec fn are_losses_right(
   losses: [LostRight],
   periods: [Period],
   threats: [Threat],
-  as_of: Day,
+  asked: Day,
 ) -> Bool {
   every at, loss in losses {
     is_first_completion(
@@ -126,7 +126,7 @@ spec fn are_losses_right(
         threats,
         loss.gained_on,
       )
-      and loss.lost_on <= as_of
+      and loss.lost_on <= asked
       and every later in at + 1..losses.size { loss.lost_on < losses[later].gained_on }
       and every period in periods { not runs_on(period, loss.lost_on) }
   }

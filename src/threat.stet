@@ -9,18 +9,18 @@ pub type Ground = release | run(kind: RunKind, since: Day)
 
 pub data Threat { lost_on: Day, ground: Ground }
 
-// One that falls after `as_of` is from a run that's still going on then. They're in the order in
+// One that falls after `asked` is from a run that's still going on then. They're in the order in
 // which a tie is settled.
-pub fn threats_in(spells: [Spell], rules: Rules, as_of: Day) -> List<Threat> {
-  claim if end_by(spells, as_of) {
+pub fn threats_in(spells: [Spell], rules: Rules, asked: Day) -> List<Threat> {
+  claim if end_by(spells, asked) {
     every threat: Threat {
-      result.has(threat) == is_threat(threat, spells, rules, as_of)
+      result.has(threat) == is_threat(threat, spells, rules, asked)
     }
   }
 
   releases_in(spells)
-    + runs_in(spells, rules, :gate, as_of)
-    + runs_in(spells, rules, :no_use, as_of)
+    + runs_in(spells, rules, :gate, asked)
+    + runs_in(spells, rules, :no_use, asked)
 }
 
 fn releases_in(spells: [Spell]) -> List<Threat> {
@@ -39,13 +39,13 @@ fn releases_in(spells: [Spell]) -> List<Threat> {
   threats
 }
 
-fn runs_in(spells: [Spell], rules: Rules, kind: RunKind, as_of: Day) -> List<Threat> {
-  claim if end_by(spells, as_of) {
+fn runs_in(spells: [Spell], rules: Rules, kind: RunKind, asked: Day) -> List<Threat> {
+  claim if end_by(spells, asked) {
     every threat: Threat {
       result.has(threat)
         == (threat.ground is :run(its_kind, _)
           and its_kind == kind
-          and is_threat(threat, spells, rules, as_of))
+          and is_threat(threat, spells, rules, asked))
     }
   }
 
@@ -53,29 +53,29 @@ fn runs_in(spells: [Spell], rules: Rules, kind: RunKind, as_of: Day) -> List<Thr
   runs = merged_days(spells.filter(spell => spell.facts.extends_run(kind)))
   prove every day: Day { covers(runs, day) == is_in_run(spells, kind, day) }
   prove every threat: Threat {
-    if end_by(spells, as_of)
+    if end_by(spells, asked)
         and threat.ground is :run(its_kind, since)
         and its_kind == kind
-        and is_threat(threat, spells, rules, as_of) {
+        and is_threat(threat, spells, rules, asked) {
       any run in runs {
-        run.first == since and min(threat.lost_on, as_of) <= run.last <= as_of
+        run.first == since and min(threat.lost_on, asked) <= run.last <= asked
       }
     }
   } by {
-    if threat.ground is :run(_, since) { span_has_run(runs, since, min(threat.lost_on, as_of)) }
+    if threat.ground is :run(_, since) { span_has_run(runs, since, min(threat.lost_on, asked)) }
   }
 
-  runs.filter_map(run => threat_from(run, kind, years, as_of))
+  runs.filter_map(run => threat_from(run, kind, years, asked))
 }
 
-fn threat_from(run: Span, kind: RunKind, years: Years, as_of: Day) -> Threat? {
+fn threat_from(run: Span, kind: RunKind, years: Years, asked: Day) -> Threat? {
   spec due = run.first + days_in_years(run.first, years) - 1
-  claim (result is not none) == (due <= run.last or (run.last == as_of and due <= last_day))
+  claim (result is not none) == (due <= run.last or (run.last == asked and due <= last_day))
   claim if result is some(threat) {
     threat.lost_on == due and threat.ground == :run(kind, run.first)
   }
 
-  latest = if run.last == as_of { last_day } else { run.last }
+  latest = if run.last == asked { last_day } else { run.last }
 
   // Measuring takes a step for each year, and most runs are far too short to need it.
   if latest - run.first + 1 < 365 * years { return none }
@@ -99,8 +99,8 @@ pub spec fn is_first_threat(first: Threat?, threats: [Threat], gained_on: Day) -
     and every other in threats { not (gained_on < other.lost_on < threat.lost_on) }
 }
 
-// A run starts on `since`, and is unbroken through its deadline, or else through `as_of`.
-pub spec fn is_threat(threat: Threat, spells: [Spell], rules: Rules, as_of: Day) -> Bool {
+// A run starts on `since`, and is unbroken through its deadline, or else through `asked`.
+pub spec fn is_threat(threat: Threat, spells: [Spell], rules: Rules, asked: Day) -> Bool {
   match threat.ground {
     :release => is_released_on(spells, threat.lost_on)
     :run(kind, since) => rules.years_to_lose.for_run(kind) is some(years)
@@ -108,7 +108,7 @@ pub spec fn is_threat(threat: Threat, spells: [Spell], rules: Rules, as_of: Day)
       and is_in_run(spells, kind, since)
       and not is_in_run(spells, kind, since - 1)
       and every day: Day {
-        if since <= day <= min(threat.lost_on, as_of) { is_in_run(spells, kind, day) }
+        if since <= day <= min(threat.lost_on, asked) { is_in_run(spells, kind, day) }
       }
   }
 }
@@ -123,6 +123,6 @@ pub spec fn is_in_run(spells: [Spell], kind: RunKind, day: Int) -> Bool {
   }
 }
 
-pub spec fn end_by(spells: [Spell], as_of: Day) -> Bool {
-  every spell in spells { spell.days.last <= as_of }
+pub spec fn end_by(spells: [Spell], asked: Day) -> Bool {
+  every spell in spells { spell.days.last <= asked }
 }
