@@ -1,49 +1,49 @@
 // Runs a claim's clock through its spells, counting, pausing and restarting as the rules say.
 import ./calendar { Day, Span, Years, first_day, last_day }
 import ./day_set { covers }
-import ./history { Entry }
+import ./evidence { Evidence }
 import ./law { Cause, Rules, counts, restarts, spends_grace }
 import ./period { Period, Restart }
-import ./timeline { Spell, day_after, recorded_facts, spells_of }
+import ./timeline { Spell, day_after }
 
 // Returns a period for each time that the clock started. Only the last can still be running.
-pub fn periods_of(entries: [Entry], days: Span, rules: Rules, years: Years) -> List<Period> {
+pub fn periods_of(evidence: Evidence, days: Span, rules: Rules, years: Years) -> List<Period> {
   claim every day: Day {
-    is_counted(result, day) == (days.has(day) and counts(rules, recorded_facts(entries, day)))
+    is_counted(result, day) == (days.has(day) and counts(rules, evidence.facts_on(day)))
   }
 
   claim are_successive(result)
   claim every period in result {
     period.years == years
       and days.has(period.start())
-      and runs_until_broken(period, entries, rules, days.last)
+      and runs_until_broken(period, evidence, rules, days.last)
       and period.restart?.reason is not some(:new_owner | :right_lost)
   }
 
-  spells = spells_of(entries, days)
+  spells = evidence.spells(days)
   var periods = List<Period>()
   var grace_left: Size = rules.grace_days  // Each counted day renews it.
   for at, spell in spells {
     invariant every day: Day {
       is_counted(periods, day)
         == (days.first <= day < day_after(spells[..at], days)
-          and counts(rules, recorded_facts(entries, day)))
+          and counts(rules, evidence.facts_on(day)))
     }
 
     invariant are_successive(periods)
     invariant every period in periods {
       period.years == years
         and days.has(period.start())
-        and runs_until_broken(period, entries, rules, day_after(spells[..at], days) - 1)
+        and runs_until_broken(period, evidence, rules, day_after(spells[..at], days) - 1)
         and period.restart?.reason is not some(:new_owner | :right_lost)
     }
 
     invariant if periods.last() is some(latest) and latest.restart is none {
       grace_left
-        == rules.grace_days - grace_spent(entries, rules, day_after(spells[..at], days) - 1)
+        == rules.grace_days - grace_spent(evidence, rules, day_after(spells[..at], days) - 1)
     }
 
-    proof grace_through(spell, entries, rules)
+    proof grace_through(spell, evidence, rules)
     obstacle = rules.obstacle(spell.facts)
     if edit periods.last() is some(running) and running.restart is none {
       if obstacle is some(cause) {
@@ -92,56 +92,60 @@ pub spec fn are_successive(periods: [Period]) -> Bool {
 }
 
 // The clock runs on no day that breaks it, and a restart has a true reason.
-pub spec fn runs_until_broken(period: Period, entries: [Entry], rules: Rules, asked: Int) -> Bool {
+pub spec fn runs_until_broken(
+  period: Period,
+  evidence: Evidence,
+  rules: Rules,
+  asked: Int,
+) -> Bool {
   end = period.last_day_running(asked)
   period.last_counted() <= end
     and every day: Day {
-      if period.start() <= day <= end { not breaks_clock(entries, rules, day) }
+      if period.start() <= day <= end { not breaks_clock(evidence, rules, day) }
     }
     and if period.restart is some(restart) {
-      restart.on <= asked and is_borne_out(restart, entries, rules)
+      restart.on <= asked and is_borne_out(restart, evidence, rules)
     } else {
       true
     }
 }
 
-pub spec fn breaks_clock(entries: [Entry], rules: Rules, day: Day) -> Bool {
-  restarts(rules, recorded_facts(entries, day))
-    or grace_spent(entries, rules, day) > rules.grace_days
+pub spec fn breaks_clock(evidence: Evidence, rules: Rules, day: Day) -> Bool {
+  restarts(rules, evidence.facts_on(day)) or grace_spent(evidence, rules, day) > rules.grace_days
 }
 
 // The records can't bear out a new owner or a lost right, so whoever gives one has to claim it.
-pub spec fn is_borne_out(restart: Restart, entries: [Entry], rules: Rules) -> Bool {
-  facts = recorded_facts(entries, restart.on)
+pub spec fn is_borne_out(restart: Restart, evidence: Evidence, rules: Rules) -> Bool {
+  facts = evidence.facts_on(restart.on)
   match restart.reason {
     :stopped_by(cause) => facts.shows(cause) and rules.effect_of(cause) == :restarts
     :grace_ran_out(cause) => facts.shows(cause)
       and rules.effect_of(cause) == :restarts_after_grace
-      and grace_spent(entries, rules, restart.on) == rules.grace_days + 1
+      and grace_spent(evidence, rules, restart.on) == rules.grace_days + 1
     :new_owner => true
-    :right_lost => not breaks_clock(entries, rules, restart.on)
+    :right_lost => not breaks_clock(evidence, rules, restart.on)
   }
 }
 
 // The days of grace that have been spent since the last day that counts, up to and including this.
-pub spec fn grace_spent(entries: [Entry], rules: Rules, day: Int) -> Int {
+pub spec fn grace_spent(evidence: Evidence, rules: Rules, day: Int) -> Int {
   decreases day - first_day + 1
 
   if day < first_day or day > last_day { return 0 }
-  facts = recorded_facts(entries, day)
+  facts = evidence.facts_on(day)
   if counts(rules, facts) { return 0 }
-  grace_spent(entries, rules, day - 1) + Int(spends_grace(rules, facts))
+  grace_spent(evidence, rules, day - 1) + Int(spends_grace(rules, facts))
 }
 
 // A whole spell spends as much grace as its days do, one at a time.
-proof fn grace_through(spell: Spell, entries: [Entry], rules: Rules) {
+proof fn grace_through(spell: Spell, evidence: Evidence, rules: Rules) {
   require every day: Day {
-    if spell.days.has(day) { spell.facts == recorded_facts(entries, day) }
+    if spell.days.has(day) { spell.facts == evidence.facts_on(day) }
   }
 
-  spec before = grace_spent(entries, rules, spell.days.first - 1)
+  spec before = grace_spent(evidence, rules, spell.days.first - 1)
   claim every day in spell.days.first..=spell.days.last {
     spent = if spends_grace(rules, spell.facts) { day - spell.days.first + 1 } else { 0 }
-    grace_spent(entries, rules, day) == if counts(rules, spell.facts) { 0 } else { before + spent }
+    grace_spent(evidence, rules, day) == if counts(rules, spell.facts) { 0 } else { before + spent }
   }
 }

@@ -1,5 +1,7 @@
+import ./evidence { evidence_of }
 import ./history { Kind }
 import ./samples { usual_rules }
+import ./timeline { Entry }
 
 const open_use: List<Kind> = [:use]
 const permitted: List<Kind> = [:use, :permission]
@@ -18,7 +20,7 @@ fn replay(runs: [(Int, List<Kind>)], rules: Rules = usual_rules) -> List<(Int, R
     first += size
   }
 
-  periods_of(entries, Span { first: 0, last: first - 1 }, rules, 10)
+  periods_of(evidence_of(entries), Span { first: 0, last: first - 1 }, rules, 10)
     .map(period => (period.days_counted(), period.restart))
 }
 

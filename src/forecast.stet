@@ -1,10 +1,9 @@
 // When an unfinished period is due to complete, and what the dossier already has in its way.
 import ./calendar { Day, Span, last_day }
-import ./history { Entry }
+import ./evidence { AsWritten }
 import ./law { Cause, Facts, Rules, counts }
 import ./ownership { Ownership, starts_afresh }
 import ./period { Period }
-import ./timeline { recorded_facts, spells_of }
 
 // The period completes on `due` if every further day counts. With an obstacle, it can't.
 pub data Forecast { due: Day, obstacle: Obstacle? }
@@ -16,27 +15,27 @@ pub data Obstacle { on: Day, hindrance: Hindrance }
 pub type Hindrance = new_owner | recorded(Cause)
 
 // Looks ahead for the last of a claim's periods. Returns none if that has ended in a restart, is
-// complete, or wouldn't be before the calendar ends. Ongoing entries must still have no end, since
-// they stand in the way for as long as they go on.
+// complete, or wouldn't be before the calendar ends.
+// An ongoing record stands in the way for as long as it goes on.
 pub fn forecast_for(
   periods: [Period],
-  entries: [Entry],
+  as_written: AsWritten,
   owners: Ownership,
   rules: Rules,
   asked: Day,
 ) -> Forecast? {
-  claim is_forecast_right(result, periods, entries, owners, rules, asked)
+  claim is_forecast_right(result, periods, as_written, owners, rules, asked)
 
   period = try periods.last()
   days_left = period.days_left()
   if period.restart is not none or days_left == 0 or asked + days_left > last_day { return none }
 
   due = asked + days_left
-  Forecast { due, obstacle: first_obstacle(entries, owners, rules, asked, due) }
+  Forecast { due, obstacle: first_obstacle(as_written, owners, rules, asked, due) }
 }
 
 fn first_obstacle(
-  entries: [Entry],
+  as_written: AsWritten,
   owners: Ownership,
   rules: Rules,
   asked: Day,
@@ -44,10 +43,10 @@ fn first_obstacle(
 ) -> Obstacle? {
   proved require asked < due
 
-  claim is_first_obstacle(result, entries, owners, rules, asked, due)
+  claim is_first_obstacle(result, as_written, owners, rules, asked, due)
 
   last_joined = owners.end_of_chain(rules, Span { first: asked, last: due })
-  for spell in spells_of(entries, Span { first: asked + 1, last: due }) {
+  for spell in as_written.expected_spells(Span { first: asked + 1, last: due }) {
     if spell.days.first > last_joined { break }
     if rules.obstacle(if_used(spell.facts)) is some(cause) {
       return Obstacle { on: spell.days.first, hindrance: :recorded(cause) }
@@ -63,7 +62,7 @@ fn if_used(facts: Facts) -> Facts { Facts { ..facts, has_open_use: true } }
 pub spec fn is_forecast_right(
   forecast: Forecast?,
   periods: [Period],
-  entries: [Entry],
+  as_written: AsWritten,
   owners: Ownership,
   rules: Rules,
   asked: Day,
@@ -74,7 +73,7 @@ pub spec fn is_forecast_right(
   if forecast is some(made) {
     is_expected
       and made.due == due
-      and is_first_obstacle(made.obstacle, entries, owners, rules, asked, made.due)
+      and is_first_obstacle(made.obstacle, as_written, owners, rules, asked, made.due)
   } else {
     not is_expected
   }
@@ -83,7 +82,7 @@ pub spec fn is_forecast_right(
 // The days are clear up to the obstacle, which is a true one, or else all the way to `due`.
 spec fn is_first_obstacle(
   obstacle: Obstacle?,
-  entries: [Entry],
+  as_written: AsWritten,
   owners: Ownership,
   rules: Rules,
   asked: Day,
@@ -91,26 +90,31 @@ spec fn is_first_obstacle(
 ) -> Bool {
   last_clear = if obstacle is some(first) { first.on - 1 } else { due }
   every day: Day {
-    if asked < day <= last_clear { is_clear(entries, owners, rules, day) }
+    if asked < day <= last_clear { is_clear(as_written, owners, rules, day) }
   }
     and if obstacle is some(first) {
-      asked < first.on <= due and is_real(first, entries, owners, rules)
+      asked < first.on <= due and is_real(first, as_written, owners, rules)
     } else {
       true
     }
 }
 
 // If the household uses the stretch on this day, it will count toward the period that's under way.
-pub spec fn is_clear(entries: [Entry], owners: Ownership, rules: Rules, day: Day) -> Bool {
+pub spec fn is_clear(as_written: AsWritten, owners: Ownership, rules: Rules, day: Day) -> Bool {
   not starts_afresh(owners, rules, day)
-    and counts(rules, Facts { ..recorded_facts(entries, day), has_open_use: true })
+    and counts(rules, Facts { ..as_written.expected_facts(day), has_open_use: true })
 }
 
-spec fn is_real(obstacle: Obstacle, entries: [Entry], owners: Ownership, rules: Rules) -> Bool {
+spec fn is_real(
+  obstacle: Obstacle,
+  as_written: AsWritten,
+  owners: Ownership,
+  rules: Rules,
+) -> Bool {
   match obstacle.hindrance {
     :new_owner => starts_afresh(owners, rules, obstacle.on)
     :recorded(cause) => not starts_afresh(owners, rules, obstacle.on)
-      and recorded_facts(entries, obstacle.on).shows(cause)
+      and as_written.expected_facts(obstacle.on).shows(cause)
       and rules.effect_of(cause) != :ignored
       and cause != :no_evidence
   }

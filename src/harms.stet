@@ -8,11 +8,9 @@ import ./clock { breaks_clock, grace_spent, is_counted }
 import ./day_set { covers }
 import ./dossier { Dossier, Property }
 import ./end_to_end { days_end_to_end }
+import ./evidence { AsWritten, Evidence }
 import ./forecast { Forecast, is_clear }
-import ./history {
-  Entry, Event, Gate, Kind, Objection, Permission, Release, Subject, Use, entries_for, followed_to,
-  is_recorded,
-}
+import ./history { Event, Gate, Kind, Objection, Permission, Release, Subject, Use, is_recorded }
 import ./lane { Route }
 import ./law { Facts, Mode, Rules, RunKind, counts, restarts, spends_grace }
 import ./ownership { Ownership, starts_afresh }
@@ -21,7 +19,6 @@ import ../rights { Progress, is_right }
 import ./standing { Standing, is_faithful }
 import ./tenure { LostRight, is_lost_on }
 import ./threat { Threat, end_by, is_in_run, is_released_on, is_threat, threats_in }
-import ./timeline { recorded_facts }
 
 pub proof fn no_day_is_counted_wrongly(
   standing: Standing,
@@ -36,7 +33,7 @@ pub proof fn no_day_is_counted_wrongly(
   // Nobody gains a day without a record of their own open use, of that stretch and in that way.
   claim if is_counted(standing.periods, day) {
     any event in events {
-      event is :use(use) and speaks_of(use, standing.subject, dates.dossier, day)
+      event is :use(use) and speaks_of(use, standing.subject, dates, day)
     }
   }
 
@@ -67,7 +64,7 @@ pub proof fn no_day_is_counted_wrongly(
   claim if covers(standing.unknown, day) {
     every event in events {
       not (event is :use(use) | :secret_use(use) | :no_use(use)
-        and speaks_of(use, standing.subject, dates.dossier, day))
+        and speaks_of(use, standing.subject, dates, day))
     }
   }
 
@@ -75,11 +72,11 @@ pub proof fn no_day_is_counted_wrongly(
   claim if owners.since.day_number() <= day <= dates.asked and not covers(standing.unknown, day) {
     any event in events {
       event is :use(use) | :secret_use(use) | :no_use(use)
-        and speaks_of(use, standing.subject, dates.dossier, day)
+        and speaks_of(use, standing.subject, dates, day)
     }
   }
 
-  records_are_read_as_written(events, standing.subject, dates.dossier, day)
+  records_are_read_as_written(events, standing.subject, dates, day)
 }
 
 // A household keeps each day of open use, unless a record that the rules heed stands against it.
@@ -94,24 +91,23 @@ pub proof fn no_day_is_lost(
   require is_faithful(standing, events, owners, rules, dates)
   require owners.since.day_number() <= day <= dates.asked
   require any event in events {
-    event is :use(use) and speaks_of(use, standing.subject, dates.dossier, day)
+    event is :use(use) and speaks_of(use, standing.subject, dates, day)
   }
 
-  claim is_counted(standing.periods, day) or any event in events {
-    stands_against(event, rules, standing.subject, dates.dossier, day)
-  }
+  claim is_counted(standing.periods, day)
+    or any event in events { stands_against(event, rules, standing.subject, dates, day) }
 
-  records_are_read_as_written(events, standing.subject, dates.dossier, day)
+  records_are_read_as_written(events, standing.subject, dates, day)
 }
 
 // A record that's still going on reaches no day before it began or after the dossier's date, and
 // nothing that it doesn't name. It leaves out none of the days between.
-pub proof fn no_ongoing_record_strays(event: Event, subject: Subject, dated: Day, day: Day) {
-  spec facts = recorded_facts(followed_to(entries_for([event], subject), dated), day)
+pub proof fn no_ongoing_record_strays(event: Event, subject: Subject, dates: Dates, day: Day) {
+  spec facts = AsWritten([event], subject).evidence(dates).facts_on(day)
 
   claim if event is :use(use) | :secret_use(use) | :no_use(use) and use.to is none {
     (facts != Facts {})
-      == (use.from.day_number() <= day <= dated
+      == (use.from.day_number() <= day <= dates.dossier
         and use.property == subject.property
         and use.stretches.has(subject.stretch)
         and use.modes.has(subject.mode))
@@ -133,9 +129,7 @@ pub proof fn no_ongoing_record_outlives_the_dossier(
 
   claim if is_counted(standing.periods, day) {
     any event in events {
-      event is :use(use)
-        and use.to is not none
-        and speaks_of(use, standing.subject, dates.dossier, day)
+      event is :use(use) and use.to is not none and speaks_of(use, standing.subject, dates, day)
     }
   }
 
@@ -143,9 +137,7 @@ pub proof fn no_ongoing_record_outlives_the_dossier(
       and loss.ground is :run(:no_use, since)
       and since <= day <= loss.lost_on {
     any event in events {
-      event is :no_use(use)
-        and use.to is not none
-        and speaks_of(use, standing.subject, dates.dossier, day)
+      event is :no_use(use) and use.to is not none and speaks_of(use, standing.subject, dates, day)
     }
   }
 
@@ -177,10 +169,7 @@ pub proof fn no_record_goes_out_of_date_silently(
       }
     })
 
-  spec has_begun = any entry in entries_for(events, standing.subject) {
-    entry.is_ongoing and entry.kind == kind and entry.days.first <= dates.asked
-  }
-
+  spec has_begun = AsWritten(events, standing.subject).has_ongoing(kind, dates.asked)
   prove standing.out_of_date.has(kind) == (dates.dossier < dates.asked and has_begun)
   prove has_begun == any event in events {
     event.bears_on(standing.subject)
@@ -205,20 +194,20 @@ pub proof fn years_are_joined_rightly(
   require standing.periods.has(period) and covers(period.counted, before)
   require is_counted(standing.periods, after) and before < after
 
-  spec entries = followed_to(entries_for(events, standing.subject), dates.dossier)
+  spec evidence = AsWritten(events, standing.subject).evidence(dates)
   spec are_joined = covers(period.counted, after)
   spec days_between = after - before - 1
 
   // A household keeps its years unless something took them, and never keeps them if it did.
   claim are_joined == every day in before + 1..=after {
-    not breaks_clock(entries, rules, day)
+    not breaks_clock(evidence, rules, day)
       and not starts_afresh(owners, rules, day)
       and not is_lost_on(standing.tenure.losses, day)
   }
 
   // An interruption that's within the grace can't cost it those years.
   claim are_joined or days_between > rules.grace_days or any day in before + 1..=after {
-    restarts(rules, recorded_facts(entries, day))
+    restarts(rules, evidence.facts_on(day))
       or starts_afresh(owners, rules, day)
       or is_lost_on(standing.tenure.losses, day)
   }
@@ -226,13 +215,13 @@ pub proof fn years_are_joined_rightly(
   // A neighbor who keeps up an interruption past the grace has stopped the clock.
   claim not are_joined
     or days_between <= rules.grace_days
-    or any day in before + 1..after { not spends_grace(rules, recorded_facts(entries, day)) }
+    or any day in before + 1..after { not spends_grace(rules, evidence.facts_on(day)) }
 
   spec end = period.last_day_running(dates.asked)
   prove period.start() <= before <= period.last_counted() <= end
   prove every day: Day {
     if before < day <= end {
-      not breaks_clock(entries, rules, day)
+      not breaks_clock(evidence, rules, day)
         and not starts_afresh(owners, rules, day)
         and not is_lost_on(standing.tenure.losses, day)
     }
@@ -240,18 +229,20 @@ pub proof fn years_are_joined_rightly(
 
   prove are_joined == (after <= end)
 
-  grace_is_spent_by_the_day(entries, rules, before, after - 1)
+  grace_is_spent_by_the_day(evidence, rules, before, after - 1)
 }
 
-proof fn grace_is_spent_by_the_day(entries: [Entry], rules: Rules, counted: Day, last: Day) {
-  require counts(rules, recorded_facts(entries, counted)) and counted <= last
+proof fn grace_is_spent_by_the_day(evidence: Evidence, rules: Rules, counted: Day, last: Day) {
+  require counts(rules, evidence.facts_on(counted)) and counted <= last
   decreases last - counted
 
-  claim every day in counted..=last { grace_spent(entries, rules, day) <= day - counted }
-  claim grace_spent(entries, rules, last) == last - counted
-    or any day in counted + 1..=last { not spends_grace(rules, recorded_facts(entries, day)) }
+  claim every day in counted..=last { grace_spent(evidence, rules, day) <= day - counted }
+  claim grace_spent(evidence, rules, last) == last - counted
+    or any day in counted + 1..=last { not spends_grace(rules, evidence.facts_on(day)) }
 
-  if counted < last { grace_is_spent_by_the_day(entries, rules, counted, last - 1) }
+  if counted < last {
+    grace_is_spent_by_the_day(evidence, rules, counted, last - 1)
+  }
 }
 
 // Nobody is promised a date that the dossier already rules out. `day` is any that it depends on.
@@ -272,15 +263,27 @@ pub proof fn no_promise_is_ruled_out(
   }
 
   // What's still going on rules a day out, whatever the dossier's date.
-  claim every event in events {
-    not stands_against(event, rules, standing.subject, last_day, day)
+  claim every event in events { not rules_out(event, rules, standing.subject, day) }
+
+  prove is_clear(AsWritten(events, standing.subject), owners, rules, day)
+
+  clear_day_is_not_ruled_out(events, standing.subject, owners, rules, day)
+}
+
+proof fn clear_day_is_not_ruled_out(
+  events: [Event],
+  subject: Subject,
+  owners: Ownership,
+  rules: Rules,
+  day: Day,
+) {
+  require is_clear(AsWritten(events, subject), owners, rules, day)
+
+  claim every event in events { not rules_out(event, rules, subject, day) }
+
+  prove every event in events {
+    if rules_out(event, rules, subject, day) { event.bears_on(subject) and event.days().has(day) }
   }
-
-  spec as_written = entries_for(events, standing.subject)
-  prove is_clear(as_written, owners, rules, day)
-  prove recorded_facts(as_written, day) == recorded_facts(followed_to(as_written, last_day), day)
-
-  records_are_read_as_written(events, standing.subject, last_day, day)
 }
 
 // Nobody loses a right but by signing it away, or by a run that has a record for each of its days,
@@ -301,7 +304,7 @@ pub proof fn no_right_is_lost_wrongly(
   claim if loss.ground is :run(kind, since) {
     years_to_lose(rules, kind) is some(years)
       and reaches_anniversary(since, years, loss.lost_on - since + 1)
-      and is_run(events, standing.subject, dates.dossier, kind, since, loss.lost_on)
+      and is_run(events, standing.subject, dates, kind, since, loss.lost_on)
   }
 
   spec threat = Threat { lost_on: loss.lost_on, ground: loss.ground }
@@ -328,7 +331,7 @@ pub proof fn no_right_outlasts_its_loss(
 
   claim not is_released(events, standing.subject, day)
   claim if years_to_lose(rules, kind) is some(years)
-      and is_run(events, standing.subject, dates.dossier, kind, since, day) {
+      and is_run(events, standing.subject, dates, kind, since, day) {
     day - since + 1 != days_in_years(since, years)
   }
 
@@ -366,11 +369,11 @@ pub proof fn no_deadline_misleads(
       and risk.ground is :run(its_kind, its_start)
       and years_to_lose(rules, its_kind) is some(years)
       and reaches_anniversary(its_start, years, risk.lost_on - its_start + 1)
-      and is_run(events, standing.subject, dates.dossier, its_kind, its_start, dates.asked)
+      and is_run(events, standing.subject, dates, its_kind, its_start, dates.asked)
   }
 
   claim if years_to_lose(rules, kind) is some(years)
-      and is_run(events, standing.subject, dates.dossier, kind, since, dates.asked)
+      and is_run(events, standing.subject, dates, kind, since, dates.asked)
       and deadline - since + 1 == days_in_years(since, years) {
     standing.tenure.risk is some(risk) and risk.lost_on <= deadline
   }
@@ -444,11 +447,11 @@ proof fn threats_are_read_as_written(
       == (counted < since
         and years_to_lose(rules, kind) is some(years)
         and threat.lost_on - since + 1 == days_in_years(since, years)
-        and is_run(events, standing.subject, dates.dossier, kind, since, last))
+        and is_run(events, standing.subject, dates, kind, since, last))
   }
 
   claim if threat.ground is :run(kind, _) {
-    not is_day_of_run(events, standing.subject, dates.dossier, kind, counted)
+    not is_day_of_run(events, standing.subject, dates, kind, counted)
   }
 
   prove end_by(standing.spells, dates.asked)
@@ -458,17 +461,17 @@ proof fn threats_are_read_as_written(
       == (owners.since.day_number() <= day <= dates.asked
         and is_released(events, standing.subject, day))
   } by {
-    records_are_read_as_written(events, standing.subject, dates.dossier, day)
+    records_are_read_as_written(events, standing.subject, dates, day)
   }
 
   if threat.ground is :run(kind, since) {
     prove every day: Day {
       is_in_run(standing.spells, kind, day)
         == (owners.since.day_number() <= day <= dates.asked
-          and is_day_of_run(events, standing.subject, dates.dossier, kind, day))
+          and is_day_of_run(events, standing.subject, dates, kind, day))
     }
 
-    prove not is_day_of_run(events, standing.subject, dates.dossier, kind, counted)
+    prove not is_day_of_run(events, standing.subject, dates, kind, counted)
   }
 }
 
@@ -534,8 +537,9 @@ pub proof fn no_untraveled_route_lacks_a_caution(
 
   spec route = property.routes[at]
 
+  spec dates = Dates { dossier: dossier.as_of.day_number(), asked }
   claim (progress.end_to_end[at] is some(whole) and whole.needs_caution)
-    or days_traveled(dossier, property.name, mode, route, from, last_day)
+    or days_traveled(dossier.history, dates, property.name, mode, route, from, last_day)
       >= 365 * dossier.rules.years_for(mode)
 
   counted_days_were_traveled(dossier, property, mode, asked, progress, route, from, last_day)
@@ -561,17 +565,16 @@ proof fn counted_days_were_traveled(
 
   decreases day - first_day + 1
 
+  spec dates = Dates { dossier: dossier.as_of.day_number(), asked }
   claim days_end_to_end(route, progress.standings, day)
-    <= days_traveled(dossier, property.name, mode, route, from, day)
+    <= days_traveled(dossier.history, dates, property.name, mode, route, from, day)
 
   if day < first_day { return }
-  spec dates = Dates { dossier: dossier.as_of.day_number(), asked }
-  spec dated = dates.dossier
   counted_days_were_traveled(dossier, property, mode, asked, progress, route, from, day - 1)
   prove every standing in progress.standings {
     if is_counted(standing.periods, day) {
       any event in dossier.history {
-        event is :use(use) and speaks_of(use, standing.subject, dated, day)
+        event is :use(use) and speaks_of(use, standing.subject, dates, day)
       }
     }
   } by {
@@ -614,7 +617,7 @@ proof fn later_release_was_replayed(
 
   prove any spell in standing.spells { spell.days.has(released) }
 
-  records_are_read_as_written(events, standing.subject, dates.dossier, released)
+  records_are_read_as_written(events, standing.subject, dates, released)
 }
 
 spec fn follows_loss(progress: Progress, route: Route, day: Day) -> Bool {
@@ -641,7 +644,8 @@ spec fn follows_release(
 // The days, from `from` through `day`, on which each of the route's stretches has a record of open
 // use.
 spec fn days_traveled(
-  dossier: Dossier,
+  events: [Event],
+  dates: Dates,
   property: Text,
   mode: Mode,
   route: Route,
@@ -651,28 +655,32 @@ spec fn days_traveled(
   decreases day - first_day + 1
 
   if day < from or day > last_day { return 0 }
-  dated = dossier.as_of.day_number()
   is_traveled = every stretch in route.along {
-    any event in dossier.history {
-      event is :use(use) and speaks_of(use, Subject { property, stretch, mode }, dated, day)
+    any event in events {
+      event is :use(use) and speaks_of(use, Subject { property, stretch, mode }, dates, day)
     }
   }
 
-  days_traveled(dossier, property, mode, route, from, day - 1) + Int(is_traveled)
+  days_traveled(events, dates, property, mode, route, from, day - 1) + Int(is_traveled)
 }
 
 // Every claim about a clock is in terms of `recorded_facts`, so this ties them all to the fields.
-pub proof fn records_are_read_as_written(events: [Event], subject: Subject, dated: Day, day: Day) {
-  spec facts = recorded_facts(followed_to(entries_for(events, subject), dated), day)
+pub proof fn records_are_read_as_written(
+  events: [Event],
+  subject: Subject,
+  dates: Dates,
+  day: Day,
+) {
+  spec facts = AsWritten(events, subject).evidence(dates).facts_on(day)
 
   claim facts.has_open_use
-    == any event in events { event is :use(use) and speaks_of(use, subject, dated, day) }
+    == any event in events { event is :use(use) and speaks_of(use, subject, dates, day) }
   claim facts.has_secret_use == any event in events {
-    event is :secret_use(use) and speaks_of(use, subject, dated, day)
+    event is :secret_use(use) and speaks_of(use, subject, dates, day)
   }
 
   claim facts.has_no_use == any event in events {
-    event is :no_use(use) and speaks_of(use, subject, dated, day)
+    event is :no_use(use) and speaks_of(use, subject, dates, day)
   }
 
   claim facts.is_permitted == any event in events {
@@ -688,16 +696,16 @@ pub proof fn records_are_read_as_written(events: [Event], subject: Subject, date
   claim facts.is_released == is_released(events, subject, day)
 
   // Finding the record behind each fact first keeps the search short.
-  prove facts.has_open_use == is_recorded(events, subject, dated, :use, day)
-  prove facts.has_secret_use == is_recorded(events, subject, dated, :secret_use, day)
-  prove facts.has_no_use == is_recorded(events, subject, dated, :no_use, day)
-  prove facts.is_permitted == is_recorded(events, subject, dated, :permission, day)
-  prove facts.is_gated == is_recorded(events, subject, dated, :gate, day)
-  prove facts.is_objected_to == is_recorded(events, subject, dated, :objection, day)
-  prove facts.is_released == is_recorded(events, subject, dated, :release, day)
+  prove facts.has_open_use == is_recorded(events, subject, dates, :use, day)
+  prove facts.has_secret_use == is_recorded(events, subject, dates, :secret_use, day)
+  prove facts.has_no_use == is_recorded(events, subject, dates, :no_use, day)
+  prove facts.is_permitted == is_recorded(events, subject, dates, :permission, day)
+  prove facts.is_gated == is_recorded(events, subject, dates, :gate, day)
+  prove facts.is_objected_to == is_recorded(events, subject, dates, :objection, day)
+  prove facts.is_released == is_recorded(events, subject, dates, :release, day)
   prove every event in events {
-    (event.bears_on(subject) and event.covers(dated, day)) == match event {
-      :use(use) | :secret_use(use) | :no_use(use) => speaks_of(use, subject, dated, day)
+    (event.bears_on(subject) and event.covers(dates.dossier, day)) == match event {
+      :use(use) | :secret_use(use) | :no_use(use) => speaks_of(use, subject, dates, day)
       :permission(permission) => allows(permission, subject, day)
       :gate(gate) => shuts_out(gate, subject, day)
       :objection(objection) => warns_off(objection, subject, day)
@@ -706,14 +714,29 @@ pub proof fn records_are_read_as_written(events: [Event], subject: Subject, date
   }
 }
 
-spec fn stands_against(event: Event, rules: Rules, subject: Subject, dated: Day, day: Day) -> Bool {
+// The record would keep this day from counting, if what's still going on went on without end.
+spec fn rules_out(event: Event, rules: Rules, subject: Subject, day: Day) -> Bool {
   match event {
     :use(_) => false
-    :secret_use(use) | :no_use(use) => speaks_of(use, subject, dated, day)
+    :secret_use(use) | :no_use(use) => reaches(use, subject, day)
     :permission(permission) => rules.permission != :ignored and allows(permission, subject, day)
     :gate(gate) => rules.gate != :ignored and shuts_out(gate, subject, day)
     :objection(objection) => rules.objection != :ignored and warns_off(objection, subject, day)
     :release(release) => signs_away(release, subject, day)
+  }
+}
+
+// The record rules this day out, and is evidence of it too.
+spec fn stands_against(
+  event: Event,
+  rules: Rules,
+  subject: Subject,
+  dates: Dates,
+  day: Day,
+) -> Bool {
+  match event {
+    :secret_use(use) | :no_use(use) => speaks_of(use, subject, dates, day)
+    else => rules_out(event, rules, subject, day)
   }
 }
 
@@ -725,48 +748,54 @@ spec fn years_to_lose(rules: Rules, kind: RunKind) -> Years? {
 spec fn is_run(
   events: [Event],
   subject: Subject,
-  dated: Day,
+  dates: Dates,
   kind: RunKind,
   since: Day,
   last: Day,
 ) -> Bool {
   since <= last
-    and (since == first_day or not is_day_of_run(events, subject, dated, kind, since - 1))
+    and (since == first_day or not is_day_of_run(events, subject, dates, kind, since - 1))
     and every day: Day {
-      if since <= day <= last { is_day_of_run(events, subject, dated, kind, day) }
+      if since <= day <= last { is_day_of_run(events, subject, dates, kind, day) }
     }
 }
 
 spec fn is_day_of_run(
   events: [Event],
   subject: Subject,
-  dated: Day,
+  dates: Dates,
   kind: RunKind,
   day: Day,
 ) -> Bool {
   is_used = any event in events {
-    event is :use(use) | :secret_use(use) and speaks_of(use, subject, dated, day)
+    event is :use(use) | :secret_use(use) and speaks_of(use, subject, dates, day)
   }
 
   not is_used and match kind {
     :gate => any event in events { event is :gate(gate) and shuts_out(gate, subject, day) }
     :no_use => any event in events {
-      event is :no_use(use) and speaks_of(use, subject, dated, day)
+      event is :no_use(use) and speaks_of(use, subject, dates, day)
     }
   }
 }
 
-spec fn speaks_of(use: Use, subject: Subject, dated: Day, day: Day) -> Bool {
-  use.property == subject.property
-    and use.stretches.has(subject.stretch)
-    and use.modes.has(subject.mode)
-    and use.from.day_number() <= day
-    and if use.to is some(end) { day <= end.day_number() } else { day <= dated }
+// The record is evidence of this day.
+spec fn speaks_of(use: Use, subject: Subject, dates: Dates, day: Day) -> Bool {
+  reaches(use, subject, day) and (use.to is not none or day <= dates.dossier)
 }
 
 // It has no last day, and has begun by this one.
 spec fn goes_on(use: Use, subject: Subject, day: Day) -> Bool {
-  use.to is none and speaks_of(use, subject, last_day, day)
+  use.to is none and reaches(use, subject, day)
+}
+
+// The day is within the record as it's written, so one with no last day has no end.
+spec fn reaches(use: Use, subject: Subject, day: Day) -> Bool {
+  use.property == subject.property
+    and use.stretches.has(subject.stretch)
+    and use.modes.has(subject.mode)
+    and use.from.day_number() <= day
+    and not (use.to is some(end) and end.day_number() < day)
 }
 
 spec fn allows(permission: Permission, subject: Subject, day: Day) -> Bool {

@@ -74,73 +74,19 @@ fn day_or_forever(date: Date?) -> Day {
   if date is some(end) { end.day_number() } else { last_day }
 }
 
-// What one record says, without its names. An ongoing record's days have no end, so they're
-// evidence only once they've been through `followed_to`.
-pub data Entry { kind: Kind, days: Span, is_ongoing: Bool = false }
-
-pub fn entries_for(events: [Event], subject: Subject) -> List<Entry> {
-  claim every dated: Day {
-    every kind: Kind {
-      every day: Day {
-        is_followed(result, dated, kind, day) == is_recorded(events, subject, dated, kind, day)
-      }
-    }
-  }
-
-  events.filter_map(event => {
-    if not event.bears_on(subject) { return none }
-    Entry { kind: event.kind(), days: event.days(), is_ongoing: event.is_ongoing() }
-  })
-}
-
-// Ends each ongoing entry on the dossier's own date, and leaves out any that begins after it.
-pub fn followed_to(entries: [Entry], dated: Day) -> List<Entry> {
-  claim every kind: Kind {
-    every day: Day {
-      is_entered(result, kind, day) == is_followed(entries, dated, kind, day)
-    }
-  }
-
-  entries.filter_map(entry => {
-    if not entry.is_ongoing or entry.days.last <= dated { return entry }
-    if entry.days.first > dated { return none }
-    Entry { ..entry, days: Span { first: entry.days.first, last: dated } }
-  })
-}
-
-// Returns the kinds of ongoing entry that have begun by the day asked about, but aren't followed
-// that far.
-pub fn out_of_date_kinds(entries: [Entry], dates: Dates) -> List<Kind> {
-  if dates.asked <= dates.dossier { return [] }
-  Kind.all.filter(kind => {
-    entries.any(
-      entry => entry.is_ongoing and entry.kind == kind and entry.days.first <= dates.asked
-    )
-  })
-}
-
-pub spec fn is_entered(entries: [Entry], kind: Kind, day: Day) -> Bool {
-  any entry in entries { entry.kind == kind and entry.days.has(day) }
-}
-
-spec fn is_followed(entries: [Entry], dated: Day, kind: Kind, day: Day) -> Bool {
-  any entry in entries {
-    entry.kind == kind and entry.days.has(day) and (day <= dated or not entry.is_ongoing)
-  }
-}
-
 pub spec fn is_recorded(
   events: [Event],
   subject: Subject,
-  dated: Day,
+  dates: Dates,
   kind: Kind,
   day: Day,
 ) -> Bool {
   any event in events {
-    event.kind() == kind and event.bears_on(subject) and event.covers(dated, day)
+    event.kind() == kind and event.bears_on(subject) and event.covers(dates.dossier, day)
   }
 }
 
+// The record is evidence of this day, in a dossier whose own date is `dated`.
 pub spec fn Event.covers(self, dated: Day, day: Day) -> Bool {
   @days().has(day) and (day <= dated or not @is_ongoing())
 }

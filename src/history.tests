@@ -1,4 +1,4 @@
-import ./samples { birch_releases, birch_walks_lower, by_birch, date, day, span }
+import ./samples { birch_releases, birch_walks_lower, by_birch, date }
 
 const permission = Permission {
   property: "Birch",
@@ -45,26 +45,4 @@ test "every keyholder passes a gate" {
 
 test "an objection that names no property is made to everyone" {
   expect Event.objection(objection).bears_on(Subject { ..birch_walks_lower, property: "Alder" })
-}
-
-fn days_followed(event: Event, dated: Str) -> List<Span> {
-  followed_to(entries_for([event], birch_walks_lower), day(dated)).map(entry => entry.days)
-}
-
-test "with no end, a permission or a gate goes on, and an objection lasts a day" {
-  expect days_followed(Event.permission(permission), "1995-12-31")
-    == [span("1990-01-01", "9999-12-31")]
-  expect days_followed(Event.gate(gate), "1995-12-31") == [span("1990-01-01", "9999-12-31")]
-  expect days_followed(Event.objection(objection), "1995-12-31")
-    == [span("1990-01-01", "1990-01-01")]
-
-  sign = Objection { ..objection, to: date("1991-06-30") }
-  expect days_followed(Event.objection(sign), "1995-12-31") == [span("1990-01-01", "1991-06-30")]
-}
-
-test "with no end, a record of use runs through the dossier's date, if it has begun by then" {
-  event = each(Event.use(ongoing), Event.secret_use(ongoing), Event.no_use(ongoing))
-  expect days_followed(event, "1995-12-31") == [span("1990-01-01", "1995-12-31")]
-  expect days_followed(event, "1990-01-01") == [span("1990-01-01", "1990-01-01")]
-  expect days_followed(event, "1989-12-31").is_empty()
 }

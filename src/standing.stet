@@ -2,14 +2,15 @@
 import ./calendar { Dates, Day, Span, Years }
 import ./clock { are_successive, is_counted, periods_of, runs_until_broken }
 import ./day_set { covers }
+import ./evidence { AsWritten, Evidence, are_spells_of }
 import ./forecast { Forecast, forecast_for, is_forecast_right }
-import ./history { Entry, Event, Kind, Subject, entries_for, followed_to, out_of_date_kinds }
+import ./history { Event, Kind, Subject }
 import ./law { Rules, counts }
 import ./ownership { Ownership, starts_afresh }
 import ./period { Period, Restart }
 import ./tenure { LostRight, Tenure, follow_right, is_lost_on, is_tenure_right }
 import ./threat { end_by, is_in_run, is_threat, threats_in }
-import ./timeline { Spell, are_spells_of, merged_days, recorded_facts, spells_of }
+import ./timeline { Spell, merged_days }
 
 pub data Standing {
   subject: Subject,
@@ -38,16 +39,16 @@ pub fn standing_of(
   if dates.asked < since { return standing_with_no_owner(events, subject, dates) }
 
   replayed = Span { first: since, last: dates.asked }
-  as_written = entries_for(events, subject)
-  entries = followed_to(as_written, dates.dossier)
-  spells = spells_of(entries, replayed)
+  as_written = AsWritten(events, subject)
+  evidence = as_written.evidence(dates)
+  spells = evidence.spells(replayed)
   years = rules.years_for(subject.mode)
-  var periods = periods_across_owners(entries, owners, rules, years, replayed)
+  var periods = periods_across_owners(evidence, owners, rules, years, replayed)
   threats = threats_in(spells, rules, dates.asked)
-  proof threats_never_count(spells, entries, rules, replayed)
+  proof threats_never_count(spells, evidence, rules, replayed)
   tenure = follow_right(edit periods, threats, dates.asked)
   prove every period in periods {
-    period.years == years and is_whole(period, entries, owners, rules, tenure.losses, dates.asked)
+    period.years == years and is_whole(period, evidence, owners, rules, tenure.losses, dates.asked)
   }
 
   Standing {
@@ -58,7 +59,7 @@ pub fn standing_of(
     unknown: merged_days(spells.filter(spell => spell.facts.is_unknown())),
     disputed: merged_days(spells.filter(spell => spell.facts.is_disputed())),
     spells,
-    out_of_date: out_of_date_kinds(as_written, dates),
+    out_of_date: as_written.out_of_date_kinds(dates),
   }
 }
 
@@ -77,19 +78,19 @@ fn standing_with_no_owner(events: [Event], subject: Subject, dates: Dates) -> St
 
   // Searching the history is the slow part, and only a day after the dossier's date needs it.
   if dates.dossier < dates.asked {
-    standing.out_of_date = out_of_date_kinds(entries_for(events, subject), dates)
+    standing.out_of_date = AsWritten(events, subject).out_of_date_kinds(dates)
   }
 
   standing
 }
 
 // A right is lost only on a day that doesn't count, so a loss never falls within a counted span.
-proof fn threats_never_count(spells: [Spell], entries: [Entry], rules: Rules, replayed: Span) {
-  require are_spells_of(spells, entries, replayed.first, replayed.last)
+proof fn threats_never_count(spells: [Spell], evidence: Evidence, rules: Rules, replayed: Span) {
+  require are_spells_of(spells, evidence, replayed.first, replayed.last)
 
   spec asked = replayed.last
   claim every threat in threats_in(spells, rules, asked) {
-    threat.lost_on > asked or not counts(rules, recorded_facts(entries, threat.lost_on))
+    threat.lost_on > asked or not counts(rules, evidence.facts_on(threat.lost_on))
   }
 
   spec threats = threats_in(spells, rules, asked)
@@ -111,7 +112,7 @@ pub fn Standing.current(self) -> read Period? {
 }
 
 fn periods_across_owners(
-  entries: [Entry],
+  evidence: Evidence,
   owners: Ownership,
   rules: Rules,
   years: Years,
@@ -119,11 +120,11 @@ fn periods_across_owners(
 ) -> List<Period> {
   claim are_successive(result)
   claim every period in result {
-    period.years == years and is_whole(period, entries, owners, rules, [], replayed.last)
+    period.years == years and is_whole(period, evidence, owners, rules, [], replayed.last)
   }
 
   claim every day: Day {
-    is_counted(result, day) == (replayed.has(day) and counts(rules, recorded_facts(entries, day)))
+    is_counted(result, day) == (replayed.has(day) and counts(rules, evidence.facts_on(day)))
   }
 
   chains = owners.chains(rules, replayed)
@@ -135,17 +136,17 @@ fn periods_across_owners(
 
     invariant every day: Day {
       is_counted(periods, day)
-        == (covers(chains[..at], day) and counts(rules, recorded_facts(entries, day)))
+        == (covers(chains[..at], day) and counts(rules, evidence.facts_on(day)))
     }
 
-    periods.append(periods_in_chain(entries, rules, years, chain, replayed.last))
+    periods.append(periods_in_chain(evidence, rules, years, chain, replayed.last))
   }
 
   periods
 }
 
 fn periods_in_chain(
-  entries: [Entry],
+  evidence: Evidence,
   rules: Rules,
   years: Years,
   chain: Span,
@@ -158,7 +159,7 @@ fn periods_in_chain(
     chain.has(period.start())
       and chain.has(period.last_day_running(asked))
       and period.years == years
-      and runs_until_broken(period, entries, rules, asked)
+      and runs_until_broken(period, evidence, rules, asked)
       and period.restart?.reason != :right_lost
       and not (period.restart is some(restart)
         and restart.reason == :new_owner
@@ -166,10 +167,10 @@ fn periods_in_chain(
   }
 
   claim every day: Day {
-    is_counted(result, day) == (chain.has(day) and counts(rules, recorded_facts(entries, day)))
+    is_counted(result, day) == (chain.has(day) and counts(rules, evidence.facts_on(day)))
   }
 
-  var periods = periods_of(entries, chain, rules, years)
+  var periods = periods_of(evidence, chain, rules, years)
   if chain.last < asked and edit periods.last() is some(latest) and latest.restart is none {
     latest.restart = Restart { on: chain.last + 1, reason: :new_owner }
   }
@@ -185,11 +186,11 @@ pub spec fn is_faithful(
   rules: Rules,
   dates: Dates,
 ) -> Bool {
-  as_written = entries_for(events, standing.subject)
-  entries = followed_to(as_written, dates.dossier)
+  as_written = AsWritten(events, standing.subject)
+  evidence = as_written.evidence(dates)
   years = rules.years_for(standing.subject.mode)
   are_successive(standing.periods)
-    and are_spells_of(standing.spells, entries, owners.since.day_number(), dates.asked)
+    and are_spells_of(standing.spells, evidence, owners.since.day_number(), dates.asked)
     and (standing.spells.is_empty() or threats_in(standing.spells, rules, dates.asked) returns _)
     and is_tenure_right(
       standing.tenure,
@@ -200,14 +201,14 @@ pub spec fn is_faithful(
     and is_forecast_right(
       standing.forecast, standing.periods, as_written, owners, rules, dates.asked,
     )
-    and standing.out_of_date == out_of_date_kinds(as_written, dates)
+    and standing.out_of_date == as_written.out_of_date_kinds(dates)
     and every period in standing.periods {
       period.years == years
-        and is_whole(period, entries, owners, rules, standing.tenure.losses, dates.asked)
+        and is_whole(period, evidence, owners, rules, standing.tenure.losses, dates.asked)
     }
     and every day: Day {
       is_replayed = owners.since.day_number() <= day <= dates.asked
-      facts = recorded_facts(entries, day)
+      facts = evidence.facts_on(day)
       is_counted(standing.periods, day) == (is_replayed and counts(rules, facts))
         and covers(standing.unknown, day) == (is_replayed and facts.is_unknown())
         and covers(standing.disputed, day) == (is_replayed and facts.is_disputed())
@@ -218,13 +219,13 @@ pub spec fn is_faithful(
 // and no longer.
 spec fn is_whole(
   period: Period,
-  entries: [Entry],
+  evidence: Evidence,
   owners: Ownership,
   rules: Rules,
   losses: [LostRight],
   asked: Day,
 ) -> Bool {
-  runs_until_broken(period, entries, rules, asked)
+  runs_until_broken(period, evidence, rules, asked)
     and every day: Day {
       if period.start() < day <= period.last_day_running(asked) {
         not starts_afresh(owners, rules, day)

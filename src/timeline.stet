@@ -1,13 +1,16 @@
 // Turns one claim's records into spells: runs of days about which the same facts are known.
 import ./calendar { Day, Span }
 import ./day_set { DaySet, are_apart, covers }
-import ./history { Entry, Kind, is_entered }
+import ./history { Kind }
 import ./law { Facts }
+
+// What one record says, without its names. evidence.stet decides where an ongoing one ends.
+pub data Entry { kind: Kind, days: Span, is_ongoing: Bool = false }
 
 pub data Spell { days: Span, facts: Facts }
 
 // The days that each kind of record covers.
-type Evidence {
+type Coverage {
   use: DaySet,
   secret_use: DaySet,
   no_use: DaySet,
@@ -30,6 +33,10 @@ pub spec fn recorded_facts(entries: [Entry], day: Day) -> Facts {
   }
 }
 
+pub spec fn is_entered(entries: [Entry], kind: Kind, day: Day) -> Bool {
+  any entry in entries { entry.kind == kind and entry.days.has(day) }
+}
+
 pub spec fn are_in_order(spells: [Spell]) -> Bool {
   every i in 0..spells.size {
     every j in i + 1..spells.size { spells[i].days.last < spells[j].days.first }
@@ -39,18 +46,6 @@ pub spec fn are_in_order(spells: [Spell]) -> Bool {
 // The first day of the span that these spells haven't reached.
 pub spec fn day_after(spells: [Spell], span: Span) -> Int {
   if spells.last() is some(latest) { latest.days.last + 1 } else { span.first }
-}
-
-// They have just the days from `first` through `last`, with the facts that are recorded of each.
-pub spec fn are_spells_of(spells: [Spell], entries: [Entry], first: Day, last: Day) -> Bool {
-  every day: Day {
-    (first <= day <= last) == any spell in spells { spell.days.has(day) }
-  }
-    and every spell in spells {
-      every day: Day {
-        if spell.days.has(day) { spell.facts == recorded_facts(entries, day) }
-      }
-    }
 }
 
 // Divides a span into spells, in order.
@@ -68,13 +63,13 @@ pub fn spells_of(entries: [Entry], span: Span) -> List<Spell> {
     }
   }
 
-  evidence = Evidence(entries)
+  coverage = Coverage(entries)
   var spells = List<Spell>(), first: Int = span.first
   while first <= span.last {
     invariant first == day_after(spells, span)
 
-    last = min(evidence.steady_until(first), span.last)
-    spells.push(Spell { days: Span { first, last }, facts: evidence.facts_on(first) })
+    last = min(coverage.steady_until(first), span.last)
+    spells.push(Spell { days: Span { first, last }, facts: coverage.facts_on(first) })
     first = last + 1
   }
 
@@ -90,10 +85,10 @@ pub fn merged_days(spells: [Spell]) -> List<Span> {
   DaySet(spells.map(spell => spell.days)).spans
 }
 
-fn Evidence.new(entries: [Entry]) -> Evidence {
+fn Coverage.new(entries: [Entry]) -> Coverage {
   claim every day: Day { result.facts_on(day) == recorded_facts(entries, day) }
 
-  Evidence {
+  Coverage {
     use: recorded_days(entries, :use),
     secret_use: recorded_days(entries, :secret_use),
     no_use: recorded_days(entries, :no_use),
@@ -117,7 +112,7 @@ fn recorded_days(entries: [Entry], kind: Kind) -> DaySet {
   DaySet(spans)
 }
 
-fn Evidence.facts_on(self, day: Day) -> Facts {
+fn Coverage.facts_on(self, day: Day) -> Facts {
   Facts {
     has_open_use: @use.has(day),
     has_secret_use: @secret_use.has(day),
@@ -130,7 +125,7 @@ fn Evidence.facts_on(self, day: Day) -> Facts {
 }
 
 // Returns the last day up to which the facts stay as they are on `day`.
-fn Evidence.steady_until(self, day: Day) -> Day {
+fn Coverage.steady_until(self, day: Day) -> Day {
   claim result >= day
   claim every later: Day {
     if day <= later <= result { @facts_on(later) == @facts_on(day) }

@@ -1,4 +1,5 @@
-import ./history { Event, Gate, Permission, entries_for }
+import ./evidence { AsWritten }
+import ./history { Event, Gate, Permission }
 import ./samples {
   birch_walks_lower, by_birch, date, one_stretch_dossier, open_use, report_of, span,
 }
@@ -9,7 +10,7 @@ const unknown = Facts {}
 fn spell(first: Str, last: Str, facts: Facts) -> Spell { Spell { days: span(first, last), facts } }
 
 fn spells_from(events: [Event], days: Span) -> List<Spell> {
-  spells_of(entries_for(events, birch_walks_lower), days)
+  AsWritten(events, birch_walks_lower).expected_spells(days)
 }
 
 test "with no records, every day is unknown" {
