@@ -1,6 +1,5 @@
 // The harms that must never happen. They're stated of the records' own fields, so that they don't
-// rely on the code that matches records to claims. Where one requires that a dossier is sound, a
-// progress right or a standing faithful, `assess` claims that of everything that it returns.
+// rely on the code that matches records to claims.
 //
 // This file has the words that the promises share. Each topic's promises are in a part of their
 // own, after any words that only they use.
@@ -25,6 +24,31 @@ import ../rights { Progress, is_right }
 import ./standing { Standing, is_faithful }
 import ./tenure { LostRight, is_lost_on }
 import ./threat { Threat, end_by, is_in_run, is_released_on, is_threat, threats_in }
+
+// A standing, with all that it was worked out from. `assess` makes this claim of each standing that
+// it returns, so a promise about every Replay is a promise about each of those.
+pub spec type Replay {
+  standing: Standing,
+  events: List<Event>,
+  owners: Ownership,
+  rules: Rules,
+  dates: Dates,
+} where events.size <= Size.max_items()  // That's so of every list that a program can hold.
+  claim is_faithful(@standing, @events, @owners, @rules, @dates)
+
+// The same for one household's progress in one mode, which has the verdicts on its routes.
+pub spec type Assessment {
+  progress: Progress,
+  dossier: Dossier,
+  property: Property,
+  mode: Mode,
+  asked: Day,
+}
+  claim is_right(@progress, @dossier, @property, @mode, @asked)
+
+spec fn Assessment.dates(self) -> Dates {
+  Dates { dossier: @dossier.as_of.day_number(), asked: @asked }
+}
 
 // The day is within the record as it's written, so one with no last day has no end.
 spec fn reaches(use: Use, subject: Subject, day: Day) -> Bool {

@@ -15,84 +15,69 @@ spec fn stands_against(
   }
 }
 
-pub proof fn no_day_is_counted_wrongly(
-  standing: Standing,
-  events: [Event],
-  owners: Ownership,
-  rules: Rules,
-  dates: Dates,
-  day: Day,
-) {
-  require is_faithful(standing, events, owners, rules, dates)
-
+pub proof fn Replay.no_day_is_counted_wrongly(self, day: Day) {
   // Nobody gains a day without a record of their own open use, of that stretch and in that way.
-  claim if is_counted(standing.periods, day) {
-    any event in events {
-      event is :use(use) and speaks_of(use, standing.subject, dates, day)
+  claim if is_counted(@standing.periods, day) {
+    any event in @events {
+      event is :use(use) and speaks_of(use, @standing.subject, @dates, day)
     }
   }
 
   // A neighbor who gave permission isn't harmed by it, if the rules exclude such use.
-  claim if rules.permission != :ignored and is_counted(standing.periods, day) {
-    every event in events {
-      not (event is :permission(permission) and allows(permission, standing.subject, day))
+  claim if @rules.permission != :ignored and is_counted(@standing.periods, day) {
+    every event in @events {
+      not (event is :permission(permission) and allows(permission, @standing.subject, day))
     }
   }
 
   // Nor does a neighbor put up a gate or object in vain, if the rules heed that.
-  claim if rules.gate != :ignored and is_counted(standing.periods, day) {
-    every event in events {
-      not (event is :gate(gate) and shuts_out(gate, standing.subject, day))
+  claim if @rules.gate != :ignored and is_counted(@standing.periods, day) {
+    every event in @events {
+      not (event is :gate(gate) and shuts_out(gate, @standing.subject, day))
     }
   }
 
-  claim if rules.objection != :ignored and is_counted(standing.periods, day) {
-    every event in events {
-      not (event is :objection(objection) and warns_off(objection, standing.subject, day))
+  claim if @rules.objection != :ignored and is_counted(@standing.periods, day) {
+    every event in @events {
+      not (event is :objection(objection) and warns_off(objection, @standing.subject, day))
     }
   }
 
   // The day of a release never counts, whatever the rules say.
-  claim if is_counted(standing.periods, day) { not is_released(events, standing.subject, day) }
+  claim if is_counted(@standing.periods, day) { not is_released(@events, @standing.subject, day) }
 
   // A day that a record of use or disuse speaks of isn't treated as unknown.
-  claim if covers(standing.unknown, day) {
-    every event in events {
+  claim if covers(@standing.unknown, day) {
+    every event in @events {
       not (event is :use(use) | :secret_use(use) | :no_use(use)
-        and speaks_of(use, standing.subject, dates, day))
+        and speaks_of(use, @standing.subject, @dates, day))
     }
   }
 
   // A day on which no record speaks of the household's use is reported as unknown.
-  claim if owners.since.day_number() <= day <= dates.asked and not covers(standing.unknown, day) {
-    any event in events {
+  claim if @owners.since.day_number() <= day <= @dates.asked
+      and not covers(@standing.unknown, day) {
+    any event in @events {
       event is :use(use) | :secret_use(use) | :no_use(use)
-        and speaks_of(use, standing.subject, dates, day)
+        and speaks_of(use, @standing.subject, @dates, day)
     }
   }
 
-  records_are_read_as_written(events, standing.subject, dates, day)
+  records_are_read_as_written(@events, @standing.subject, @dates, day)
 }
 
 // A household keeps each day of open use, unless a record that the rules heed stands against it.
-pub proof fn no_day_is_lost(
-  standing: Standing,
-  events: [Event],
-  owners: Ownership,
-  rules: Rules,
-  dates: Dates,
-  day: Day,
-) {
-  require is_faithful(standing, events, owners, rules, dates)
-  require owners.since.day_number() <= day <= dates.asked
-  require any event in events {
-    event is :use(use) and speaks_of(use, standing.subject, dates, day)
+pub proof fn Replay.no_day_is_lost(self, day: Day) {
+  require @owners.since.day_number() <= day <= @dates.asked
+  require any event in @events {
+    event is :use(use) and speaks_of(use, @standing.subject, @dates, day)
   }
 
-  claim is_counted(standing.periods, day)
-    or any event in events { stands_against(event, rules, standing.subject, dates, day) }
+  claim is_counted(@standing.periods, day) or any event in @events {
+    stands_against(event, @rules, @standing.subject, @dates, day)
+  }
 
-  records_are_read_as_written(events, standing.subject, dates, day)
+  records_are_read_as_written(@events, @standing.subject, @dates, day)
 }
 
 // Every claim about a clock is in terms of `recorded_facts`, so this ties them all to the fields.

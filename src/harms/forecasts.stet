@@ -2,26 +2,17 @@
 part of harms
 
 // Nobody is promised a date that the dossier already rules out. `day` is any that it depends on.
-pub proof fn no_promise_is_ruled_out(
-  standing: Standing,
-  events: [Event],
-  owners: Ownership,
-  rules: Rules,
-  dates: Dates,
-  due: Day,
-  day: Day,
-) {
-  require is_faithful(standing, events, owners, rules, dates)
-  require standing.forecast == Forecast { due, obstacle: none } and dates.asked < day <= due
+pub proof fn Replay.no_promise_is_ruled_out(self, due: Day, day: Day) {
+  require @standing.forecast == Forecast { due, obstacle: none } and @dates.asked < day <= due
 
-  claim every transfer in owners.transfers {
-    transfer.on.day_number() != day or rules.joins_owners_by.has(transfer.by)
+  claim every transfer in @owners.transfers {
+    transfer.on.day_number() != day or @rules.joins_owners_by.has(transfer.by)
   }
 
   // What's still going on rules a day out, whatever the dossier's date.
-  claim every event in events { not rules_out(event, rules, standing.subject, day) }
+  claim every event in @events { not rules_out(event, @rules, @standing.subject, day) }
 
-  prove is_clear(AsWritten(events, standing.subject), owners, rules, day)
+  prove is_clear(AsWritten(@events, @standing.subject), @owners, @rules, day)
 
-  clear_day_is_not_ruled_out(events, standing.subject, owners, rules, day)
+  clear_day_is_not_ruled_out(@events, @standing.subject, @owners, @rules, day)
 }

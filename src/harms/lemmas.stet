@@ -31,132 +31,105 @@ proof fn clear_day_is_not_ruled_out(
 }
 
 // A day that counted breaks every run, so what threatens a right after it lies within the replay.
-proof fn threats_are_read_as_written(
-  standing: Standing,
-  events: [Event],
-  owners: Ownership,
-  rules: Rules,
-  dates: Dates,
-  counted: Day,
-  threat: Threat,
-) {
-  require is_faithful(standing, events, owners, rules, dates)
-  require is_counted(standing.periods, counted)
+proof fn Replay.threats_are_read_as_written(self, counted: Day, threat: Threat) {
+  require is_counted(@standing.periods, counted)
 
   spec is_ahead =
-    threats_in(standing.spells, rules, dates.asked).has(threat) and counted < threat.lost_on
-  spec last = min(threat.lost_on, dates.asked)
+    threats_in(@standing.spells, @rules, @dates.asked).has(threat) and counted < threat.lost_on
+  spec last = min(threat.lost_on, @dates.asked)
 
   claim if threat.ground == :release {
     is_ahead
-      == (counted < threat.lost_on <= dates.asked
-        and is_released(events, standing.subject, threat.lost_on))
+      == (counted < threat.lost_on <= @dates.asked
+        and is_released(@events, @standing.subject, threat.lost_on))
   }
 
   claim if threat.ground is :run(kind, since) {
     is_ahead
       == (counted < since
-        and years_to_lose(rules, kind) is some(years)
+        and years_to_lose(@rules, kind) is some(years)
         and threat.lost_on - since + 1 == days_in_years(since, years)
-        and is_run(events, standing.subject, dates, kind, since, last))
+        and is_run(@events, @standing.subject, @dates, kind, since, last))
   }
 
   claim if threat.ground is :run(kind, _) {
-    not is_day_of_run(events, standing.subject, dates, kind, counted)
+    not is_day_of_run(@events, @standing.subject, @dates, kind, counted)
   }
 
-  prove end_by(standing.spells, dates.asked)
+  prove end_by(@standing.spells, @dates.asked)
 
   prove every day: Day {
-    is_released_on(standing.spells, day)
-      == (owners.since.day_number() <= day <= dates.asked
-        and is_released(events, standing.subject, day))
+    is_released_on(@standing.spells, day)
+      == (@owners.since.day_number() <= day <= @dates.asked
+        and is_released(@events, @standing.subject, day))
   } by {
-    records_are_read_as_written(events, standing.subject, dates, day)
+    records_are_read_as_written(@events, @standing.subject, @dates, day)
   }
 
   if threat.ground is :run(kind, since) {
     prove every day: Day {
-      is_in_run(standing.spells, kind, day)
-        == (owners.since.day_number() <= day <= dates.asked
-          and is_day_of_run(events, standing.subject, dates, kind, day))
+      is_in_run(@standing.spells, kind, day)
+        == (@owners.since.day_number() <= day <= @dates.asked
+          and is_day_of_run(@events, @standing.subject, @dates, kind, day))
     }
 
-    prove not is_day_of_run(events, standing.subject, dates, kind, counted)
+    prove not is_day_of_run(@events, @standing.subject, @dates, kind, counted)
   }
 }
 
-proof fn counted_days_were_traveled(
-  dossier: Dossier,
-  property: Property,
-  mode: Mode,
-  asked: Day,
-  progress: Progress,
-  route: Route,
-  from: Day,
-  day: Int,
-) {
-  require is_right(progress, dossier, property, mode, asked) and day <= last_day
-  require from == first_day
-    or follows_loss(progress, route, from)
-    or follows_release(dossier, property.name, mode, asked, route, from)
+proof fn Assessment.counted_days_were_traveled(self, route: Route, from: Day, day: Int) {
+  require day <= last_day
+  require from == first_day or @follows_loss(route, from) or @follows_release(route, from)
   require every stretch in route.along {
-    any standing in progress.standings { standing.subject.stretch == stretch }
+    any standing in @progress.standings { standing.subject.stretch == stretch }
   }
 
   decreases day - first_day + 1
 
-  spec dates = Dates { dossier: dossier.as_of.day_number(), asked }
-  claim days_end_to_end(route, progress.standings, day)
-    <= days_traveled(dossier.history, dates, property.name, mode, route, from, day)
+  claim days_end_to_end(route, @progress.standings, day) <= @days_traveled(route, from, day)
 
   if day < first_day { return }
-  counted_days_were_traveled(dossier, property, mode, asked, progress, route, from, day - 1)
-  prove every standing in progress.standings {
+  @counted_days_were_traveled(route, from, day - 1)
+  prove every standing in @progress.standings {
     if is_counted(standing.periods, day) {
-      any event in dossier.history {
-        event is :use(use) and speaks_of(use, standing.subject, dates, day)
+      any event in @dossier.history {
+        event is :use(use) and speaks_of(use, standing.subject, @dates(), day)
       }
     }
   } by {
-    no_day_is_counted_wrongly(standing, dossier.history, property.owners, dossier.rules, dates, day)
+    @replay_of(standing).no_day_is_counted_wrongly(day)
   }
 
-  if from <= day or from > asked + 1 { return }
-  prove every standing in progress.standings {
+  if from <= day or from > @asked + 1 { return }
+  prove every standing in @progress.standings {
     if is_counted(standing.periods, day)
-        and is_released(dossier.history, standing.subject, from - 1) {
+        and is_released(@dossier.history, standing.subject, from - 1) {
       is_released_on(standing.spells, from - 1)
     }
   } by {
-    later_release_was_replayed(
-      standing,
-      dossier.history,
-      property.owners,
-      dossier.rules,
-      dates,
-      day,
-      from - 1,
-    )
+    @replay_of(standing).later_release_was_replayed(day, from - 1)
   }
 }
 
-proof fn later_release_was_replayed(
-  standing: Standing,
-  events: [Event],
-  owners: Ownership,
-  rules: Rules,
-  dates: Dates,
-  counted: Day,
-  released: Day,
-) {
-  require is_faithful(standing, events, owners, rules, dates)
-  require is_counted(standing.periods, counted) and counted <= released <= dates.asked
-  require is_released(events, standing.subject, released)
+proof fn Replay.later_release_was_replayed(self, counted: Day, released: Day) {
+  require is_counted(@standing.periods, counted) and counted <= released <= @dates.asked
+  require is_released(@events, @standing.subject, released)
 
-  claim is_released_on(standing.spells, released)
+  claim is_released_on(@standing.spells, released)
 
-  prove any spell in standing.spells { spell.days.has(released) }
+  prove any spell in @standing.spells { spell.days.has(released) }
 
-  records_are_read_as_written(events, standing.subject, dates, released)
+  records_are_read_as_written(@events, @standing.subject, @dates, released)
+}
+
+spec fn Assessment.replay_of(self, standing: Standing) -> Replay {
+  require @progress.standings.has(standing)
+
+  Replay {
+    standing,
+    events: @dossier.history,
+    owners: @property.owners,
+    rules: @dossier.rules,
+    dates: @dates(),
+  }
 }

@@ -22,65 +22,48 @@ pub proof fn no_ongoing_record_strays(event: Event, subject: Subject, dates: Dat
 
 // After the dossier's date, a day helps to gain a right, or to lose one through no use, only on a
 // record that has a last day. So what's still going on does neither, though a forecast heeds it.
-pub proof fn no_ongoing_record_outlives_the_dossier(
-  standing: Standing,
-  events: [Event],
-  owners: Ownership,
-  rules: Rules,
-  dates: Dates,
-  day: Day,
-  loss: LostRight,
-) {
-  require is_faithful(standing, events, owners, rules, dates) and dates.dossier < day
+pub proof fn Replay.no_ongoing_record_outlives_the_dossier(self, day: Day, loss: LostRight) {
+  require @dates.dossier < day
 
-  claim if is_counted(standing.periods, day) {
-    any event in events {
-      event is :use(use) and use.to is not none and speaks_of(use, standing.subject, dates, day)
+  claim if is_counted(@standing.periods, day) {
+    any event in @events {
+      event is :use(use) and use.to is not none and speaks_of(use, @standing.subject, @dates, day)
     }
   }
 
-  claim if standing.tenure.losses.has(loss)
+  claim if @standing.tenure.losses.has(loss)
       and loss.ground is :run(:no_use, since)
       and since <= day <= loss.lost_on {
-    any event in events {
-      event is :no_use(use) and use.to is not none and speaks_of(use, standing.subject, dates, day)
+    any event in @events {
+      event is :no_use(use)
+        and use.to is not none
+        and speaks_of(use, @standing.subject, @dates, day)
     }
   }
 
-  no_day_is_counted_wrongly(standing, events, owners, rules, dates, day)
-  if standing.tenure.losses.has(loss) {
-    no_right_is_lost_wrongly(standing, events, owners, rules, dates, loss)
-  }
+  @no_day_is_counted_wrongly(day)
+  if @standing.tenure.losses.has(loss) { @no_right_is_lost_wrongly(loss) }
 }
 
 // Nobody who asks about a later day is left to think that an ongoing record was followed that far,
 // and nobody else is warned.
-pub proof fn no_record_goes_out_of_date_silently(
-  standing: Standing,
-  events: [Event],
-  owners: Ownership,
-  rules: Rules,
-  dates: Dates,
-  kind: Kind,
-) {
-  require is_faithful(standing, events, owners, rules, dates)
-
-  claim standing.out_of_date.has(kind)
-    == (dates.dossier < dates.asked and any event in events {
+pub proof fn Replay.no_record_goes_out_of_date_silently(self, kind: Kind) {
+  claim @standing.out_of_date.has(kind)
+    == (@dates.dossier < @dates.asked and any event in @events {
       match event {
-        :use(use) => kind == :use and goes_on(use, standing.subject, dates.asked)
-        :secret_use(use) => kind == :secret_use and goes_on(use, standing.subject, dates.asked)
-        :no_use(use) => kind == :no_use and goes_on(use, standing.subject, dates.asked)
+        :use(use) => kind == :use and goes_on(use, @standing.subject, @dates.asked)
+        :secret_use(use) => kind == :secret_use and goes_on(use, @standing.subject, @dates.asked)
+        :no_use(use) => kind == :no_use and goes_on(use, @standing.subject, @dates.asked)
         else => false
       }
     })
 
-  spec has_begun = AsWritten(events, standing.subject).has_ongoing(kind, dates.asked)
-  prove standing.out_of_date.has(kind) == (dates.dossier < dates.asked and has_begun)
-  prove has_begun == any event in events {
-    event.bears_on(standing.subject)
+  spec has_begun = AsWritten(@events, @standing.subject).has_ongoing(kind, @dates.asked)
+  prove @standing.out_of_date.has(kind) == (@dates.dossier < @dates.asked and has_begun)
+  prove has_begun == any event in @events {
+    event.bears_on(@standing.subject)
       and event.is_ongoing()
       and event.kind() == kind
-      and event.days().first <= dates.asked
+      and event.days().first <= @dates.asked
   }
 }
