@@ -2,7 +2,8 @@
 // rely on the code that matches records to claims.
 //
 // This file has the words that the promises share. Each topic's promises are in a part of their
-// own, after any words that only they use.
+// own, after any words that only they use. A promise is its `require` lines and its claims. The
+// calls that follow those just cite the lemmas or other promises that prove it.
 part harms/days, harms/ongoing, harms/joining, harms/forecasts, harms/losses, harms/routes
 part harms/lemmas
 

@@ -80,7 +80,7 @@ pub proof fn Replay.no_day_is_lost(self, day: Day) {
   records_are_read_as_written(@events, @standing.subject, @dates, day)
 }
 
-// Every claim about a clock is in terms of `recorded_facts`, so this ties them all to the fields.
+// Every claim about a clock is in terms of `facts_on`, so this ties them all to the fields.
 pub proof fn records_are_read_as_written(
   events: [Event],
   subject: Subject,
@@ -111,21 +111,5 @@ pub proof fn records_are_read_as_written(
 
   claim facts.is_released == is_released(events, subject, day)
 
-  // Finding the record behind each fact first keeps the search short.
-  prove facts.has_open_use == is_recorded(events, subject, dates, :use, day)
-  prove facts.has_secret_use == is_recorded(events, subject, dates, :secret_use, day)
-  prove facts.has_no_use == is_recorded(events, subject, dates, :no_use, day)
-  prove facts.is_permitted == is_recorded(events, subject, dates, :permission, day)
-  prove facts.is_gated == is_recorded(events, subject, dates, :gate, day)
-  prove facts.is_objected_to == is_recorded(events, subject, dates, :objection, day)
-  prove facts.is_released == is_recorded(events, subject, dates, :release, day)
-  prove every event in events {
-    (event.bears_on(subject) and event.covers(dates.dossier, day)) == match event {
-      :use(use) | :secret_use(use) | :no_use(use) => speaks_of(use, subject, dates, day)
-      :permission(permission) => allows(permission, subject, day)
-      :gate(gate) => shuts_out(gate, subject, day)
-      :objection(objection) => warns_off(objection, subject, day)
-      :release(release) => signs_away(release, subject, day)
-    }
-  }
+  facts_have_their_records(events, subject, dates, day)
 }

@@ -12,7 +12,5 @@ pub proof fn Replay.no_promise_is_ruled_out(self, due: Day, day: Day) {
   // What's still going on rules a day out, whatever the dossier's date.
   claim every event in @events { not rules_out(event, @rules, @standing.subject, day) }
 
-  prove is_clear(AsWritten(@events, @standing.subject), @owners, @rules, day)
-
   clear_day_is_not_ruled_out(@events, @standing.subject, @owners, @rules, day)
 }

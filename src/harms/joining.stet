@@ -29,18 +29,6 @@ pub proof fn Replay.years_are_joined_rightly(self, period: Period, before: Day, 
     or days_between <= @rules.grace_days
     or any day in before + 1..after { not spends_grace(@rules, evidence.facts_on(day)) }
 
-  spec end = period.last_day_running(@dates.asked)
-  prove period.start() <= before <= period.last_counted() <= end
-  prove every loss in @standing.tenure.losses { not (period.start() <= loss.lost_on <= end) }
-  prove every day: Day {
-    if before < day <= end {
-      not breaks_clock(evidence, @rules, day)
-        and not starts_afresh(@owners, @rules, day)
-        and not is_lost_on(@standing.tenure.losses, day)
-    }
-  }
-
-  prove are_joined == (after <= end)
-
+  @period_runs_to_its_end(period, before, after)
   grace_is_spent_by_the_day(evidence, @rules, before, after - 1)
 }

@@ -1,6 +1,59 @@
 // The scaffolding of the promises' proofs. Nothing here is a promise, so a reader can skip it.
 part of harms
 
+// Finding the record behind each fact first keeps the search short.
+proof fn facts_have_their_records(events: [Event], subject: Subject, dates: Dates, day: Day) {
+  spec facts = AsWritten(events, subject).evidence(dates).facts_on(day)
+
+  claim facts.has_open_use == is_recorded(events, subject, dates, :use, day)
+  claim facts.has_secret_use == is_recorded(events, subject, dates, :secret_use, day)
+  claim facts.has_no_use == is_recorded(events, subject, dates, :no_use, day)
+  claim facts.is_permitted == is_recorded(events, subject, dates, :permission, day)
+  claim facts.is_gated == is_recorded(events, subject, dates, :gate, day)
+  claim facts.is_objected_to == is_recorded(events, subject, dates, :objection, day)
+  claim facts.is_released == is_recorded(events, subject, dates, :release, day)
+  claim every event in events {
+    (event.bears_on(subject) and event.covers(dates.dossier, day)) == match event {
+      :use(use) | :secret_use(use) | :no_use(use) => speaks_of(use, subject, dates, day)
+      :permission(permission) => allows(permission, subject, day)
+      :gate(gate) => shuts_out(gate, subject, day)
+      :objection(objection) => warns_off(objection, subject, day)
+      :release(release) => signs_away(release, subject, day)
+    }
+  }
+}
+
+proof fn Replay.warning_has_its_record(self, kind: Kind) {
+  spec has_begun = AsWritten(@events, @standing.subject).has_ongoing(kind, @dates.asked)
+  claim @standing.out_of_date.has(kind) == (@dates.dossier < @dates.asked and has_begun)
+  claim has_begun == any event in @events {
+    event.bears_on(@standing.subject)
+      and event.is_ongoing()
+      and event.kind() == kind
+      and event.days().first <= @dates.asked
+  }
+}
+
+proof fn Replay.period_runs_to_its_end(self, period: Period, before: Day, after: Day) {
+  require @standing.periods.has(period) and covers(period.counted, before)
+  require is_counted(@standing.periods, after) and before < after
+
+  spec evidence = AsWritten(@events, @standing.subject).evidence(@dates)
+  spec end = period.last_day_running(@dates.asked)
+
+  claim period.start() <= before <= period.last_counted() <= end
+  claim every loss in @standing.tenure.losses { not (period.start() <= loss.lost_on <= end) }
+  claim every day: Day {
+    if before < day <= end {
+      not breaks_clock(evidence, @rules, day)
+        and not starts_afresh(@owners, @rules, day)
+        and not is_lost_on(@standing.tenure.losses, day)
+    }
+  }
+
+  claim covers(period.counted, after) == (after <= end)
+}
+
 proof fn grace_is_spent_by_the_day(evidence: Evidence, rules: Rules, counted: Day, last: Day) {
   require counts(rules, evidence.facts_on(counted)) and counted <= last
   decreases last - counted
@@ -28,6 +81,15 @@ proof fn clear_day_is_not_ruled_out(
   prove every event in events {
     if rules_out(event, rules, subject, day) { event.bears_on(subject) and event.days().has(day) }
   }
+}
+
+proof fn Replay.held_right_met_no_threat(self, gained_on: Day, day: Day) {
+  require gained_on < day <= @dates.asked
+  require @standing.tenure.held_since == gained_on
+    or any loss in @standing.tenure.losses { loss.gained_on == gained_on and day < loss.lost_on }
+
+  claim is_counted(@standing.periods, gained_on)
+  claim every threat in threats_in(@standing.spells, @rules, @dates.asked) { threat.lost_on != day }
 }
 
 // A day that counted breaks every run, so what threatens a right after it lies within the replay.
@@ -74,6 +136,18 @@ proof fn Replay.threats_are_read_as_written(self, counted: Day, threat: Threat) 
     }
 
     prove not is_day_of_run(@events, @standing.subject, @dates, kind, counted)
+  }
+}
+
+proof fn Assessment.periods_end_by_the_day_asked(self) {
+  claim every standing in @progress.standings {
+    every period in standing.periods { period.last_counted() <= @asked }
+  }
+
+  claim every standing in @progress.standings {
+    every period in standing.periods {
+      if period.completed_on() is some(day) { day <= period.last_counted() }
+    }
   }
 }
 

@@ -76,11 +76,8 @@ pub proof fn Replay.no_right_outlasts_its_loss(
     day - since + 1 != days_in_years(since, years)
   }
 
-  prove is_counted(@standing.periods, gained_on)
-  prove every threat in threats_in(@standing.spells, @rules, @dates.asked) { threat.lost_on != day }
-
+  @held_right_met_no_threat(gained_on, day)
   @threats_are_read_as_written(gained_on, Threat { lost_on: day, ground: :release })
-
   @threats_are_read_as_written(gained_on, Threat { lost_on: day, ground: :run(kind, since) })
 }
 

@@ -58,12 +58,5 @@ pub proof fn Replay.no_record_goes_out_of_date_silently(self, kind: Kind) {
       }
     })
 
-  spec has_begun = AsWritten(@events, @standing.subject).has_ongoing(kind, @dates.asked)
-  prove @standing.out_of_date.has(kind) == (@dates.dossier < @dates.asked and has_begun)
-  prove has_begun == any event in @events {
-    event.bears_on(@standing.subject)
-      and event.is_ongoing()
-      and event.kind() == kind
-      and event.days().first <= @dates.asked
-  }
+  @warning_has_its_record(kind)
 }

@@ -58,15 +58,7 @@ pub proof fn Assessment.no_route_qualifies_wrongly(self, at: Size, on: Day) {
     }
   }
 
-  prove every standing in @progress.standings {
-    every period in standing.periods { period.last_counted() <= @asked }
-  }
-
-  prove every standing in @progress.standings {
-    every period in standing.periods {
-      if period.completed_on() is some(day) { day <= period.last_counted() }
-    }
-  }
+  @periods_end_by_the_day_asked()
 }
 
 // Nobody is told without a caution that a route has qualified, unless their own records show them
