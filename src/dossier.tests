@@ -1,7 +1,9 @@
 import ./history { Gate, Objection, Permission, Release, Use }
+import ./law { YearsToLose }
+import ../rights { assess }
 import ./samples {
-  birch, birch_releases, by_birch, date, dossier_with, mill_lane_json, through_lane,
-  two_stretch_dossier,
+  birch, birch_releases, by_birch, date, day, dossier_with, mill_lane_json, one_stretch_dossier,
+  report_of, through_lane, two_stretch_dossier,
 }
 
 const use = by_birch("1980-01-01", "1989-12-31", modes: [:walking])
@@ -53,6 +55,18 @@ test "open use needs an owner" {
   early = by_birch("1979-12-31", "1989-12-31", modes: [:walking])
   expect complaint(dossier_with([:use(each(early, Use { ..early, to: none }))]))
     == "history[0]: the use begins before the property's first owner, on 1980-01-01"
+}
+
+test "a record that covers no day is still checked, and keeps its place in the list" {
+  dossier = one_stretch_dossier("1994-12-31", [
+    :use(by_birch("1995-01-01", modes: [:walking])),
+    :no_use(by_birch("1995-01-01", modes: [:walking], stretches: ["Ford"])),
+  ])
+  expect assess(dossier) fails Problem { path: "history[1]", fault: :no_such_stretch("Ford") }
+  expect assess(dossier, date("1990-12-31")) fails Problem {
+    path: "history[1]",
+    fault: :no_such_stretch("Ford"),
+  }
 }
 
 test "names can't be repeated" {
@@ -175,4 +189,23 @@ test "dates must be real and in order" {
     == `"history[3].to": must be a date, such as 2026-01-02`
   expect complaint_after("2010-03-01", "1994-03-01")
     == "\"properties[1].owners\": must have its transfers in date order, from `since` on"
+}
+
+test "a dossier that's saved after asking about another day can still be redated" {
+  absence = by_birch("2027-03-01", modes: [:walking])
+  var dossier = one_stretch_dossier("2026-12-31", [
+    :use(by_birch("1980-01-01", "2027-02-28", modes: [:walking])),
+    :no_use(Use { ..absence, note: "The farm is to stand empty." }),
+    :use(by_birch("2010-01-01", modes: [:driving])),
+  ])
+  dossier.rules.years_to_lose = YearsToLose { no_use: 2 }
+  original = json.encode(dossier)
+  expect report_of(dossier, as_of: date("2000-01-01")).starts_with("Mill Lane, as of 2000-01-01\n")
+  expect report_of(dossier, as_of: date("2026-12-31")) == report_of(dossier)
+  expect json.encode(dossier) == original
+
+  var saved = Dossier.from_json(json.encode(dossier))
+  saved.as_of = date("2030-12-31")
+  expect report_of(saved).contains("lost on 2029-02-28: no use since 2027-03-01\n")
+  expect assess(saved)[0].driving.verdicts == [:qualified(day("2029-12-31"))]
 }

@@ -204,6 +204,121 @@ test "a forecast can reach the calendar's last day, and no further" {
   expect walking_forecast(Dossier { ..due_last, as_of: date("9990-01-02") }) is none
 }
 
+test "a record with no last day is an obstacle from its first day after the as-of day" {
+  record = by_birch(each("1994-12-31", "1995-01-01", "1997-01-01"), modes: [:walking])
+  var dossier = one_stretch_dossier("1994-12-31", [
+    :use(by_birch("1980-01-01", modes: [:walking])),
+    each(Event.no_use(record), Event.secret_use(record)),
+  ])
+  dossier.rules.secret_use = :pauses
+  due = day(if record.from == dossier.as_of { "2000-01-01" } else { "1999-12-31" })
+  obstacle = Obstacle {
+    on: max(record.from.day_number(), day("1995-01-01")),
+    hindrance: :recorded(if dossier.history[1] is :no_use(_) { :no_use } else { :secret_use }),
+  }
+
+  expect walking_forecast(dossier) == Forecast { due, obstacle }
+}
+
+test "a forecast names no use that's still going on, or is still to begin" {
+  dossier = one_stretch_dossier("2026-12-31", [
+    :use(by_birch("2010-01-01", "2026-06-30", modes: [:walking])),
+    :no_use(by_birch("2026-07-01", modes: [:walking])),
+    :use(by_birch("2010-01-01", modes: [:driving])),
+    :no_use(by_birch("2028-01-01", modes: [:driving])),
+  ])
+  expect report_of(dossier) == """
+    Mill Lane, as of 2026-12-31
+
+    Birch, owned by Ada
+      Walking
+        Route from the oak along Lower: not qualified, lacks Lower
+        Lower: clock paused since 2026-07-01, 82% done, 1,280 days to go
+          period 2010-01-01 to 2026-06-30, under Ada
+            6,025 days counted, 7,305 needed
+            would complete on 2030-07-03, but for no use on 2027-01-01
+          unknown: 1980-01-01 to 2009-12-31 (10,958 days)
+      Driving
+        Route from the oak along Lower: not qualified, lacks Lower
+        Lower: clock running, 84% done, 1,096 days to go
+          period 2010-01-01 to 2026-12-31, under Ada
+            6,209 days counted, 7,305 needed
+            would complete on 2029-12-31, but for no use on 2028-01-01
+          unknown: 1980-01-01 to 2009-12-31 (10,958 days)
+
+    """
+  expect report_of(dossier, as_of: date("2026-12-31")) == report_of(dossier)
+}
+
+test "an earlier day's forecast heeds no use or secret use that's still going on" {
+  record = by_birch("1995-01-01", modes: [:walking])
+  dossier = one_stretch_dossier("2026-12-31", [
+    :use(by_birch("1980-01-01", "1994-12-31", modes: [:walking])),
+    each(Event.no_use(record), Event.secret_use(record)),
+  ])
+  cause = if dossier.history[1] is :no_use(_) { "no use" } else { "secret use" }
+  expect report_of(dossier, as_of: date("1990-12-31"))
+    .contains("would complete on 1999-12-31, but for {cause} on 1995-01-01\n")
+}
+
+test "an earlier day's forecast names secret use that begins by the day that's due" {
+  dossier = one_stretch_dossier("2026-12-31", [
+    :use(by_birch("2010-01-01")),
+    :secret_use(by_birch("2029-12-31", modes: [:walking])),
+    :secret_use(by_birch("2030-01-01", modes: [:driving])),
+  ])
+  expect report_of(dossier, as_of: date("2020-12-31")) == """
+    Mill Lane, as of 2020-12-31
+
+    Birch, owned by Ada
+      Walking
+        Route from the oak along Lower: not qualified, lacks Lower
+        Lower: clock running, 55% done, 3,287 days to go
+          period 2010-01-01 to 2020-12-31, under Ada
+            4,018 days counted, 7,305 needed
+            would complete on 2029-12-31, but for secret use on 2029-12-31
+          unknown: 1980-01-01 to 2009-12-31 (10,958 days)
+      Driving
+        Route from the oak along Lower: not qualified, lacks Lower
+        Lower: clock running, 55% done, 3,287 days to go
+          period 2010-01-01 to 2020-12-31, under Ada
+            4,018 days counted, 7,305 needed
+            will complete on 2029-12-31 if every further day counts
+          unknown: 1980-01-01 to 2009-12-31 (10,958 days)
+
+    """
+}
+
+test "a later day's forecast names no use that's out of date" {
+  dossier = one_stretch_dossier("2026-12-31", [
+    :use(by_birch("2010-01-01", "2026-06-30")),
+    :no_use(by_birch("2026-07-01", modes: [:walking])),
+  ])
+  expect report_of(dossier, as_of: date("2027-12-31")) == """
+    Mill Lane, as of 2027-12-31
+
+    Birch, owned by Ada
+      Walking
+        Route from the oak along Lower: not qualified, lacks Lower
+        Lower: clock paused since 2026-07-01, 82% done, 1,280 days to go
+          out of date: a record of no use has no last day, and isn't followed past 2026-12-31
+          period 2010-01-01 to 2026-06-30, under Ada
+            6,025 days counted, 7,305 needed
+            would complete on 2031-07-03, but for no use on 2028-01-01
+          unknown: 1980-01-01 to 2009-12-31 (10,958 days)
+          unknown: 2027-01-01 to 2027-12-31 (365 days)
+      Driving
+        Route from the oak along Lower: not qualified, lacks Lower
+        Lower: clock paused since 2026-07-01, 82% done, 1,280 days to go
+          period 2010-01-01 to 2026-06-30, under Ada
+            6,025 days counted, 7,305 needed
+            will complete on 2031-07-03 if every further day counts
+          unknown: 1980-01-01 to 2009-12-31 (10,958 days)
+          unknown: 2026-07-01 to 2027-12-31 (549 days)
+
+    """
+}
+
 // Returns the dossier as it will be in three years, if everyone uses the whole lane every day,
 // and each record of secret use or no use that's still going on stays true.
 fn with_best_future(world: World) -> Dossier {
