@@ -4,25 +4,26 @@ import tasks
 import ./src/history { Kind }
 import ./src/law { Mode }
 import ./src/model {
-  Home, Offset, Outcome, Run, World, date_at, model_days_end_to_end, model_verdict, stretch_names,
+  Home, ModelPeriod, Offset, Outcome, World, date_at, model_days_end_to_end, model_verdict,
+  stretch_names,
 }
 import ./rights { assess }
 import ./src/samples { by_birch, dossier_with, report_of }
 
 fn expected_report(world: World, with_timeline: Bool) -> List<Text> {
-  var lines: List<Text> = ["Mill Lane, as of {date_at(world.as_of())}"]
+  var lines: List<Text> = ["Mill Lane, as of {date_at(world.asked_day())}"]
   for home in Home.all {
-    lines += ["", "{home.title}, owned by {world.owner_on(home, world.as_of())}"]
+    lines += ["", "{home.title}, owned by {world.owner_on(home, world.asked_day())}"]
     for (title, mode) in [("Walking", Mode.walking), ("Driving", Mode.driving)] {
       lines.push("  {title}")
       outcomes = stretch_names.map(stretch => world.model(home, mode, stretch))
       lines += home.routes().flat_map(route => expected_route(route, mode, outcomes))
       for at, outcome in outcomes {
-        lines.push("    {stretch_names[at]}: {expected_headline(outcome, world.as_of())}")
+        lines.push("    {stretch_names[at]}: {expected_headline(outcome, world.asked_day())}")
         lines += outcome.losses.map(loss => expected_loss(loss))
         if outcome.risk is some(risk) { lines.push(expected_risk(risk)) }
         lines += outcome.out_of_date.map(kind => expected_warning(kind, world))
-        lines += outcome.runs.flat_map(run => expected_period(run, outcome, world, home))
+        lines += outcome.periods.flat_map(period => expected_period(period, outcome, world, home))
         lines += expected_gaps("unknown", outcome.unknown)
         lines += expected_gaps("disputed", outcome.disputed)
         if with_timeline { lines += expected_timeline(outcome) }
@@ -50,18 +51,19 @@ fn expected_route(route: Route, mode: Mode, outcomes: [Outcome]) -> List<Text> {
   }
 }
 
-fn expected_headline(outcome: Outcome, as_of: Int) -> Text {
+fn expected_headline(outcome: Outcome, asked_day: Int) -> Text {
   if outcome.held_since is some(day) { return "qualified on {date_at(day)}" }
-  run = outcome.runs.first_where(each_run => each_run.restarted is none)
+  period = outcome.periods.first_where(each_period => each_period.restarted is none)
     else return "no clock running"
-  state: Text = if run.days.has(as_of) {
+  state: Text = if period.days.has(asked_day) {
     "running"
   } else {
-    "paused since {date_at(last_of(run.days) + 1)}"
+    "paused since {date_at(last_of(period.days) + 1)}"
   }
 
-  days_to_go = run.needed - run.days.size
-  "clock {state}, {100 * run.days.size / run.needed}% done, {days_to_go.with_noun("day")} to go"
+  days_to_go = period.needed - period.days.size
+  share = 100 * period.days.size / period.needed
+  "clock {state}, {share}% done, {days_to_go.with_noun("day")} to go"
 }
 
 fn expected_loss(loss: LostRight) -> Text {
@@ -76,7 +78,8 @@ fn expected_risk(risk: Threat) -> Text {
 
 fn expected_warning(kind: Kind, world: World) -> Text {
   record = "a record of {["use", "secret use", "no use"][Int(kind)]}"
-  "      out of date: {record} has no last day, and isn't followed past {date_at(world.dated())}"
+  end = date_at(world.dossier_day())
+  "      out of date: {record} has no last day, and isn't followed past {end}"
 }
 
 fn expected_ground(ground: Ground) -> Text {
@@ -84,20 +87,20 @@ fn expected_ground(ground: Ground) -> Text {
   "{if kind == :gate { "a gate" } else { "no use" }} since {Date.from_day_number(since)}"
 }
 
-fn expected_period(run: Run, outcome: Outcome, world: World, home: Home) -> List<Text> {
-  var owners = run.days.map(day => world.owner_on(home, day))
+fn expected_period(period: ModelPeriod, outcome: Outcome, world: World, home: Home) -> List<Text> {
+  var owners = period.days.map(day => world.owner_on(home, day))
   owners.dedup()
 
-  dates = "{date_at(run.days[0])} to {date_at(last_of(run.days))}"
-  tally = "        {run.days.size.with_noun("day")} counted, {run.needed} needed"
+  dates = "{date_at(period.days[0])} to {date_at(last_of(period.days))}"
+  tally = "        {period.days.size.with_noun("day")} counted, {period.needed} needed"
   var lines: List<Text> = ["      period {dates}, under {owners.join(", then ")}"]
   lines.push(
-    if run.completed is some(day) { "{tally}: completed on {date_at(day)}" } else { tally }
+    if period.completed is some(day) { "{tally}: completed on {date_at(day)}" } else { tally }
   )
-  if run.restarted is some((day, reason)) {
+  if period.restarted is some((day, reason)) {
     lines.push("        clock restarted on {date_at(day)}: {expected_reason(reason)}")
-  } else if run.completed is none {
-    due = date_at(world.as_of() + run.needed - run.days.size)
+  } else if period.completed is none {
+    due = date_at(world.asked_day() + period.needed - period.days.size)
     lines.push(
       if outcome.obstacle is some((day, reason)) {
         words = if reason is :stopped_by(cause) { expected_cause(cause) } else { "a new owner" }
@@ -178,7 +181,7 @@ test "it says what the model finds where a record has no last day" (
 }
 
 fn expect_same_report(world: World, with_timeline: Bool) {
-  text = report_of(world.dossier(), date_at(world.as_of()), with_timeline)
+  text = report_of(world.dossier(), date_at(world.asked_day()), with_timeline)
   expect text == expected_report(world, with_timeline).join("\n") + "\n"
 }
 

@@ -323,7 +323,7 @@ test "a later day's forecast names no use that's out of date" {
 // and each record of secret use or no use that's still going on stays true.
 fn with_best_future(world: World) -> Dossier {
   var dossier = world.dossier()
-  (from, to) = (date_at(world.as_of() + 1), date_at(world.as_of() + 3 * 365))
+  (from, to) = (date_at(world.asked_day() + 1), date_at(world.asked_day() + 3 * 365))
   dossier.history += dossier.history.filter_map(event => match event {
     :secret_use(use) => Event.secret_use(try carried_on(use, from, to))
     :no_use(use) => Event.no_use(try carried_on(use, from, to))
@@ -347,12 +347,12 @@ fn standings_in(dossier: Dossier, as_of: Date) -> List<Standing> {
 }
 
 test "a date is promised exactly when daily use would make it come true" (world: World) {
-  (dossier, as_of) = (world.dossier(), date_at(world.as_of()))
-  later = standings_in(with_best_future(world), date_at(world.as_of() + 3 * 365))
+  (dossier, as_of) = (world.dossier(), date_at(world.asked_day()))
+  later = standings_in(with_best_future(world), date_at(world.asked_day() + 3 * 365))
   var promises = List<Text>()
   for at, standing in standings_in(dossier, as_of) {
     period = standing.current() else continue
-    due = date_at(world.as_of() + period.days_left())
+    due = date_at(world.asked_day() + period.days_left())
     completed = later[at].periods[standing.periods.size - 1].completed_on()
     if period.completed_on() is none and completed == due.day_number() {
       promises.push("        will complete on {due} if every further day counts")

@@ -46,16 +46,17 @@ data Handover { home: Home, on: Offset, by: TransferKind }
 
 // Use of the whole lane by everyone, without which few drawn histories would complete a period.
 // If it's staggered, each stretch is used in its own two spells, so a route's days differ from its
-// stretches'. If it's lapsed, a year of use is followed by a gate and a disuse that each last about
-// a year, and then by more use. Such a history goes on longer, so that a right can be regained.
+// stretches'. If it's interrupted, a year of use is followed by a gate and a disuse that each last
+// about a year, and then by more use. Such a history goes on longer, so that a right can be
+// regained.
 type Habit =
   | unbroken
   | with_gaps
   | unrecorded
   | staggered(lower: Lag, middle: Lag, upper: Lag)
-  | lapsed(gate: Lapse, no_use: Lapse, resumed: Lag)
+  | interrupted(gate: YearLongRun, no_use: YearLongRun, resumed: Lag)
 
-data Lapse { delay: Slack, extra_days: Slack }
+data YearLongRun { delay: Slack, extra_days: Slack }
 
 // How long a kind of run takes to lose a right.
 table Patience | years: Int? {
@@ -84,11 +85,11 @@ pub fn date_at(offset: Int) -> Date { origin.plus_days(offset) else panic("offse
 
 fn day_at(offset: Int) -> Int { date_at(offset).day_number() }
 
-pub fn World.as_of(self) -> Int {
-  (if @habit is :lapsed(_, _, _) { 1134 } else { 1000 }) - @days_left_out
+pub fn World.asked_day(self) -> Int {
+  (if @habit is :interrupted(_, _, _) { 1134 } else { 1000 }) - @days_left_out
 }
 
-pub fn World.dated(self) -> Int { @as_of() - @days_stale }
+pub fn World.dossier_day(self) -> Int { @asked_day() - @days_stale }
 
 fn World.all_records(self) -> List<Record> {
   @records + match @habit {
@@ -98,7 +99,7 @@ fn World.all_records(self) -> List<Record> {
     :staggered(lower, middle, upper) => everyone_uses(:lower, [lower, lower + 600], 370)
       + everyone_uses(:middle, [middle, middle + 500], 370)
       + everyone_uses(:upper, [upper, upper + 400], 370)
-    :lapsed(gate, no_use, resumed) => everyone_uses(:whole_lane, [0, 740 + resumed / 2], 370)
+    :interrupted(gate, no_use, resumed) => everyone_uses(:whole_lane, [0, 740 + resumed / 2], 370)
       + [gate.record(:gate, :lower_two), no_use.record(:no_use, :whole_lane)]
   }
 }
@@ -121,7 +122,7 @@ pub fn World.with_ongoing(self, kind: Kind, from: Offset) -> World {
   World { ..self, records: @records + [record] }
 }
 
-fn Lapse.record(self, kind: Kind, reach: Reach) -> Record {
+fn YearLongRun.record(self, kind: Kind, reach: Reach) -> Record {
   Record { kind, homes: :both, modes: :both, reach, from: 370 + @delay, length: 363 + @extra_days }
 }
 
@@ -198,7 +199,7 @@ fn World.property(self, home: Home) -> Property {
 
 pub fn World.dossier(self) -> Dossier {
   Dossier {
-    as_of: date_at(@dated()),
+    as_of: date_at(@dossier_day()),
     rules: Rules {
       ..@rules,
       years: YearsNeeded { walking: 1, driving: 2 },
@@ -215,9 +216,9 @@ fn Record.goes_on(self) -> Bool {
   @is_ongoing and @length is none and @kind is :use | :secret_use | :no_use
 }
 
-fn Record.covers(self, day: Int, dated: Int) -> Bool {
+fn Record.covers(self, day: Int, dossier_day: Int) -> Bool {
   if @kind != :release and @length is some(length) { return @from <= day <= @from + length }
-  if @goes_on() { return @from <= day <= dated }
+  if @goes_on() { return @from <= day <= dossier_day }
   if @kind is :permission | :gate { @from <= day } else { @from == day }
 }
 
@@ -238,7 +239,7 @@ fn reports_of_use(kinds: [Kind]) -> Int {
   [Kind.use, Kind.secret_use, Kind.no_use].count(kind => kinds.has(kind))
 }
 
-pub data Run {
+pub data ModelPeriod {
   days: List<Int> = [],
   needed: Int = 0,
   completed: Int? = none,
@@ -248,7 +249,7 @@ pub data Run {
 pub data Finding { has_open_use: Bool, causes: List<Cause>, is_counted: Bool }
 
 pub data Outcome {
-  runs: List<Run> = [],
+  periods: List<ModelPeriod> = [],
   losses: List<LostRight> = [],
   releases: List<Int> = [],
   held_since: Int? = none,
@@ -257,7 +258,7 @@ pub data Outcome {
   unknown: List<Int> = [],
   disputed: List<Int> = [],
   findings: List<(Int, Finding)> = [],  // There's one for each day.
-  obstacle: (Int, Reason)? = none,      // It keeps the last run from completing when it's due.
+  obstacle: (Int, Reason)? = none,      // It keeps the last period from completing when it's due.
 }
 
 pub fn World.model(self, home: Home, mode: Mode, stretch: Str) -> Outcome {
@@ -268,75 +269,120 @@ pub fn World.model(self, home: Home, mode: Mode, stretch: Str) -> Outcome {
   })
 
   fresh_starts = @handovers_of(home).filter(h => not @rules.joins_owners_by.has(h.by))
-  var outcome = Outcome {}, run = Run {}, days_of_grace = 0
-  var lapses = Map<RunKind, Int>()  // The first day of each run that's going on.
-  for day in home.since..=@as_of() {
-    kinds = records.filter(record => record.covers(day, @dated())).map(record => record.kind)
-    if reports_of_use(kinds) == 0 { outcome.unknown.push(day) }
-    if reports_of_use(kinds) > 1 { outcome.disputed.push(day) }
-    if kinds.has(:release) { outcome.releases.push(day) }
-
+  var outcome = Outcome {}, right = ModelRight {}
+  var clock = ModelClock { years: if mode == :walking { 1 } else { 2 }, grace: @grace }
+  for day in home.since..=@asked_day() {
+    kinds = records.filter(record => record.covers(day, @dossier_day())).map(record => record.kind)
     faults = @faults(kinds)
-    var reason: Reason? = none
-    if faults.first_where(fault => fault.1 == :restarts_after_grace) is some(fault) {
-      days_of_grace += 1
-      if days_of_grace > @grace { reason = :grace_ran_out(fault.0) }
-    }
+    outcome.note(day, kinds, faults)
 
-    if faults.first_where(fault => fault.1 == :restarts) is some(fault) {
-      reason = :stopped_by(fault.0)
-    }
-
+    var reason = clock.interrupt(faults)
     if fresh_starts.any(handover => handover.on == day) { reason = :new_owner }
-    lapses = lapses_after(lapses, kinds, day)
-    if outcome.held_since is some(gained) and @ground_on(day, kinds, lapses) is some(ground) {
-      outcome.losses.push(LostRight { gained_on: day_at(gained), lost_on: day_at(day), ground })
-      outcome.held_since = none
-      reason = reason else :right_lost
-    }
-
-    if run.days.size > 0 and reason is some(why) {
-      outcome.runs.push(Run { ..run, restarted: (day, why) })
-      run = Run {}
-    }
-
-    is_counted = faults.all(fault => fault.1 == :ignored)
-    causes = faults.map(fault => fault.0)
-    outcome.findings.push((day, Finding { has_open_use: kinds.has(:use), causes, is_counted }))
-    if is_counted {
-      if run.days.is_empty() {
-        run.needed = days_to_anniversary(day, if mode == :walking { 1 } else { 2 })
-      }
-
-      run.days.push(day)
-      days_of_grace = 0
-      if run.days.size == run.needed {
-        run.completed = day
-        outcome.held_since = outcome.held_since else day
-      }
-    }
+    if right.lose_if_due(self, day, kinds) { reason = reason else :right_lost }
+    if reason is some(why) { clock.restart(day, why) }
+    if is_counted(faults) { clock.count(day) }
+    if clock.current.completed == day { right.gain(day) }
   }
 
-  if outcome.held_since is not none { outcome.risk = @risk_from(lapses) }
-  if @as_of() > @dated() {
-    begun = records.filter(record => record.goes_on() and record.from <= @as_of())
-    kinds_begun = begun.map(record => record.kind)
-    outcome.out_of_date = [Kind.use, Kind.secret_use, Kind.no_use].filter(k => kinds_begun.has(k))
+  Outcome {
+    ..outcome,
+    periods: clock.periods(),
+    losses: right.losses,
+    held_since: right.held_since,
+    risk: right.risk(self),
+    out_of_date: @out_of_date(records),
+    obstacle: @first_obstacle(clock.current, records, fresh_starts),
   }
-
-  if run.days.size > 0 {
-    outcome.obstacle = @first_obstacle(records, fresh_starts, @as_of() + run.needed - run.days.size)
-    outcome.runs.push(run)
-  }
-
-  outcome
 }
 
-fn lapses_after(lapses: Map<RunKind, Int>, kinds: [Kind], day: Int) -> Map<RunKind, Int> {
+fn is_counted(faults: [(Cause, Effect)]) -> Bool { faults.all(fault => fault.1 == :ignored) }
+
+fn Outcome.note(edit self, day: Int, kinds: [Kind], faults: [(Cause, Effect)]) {
+  if reports_of_use(kinds) == 0 { @unknown.push(day) }
+  if reports_of_use(kinds) > 1 { @disputed.push(day) }
+  if kinds.has(:release) { @releases.push(day) }
+
+  causes = faults.map(fault => fault.0)
+  finding = Finding { has_open_use: kinds.has(:use), causes, is_counted: is_counted(faults) }
+  @findings.push((day, finding))
+}
+
+// `current` has no days while no clock is running.
+type ModelClock {
+  years: Int,
+  grace: Int,
+  ended: List<ModelPeriod> = [],
+  current: ModelPeriod = ModelPeriod {},
+  days_of_grace: Int = 0,
+}
+
+// Spends any grace on a day with these faults, and returns why they restart the clock, if they do.
+fn ModelClock.interrupt(edit self, faults: [(Cause, Effect)]) -> Reason? {
+  var reason: Reason? = none
+  if faults.first_where(fault => fault.1 == :restarts_after_grace) is some(fault) {
+    @days_of_grace += 1
+    if @days_of_grace > @grace { reason = :grace_ran_out(fault.0) }
+  }
+
+  if faults.first_where(fault => fault.1 == :restarts) is some(fault) {
+    reason = :stopped_by(fault.0)
+  }
+
+  reason
+}
+
+fn ModelClock.restart(edit self, day: Int, reason: Reason) {
+  if @current.days.is_empty() { return }
+  @ended.push(ModelPeriod { ..@current, restarted: (day, reason) })
+  @current = ModelPeriod {}
+}
+
+fn ModelClock.count(edit self, day: Int) {
+  if @current.days.is_empty() { @current.needed = days_to_anniversary(day, @years) }
+  @current.days.push(day)
+  @days_of_grace = 0
+  if @current.days.size == @current.needed { @current.completed = day }
+}
+
+fn ModelClock.periods(self) -> List<ModelPeriod> {
+  if @current.days.is_empty() { @ended } else { @ended + [@current] }
+}
+
+type ModelRight {
+  held_since: Int? = none,
+  losses: List<LostRight> = [],
+  runs: Map<RunKind, Int> = Map(),  // The first day of each run that's going on.
+}
+
+fn ModelRight.gain(edit self, day: Int) { @held_since = @held_since else day }
+
+// Follows the runs through this day, and returns whether the right was lost on it.
+fn ModelRight.lose_if_due(edit self, world: World, day: Int, kinds: [Kind]) -> Bool {
+  @runs = runs_after(@runs, kinds, day)
+  gained = @held_since else return false
+  ground = world.ground_on(day, kinds, @runs) else return false
+  @losses.push(LostRight { gained_on: day_at(gained), lost_on: day_at(day), ground })
+  @held_since = none
+  true
+}
+
+// Lets the runs go on, day after day, until one loses the right.
+fn ModelRight.risk(self, world: World) -> Threat? {
+  if @held_since is none or @runs.is_empty() { return none }
+  for day in world.asked_day() + 1..=world.asked_day() + 2 * 366 {
+    if world.ground_on(day, [], @runs) is some(ground) {
+      return Threat { lost_on: day_at(day), ground }
+    }
+  }
+
+  none
+}
+
+fn runs_after(runs: Map<RunKind, Int>, kinds: [Kind], day: Int) -> Map<RunKind, Int> {
   var going_on = Map<RunKind, Int>()
   if kinds.has(:use) or kinds.has(:secret_use) { return going_on }
-  if kinds.has(:gate) { going_on[:gate] = lapses.get(:gate) else day }
-  if kinds.has(:no_use) { going_on[:no_use] = lapses.get(:no_use) else day }
+  if kinds.has(:gate) { going_on[:gate] = runs.get(:gate) else day }
+  if kinds.has(:no_use) { going_on[:no_use] = runs.get(:no_use) else day }
   going_on
 }
 
@@ -345,34 +391,30 @@ fn World.deadline(self, kind: RunKind, since: Int) -> Int? {
   since + days_to_anniversary(since, years) - 1
 }
 
-fn World.ground_on(self, day: Int, kinds: [Kind], lapses: Map<RunKind, Int>) -> Ground? {
+fn World.ground_on(self, day: Int, kinds: [Kind], runs: Map<RunKind, Int>) -> Ground? {
   if kinds.has(:release) { return :release }
-  for kind, since in lapses {
+  for kind, since in runs {
     if @deadline(kind, since) == day { return :run(kind, day_at(since)) }
   }
 
   none
 }
 
-// Lets the runs go on, day after day, until one loses the right.
-fn World.risk_from(self, lapses: Map<RunKind, Int>) -> Threat? {
-  if lapses.is_empty() { return none }
-  for day in @as_of() + 1..=@as_of() + 2 * 366 {
-    if @ground_on(day, [], lapses) is some(ground) {
-      return Threat { lost_on: day_at(day), ground }
-    }
-  }
-
-  none
+fn World.out_of_date(self, records: [Record]) -> List<Kind> {
+  if @asked_day() <= @dossier_day() { return [] }
+  begun = records.filter(record => record.goes_on() and record.from <= @asked_day())
+  [Kind.use, Kind.secret_use, Kind.no_use].filter(kind => begun.any(record => record.kind == kind))
 }
 
 fn World.first_obstacle(
   self,
+  current: ModelPeriod,
   records: [Record],
   fresh_starts: [Handover],
-  due: Int,
 ) -> (Int, Reason)? {
-  for day in @as_of() + 1..due + 1 {
+  if current.days.is_empty() { return none }
+  due = @asked_day() + current.needed - current.days.size
+  for day in @asked_day() + 1..due + 1 {
     if fresh_starts.any(handover => handover.on == day) { return (day, :new_owner) }
 
     // For a forecast, what's going on still will be on that day.
@@ -415,7 +457,7 @@ pub fn model_days_end_to_end(route: Route, outcomes: [Outcome]) -> Int {
   var forfeits = List<Int>()               // The days of losses and releases.
   for at, outcome in outcomes {
     if not route.along.has(stretch_names[at]) { continue }
-    for day in outcome.runs.flat_map(run => run.days) { stretches_counted.increment(day) }
+    for day in outcome.periods.flat_map(period => period.days) { stretches_counted.increment(day) }
     forfeits += outcome.losses.map(loss => offset_of(loss.lost_on)) + outcome.releases
   }
 
@@ -437,13 +479,13 @@ test "the library agrees with a day-by-day model" (world: World, home: Home, mod
 // Few drawn rules leave a clock paused all through a run, for the loss to restart it.
 test "it agrees with the day-by-day model where a run only pauses the clock" (
   world: World,
-  gate: Lapse,
-  no_use: Lapse,
+  gate: YearLongRun,
+  no_use: YearLongRun,
   resumed: Lag,
 ) {
   rules = Rules { ..world.rules, gate: :pauses, no_use: :pauses, unknown: :pauses }
   expect_agreement(
-    World { ..world, rules, habit: :lapsed(gate, no_use, resumed) },
+    World { ..world, rules, habit: :interrupted(gate, no_use, resumed) },
     :birch,
     :walking,
   )
@@ -460,7 +502,7 @@ test "it agrees with the day-by-day model where a claim is signed away before it
 }
 
 fn expect_agreement(world: World, home: Home, mode: Mode) {
-  household = assess(world.dossier(), date_at(world.as_of()))[Int(home)]
+  household = assess(world.dossier(), date_at(world.asked_day()))[Int(home)]
   progress = if mode == :walking { household.walking } else { household.driving }
   outcomes = stretch_names.map(stretch => world.model(home, mode, stretch))
   for at, expected in outcomes {
@@ -471,7 +513,7 @@ fn expect_agreement(world: World, home: Home, mode: Mode) {
     expect standing.qualified_on().map(day => offset_of(day)) == expected.held_since
     expect standing.tenure.risk == expected.risk
     expect standing.out_of_date == expected.out_of_date
-    expect expected.runs == standing.periods.map(period => Run {
+    expect expected.periods == standing.periods.map(period => ModelPeriod {
       days: offsets_in(period.counted),
       needed: period.days_needed(),
       completed: period.completed_on().map(day => offset_of(day)),
