@@ -144,7 +144,7 @@ fn Page.timeline(edit self, spells: [Spell], rules: Rules) {
   for spell in spells {
     causes =
       Cause.all.filter(cause => spell.facts.shows(cause)).map(cause => cause_text(cause)).join(", ")
-    outcome = if rules.obstacle(spell.facts) is not none {
+    outcome = if rules.cause_against(spell.facts) is not none {
       "not counted ({causes})"
     } else if causes.is_empty() {
       "counted"

@@ -28,7 +28,7 @@ pub type YearsNeeded = law.YearsNeeded
 pub type YearsToLose = law.YearsToLose
 pub type Years = calendar.Years
 pub type Effect = law.Effect
-pub type Loss = law.Loss
+pub type HeededEffect = law.HeededEffect
 pub type Mode = law.Mode
 pub type Lane = lane.Lane
 pub type Stretch = lane.Stretch
@@ -70,6 +70,9 @@ pub type Day = calendar.Day
 
 // How far a qualified route was traveled as a whole.
 pub type EndToEnd = end_to_end.EndToEnd
+
+// This is the earlier name of HeededEffect, which callers may still use. For a loss, see LostRight.
+pub type Loss = HeededEffect
 
 // `as_of` is the day that was asked about.
 pub data Household { property: Text, as_of: Date, walking: Progress, driving: Progress }

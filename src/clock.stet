@@ -4,7 +4,7 @@ import ./day_set { covers }
 import ./evidence { Evidence }
 import ./law { Cause, Rules, counts, restarts, spends_grace }
 import ./period { Period, Restart }
-import ./timeline { Spell, day_after }
+import ./timeline { Spell, next_day }
 
 // Returns a period for each time that the clock started. Only the last can still be running.
 pub fn periods_of(evidence: Evidence, days: Span, rules: Rules, years: Years) -> List<Period> {
@@ -26,7 +26,7 @@ pub fn periods_of(evidence: Evidence, days: Span, rules: Rules, years: Years) ->
   for at, spell in spells {
     invariant every day: Day {
       is_counted(periods, day)
-        == (days.first <= day < day_after(spells[..at], days)
+        == (days.first <= day < next_day(spells[..at], days)
           and counts(rules, evidence.facts_on(day)))
     }
 
@@ -34,25 +34,25 @@ pub fn periods_of(evidence: Evidence, days: Span, rules: Rules, years: Years) ->
     invariant every period in periods {
       period.years == years
         and days.has(period.start())
-        and runs_until_broken(period, evidence, rules, day_after(spells[..at], days) - 1)
+        and runs_until_broken(period, evidence, rules, next_day(spells[..at], days) - 1)
         and period.restart?.reason is not some(:new_owner | :right_lost)
     }
 
     invariant if periods.last() is some(latest) and latest.restart is none {
       grace_left
-        == rules.grace_days - grace_spent(evidence, rules, day_after(spells[..at], days) - 1)
+        == rules.grace_days - grace_spent(evidence, rules, next_day(spells[..at], days) - 1)
     }
 
     proof grace_through(spell, evidence, rules)
-    obstacle = rules.obstacle(spell.facts)
+    against = rules.cause_against(spell.facts)
     if edit periods.last() is some(running) and running.restart is none {
-      if obstacle is some(cause) {
+      if against is some(cause) {
         running.restart = interrupt(spell.days, cause, rules, edit grace_left)
       } else {
         running.count(spell.days)
         grace_left = rules.grace_days
       }
-    } else if obstacle is none {
+    } else if against is none {
       periods.push(Period(spell.days, years))
       grace_left = rules.grace_days
     }
@@ -61,7 +61,7 @@ pub fn periods_of(evidence: Evidence, days: Span, rules: Rules, years: Years) ->
   periods
 }
 
-// Returns the restart that these lost days bring about, or none if they only pause the clock.
+// Returns the restart that these uncounted days bring about, or none if they only pause the clock.
 fn interrupt(days: Span, cause: Cause, rules: Rules, edit grace_left: Size) -> Restart? {
   match rules.effect_of(cause) {
     :ignored | :pauses => none

@@ -9,10 +9,10 @@ const gated: List<Kind> = [:use, :gate]
 const unused: List<Kind> = [:no_use]
 const unknown: List<Kind> = []
 
-// Lays runs of so many days end to end from day 0. Returns each period's days and its restart.
-fn replay(runs: [(Int, List<Kind>)], rules: Rules = usual_rules) -> List<(Int, Restart?)> {
+// Lays spells of so many days end to end from day 0. Returns each period's days and its restart.
+fn replay(spells: [(Int, List<Kind>)], rules: Rules = usual_rules) -> List<(Int, Restart?)> {
   var entries = List<Entry>(), first = 0
-  for (size, kinds) in runs {
+  for (size, kinds) in spells {
     for kind in kinds {
       entries.push(Entry { kind, days: Span { first, last: first + size - 1 } })
     }
@@ -29,10 +29,11 @@ test "the clock doesn't start without a counted day" {
 }
 
 test "permission restarts the clock, pauses it or is ignored, as the rules say" {
-  runs = [(100, open_use), (50, permitted), (10, open_use)]
-  expect replay(runs) == [(100, Restart { on: 100, reason: :stopped_by(:permission) }), (10, none)]
-  expect replay(runs, Rules { ..usual_rules, permission: :pauses }) == [(110, none)]
-  expect replay(runs, Rules { ..usual_rules, permission: :ignored }) == [(160, none)]
+  spells = [(100, open_use), (50, permitted), (10, open_use)]
+  expect replay(spells)
+    == [(100, Restart { on: 100, reason: :stopped_by(:permission) }), (10, none)]
+  expect replay(spells, Rules { ..usual_rules, permission: :pauses }) == [(110, none)]
+  expect replay(spells, Rules { ..usual_rules, permission: :ignored }) == [(160, none)]
 }
 
 test "the clock restarts on the first day past the grace" {

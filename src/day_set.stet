@@ -72,7 +72,7 @@ pub fn DaySet.intersection(self, other: DaySet) -> DaySet {
   DaySet(in_both)
 }
 
-// Returns the last day of the run, starting at `day`, that's all in the set or all outside it.
+// Returns the last day of the span, starting at `day`, that's all in the set or all outside it.
 pub fn DaySet.steady_until(self, day: Day) -> Day {
   claim result >= day
   claim every later: Day {
@@ -106,7 +106,7 @@ proof fn spans_add_up(spans: [Span], day: Int) {
 }
 
 // Days in a row are all in one span, which starts with them if it lacks the day before.
-pub proof fn span_has_run(spans: [Span], first: Day, last: Day) {
+pub proof fn span_has_days(spans: [Span], first: Day, last: Day) {
   require are_apart(spans)
   decreases last - first
 
@@ -114,5 +114,5 @@ pub proof fn span_has_run(spans: [Span], first: Day, last: Day) {
     any span in spans { span.first <= first and last <= span.last }
   }
 
-  if first < last { span_has_run(spans, first, last - 1) }
+  if first < last { span_has_days(spans, first, last - 1) }
 }

@@ -1,4 +1,4 @@
-test "spans that touch or overlap become one run" {
+test "spans that touch or overlap become one span" {
   set = DaySet([Span { first: 8, last: 9 }, Span { first: 1, last: 7 }, Span { first: 2, last: 3 }])
   expect not set.has(0) and set.steady_until(-5) == 0
   expect set.has(1) and set.steady_until(1) == 9
@@ -7,7 +7,7 @@ test "spans that touch or overlap become one run" {
 
 type EarlyDay = Day where 0 <= it <= 20
 
-test "a set has the days of its spans, and each run is as long as it can be" (
+test "a set has the days of its spans, and each steady span is as long as it can be" (
   ends: List<(EarlyDay, EarlyDay)>,
   day: EarlyDay,
 ) {

@@ -48,7 +48,7 @@ fn first_obstacle(
   last_joined = owners.end_of_chain(rules, Span { first: asked, last: due })
   for spell in as_written.expected_spells(Span { first: asked + 1, last: due }) {
     if spell.days.first > last_joined { break }
-    if rules.obstacle(if_used(spell.facts)) is some(cause) {
+    if rules.cause_against(if_used(spell.facts)) is some(cause) {
       return Obstacle { on: spell.days.first, hindrance: :recorded(cause) }
     }
   }

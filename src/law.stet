@@ -8,12 +8,12 @@ pub type TransferKind = sale | gift | inheritance | foreclosure | other
 // What a day does to a running clock, from the mildest to the harshest.
 pub type Effect =
   | ignored               // The day can still count.
-  | pauses                // The day is lost, and earlier ones are kept.
+  | pauses                // The day doesn't count, and earlier ones are kept.
   | restarts_after_grace  // It pauses, until there are more such days than the grace allows.
-  | restarts              // The day is lost, and so are all the earlier ones.
+  | restarts              // The day doesn't count, and the clock goes back to zero.
 
 // The effect of a day without open use, which no rule may count.
-pub type Loss = Effect where it != :ignored, "can't be ignored, since only open use counts"
+pub type HeededEffect = Effect where it != :ignored, "can't be ignored, since only open use counts"
 
 pub data YearsNeeded { walking: Years, driving: Years }
 
@@ -30,9 +30,9 @@ pub data Rules {
   permission: Effect,
   gate: Effect,
   objection: Effect,
-  secret_use: Loss,
-  no_use: Loss,
-  unknown: Loss,
+  secret_use: HeededEffect,
+  no_use: HeededEffect,
+  unknown: HeededEffect,
   grace_days: Size,
   years_to_lose: YearsToLose = YearsToLose {},
 }
@@ -135,7 +135,7 @@ spec fn has_effect(rules: Rules, facts: Facts, effect: Effect) -> Bool {
 }
 
 // Returns the harshest reason why a day doesn't count, or none if it counts.
-pub fn Rules.obstacle(self, facts: Facts) -> Cause? {
+pub fn Rules.cause_against(self, facts: Facts) -> Cause? {
   claim (result is none) == counts(self, facts)
   claim (result is some(cause) and @effect_of(cause) == :restarts) == restarts(self, facts)
   claim (result is some(cause) and @effect_of(cause) == :restarts_after_grace)
@@ -152,3 +152,6 @@ pub fn Rules.obstacle(self, facts: Facts) -> Cause? {
 
   harshest
 }
+
+// This is the earlier name of `cause_against`, which callers may still use.
+pub fn Rules.obstacle(self, facts: Facts) -> Cause? { @cause_against(facts) }

@@ -1,4 +1,4 @@
-// One run of a claim's clock, from its first counted day until it's restarted.
+// What a claim's clock counts, from its first counted day until it's restarted.
 import ./calendar { Day, Span, Years, days_in_years, have_gone_by, reaches_anniversary }
 import ./day_set { covers }
 import ./law { Cause }
@@ -78,7 +78,7 @@ pub spec fn Period.last_day_running(self, as_of: Int) -> Int {
 
 pub fn Period.days_counted(self) -> Int { @counted.sum(span => span.size()) }
 
-// A pause doesn't change this, so each day that's lost puts off completion by one day.
+// A pause doesn't change this, so each day that doesn't count puts off completion by one day.
 pub fn Period.days_needed(self) -> Int {
   claim reaches_anniversary(@counted[0].first, @years, result)
 

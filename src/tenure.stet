@@ -23,7 +23,7 @@ pub fn follow_right(edit periods: List<Period>, threats: [Threat], asked: Day) -
   claim are_parts_of(periods, old periods, result.losses)
 
   var tenure = Tenure {}
-  while first_completion(periods, day_after(tenure.losses)) is some(gained_on) {
+  while first_completion(periods, earliest_start(tenure.losses)) is some(gained_on) {
     invariant tenure.held_since is none and tenure.risk is none
     invariant are_losses_right(tenure.losses, periods, threats, asked)
     invariant are_successive(periods) and are_in_bounds(periods)
@@ -43,7 +43,7 @@ pub fn follow_right(edit periods: List<Period>, threats: [Threat], asked: Day) -
 }
 
 // No day before this one helps toward the right that's held, or is still to be gained.
-fn day_after(losses: [LostRight]) -> Int {
+fn earliest_start(losses: [LostRight]) -> Int {
   if losses.last() is some(latest) { latest.lost_on + 1 } else { first_day }
 }
 
@@ -100,7 +100,7 @@ pub spec fn is_tenure_right(
   asked: Day,
 ) -> Bool {
   are_losses_right(tenure.losses, periods, threats, asked)
-    and is_first_completion(tenure.held_since, periods, day_after(tenure.losses))
+    and is_first_completion(tenure.held_since, periods, earliest_start(tenure.losses))
     and if tenure.held_since is some(gained_on) {
       is_first_threat(tenure.risk, threats, gained_on)
         and not (tenure.risk is some(risk) and risk.lost_on <= asked)

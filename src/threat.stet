@@ -1,6 +1,6 @@
 // The days on which a claim's right is lost, if it's held then.
 import ./calendar { Day, Span, Years, days_in_years, last_day }
-import ./day_set { covers, span_has_run }
+import ./day_set { covers, span_has_days }
 import ./law { Rules, RunKind }
 import ./timeline { Spell, merged_days }
 
@@ -62,7 +62,7 @@ fn runs_in(spells: [Spell], rules: Rules, kind: RunKind, asked: Day) -> List<Thr
       }
     }
   } by {
-    if threat.ground is :run(_, since) { span_has_run(runs, since, min(threat.lost_on, asked)) }
+    if threat.ground is :run(_, since) { span_has_days(runs, since, min(threat.lost_on, asked)) }
   }
 
   runs.filter_map(run => threat_from(run, kind, years, asked))

@@ -1,4 +1,4 @@
-// Turns one claim's records into spells: runs of days about which the same facts are known.
+// Turns one claim's records into spells: spans of days about which the same facts are known.
 import ./calendar { Day, Span }
 import ./day_set { DaySet, are_apart, covers }
 import ./history { Kind }
@@ -44,15 +44,15 @@ pub spec fn are_in_order(spells: [Spell]) -> Bool {
 }
 
 // The first day of the span that these spells haven't reached.
-pub spec fn day_after(spells: [Spell], span: Span) -> Int {
+pub spec fn next_day(spells: [Spell], span: Span) -> Int {
   if spells.last() is some(latest) { latest.days.last + 1 } else { span.first }
 }
 
 // Divides a span into spells, in order.
 pub fn spells_of(entries: [Entry], span: Span) -> List<Spell> {
   claim are_in_order(result)
-  claim every at, spell in result { spell.days.first == day_after(result[..at], span) }
-  claim day_after(result, span) == span.last + 1
+  claim every at, spell in result { spell.days.first == next_day(result[..at], span) }
+  claim next_day(result, span) == span.last + 1
   claim every day: Day {
     span.has(day) == any spell in result { spell.days.has(day) }
   }
@@ -66,7 +66,7 @@ pub fn spells_of(entries: [Entry], span: Span) -> List<Spell> {
   coverage = Coverage(entries)
   var spells = List<Spell>(), first: Int = span.first
   while first <= span.last {
-    invariant first == day_after(spells, span)
+    invariant first == next_day(spells, span)
 
     last = min(coverage.steady_until(first), span.last)
     spells.push(Spell { days: Span { first, last }, facts: coverage.facts_on(first) })

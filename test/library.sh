@@ -160,6 +160,13 @@ test "a caller can tell why a dossier is refused" {
     fails Problem { path: "properties[0].routes[0]", fault: :bad_route(:stops_short("South")) }
 }
 
+test "a caller can still use the names that have been replaced" {
+  effect: rights.Loss = :restarts
+  rules = Rules { ..by_hand.rules, unknown: effect }
+  expect rules.obstacle(Facts {}) == :no_evidence
+  expect rules.cause_against(Facts {}) == :no_evidence
+}
+
 test "a caller can print the report" {
   expect report.render(by_hand, rights.assess(by_hand))
     .contains("    Route from oak along Ford: qualified on 2002-01-04\n")
