@@ -190,8 +190,8 @@ fn risk_text(risk: Threat) -> Text {
 }
 
 fn out_of_date_text(kind: Kind, dates: Dates) -> Text {
-  words = kind.name.replace("_", " ")
-  "out of date: a record of {words} has no last day, and isn't followed past {date(dates.dossier)}"
+  record = "a record of {kind_text(kind)}"
+  "out of date: {record} has no last day, and isn't followed past {date(dates.dossier)}"
 }
 
 fn ground_text(ground: Ground) -> Text {
@@ -232,6 +232,17 @@ table cause_text(cause: Cause) -> Str {
   :no_evidence => "no evidence of use"
 }
 
+// `assess` gives only the first three as out of date.
+table kind_text(kind: Kind) -> Str {
+  :use        => "use"
+  :secret_use => "secret use"
+  :no_use     => "no use"
+  :permission => "permission"
+  :gate       => "gate"
+  :objection  => "objection"
+  :release    => "release"
+}
+
 fn span_text(span: Span) -> Text {
   "{date(span.first)} to {date(span.last)} ({span.size().with_noun("day")})"
 }
@@ -256,11 +267,7 @@ spec fn shows_gaps(text: [u8], gaps: [Span]) -> Bool {
   }
 }
 
-spec fn shows(text: [u8], line: [u8]) -> Bool {
-  opaque
-
-  text.contains(line)
-}
+spec fn shows(text: [u8], line: [u8]) -> Bool { text.contains(line) }
 
 // Whatever the one text shows, the other does.
 spec fn keeps(text: [u8], longer: [u8]) -> Bool {

@@ -23,6 +23,12 @@ pub fn Span.has(self, day: Day) -> Bool { @first <= day <= @last }
 
 pub fn Span.size(self) -> Int { @last - @first + 1 }
 
+pub spec fn are_in_order(spans: [Span]) -> Bool {
+  every i in 0..spans.size {
+    every j in i + 1..spans.size { spans[i].last < spans[j].first }
+  }
+}
+
 // The same date `years` later, or none if that's past the calendar's end. The anniversary of
 // February 29 in a common year is March 1, so that a period is never a day short.
 spec fn anniversary(start: Day, years: Years) -> Date? {

@@ -24,7 +24,7 @@ import ./period { Period }
 import ../rights { Progress, is_right }
 import ./standing { Standing, is_faithful }
 import ./tenure { LostRight, is_lost_on }
-import ./threat { Threat, end_by, is_in_run, is_released_on, is_threat, threats_in }
+import ./threat { Threat, end_by, is_in_run, is_released_on, threats_in }
 
 // A standing, with all that it was worked out from. `assess` makes this claim of each standing that
 // it returns, so a promise about every Replay is a promise about each of those.

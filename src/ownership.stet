@@ -1,8 +1,7 @@
 // A property's successive owners, and whose years may be joined.
 import time { Date }
-import ./calendar { Day, Span }
+import ./calendar { Day, Span, are_in_order }
 import ./law { Rules, TransferKind }
-import ./period { are_in_order }
 
 // The day of a transfer is the new owner's first.
 pub data Transfer { on: Date, by: TransferKind, to: Text }

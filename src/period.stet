@@ -1,5 +1,7 @@
 // What a claim's clock counts, from its first counted day until it's restarted.
-import ./calendar { Day, Span, Years, days_in_years, have_gone_by, reaches_anniversary }
+import ./calendar {
+  Day, Span, Years, are_in_order, days_in_years, have_gone_by, reaches_anniversary,
+}
 import ./day_set { covers }
 import ./law { Cause }
 
@@ -16,12 +18,6 @@ pub type Period {
 }
   // No day is counted twice.
   claim @counted.size > 0 and are_in_order(@counted)
-
-pub spec fn are_in_order(spans: [Span]) -> Bool {
-  every i in 0..spans.size {
-    every j in i + 1..spans.size { spans[i].last < spans[j].first }
-  }
-}
 
 internal fn Period.new(first: Span, years: Years) -> Period {
   Period { counted: [first], years, restart: none }

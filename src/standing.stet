@@ -9,7 +9,7 @@ import ./law { Rules, counts }
 import ./ownership { Ownership, starts_afresh }
 import ./period { Period, Restart }
 import ./tenure { LostRight, Tenure, follow_right, is_lost_on, is_tenure_right }
-import ./threat { end_by, is_in_run, is_threat, threats_in }
+import ./threat { is_in_run, threats_in }
 import ./timeline { Spell, merged_days }
 
 pub data Standing {
@@ -189,9 +189,14 @@ pub spec fn is_faithful(
   as_written = AsWritten(events, standing.subject)
   evidence = as_written.evidence(dates)
   years = rules.years_for(standing.subject.mode)
+
+  // `threats_in` builds a list, which could outgrow memory, so a proof can use its claim only where
+  // it's known to have returned. The replay did call it, and the promises about losses need that.
+  has_found_threats =
+    standing.spells.is_empty() or threats_in(standing.spells, rules, dates.asked) returns _
   are_successive(standing.periods)
     and are_spells_of(standing.spells, evidence, owners.since.day_number(), dates.asked)
-    and (standing.spells.is_empty() or threats_in(standing.spells, rules, dates.asked) returns _)
+    and has_found_threats
     and is_tenure_right(
       standing.tenure,
       standing.periods,
