@@ -7,22 +7,15 @@ stet new caller tool empty
 cd caller
 stet add "$library" local/rights
 
-cat > src/main.stet <<'END'
-import io
-import local/rights { Dossier }
-
-fn main() {
-  for household in rights.assess(Dossier.from_json(io.read_stdin())) {
-    may_walk = household.walking.verdicts.any(verdict => verdict is :qualified(_))
-    Console.print("{household.property} has a route for walking: {may_walk}")
-  }
-}
-END
+# This is the README's example, which prints two lines of its own and then an earlier day's report.
+sed -n '/^```stet$/,/^```$/p' "$library/README.md" | sed '/^```/d' > src/main.stet
 stet run src/main.stet < "$library/examples/mill-lane.json" > out
-diff - out <<'END'
-Birch Cottage has a route for walking: true
-Oak Farm has a route for walking: false
-END
+{
+  echo 'Birch Cottage has a route for walking: true'
+  echo 'Oak Farm has a route for walking: false'
+  "$PROGRAM" "$library/examples/mill-lane.json" --as-of 2004-12-31
+  echo
+} | diff - out
 
 # Whatever the command can be told or can show, a caller can build or read by its public name.
 cat > src/main.tests <<'END'
