@@ -5,8 +5,7 @@ import ./history { Event, Kind, Subject, is_recorded }
 import ./law { Facts }
 import ./timeline { Entry, Spell, is_entered, recorded_facts, spells_of }
 
-// An ongoing record has no end here. That's what a forecast expects, but no day may be counted on
-// it.
+// An ongoing record has no end here. A forecast expects that, but a replay mustn't use it.
 pub type AsWritten { entries: List<Entry> }
 
 // An ongoing record ends on the dossier's own date here. This is what's replayed.

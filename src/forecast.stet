@@ -15,8 +15,8 @@ pub data Obstacle { on: Day, hindrance: Hindrance }
 pub type Hindrance = new_owner | recorded(Cause)
 
 // Looks ahead for the last of a claim's periods. Returns none if that has ended in a restart, is
-// complete, or wouldn't be before the calendar ends.
-// An ongoing record stands in the way for as long as it goes on.
+// complete, or wouldn't be before the calendar ends. An ongoing record stands in the way for as
+// long as it goes on.
 pub fn forecast_for(
   periods: [Period],
   as_written: AsWritten,
